@@ -1,0 +1,16 @@
+// A simulated call has a length and a difficulty, and nothing else. Nobody's story is made up.
+
+// `load` is the strain that each minute of such a call leaves, in tenths of a point.
+pub table Difficulty | load: Int | is_hard: Bool {
+  gentle             | 0         | false
+  heavy              | 4         | false
+  hard               | 12        | true
+  severe             | 16        | true
+}
+
+pub type CallLength = Int where 1 <= it <= 120
+
+pub data Call { length: CallLength, difficulty: Difficulty }
+
+// Times are in minutes since the lines opened.
+pub data Caller { rang_at: Int, call: Call }

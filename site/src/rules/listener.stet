@@ -1,0 +1,142 @@
+// One volunteer, and what a minute of the night does to them.
+import ./calls { Call }
+import ./policy { Policy, TalkLength }
+
+// Strain is kept in tenths of a point, and shown in whole points from 0 to 100.
+pub const tenths_per_point = 10
+pub const most_strain = 1000
+pub type Strain = Int where 0 <= it <= most_strain
+
+const quiet_relief = 2
+const talk_relief = 20
+
+// A listener asks for help this far into a severe call, or when a hard one takes them this high.
+const minutes_until_severe_request = 8
+const overwhelming_strain = 800
+
+// An urgent request stays open until the supervisor has given it this long, or the call ends.
+pub const help_minutes = 10
+pub const wake_minutes = 20
+
+// `asked_at` is how far into the call the listener asked.
+pub data Request { asked_at: Int, helped: Int = 0 }
+
+// `number` is the caller's place among all of the night's callers, counting from 0.
+pub data LiveCall { number: Int, call: Call, elapsed: Int = 0, request: Request? = none }
+  where 0 <= elapsed < call.length
+
+pub data Talk { length: TalkLength, elapsed: Int = 0 } where 0 <= elapsed < length
+
+pub type Presence = asleep | on_the_way(minutes: Int) | here
+
+pub data Listener {
+  presence: Presence = :here,
+  strain: Strain = 0,
+  live: LiveCall? = none,
+  // The recovery talk that they're owed, which may be under way.
+  talk: Talk? = none,
+  rest_left: Int = 0,
+  minutes_off_calls: Int = 0,
+}
+
+pub fn Listener.is_ready(self) -> Bool {
+  @presence == :here and @live is none and @talk is none and @rest_left <= 0
+}
+
+// How long their urgent request has been open, if they have one.
+pub fn Listener.urgent_for(self) -> Int? {
+  live = try @live
+  request = try live.request
+  if request.helped < help_minutes { live.elapsed - request.asked_at } else { none }
+}
+
+pub fn Listener.is_urgent(self) -> Bool { @urgent_for() is not none }
+
+pub fn Listener.talk_left(self) -> Int {
+  if @talk is some(talk) { talk.length - talk.elapsed } else { 0 }
+}
+
+pub fn Listener.answer(edit self, number: Int, call: Call) {
+  proved require @is_ready()
+
+  @live = LiveCall { number, call }
+  @minutes_off_calls = 0
+}
+
+// These three return false, and change nothing, if they make no sense just now.
+pub fn Listener.wake(edit self) -> Bool {
+  if @presence != :asleep { return false }
+  @presence = :on_the_way(wake_minutes)
+  true
+}
+
+pub fn Listener.ask_for_help(edit self) -> Bool {
+  if @is_urgent() { return false }
+  live = @live else return false
+  @live = LiveCall { ..live, request: Request { asked_at: live.elapsed } }
+  true
+}
+
+// If they're on a call, it runs its course first.
+pub fn Listener.owe_talk(edit self, length: TalkLength) -> Bool {
+  if @presence != :here or @talk is not none { return false }
+  @talk = Talk { length }
+  true
+}
+
+pub fn Listener.pass_minute(edit self, has_supervisor: Bool, policy: Policy) {
+  if @live is some(live) {
+    @listen(copy live, has_supervisor, policy)
+  } else if @presence is :on_the_way(minutes) {
+    @presence = if minutes > 1 { :on_the_way(minutes - 1) } else { :here }
+  } else if @presence == :here {
+    @recover(has_supervisor)
+  }
+}
+
+fn Listener.listen(edit self, live: LiveCall, has_supervisor: Bool, policy: Policy) {
+  load = live.call.difficulty.load
+  @strain = min(@strain + (if has_supervisor { load / 2 } else { load }), most_strain)
+
+  request = next_request(live, @strain, has_supervisor)
+  if live.elapsed + 1 < live.call.length {
+    @live = LiveCall { ..live, elapsed: live.elapsed + 1, request }
+    return
+  }
+
+  @live = none
+  if live.call.difficulty.is_hard { @rest_left = policy.rest }
+
+  // Someone who asked for help and never got any is owed a talk, whatever the policy says.
+  was_left_alone = not has_supervisor and live.request?.helped == some(0)
+  if was_left_alone or @strain >= policy.talk_level * tenths_per_point {
+    _ = @owe_talk(policy.talk_length)
+  }
+}
+
+// The call's request as it stands a minute later. A listener only asks unprompted once in a call.
+fn next_request(live: LiveCall, strain: Strain, has_supervisor: Bool) -> Request? {
+  if live.request is some(request) {
+    return Request { ..request, helped: request.helped + (if has_supervisor { 1 } else { 0 }) }
+  }
+
+  difficulty = live.call.difficulty
+  is_crisis = difficulty == :severe and live.elapsed + 1 >= minutes_until_severe_request
+  is_overwhelmed = difficulty.is_hard and strain >= overwhelming_strain
+  if is_crisis or is_overwhelmed { Request { asked_at: live.elapsed + 1 } } else { none }
+}
+
+fn Listener.recover(edit self, has_supervisor: Bool) {
+  @minutes_off_calls += 1
+  @rest_left = max(@rest_left - 1, 0)
+  if has_supervisor and @talk is some(talk) {
+    @strain = max(@strain - talk_relief, 0)
+    @talk = if talk.elapsed + 1 < talk.length {
+      Talk { ..talk, elapsed: talk.elapsed + 1 }
+    } else {
+      none
+    }
+  } else {
+    @strain = max(@strain - quiet_relief, 0)
+  }
+}

@@ -1,0 +1,21 @@
+// What the coordinator can set. No setting can switch off one of the helpline's promises.
+
+pub type Rest = Int where 0 <= it <= 30
+pub type TalkLevel = Int where 20 <= it <= 100
+pub type TalkLength = Int where 5 <= it <= 30
+
+// Who answers, when several listeners are ready.
+pub type Rota = most_rested | in_turn | first_desk
+
+// Where the supervisor goes first, when nothing is urgent.
+pub type Focus = talks | live_calls
+
+pub data Policy {
+  // The minutes of quiet that follow a hard or severe call.
+  rest: Rest = 5,
+  // A listener who ends a call with at least this many points of strain is owed a talk.
+  talk_level: TalkLevel = 70,
+  talk_length: TalkLength = 15,
+  rota: Rota = :in_turn,
+  focus: Focus = :talks,
+}
