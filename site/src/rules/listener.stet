@@ -19,7 +19,7 @@ pub const help_minutes = 10
 pub const wake_minutes = 20
 
 // `asked_at` is how far into the call the listener asked.
-pub data Request { asked_at: Int, helped: Int = 0 }
+pub data Request { asked_at: Size, helped: Int = 0 }
 
 // `number` is the caller's place among all of the night's callers, counting from 0.
 pub data LiveCall { number: Int, call: Call, elapsed: Int = 0, request: Request? = none }

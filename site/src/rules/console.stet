@@ -1,0 +1,107 @@
+// The console's two choices: whom the supervisor joins, and who answers next. Neither is stored.
+// Each is worked out from the listeners as they are, so it can't fall out of date.
+//
+// A listener's seat is their position in the list.
+import ./listener { Listener }
+import ./policy { Focus, Rota }
+
+// The reasons that a listener can have to need the supervisor.
+pub type Need = urgent | begun_talk | talk | hard_call
+
+// Where the supervisor is, and why.
+pub data Post { seat: Int, need: Need }
+
+pub fn Need.is_talk(self) -> Bool { self is :begun_talk | :talk }
+
+// The lowest rank is served first. Only an urgent request outranks a talk that has begun.
+table rank(need: Need, focus: Focus) -> Int {
+  :urgent     | _           => 0
+  :begun_talk | _           => 1
+  :talk       | :talks      => 2
+  :hard_call  | :live_calls => 2
+  _           | _           => 3
+}
+
+pub fn need_of(listener: Listener) -> Need? {
+  if listener.is_urgent() { return :urgent }
+  if listener.live is some(live) {
+    return if live.call.difficulty.is_hard { :hard_call } else { none }
+  }
+
+  talk = try listener.talk
+  if talk.elapsed > 0 { :begun_talk } else { :talk }
+}
+
+// Among equal needs, the largest weight is served first. Calls are weighed by their age, so that
+// the supervisor doesn't flit between two of them.
+fn weight(listener: Listener) -> Int {
+  if listener.urgent_for() is some(minutes) { return minutes }
+  if listener.live is some(live) { live.elapsed } else { listener.strain }
+}
+
+fn comes_before(one: Listener, other: Listener, focus: Focus) -> Bool {
+  need = need_of(one) else return false
+  other_need = need_of(other) else return true
+  if need == other_need { return weight(one) > weight(other) }
+  rank(need, focus) < rank(other_need, focus)
+}
+
+pub fn choose_post(listeners: [Listener], focus: Focus) -> Post? {
+  // The supervisor is only idle if nobody needs them, and they go to someone who does.
+  claim (result is none) == every listener in listeners { need_of(listener) is none }
+  claim if result is some(post) {
+    0 <= post.seat < listeners.size and need_of(listeners[post.seat]) == some(post.need)
+  }
+
+  // While any urgent request is open, the supervisor is with the one that has been open longest.
+  claim every listener in listeners {
+    if listener.urgent_for() is some(minutes) {
+      result is some(post) and listeners[post.seat].urgent_for() is some(most) and most >= minutes
+    }
+  }
+
+  // Nothing but an urgent request keeps the supervisor from a talk that has begun.
+  claim every listener in listeners {
+    if need_of(listener) == some(:begun_talk) {
+      result is some(post) and post.need is :urgent | :begun_talk
+    }
+  }
+
+  if listeners.is_empty() { return none }
+  var first = 0
+  for seat, listener in listeners {
+    invariant 0 <= first < listeners.size
+    invariant every earlier in listeners[..seat] {
+      not comes_before(earlier, listeners[first], focus)
+    }
+
+    if comes_before(listener, listeners[first], focus) { first = seat }
+  }
+
+  Post { seat: first, need: try need_of(listeners[first]) }
+}
+
+// A tie goes to the lower seat.
+fn answers_before(one: Listener, other: Listener, rota: Rota) -> Bool {
+  has_waited_longer = one.minutes_off_calls > other.minutes_off_calls
+  match rota {
+    :most_rested => one.strain < other.strain or (one.strain == other.strain and has_waited_longer)
+    :in_turn => has_waited_longer
+    :first_desk => false
+  }
+}
+
+// The seat of whoever answers next.
+pub fn choose_listener(listeners: [Listener], rota: Rota) -> Int? {
+  claim (result is none) == every listener in listeners { not listener.is_ready() }
+  claim if result is some(seat) { 0 <= seat < listeners.size and listeners[seat].is_ready() }
+
+  var chosen: Int? = none
+  for seat, listener in listeners {
+    if not listener.is_ready() { continue }
+    if chosen is some(rival) and not answers_before(listener, listeners[rival], rota) { continue }
+    chosen = seat
+  }
+
+  chosen
+}
