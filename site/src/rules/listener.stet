@@ -1,6 +1,6 @@
 // One volunteer, and what a minute of the night does to them.
 import ./calls { Call }
-import ./policy { Policy, TalkLength }
+import ./policy { Policy, Rest, TalkLength }
 
 // Strain is kept in tenths of a point, and shown in whole points from 0 to 100.
 pub const tenths_per_point = 10
@@ -35,12 +35,12 @@ pub data Listener {
   live: LiveCall? = none,
   // The recovery talk that they're owed, which may be under way.
   talk: Talk? = none,
-  rest_left: Int = 0,
+  rest_left: Rest = 0,
   minutes_off_calls: Int = 0,
-}
+} where presence == :here or (live is none and talk is none), live is none or rest_left == 0
 
 pub fn Listener.is_ready(self) -> Bool {
-  @presence == :here and @live is none and @talk is none and @rest_left <= 0
+  @presence == :here and @live is none and @talk is none and @rest_left == 0
 }
 
 // How long their urgent request has been open, if they have one.

@@ -19,3 +19,21 @@ pub data Policy {
   rota: Rota = :in_turn,
   focus: Focus = :talks,
 }
+
+// One part of a policy, with a new value.
+pub type Setting =
+  | rest(Rest)
+  | talk_level(TalkLevel)
+  | talk_length(TalkLength)
+  | rota(Rota)
+  | focus(Focus)
+
+pub fn Policy.apply(edit self, setting: Setting) {
+  match setting {
+    :rest(minutes) => @rest = minutes
+    :talk_level(points) => @talk_level = points
+    :talk_length(minutes) => @talk_length = minutes
+    :rota(rota) => @rota = rota
+    :focus(focus) => @focus = focus
+  }
+}

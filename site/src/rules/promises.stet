@@ -1,0 +1,58 @@
+// The helpline's promises, worded from the listener's side. Each compares one listener before and
+// after a step of the shift. `minutes` is how long the step took, and `with_supervisor` is how much
+// of that the supervisor spent with them. None of this runs: shift.stet has to prove it.
+import ./listener { Listener, help_minutes }
+
+pub spec fn are_kept(
+  before: Listener,
+  after: Listener,
+  minutes: Int,
+  with_supervisor: Int,
+) -> Bool {
+  call_runs_on(before, after, minutes)
+    and no_call_while_owed(before, after, minutes)
+    and talk_stays_owed(before, after, with_supervisor)
+    and rest_stays_owed(before, after, minutes)
+    and request_stays_open(before, after, minutes, with_supervisor)
+}
+
+spec fn call_has_time_left(listener: Listener, minutes: Int) -> Bool {
+  listener.live is some(live) and live.elapsed + minutes < live.call.length
+}
+
+// A call that has time left goes on, with the same caller and the same length.
+spec fn call_runs_on(before: Listener, after: Listener, minutes: Int) -> Bool {
+  if not call_has_time_left(before, minutes) { return true }
+  before.live is some(was)
+    and after.live is some(now)
+    and (now.number, now.call, now.elapsed) == (was.number, was.call, was.elapsed + minutes)
+}
+
+// Nobody who has just picked up a call is owed a talk or quiet time.
+spec fn no_call_while_owed(before: Listener, after: Listener, minutes: Int) -> Bool {
+  has_new_call = after.live is not none and not call_has_time_left(before, minutes)
+  not has_new_call or (after.talk is none and after.rest_left == 0)
+}
+
+// A talk that's owed gets shorter by just the time that's spent with the supervisor, off the phone.
+spec fn talk_stays_owed(before: Listener, after: Listener, with_supervisor: Int) -> Bool {
+  talked = if before.live is none { with_supervisor } else { 0 }
+  before.talk is none or after.talk_left() == before.talk_left() - talked
+}
+
+spec fn rest_stays_owed(before: Listener, after: Listener, minutes: Int) -> Bool {
+  after.rest_left >= before.rest_left - minutes
+}
+
+// An urgent request stays open until the call is over or it has had its full share of help.
+spec fn request_stays_open(
+  before: Listener,
+  after: Listener,
+  minutes: Int,
+  with_supervisor: Int,
+) -> Bool {
+  request = before.live?.request else return true
+  if not call_has_time_left(before, minutes) { return true }
+  if request.helped + with_supervisor >= help_minutes { return true }
+  after.is_urgent() and after.live?.request?.helped == some(request.helped + with_supervisor)
+}

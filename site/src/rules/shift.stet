@@ -1,0 +1,124 @@
+// The whole helpline at one minute of the night. Only the methods here can change it, and each of
+// them, like any that's added later, has to keep the promises.
+import ./calls { Call, Caller }
+import ./console { Post, choose_listener, choose_post }
+import ./listener { Listener }
+import ./policy { Policy, Setting }
+import ./promises
+
+// All that the coordinator can do. Ending a call or canceling a talk isn't among them.
+pub type Order = change(Setting) | wake(seat: Int) | offer_talk(seat: Int) | ask_for_help(seat: Int)
+
+pub data Answer { seat: Int, at: Int }
+
+pub type Shift {
+  pub readonly minute: Int = 0,
+  pub readonly policy: Policy = Policy {},
+  pub readonly listeners: List<Listener>,
+  // Everyone who has rung, in order. The first of them have an answer each, and the rest are
+  // waiting.
+  pub readonly callers: List<Caller> = [],
+  pub readonly answers: List<Answer> = [],
+}
+  claim @answers.size <= @callers.size
+  // No caller waits while a listener is ready.
+  claim @answers.size == @callers.size or every listener in @listeners { not listener.is_ready() }
+  claim every method { keeps_promises(old self, self) }
+  claim every method { urgent_comes_first(old self, self) }
+  claim every method { loses_no_caller(old self, self) }
+
+spec fn keeps_promises(before: Shift, after: Shift) -> Bool {
+  minutes = after.minute - before.minute
+  0 <= minutes <= 1
+    and after.listeners.size == before.listeners.size
+    and every seat, listener in before.listeners {
+      with_supervisor = if before.post()?.seat == some(seat) { minutes } else { 0 }
+      promises.are_kept(listener, after.listeners[seat], minutes, with_supervisor)
+    }
+}
+
+// No talk moves on while anybody is asking for urgent help.
+spec fn urgent_comes_first(before: Shift, after: Shift) -> Bool {
+  if not before.listeners.any(listener => listener.is_urgent()) { return true }
+  every seat, listener in before.listeners {
+    after.listeners[seat].talk_left() >= listener.talk_left()
+  }
+}
+
+// Nobody is dropped from the queue, and whoever counts as answered has just got a listener.
+spec fn loses_no_caller(before: Shift, after: Shift) -> Bool {
+  before.callers.is_prefix_of(after.callers)
+    and before.answers.is_prefix_of(after.answers)
+    and every number in before.answers.size..after.answers.size {
+      is_put_through(number, after.answers[number], after.listeners, after.callers, after.minute)
+    }
+}
+
+spec fn is_put_through(
+  number: Int,
+  answer: Answer,
+  listeners: [Listener],
+  callers: [Caller],
+  minute: Int,
+) -> Bool {
+  answer.at == minute
+    and 0 <= answer.seat < listeners.size
+    and listeners[answer.seat].live is some(live)
+    and (live.number, live.call, live.elapsed) == (number, callers[number].call, 0)
+}
+
+pub fn Shift.new(on_duty: Size, backups: Size) -> Shift {
+  Shift {
+    listeners: List.filled(on_duty, Listener {})
+      + List.filled(backups, Listener { presence: :asleep }),
+  }
+}
+
+pub fn Shift.post(self) -> Post? { choose_post(@listeners, @policy.focus) }
+
+// Whether every caller has been heard out, and every talk has been had.
+pub fn Shift.is_settled(self) -> Bool {
+  @answers.size == @callers.size
+    and @listeners.all(listener => listener.live is none and listener.talk is none)
+}
+
+pub fn Shift.ring(edit self, call: Call) {
+  @callers.push(Caller { rang_at: @minute, call })
+  connect_callers(edit @listeners, edit @answers, @callers, @policy, @minute)
+}
+
+pub fn Shift.pass_minute(edit self) {
+  joined = @post()?.seat
+  for seat in 0..@listeners.size { @listeners[seat].pass_minute(joined == some(seat), @policy) }
+  @minute += 1
+  connect_callers(edit @listeners, edit @answers, @callers, @policy, @minute)
+}
+
+// Returns false, and changes nothing, if the order makes no sense just now.
+pub fn Shift.follow(edit self, order: Order) -> Bool {
+  match order {
+    :change(setting) => {
+      @policy.apply(setting)
+      true
+    }
+    :wake(seat) => 0 <= seat < @listeners.size and @listeners[seat].wake()
+    :offer_talk(seat) =>
+      0 <= seat < @listeners.size and @listeners[seat].owe_talk(@policy.talk_length)
+    :ask_for_help(seat) => 0 <= seat < @listeners.size and @listeners[seat].ask_for_help()
+  }
+}
+
+// Puts waiting callers through, longest wait first, until they or the ready listeners run out.
+fn connect_callers(
+  edit listeners: List<Listener>,
+  edit answers: List<Answer>,
+  callers: [Caller],
+  policy: Policy,
+  minute: Int,
+) {
+  while answers.size < callers.size {
+    seat = choose_listener(listeners, policy.rota) else return
+    listeners[seat].answer(answers.size, callers[answers.size].call)
+    answers.push(Answer { seat, at: minute })
+  }
+}
