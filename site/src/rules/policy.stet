@@ -37,3 +37,17 @@ pub fn Policy.apply(edit self, setting: Setting) {
     :focus(focus) => @focus = focus
   }
 }
+
+pub fn Policy.settings(self) -> List<Setting> {
+  [:rest(@rest), :talk_level(@talk_level), :talk_length(@talk_length), :rota(@rota), :focus(@focus)]
+}
+
+pub fn Setting.is_same_part(self, other: Setting) -> Bool {
+  match self {
+    :rest(_) => other is :rest(_)
+    :talk_level(_) => other is :talk_level(_)
+    :talk_length(_) => other is :talk_length(_)
+    :rota(_) => other is :rota(_)
+    :focus(_) => other is :focus(_)
+  }
+}

@@ -83,11 +83,15 @@ pub fn Shift.is_settled(self) -> Bool {
 }
 
 pub fn Shift.ring(edit self, call: Call) {
+  claim @callers == old @callers + [Caller { rang_at: @minute, call }]
+
   @callers.push(Caller { rang_at: @minute, call })
   connect_callers(edit @listeners, edit @answers, @callers, @policy, @minute)
 }
 
 pub fn Shift.pass_minute(edit self) {
+  claim @minute == old @minute + 1 and @callers == old @callers
+
   joined = @post()?.seat
   for seat in 0..@listeners.size { @listeners[seat].pass_minute(joined == some(seat), @policy) }
   @minute += 1
@@ -96,6 +100,8 @@ pub fn Shift.pass_minute(edit self) {
 
 // Returns false, and changes nothing, if the order makes no sense just now.
 pub fn Shift.follow(edit self, order: Order) -> Bool {
+  claim @callers == old @callers
+
   match order {
     :change(setting) => {
       @policy.apply(setting)

@@ -1,0 +1,87 @@
+// Runs a whole night, and keeps a frame of each minute for the page to show.
+import ./calls { Caller }
+import ./console { Post }
+import ./demand { open_minutes }
+import ./listener { Listener }
+import ./plan { Plan }
+import ./policy { Policy }
+import ./shift { Answer, Shift }
+
+// The names by seat. The last two are the backups.
+pub const names: List<Text> = ["Amara", "Ben", "Chen", "Dara", "Eli", "Farah"]
+pub const on_duty = 4
+pub const supervisor = "Morag"
+
+// How things stand during one minute, once that minute's calls have rung and its decisions have
+// been made. The callers who are waiting are those from `answered` up to `rung`.
+pub data Frame {
+  listeners: List<Listener>,
+  post: Post?,
+  policy: Policy,
+  answered: Size,
+  rung: Size,
+}
+
+pub fn Frame.waiting(self) -> Int { @rung - @answered }
+
+pub type Night {
+  // The last frame is the minute at which everyone can go home.
+  pub readonly frames: List<Frame>,
+  pub readonly callers: List<Caller>,
+  pub readonly answers: List<Answer>,
+  // For each of the plan's decisions, whether it still made sense when its minute came.
+  pub readonly took_effect: List<Bool>,
+}
+  claim @frames.size > 0
+  // Every caller gets an answer, so no wait is left out of the report.
+  claim @answers.size == @callers.size
+
+// The night goes on past closing time for as long as a caller or a talk is left. `callers` have to
+// be in the order that they ring.
+pub fn Night.new(callers: [Caller], plan: Plan) -> Night {
+  claim result.callers.size == callers.size and have_same_calls(result.callers, callers)
+  claim result.frames.last() is some(frame)
+    and every listener in frame.listeners { listener.live is none and listener.talk is none }
+
+  var shift = Shift(on_duty, names.size - on_duty)
+  var frames = List<Frame>(), took_effect = List<Bool>()
+  loop {
+    invariant have_same_calls(shift.callers, callers)
+
+    while callers.get(shift.callers.size) is some(caller) and caller.rang_at <= shift.minute {
+      invariant have_same_calls(shift.callers, callers)
+
+      shift.ring(caller.call)
+    }
+
+    while plan.decisions.get(took_effect.size) is some(next) and next.minute <= shift.minute {
+      invariant have_same_calls(shift.callers, callers)
+
+      took_effect.push(shift.follow(next.order))
+    }
+
+    frames.push(frame_of(shift))
+    has_closed = shift.minute >= open_minutes and shift.callers.size == callers.size
+    if has_closed and shift.is_settled() { break }
+    shift.pass_minute()
+  }
+
+  took_effect.grow_by(plan.decisions.size - took_effect.size, false)
+  Night { frames, callers: shift.callers, answers: shift.answers, took_effect }
+}
+
+spec fn have_same_calls(rung: [Caller], callers: [Caller]) -> Bool {
+  rung.size <= callers.size and every number, caller in rung { caller.call == callers[number].call }
+}
+
+fn frame_of(shift: Shift) -> Frame {
+  Frame {
+    listeners: shift.listeners,
+    post: shift.post(),
+    policy: shift.policy,
+    answered: shift.answers.size,
+    rung: shift.callers.size,
+  }
+}
+
+pub fn Night.last_minute(self) -> Size { @frames.size - 1 }

@@ -1,0 +1,50 @@
+// The coordinator's decisions. A night is nothing but its calls and a plan, so it can be rewound,
+// changed and run again.
+import ./policy { Policy, Setting }
+import ./shift { Order }
+
+pub data Decision { minute: Size, order: Order }
+
+// The decisions are in order of time, and those of one minute in the order that they were made.
+pub type Plan { pub readonly decisions: List<Decision> = [] }
+
+pub fn Plan.new() -> Plan { Plan {} }
+
+// Dragging a slider sends many changes in one minute. Only the last is kept, and not even that if
+// it puts the setting back as it was.
+pub fn Plan.decide(edit self, minute: Size, order: Order) {
+  if order is :change(setting) {
+    @decisions.retain(
+      other => other.minute != minute or not changes_same_part(other.order, setting)
+    )
+    if @policy_at(minute).settings().has(setting) { return }
+  }
+
+  place = @decisions.count(other => other.minute <= minute)
+  @decisions.insert(place, Decision { minute, order })
+}
+
+fn changes_same_part(order: Order, setting: Setting) -> Bool {
+  order is :change(other) and other.is_same_part(setting)
+}
+
+pub fn Plan.remove(edit self, index: Size) {
+  if index < @decisions.size { _ = @decisions.remove(index) }
+}
+
+pub fn Plan.policy_at(self, minute: Int) -> Policy {
+  var policy = Policy {}
+  for decision in @decisions {
+    if decision.minute <= minute and decision.order is :change(setting) { policy.apply(setting) }
+  }
+
+  policy
+}
+
+// The same plan, but with one policy from the start of the night to its end.
+pub fn Plan.with_policy(self, policy: Policy) -> Plan {
+  var plan = Plan {}
+  for setting in policy.settings() { plan.decide(0, :change(setting)) }
+  plan.decisions.append(@decisions.filter(decision => decision.order is not :change(_)))
+  plan
+}

@@ -1,0 +1,36 @@
+import ./policy { Policy }
+
+test "decisions are kept in order of time, whatever order they're made in" {
+  var plan = Plan()
+  plan.decide(90, :wake(4))
+  plan.decide(30, :offer_talk(1))
+  plan.decide(30, :ask_for_help(0))
+  expect plan.decisions.map(decision => decision.order)
+    == [:offer_talk(1), :ask_for_help(0), :wake(4)]
+}
+
+test "dragging a slider leaves one decision, or none if it's dragged back" {
+  var plan = Plan()
+  plan.decide(10, :change(:rest(20)))
+  for minutes in [21, 22, 23] { plan.decide(60, :change(:rest(minutes))) }
+  expect plan.decisions.map(decision => decision.order) == [:change(:rest(20)), :change(:rest(23))]
+  plan.decide(60, :change(:rest(20)))
+  expect plan.decisions.size == 1
+}
+
+test "a change holds from its minute on, and leaves the other settings alone" {
+  var plan = Plan()
+  plan.decide(60, :change(:rest(20)))
+  plan.decide(60, :change(:talk_length(20)))
+  expect plan.policy_at(59) == Policy {}
+  expect plan.policy_at(60) == Policy { rest: 20, talk_length: 20 }
+}
+
+test "a policy for the whole night replaces every change, and keeps the rest" (policy: Policy) {
+  var plan = Plan()
+  plan.decide(60, :change(:rest(20)))
+  plan.decide(90, :wake(4))
+  steady = plan.with_policy(policy)
+  expect steady.policy_at(0) == policy and steady.policy_at(480) == policy
+  expect steady.decisions.last() == Decision { minute: 90, order: :wake(4) }
+}
