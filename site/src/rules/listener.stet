@@ -3,9 +3,11 @@ import ./calls { Call }
 import ./policy { Policy, Rest, TalkLength }
 
 // Strain is kept in tenths of a point, and shown in whole points from 0 to 100.
-pub const tenths_per_point = 10
+const tenths_per_point = 10
 pub const most_strain = 1000
 pub type Strain = Int where 0 <= it <= most_strain
+
+pub fn points(strain: Int) -> Int { strain / tenths_per_point }
 
 const quiet_relief = 2
 const talk_relief = 20
@@ -109,9 +111,7 @@ fn Listener.listen(edit self, live: LiveCall, has_supervisor: Bool, policy: Poli
 
   // Someone who asked for help and never got any is owed a talk, whatever the policy says.
   was_left_alone = not has_supervisor and live.request?.helped == some(0)
-  if was_left_alone or @strain >= policy.talk_level * tenths_per_point {
-    _ = @owe_talk(policy.talk_length)
-  }
+  if was_left_alone or points(@strain) >= policy.talk_level { _ = @owe_talk(policy.talk_length) }
 }
 
 // The call's request as it stands a minute later. A listener only asks unprompted once in a call.

@@ -24,6 +24,15 @@ pub data Frame {
 
 pub fn Frame.waiting(self) -> Int { @rung - @answered }
 
+pub fn Frame.is_talking(self, seat: Int) -> Bool {
+  @post is some(post) and post.seat == seat and post.need.is_talk()
+}
+
+// Whether this is the last minute of a talk with that listener.
+pub fn Frame.finishes_talk(self, seat: Int) -> Bool {
+  @is_talking(seat) and @listeners[seat].talk_left() == 1
+}
+
 pub type Night {
   // The last frame is the minute at which everyone can go home.
   pub readonly frames: List<Frame>,

@@ -1,0 +1,86 @@
+// What a night cost its callers and its listeners.
+import ./demand { open_minutes }
+import ./night { Night, names }
+import ./stretch { Stretch, heaviest_stretch }
+
+// The coordinator's two aims: nobody waits longer than this many minutes, and nobody's heaviest
+// hour averages more than this many points.
+pub const wait_aim = 10
+pub const strain_aim = 50
+
+// `longest_wait` is among the callers whom this listener answered.
+pub data ListenerReport {
+  seat: Int,
+  calls: Int,
+  hard_calls: Int,
+  talks: Int,
+  longest_wait: Int?,
+  heaviest: Stretch,
+}
+
+pub data Report {
+  // In minutes, for each caller in the order that they rang.
+  waits: List<Int>,
+  // A backup who slept through the night is left out.
+  listeners: List<ListenerReport>,
+  // The minutes for which the team stayed on after closing time.
+  overtime: Int,
+}
+
+pub fn Report.new(night: Night) -> Report {
+  waits = waits_in(night)
+  last = night.frames[night.last_minute()]
+  Report {
+    listeners: List
+      .filled_by(names.size, seat => seat)
+      .filter(seat => last.listeners[seat].presence != :asleep)
+      .map(seat => report_on(night, waits, seat)),
+    waits,
+    overtime: night.last_minute() - open_minutes,
+  }
+}
+
+fn waits_in(night: Night) -> List<Int> {
+  claim result.size == night.callers.size
+
+  List.filled_by(
+    night.callers.size,
+    number => night.answers[number].at - night.callers[number].rang_at,
+  )
+}
+
+fn report_on(night: Night, waits: [Int], seat: Int) -> ListenerReport {
+  numbers = List
+    .filled_by(waits.size, number => number)
+    .filter(number => night.answers[number].seat == seat)
+  ListenerReport {
+    seat,
+    calls: numbers.size,
+    hard_calls: numbers.count(number => night.callers[number].call.difficulty.is_hard),
+    talks: night.frames.count(frame => frame.finishes_talk(seat)),
+    longest_wait: numbers.map(number => waits[number]).max(),
+    heaviest: heaviest_stretch(night.frames.map(frame => frame.listeners[seat].strain)),
+  }
+}
+
+pub fn Report.longest_wait(self) -> Int { @waits.max() else 0 }
+
+pub fn Report.average_wait(self) -> F64 {
+  if @waits.is_empty() { 0.0 } else { F64(@waits.sum()) / F64(@waits.size) }
+}
+
+pub fn Report.late_callers(self) -> Int { @waits.count(wait => wait > wait_aim) }
+
+pub fn Report.most_strained(self) -> ListenerReport {
+  @listeners.min_by(listener => -listener.heaviest.average) else panic("nobody was on duty")
+}
+
+// The two figures that a night is judged by.
+pub data Outcome { longest_wait: Int, heaviest_hour: Int }
+
+pub fn Report.outcome(self) -> Outcome {
+  Outcome { longest_wait: @longest_wait(), heaviest_hour: @most_strained().heaviest.average }
+}
+
+pub fn Outcome.is_prompt(self) -> Bool { @longest_wait <= wait_aim }
+pub fn Outcome.is_sustainable(self) -> Bool { @heaviest_hour <= strain_aim }

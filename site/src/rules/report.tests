@@ -1,0 +1,56 @@
+import ./calls { Call, Caller, Difficulty }
+import ./night { Night }
+import ./plan { Plan }
+import ./stretch { Stretch }
+
+fn caller(rang_at: Int, length: Int, difficulty: Difficulty) -> Caller {
+  Caller { rang_at, call: Call { length, difficulty } }
+}
+
+test "a small night comes to the figures that were worked out by hand" {
+  // Amara takes the first, with Morag beside her, and Ben takes the second alone. Chen is free at
+  // 22:20 for the fifth caller, and Dara at 22:21 for the sixth.
+  callers = [
+    caller(0, 100, :hard),
+    caller(0, 60, :hard),
+    caller(0, 20, :gentle),
+    caller(0, 21, :gentle),
+    caller(10, 5, :gentle),
+    caller(10, 5, :gentle),
+    caller(475, 12, :gentle),
+  ]
+
+  report = Report(Night(callers, Plan()))
+  expect report.waits == [0, 0, 0, 0, 10, 11, 0]
+  expect (report.average_wait(), report.late_callers(), report.overtime) == (3.0, 1, 7)
+  expect report.listeners.map(it => (it.calls, it.hard_calls, it.talks))
+    == [(1, 1, 0), (1, 1, 1), (3, 0, 0), (2, 0, 0)]
+  expect report.listeners.map(it => it.longest_wait) == [some(0), some(0), some(10), some(11)]
+
+  // Ben climbs 1.2 points a minute to 72, and then drops 2 a minute in his talk.
+  expect report.listeners[1].heaviest.peak == 72
+  expect not report.outcome().is_prompt()
+}
+
+test "a heaviest hour takes in the climb to a peak and the slow easing after it" {
+  // Up by 0.4 a minute to 48 at minute 120, then down by 0.2: 20 minutes up and 40 down.
+  report = Report(Night([caller(0, 120, :heavy)], Plan()))
+  expect report.most_strained().heaviest == Stretch { start: 100, average: 44, peak: 48 }
+}
+
+test "a night with no calls reports zeros, and lists a backup only if they were woken" {
+  var plan = Plan()
+  plan.decide(5, :wake(5))
+  report = Report(Night([], plan))
+  expect report.listeners.map(it => (it.seat, it.longest_wait))
+    == [(0, none), (1, none), (2, none), (3, none), (5, none)]
+  expect report.average_wait() == 0.0
+  expect report.outcome() == Outcome { longest_wait: 0, heaviest_hour: 0 }
+}
+
+test "an aim is met at exactly its figure" {
+  met = Outcome { longest_wait: 10, heaviest_hour: 50 }
+  missed = Outcome { longest_wait: 11, heaviest_hour: 51 }
+  expect met.is_prompt() and met.is_sustainable()
+  expect not missed.is_prompt() and not missed.is_sustainable()
+}

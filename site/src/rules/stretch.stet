@@ -1,0 +1,40 @@
+// Finds a listener's heaviest stretch, which is the hour over which they carried the most strain.
+import ./listener { Strain, points }
+
+pub const stretch_minutes = 60
+
+pub spec fn total_from(strains: [Strain], start: Int) -> Int {
+  strains[start..start + stretch_minutes].sum()
+}
+
+// Given the strain at each minute, returns when the heaviest hour starts. The earliest wins a tie.
+pub fn heaviest_start(strains: [Strain]) -> Size {
+  require strains.size >= stretch_minutes
+
+  claim result + stretch_minutes <= strains.size
+  claim every start in 0..=strains.size - stretch_minutes {
+    total_from(strains, start) <= total_from(strains, result)
+  }
+
+  var total: Int = strains[..stretch_minutes].sum()
+  var most = total, best: Size = 0
+  for start in 1..strains.size - stretch_minutes + 1 {
+    invariant total == total_from(strains, start - 1)
+    invariant best < start and most == total_from(strains, best)
+    invariant every earlier in 0..start { total_from(strains, earlier) <= most }
+
+    total += strains[start + stretch_minutes - 1] - strains[start - 1]
+    if total > most { (most, best) = (total, start) }
+  }
+
+  best
+}
+
+// In whole points, rounded down as every strain on the page is.
+pub data Stretch { start: Size, average: Int, peak: Int }
+
+pub fn heaviest_stretch(strains: [Strain]) -> Stretch {
+  start = heaviest_start(strains)
+  hour = strains[start..start + stretch_minutes]
+  Stretch { start, average: points(hour.sum() / stretch_minutes), peak: points(hour.max() else 0) }
+}
