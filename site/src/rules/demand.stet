@@ -10,23 +10,23 @@ pub type Seed = Int where 1 <= it <= 999_999
 
 // `usual_seed` gives the calls that a visitor sees first.
 pub table Demand | title: Str        | usual_seed: Seed {
-  quiet          | "A quiet Tuesday" | 1
-  busy           | "A busy Friday"   | 1
-  bad_news       | "After bad news"  | 1
+  quiet          | "A quiet Tuesday" | 146
+  busy           | "A busy Friday"   | 45
+  bad_news       | "After bad news"  | 80
 }
 
 // How many calls to expect in each hour, from 22:00 on.
 table calls_per_hour(demand: Demand) -> [Int; 8] {
-  :quiet    => [5, 6, 5, 5, 4, 3, 3, 3]
-  :busy     => [6, 7, 8, 8, 7, 5, 4, 3]
-  :bad_news => [6, 9, 11, 10, 7, 5, 4, 4]
+  :quiet    => [4, 5, 5, 4, 3, 3, 2, 2]
+  :busy     => [5, 6, 6, 6, 5, 4, 3, 3]
+  :bad_news => [5, 8, 9, 8, 5, 4, 3, 2]
 }
 
 // Of every 100 calls, how many are at least heavy, at least hard, and severe.
 table shares(demand: Demand) -> (Int, Int, Int) {
-  :quiet    => (65, 35, 8)
-  :busy     => (70, 40, 12)
-  :bad_news => (80, 48, 16)
+  :quiet    => (62, 32, 8)
+  :busy     => (64, 34, 10)
+  :bad_news => (70, 38, 12)
 }
 
 table lengths(difficulty: Difficulty) -> (Int, Int) {

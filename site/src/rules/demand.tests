@@ -8,7 +8,7 @@ test "another seed gives other calls" { expect Demand.busy.callers(1) != Demand.
 
 test "over many nights, the calls are as many and as hard as the tables say" {
   callers = List.filled_by(100, index => Demand.busy.callers(index + 1)).flat_map(night => night)
-  expect 4800 < callers.size < 5200
-  expect 37 <= callers.count(caller => caller.call.difficulty.is_hard) * 100 / callers.size <= 42
-  expect 10 <= callers.count(caller => caller.call.difficulty == :severe) * 100 / callers.size <= 13
+  expect 3850 < callers.size < 4150
+  expect 32 <= callers.count(caller => caller.call.difficulty.is_hard) * 100 / callers.size <= 36
+  expect 8 <= callers.count(caller => caller.call.difficulty == :severe) * 100 / callers.size <= 11
 }

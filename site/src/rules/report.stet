@@ -6,7 +6,7 @@ import ./stretch { Stretch, heaviest_stretch }
 // The coordinator's two aims: nobody waits longer than this many minutes, and nobody's heaviest
 // hour averages more than this many points.
 pub const wait_aim = 10
-pub const strain_aim = 50
+pub const strain_aim = 60
 
 // `longest_wait` is among the callers whom this listener answered.
 pub data ListenerReport {
