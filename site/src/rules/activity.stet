@@ -1,0 +1,35 @@
+// What a listener is doing in one frame, as the page shows it.
+import ./calls { Difficulty }
+import ./night { Frame }
+
+pub type Activity =
+  | asleep
+  | on_the_way
+  | ready
+  | resting
+  | owed_talk
+  | in_talk
+  | on_call(Difficulty)
+
+pub fn activity_of(frame: Frame, seat: Int) -> Activity {
+  listener = frame.listeners[seat]
+  if listener.presence == :asleep { return :asleep }
+  if listener.presence != :here { return :on_the_way }
+  if listener.live is some(live) { return :on_call(live.call.difficulty) }
+  if frame.is_talking(seat) { return :in_talk }
+  if listener.talk is not none { return :owed_talk }
+  if listener.rest_left > 0 { :resting } else { :ready }
+}
+
+// The class that gives it its color, wherever it's drawn.
+pub table Activity.tone(self) -> Literal {
+  :asleep or :on_the_way => "away"
+  :ready                 => "ready"
+  :resting               => "resting"
+  :owed_talk             => "owed"
+  :in_talk               => "talk"
+  :on_call(:gentle)      => "gentle"
+  :on_call(:heavy)       => "heavy"
+  :on_call(:hard)        => "hard"
+  :on_call(:severe)      => "severe"
+}

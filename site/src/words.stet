@@ -1,0 +1,60 @@
+// Puts the night into words.
+import ./rules/activity { activity_of }
+import ./rules/console { Need }
+import ./rules/listener { Listener }
+import ./rules/night { Frame, names }
+
+const opening_hour = 22
+
+pub fn clock(minute: Int) -> Text {
+  "{((opening_hour + minute / 60) % 24).zero_pad(2)}:{(minute % 60).zero_pad(2)}"
+}
+
+pub data Status { headline: Text, detail: Text }
+
+pub fn listener_status(frame: Frame, seat: Int) -> Status {
+  listener = frame.listeners[seat]
+  (headline, detail) = match activity_of(frame, seat) {
+    :asleep => ("Asleep at home", "Backup")
+    :on_the_way => ("On the way", "Here in {minutes_away(listener)} min")
+    :ready => ("Ready", "Off calls for {listener.minutes_off_calls} min")
+    :resting => ("Quiet time", "{listener.rest_left} min to go")
+    :in_talk => ("In a recovery talk", "{listener.talk_left()} min to go")
+    :owed_talk if listener.talk?.elapsed == some(0) => ("Owed a talk", "No calls until it's done")
+    :owed_talk => ("Talk interrupted", "{listener.talk_left()} min still owed")
+    :on_call(_) if listener.is_urgent() => ("Needs urgent help", call_detail(listener))
+    :on_call(difficulty) => ("On a {difficulty.name} call", call_detail(listener))
+  }
+
+  Status { headline, detail }
+}
+
+fn minutes_away(listener: Listener) -> Int {
+  if listener.presence is :on_the_way(minutes) { minutes } else { 0 }
+}
+
+fn call_detail(listener: Listener) -> Text {
+  live = listener.live else panic("the listener isn't on a call")
+  owed = if listener.talk is none { "" } else { ", then a talk" }
+  "{live.elapsed} of {live.call.length} min{owed}"
+}
+
+pub fn supervisor_status(frame: Frame) -> Status {
+  post = frame.post else return Status { headline: "Free", detail: "Nobody needs her just now" }
+  Status { headline: "With {names[post.seat]}", detail: reason_for(post.need) }
+}
+
+table reason_for(need: Need) -> Str {
+  :urgent     => "Urgent help comes first"
+  :begun_talk => "Seeing a talk through"
+  :talk       => "Starting a talk that's owed"
+  :hard_call  => "Sitting in, to halve the strain"
+}
+
+pub fn queue_status(frame: Frame) -> Text {
+  if frame.waiting() == 0 {
+    "Nobody waiting"
+  } else {
+    "{frame.waiting().with_noun("caller", "callers")} waiting"
+  }
+}
