@@ -39,7 +39,16 @@
 .urgent { --tone: var(--urgent) }
 
 html, body, .app { background: var(--night) }
-.app { --background: var(--panel); --card: var(--panel); --border: var(--line) }
+.app {
+  --background: var(--panel);
+  --card: var(--panel);
+  --popover: #1d2340;
+  --muted: #1d2340;
+  --secondary: #262c4b;
+  --accent: #323a60;
+  --muted-foreground: #a6acc9;
+  --border: var(--line);
+}
 
 .bar, .app > main { max-width: 92rem; margin-inline: auto; padding-inline: 1.25rem }
 

@@ -1,5 +1,6 @@
 // Looking After Night Listeners: a helpline's overnight shift, to run, rewind and run better.
 import site
+import ./views/room { Room }
 import ./views/team { Team }
 import ./views/transport { Transport }
 
@@ -12,7 +13,7 @@ view Page() {
       <Transport/>
     </header>
     <main>
-      <section class="stage" aria-label="The room"><Team/></section>
+      <section class="stage" aria-label="The room"><Room/><Team/></section>
     </main>
   </div>
 }

@@ -1,0 +1,120 @@
+// A picture of the room at the minute that's on show. It says nothing that the cards don't, apart
+// from how long each caller has been waiting.
+import ../rules/activity { activity_of }
+import ../rules/listener { points }
+import ../rules/night { Frame, names }
+import ../rules/report { strain_aim, wait_aim }
+import ../session
+import ../words
+import ./city { City, Point, home_of, horizon, width }
+import ./figures { Chair, Cloud, Desk, Figure, Look, Mug, SofaBack, SofaFront }
+
+const height = 280
+const desk_top = 244
+const sofa_x = 1300
+
+// Each desk is above its listener's card.
+fn desk_x(seat: Int) -> Int { 100 + 200 * seat }
+
+fn place_of_listener(frame: Frame, seat: Int) -> Point {
+  Point { x: if frame.is_talking(seat) { sofa_x - 38 } else { desk_x(seat) }, y: desk_top }
+}
+
+fn place_of_supervisor(frame: Frame) -> Point {
+  if frame.post is some(post) and not post.need.is_talk() {
+    return Point { x: desk_x(post.seat) + 54, y: desk_top - 16 }
+  }
+
+  Point { x: sofa_x + 38, y: desk_top }
+}
+
+pub view Room() {
+  live frame = session.frame
+  live queue = words.queue_status(@frame)
+
+  <div class="room" class.moving={session.is_playing}>
+    <svg
+      viewBox="0 0 {width} {height}"
+      role="img"
+      aria-label="The room at {words.clock(session.minute)}"
+    >
+      <City minute={session.minute}/>
+      <path class="window-frame" d="M200 0v{horizon}M600 0v{horizon}M1000 0v{horizon}"/>
+      <rect class="wall" y={horizon} width={width} height={height - horizon}/>
+      <path class="window-frame" d="M0 {horizon}h{width}"/>
+      for seat in 0..names.size { <CallLine frame={@frame} seat={seat}/> }
+      for number in @frame.answered..@frame.rung { <WaitingCaller number={number}/> }
+      for seat in 0..names.size {
+        <g transform="translate({desk_x(seat)} {desk_top})"><Chair/></g>
+      }
+      <g transform="translate({sofa_x} {desk_top})"><SofaBack/></g>
+      <Walker place={place_of_supervisor(@frame)} class="supervisor-figure">
+        <Figure look={:morag}/>
+      </Walker>
+      for seat in 0..names.size { <Volunteer frame={@frame} seat={seat}/> }
+      for seat in 0..names.size { <Workplace frame={@frame} seat={seat}/> }
+      <g transform="translate({sofa_x} {desk_top})"><SofaFront/></g>
+    </svg>
+    <p class="queue" class.has-callers={@frame.waiting() > 0}>{@queue}</p>
+  </div>
+}
+
+view Walker(place: Point, children: view(), ...g) {
+  <g ... style.translate="{place.x}px {place.y}px">children()</g>
+}
+
+view Volunteer(frame: Frame, seat: Int) {
+  live listener = frame.listeners[seat]
+  live strain = points(@listener.strain)
+
+  if @listener.presence == :here {
+    <Walker place={place_of_listener(frame, seat)} class="volunteer">
+      <Figure
+        look={Look.all[seat]}
+        strain={@strain}
+        has_headset={@listener.live is not none}
+        has_hand_up={@listener.is_urgent()}
+      />
+      <Cloud strain={@strain} is_raining={@strain > strain_aim}/>
+      if @listener.is_urgent() { <circle class="alarm" cx="-34" cy="-68" r="14"/> }
+    </Walker>
+  }
+}
+
+view Workplace(frame: Frame, seat: Int) {
+  live activity = activity_of(frame, seat)
+
+  <g transform="translate({desk_x(seat)} {desk_top})">
+    <Desk is_lit={@activity != :asleep}/>
+    if @activity is :resting | :owed_talk { <Mug/> }
+    if @activity == :asleep { <text class="snore" y="-14">"z z z"</text> }
+  </g>
+}
+
+// A thread from a caller's window to the listener who's with them.
+view CallLine(frame: Frame, seat: Int) {
+  if frame.listeners[seat].live is some(live) {
+    home = home_of(live.number)
+    (x, y) = (desk_x(seat) + 18, desk_top - 50)
+    <g class="call {activity_of(frame, seat).tone()}">
+      <path d="M{home.x} {home.y}C{home.x} {home.y - 75} {x + 20} {y - 170} {x} {y}"/>
+      <LitWindow at={home}/>
+    </g>
+  }
+}
+
+view WaitingCaller(number: Int) {
+  live home = home_of(number)
+  live waited = session.minute - session.night.callers[number].rang_at
+
+  <g class="waiting" class.late={@waited > wait_aim}>
+    <circle class="alarm" cx={@home.x} cy={@home.y} r="14"/>
+    <LitWindow at={@home}/>
+    <text x={@home.x} y={@home.y - 20}>"{@waited} min"</text>
+  </g>
+}
+
+view LitWindow(at: Point) {
+  <circle class="halo" cx={at.x} cy={at.y} r="11"/>
+  <rect class="pane" x={at.x - 4} y={at.y - 4} width="8" height="9"/>
+}

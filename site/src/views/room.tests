@@ -1,0 +1,28 @@
+import test_tabs { css, open_tab }
+import ../helpers { play_for }
+
+with test_tabs
+
+test "the supervisor stands by the desk that she has joined, and talks on the sofa" {
+  tab = open_tab("/")
+  tab.click("Talk for Chen")
+  expect tab.count(css(`.supervisor-figure[style*="1338px"]`)) == 1
+  expect tab.count(css(`.volunteer[style*="1262px"]`)) == 1
+
+  tab.click("Urgent help for Ben")
+  expect tab.count(css(`.supervisor-figure[style*="354px"]`)) == 1
+  expect tab.count(css(`.volunteer[style*="1262px"]`)) == 0
+  expect tab.count(css(`.volunteer[style*="300px"] .hand`)) == 1 and tab.count(css(".hand")) == 1
+}
+
+test "each caller is a thread to a desk, or a window that shows their wait" {
+  tab = open_tab("/")
+  expect tab.count(css(".call.gentle")) == 1 and tab.count(css(".call.severe")) == 1
+  expect tab.is_visible("Nobody waiting") and tab.count(css(".waiting")) == 0
+
+  // With the two free listeners owed talks, the caller at 22:10 has nobody.
+  tab.click("Talk for Chen")
+  tab.click("Talk for Dara")
+  play_for(tab, 13)
+  expect tab.is_visible("1 caller waiting") and tab.texts(css(".waiting text")) == ["3 min"]
+}
