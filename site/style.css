@@ -68,3 +68,20 @@ html, body, .app { background: var(--night) }
 .app > main { display: grid; grid-template-columns: minmax(0, 1fr); gap: 1rem; padding-bottom: 2rem }
 
 .stage { overflow: hidden; border: 1px solid var(--line); border-radius: 14px }
+
+.panel {
+  display: flex;
+  flex-direction: column;
+  gap: 0.7rem;
+  min-width: 0;
+  padding: 0.9rem 1.1rem 1rem;
+  border: 1px solid var(--line);
+  border-radius: 14px;
+  background: var(--panel);
+}
+.panel > header { display: flex; flex-wrap: wrap; align-items: baseline; gap: 0.1rem 0.8rem }
+.panel h2 { margin: 0; font-size: 1.2rem; font-weight: 500 }
+.panel > header p { margin: 0; font-size: 0.85rem; color: var(--muted-foreground) }
+
+/* A figure that's over its aim. */
+.missed { color: var(--severe) }

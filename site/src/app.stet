@@ -2,6 +2,7 @@
 import site
 import ./views/room { Room }
 import ./views/team { Team }
+import ./views/timeline { Timeline }
 import ./views/transport { Transport }
 
 const config = site.Config { base: "./" }
@@ -14,6 +15,7 @@ view Page() {
     </header>
     <main>
       <section class="stage" aria-label="The room"><Room/><Team/></section>
+      <Timeline/>
     </main>
   </div>
 }

@@ -17,3 +17,5 @@ pub fn play_for(tab: BrowserTab, minutes: Int) {
 pub fn status_of(tab: BrowserTab, seat: Int) -> Text {
   "{tab.texts(css(".doing strong"))[seat]}: {tab.texts(css(".doing small"))[seat]}"
 }
+
+pub fn go_to(tab: BrowserTab, minute: Int) { tab.type("Time of night", "{minute}") }

@@ -3,6 +3,7 @@
 import ./rules/demand { Demand }
 import ./rules/night { Night }
 import ./rules/plan { Plan }
+import ./rules/report { Report }
 import ./rules/shift { Order }
 
 // `pace` is how many of the night's minutes pass in a second.
@@ -19,6 +20,7 @@ pub var speed = Speed.steady
 
 live callers = Demand.busy.callers(Demand.busy.usual_seed)
 pub live night = Night(@callers, @plan)
+pub live report = Report(@night)
 
 // A change of plan can make the night shorter than the cursor.
 pub live minute = min(@cursor, @night.last_minute())

@@ -94,3 +94,9 @@ fn frame_of(shift: Shift) -> Frame {
 }
 
 pub fn Night.last_minute(self) -> Size { @frames.size - 1 }
+
+// How long the caller at the front of the queue has waited by that minute.
+pub fn Night.wait_at(self, minute: Size) -> Int {
+  frame = @frames[minute]
+  if frame.waiting() == 0 { 0 } else { minute - @callers[frame.answered].rang_at }
+}

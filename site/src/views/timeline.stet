@@ -1,0 +1,181 @@
+// The whole night at a glance, with a lane for the queue, each listener and the supervisor. In a
+// lane's drawing, x is the minute.
+import ../rules/activity { activity_of }
+import ../rules/console { Need }
+import ../rules/listener { points }
+import ../rules/night { names, supervisor }
+import ../rules/report { ListenerReport, strain_aim, wait_aim }
+import ../rules/runs { runs_of }
+import ../rules/stretch { stretch_minutes }
+import ../session
+import ../words
+
+const legend: List<(Literal, Text)> = [
+  ("gentle", "Gentle call"),
+  ("heavy", "Heavy"),
+  ("hard", "Hard"),
+  ("severe", "Severe"),
+  ("urgent", "Urgent request"),
+  ("resting", "Quiet time"),
+  ("owed", "Owed a talk"),
+  ("talk", "In a talk"),
+]
+
+live span = session.night.last_minute()
+
+fn percent_across(minute: Int) -> F64 { F64(minute) * 100.0 / F64(@span) }
+
+// The outline of an area chart whose floor is at y = 100.
+fn area_under(heights: [Int]) -> Text {
+  var path = "M0 100"
+  for minute, height in heights { path.add("L{minute} {100 - height}") }
+  "{path}V100z"
+}
+
+pub view Timeline() {
+  <section class="panel timeline" aria-labelledby="timeline-title">
+    <header>
+      <h2 id="timeline-title">"The whole night"</h2>
+      <p>
+        "Drag along it to go to any minute. What's dimmed is still to come, and can be changed."
+      </p>
+    </header>
+    <div class="lanes">
+      <Hours/>
+      <QueueLane/>
+      for listener in session.report.listeners key listener.seat {
+        <ListenerLane report={listener}/>
+      }
+      <SupervisorLane/>
+      <Scrubber/>
+    </div>
+    <ul class="legend">
+      for (tone, label) in legend key label { <li class={tone}>{label}</li> }
+      <li class="strain-key">"Strain"</li>
+      <li class="stretch-key">"Heaviest hour"</li>
+      <li class="aim-key">"Aim"</li>
+    </ul>
+  </section>
+}
+
+view Hours() {
+  <div class="hours" aria-hidden="true">
+    for minute in 0..=@span by 60 {
+      <span style.left="{percent_across(minute)}%">{words.clock(minute)}</span>
+    }
+  </div>
+}
+
+view Lane(name: Str, children: view(), figure: Str = "", is_over_aim: Bool = false, ...div) {
+  <div class="lane" ...>
+    <span class="name">{name}</span>
+    <div class="track">children()</div>
+    <span class="figure" class.missed={is_over_aim}>{figure}</span>
+  </div>
+}
+
+// A chart of values from 0 to 100, with a line at `aim`.
+view Area(heights: [Int], aim: Int, children: view()) {
+  <svg class="area" viewBox="0 0 {@span} 100" preserveAspectRatio="none" aria-hidden="true">
+    children()
+    <path class="level" d={area_under(heights)}/>
+    <path class="aim" d="M0 {100 - aim}H{@span}"/>
+  </svg>
+}
+
+view Strip(children: view()) {
+  <svg class="strip" viewBox="0 0 {@span} 10" preserveAspectRatio="none" aria-hidden="true">
+    children()
+  </svg>
+}
+
+// It stops just short of the next block, so that two calls in a row can be told apart.
+view Block(start: Int, minutes: Int, tone: Literal, height: Int = 10) {
+  <rect class={tone} x={start} y={(10 - height) / 2} width={F64(minutes) - 0.5} height={height}/>
+}
+
+view QueueLane() {
+  live longest = session.report.longest_wait()
+  live top = max(@longest, 2 * wait_aim)
+  live heights = List.filled_by(@span + 1, minute => session.night.wait_at(minute) * 100 / @top)
+
+  <Lane name="Waits" class="queue-lane" figure="{@longest} min" is_over_aim={@longest > wait_aim}>
+    <Area heights={@heights} aim={wait_aim * 100 / @top}></Area>
+  </Lane>
+}
+
+view ListenerLane(report: ListenerReport) {
+  live seat = report.seat
+  live strains = session.night.frames.map(frame => points(frame.listeners[@seat].strain))
+  live requests = runs_of(session.night.frames.map(frame => frame.listeners[@seat].is_urgent()))
+  live activities = runs_of(
+    session.night.frames.map(
+      frame => (activity_of(frame, @seat), frame.listeners[@seat].live?.number)
+    )
+  )
+
+  <Lane
+    name={names[@seat]}
+    data-seat={@seat}
+    figure="{report.heaviest.average}"
+    is_over_aim={report.heaviest.average > strain_aim}
+  >
+    <Area heights={@strains} aim={strain_aim}>
+      <rect class="stretch" x={report.heaviest.start} width={stretch_minutes} height="100"/>
+    </Area>
+    <Strip>
+      for run in @activities key run.start {
+        (activity, call) = run.value
+        if activity is :asleep | :ready { continue }
+        <Block
+          start={run.start}
+          minutes={run.minutes}
+          tone={activity.tone()}
+          height={if call is not none or activity == :in_talk { 10 } else { 4 }}
+        />
+      }
+      for run in @requests key run.start {
+        if run.value {
+          <Block start={run.start} minutes={run.minutes} tone="urgent"/>
+        }
+      }
+    </Strip>
+  </Lane>
+}
+
+view SupervisorLane() {
+  live visits = runs_of(
+    session.night.frames.map(frame => frame.post.map(post => (post.seat, tone_of(post.need))))
+  )
+
+  <Lane name={supervisor} class="supervisor-lane">
+    <Strip>
+      for run in @visits key run.start {
+        (_, tone) = run.value else continue
+        <Block start={run.start} minutes={run.minutes} tone={tone}/>
+      }
+    </Strip>
+  </Lane>
+}
+
+table tone_of(need: Need) -> Literal {
+  :urgent              => "urgent"
+  :begun_talk or :talk => "talk"
+  :hard_call           => "hard"
+}
+
+// An unseen slider lies over the lanes, so the pointer, a finger and the arrow keys all work.
+view Scrubber() {
+  <div class="scrubber">
+    <div class="future" style.left="{percent_across(session.minute)}%"></div>
+    <input
+      type="range"
+      aria-label="Time of night"
+      aria-valuetext={words.clock(session.minute)}
+      min="0"
+      max={@span}
+      value={session.minute}
+      on.input={session.go_to(value)}
+    />
+  </div>
+}

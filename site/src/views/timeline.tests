@@ -1,0 +1,58 @@
+import test_tabs { BrowserTab, css, open_tab, wait }
+import ../helpers { go_to, status_of, time_on }
+
+with test_tabs
+
+fn has_block(tab: BrowserTab, lane: Str, tone: Str, start: Int, minutes: Int) -> Bool {
+  tab.count(css("{lane} rect.{tone}[x='{start}'][width='{minutes - 1}.5']")) == 1
+}
+
+fn outline_of(tab: BrowserTab, lane: Str) -> Text {
+  tab.attribute(css("{lane} .level"), "d") else ""
+}
+
+test "dragging the timeline stops the clock and shows that minute" {
+  tab = open_tab("/")
+  tab.click("Play")
+  go_to(tab, 18)
+  wait(1s)
+  expect time_on(tab) == "22:18" and status_of(tab, 6) == "With Chen: Urgent help comes first"
+}
+
+test "each lane has its own calls, requests and strain" {
+  tab = open_tab("/")
+  expect tab.texts(css(".lane .name")) == ["Waits", "Amara", "Ben", "Chen", "Dara", "Morag"]
+  expect has_block(tab, "[data-seat='0']", "gentle", 0, 16)
+  expect has_block(tab, "[data-seat='1']", "severe", 0, 35)
+  expect has_block(tab, "[data-seat='1']", "urgent", 8, 10)
+  expect has_block(tab, "[data-seat='1']", "resting", 35, 5)
+  expect has_block(tab, "[data-seat='3']", "heavy", 17, 17)
+  expect has_block(tab, ".supervisor-lane", "hard", 0, 8)
+  expect has_block(tab, ".supervisor-lane", "urgent", 18, 10)
+
+  // Ben's 35 minutes have the supervisor for 25, at 0.8 a minute, and not for 10, at 1.6.
+  expect outline_of(tab, "[data-seat='1']").contains("L35 64L")
+}
+
+test "a decision redraws the rest of the night" {
+  tab = open_tab("/")
+  tab.click("Talk for Chen")
+  tab.click("Talk for Dara")
+  expect has_block(tab, "[data-seat='2']", "talk", 0, 8)
+  expect has_block(tab, "[data-seat='2']", "owed", 8, 10)
+
+  // The caller at 22:10 waits until Amara is free at 22:16.
+  expect outline_of(tab, ".queue-lane").contains("L10 100L11 9")
+  expect outline_of(tab, ".queue-lane").contains("L16 100L")
+
+  tab.click("Wake Farah")
+  expect tab.texts(css(".lane .name")).has("Farah")
+  expect has_block(tab, "[data-seat='5']", "away", 0, 20)
+}
+
+test "a click on the lanes goes to the minute that's drawn there" {
+  tab = open_tab("/")
+  tab.resize(1440, 1000)
+  tab.click("Time of night")
+  expect time_on(tab) is "02:01" | "02:02"
+}
