@@ -85,3 +85,12 @@ html, body, .app { background: var(--night) }
 
 /* A figure that's over its aim. */
 .missed { color: var(--severe) }
+
+.segmented button[aria-pressed="true"] { color: var(--lamp) }
+
+/* A wide panel with a narrow one beside it. */
+.pair { display: grid; grid-template-columns: minmax(0, 1fr) 23rem; gap: 1rem }
+
+@media (width < 60rem) {
+  .pair { grid-template-columns: minmax(0, 1fr) }
+}

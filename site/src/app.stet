@@ -1,5 +1,7 @@
 // Looking After Night Listeners: a helpline's overnight shift, to run, rewind and run better.
 import site
+import ./views/aims { Aims }
+import ./views/policy_panel { PolicyPanel }
 import ./views/room { Room }
 import ./views/team { Team }
 import ./views/timeline { Timeline }
@@ -11,11 +13,12 @@ view Page() {
   <div class="dark app">
     <header class="bar">
       <h1>"Looking After Night Listeners"</h1>
+      <Aims/>
       <Transport/>
     </header>
     <main>
       <section class="stage" aria-label="The room"><Room/><Team/></section>
-      <Timeline/>
+      <div class="pair"><Timeline/><PolicyPanel/></div>
     </main>
   </div>
 }

@@ -3,6 +3,7 @@
 import ./rules/demand { Demand }
 import ./rules/night { Night }
 import ./rules/plan { Plan }
+import ./rules/policy { Policy, Setting }
 import ./rules/report { Report }
 import ./rules/shift { Order }
 
@@ -13,7 +14,7 @@ pub table Speed | label: Str | pace: Int {
   fast          | "Fast"     | 20
 }
 
-var plan = Plan()
+pub var plan = Plan()
 var cursor: Size = 0
 pub var is_playing = false
 pub var speed = Speed.steady
@@ -52,3 +53,11 @@ pub fn go_to(wanted: Int) {
 }
 
 pub fn decide(order: Order) { @plan.decide(@minute, order) }
+
+// The clock stops, or one drag of a slider would leave a decision in every minute that it took.
+pub fn change_policy(setting: Setting) {
+  @is_playing = false
+  decide(:change(setting))
+}
+
+pub fn use_all_night(policy: Policy) { @plan = @plan.with_policy(policy) }

@@ -3,6 +3,7 @@ import ./rules/activity { activity_of }
 import ./rules/console { Need }
 import ./rules/listener { Listener }
 import ./rules/night { Frame, names }
+import ./rules/policy { Focus, Rota }
 
 const opening_hour = 22
 
@@ -57,4 +58,15 @@ pub fn queue_status(frame: Frame) -> Text {
   } else {
     "{frame.waiting().with_noun("caller", "callers")} waiting"
   }
+}
+
+pub table rota_label(rota: Rota) -> Str {
+  :most_rested => "Least strained"
+  :in_turn     => "In turn"
+  :first_desk  => "First desk"
+}
+
+pub table focus_label(focus: Focus) -> Str {
+  :talks      => "Recovery talks"
+  :live_calls => "Hard calls"
 }

@@ -48,3 +48,7 @@ pub fn Plan.with_policy(self, policy: Policy) -> Plan {
   plan.decisions.append(@decisions.filter(decision => decision.order is not :change(_)))
   plan
 }
+
+pub fn Plan.changes_policy_midway(self) -> Bool {
+  @decisions.any(decision => decision.minute > 0 and decision.order is :change(_))
+}
