@@ -32,11 +32,12 @@ pub fn need_of(listener: Listener) -> Need? {
   if talk.elapsed > 0 { :begun_talk } else { :talk }
 }
 
-// Among equal needs, the largest weight is served first. Calls are weighed by their age, so that
-// the supervisor doesn't flit between two of them.
-fn weight(listener: Listener) -> Int {
-  if listener.urgent_for() is some(minutes) { return minutes }
-  if listener.live is some(live) { live.elapsed } else { listener.strain }
+// Among equal needs, the largest weight is served first. A call is weighed by its difficulty and
+// then its age. Strain would have the supervisor flit between two calls, since she slows it.
+fn weight(listener: Listener) -> (Int, Int) {
+  if listener.urgent_for() is some(minutes) { return (minutes, 0) }
+  live = listener.live else return (listener.strain, 0)
+  (live.call.difficulty.load, live.elapsed)
 }
 
 fn comes_before(one: Listener, other: Listener, focus: Focus) -> Bool {

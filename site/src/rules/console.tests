@@ -36,9 +36,10 @@ test "the oldest urgent request comes before everything" (focus: Focus) {
   expect choose_post(listeners, focus) == some(Post { seat: 2, need: :urgent })
 }
 
-test "the most strained listener talks first, and the oldest hard call is joined first" {
+test "the most strained listener talks first, and the hardest, oldest call is joined first" {
   expect choose_post([owed(500), owed(700), owed(600)], :talks)?.seat == some(1)
-  expect choose_post([on_call(:severe, elapsed: 3), on_call(:hard)], :talks)?.seat == some(1)
+  expect choose_post([on_call(:hard), on_call(:severe, elapsed: 3)], :talks)?.seat == some(1)
+  expect choose_post([on_call(:hard, elapsed: 3), on_call(:hard)], :talks)?.seat == some(1)
 }
 
 test "a talk that's owed waits for the listener's call to end" {

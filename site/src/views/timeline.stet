@@ -1,9 +1,8 @@
 // The whole night at a glance, with a lane for the queue, each listener and the supervisor. In a
 // lane's drawing, x is the minute.
 import ../rules/activity { activity_of }
-import ../rules/console { Need }
 import ../rules/listener { points }
-import ../rules/night { names, supervisor }
+import ../rules/night { Frame, names, supervisor }
 import ../rules/report { ListenerReport, strain_aim, wait_aim }
 import ../rules/runs { runs_of }
 import ../rules/stretch { stretch_minutes }
@@ -144,9 +143,7 @@ view ListenerLane(report: ListenerReport) {
 }
 
 view SupervisorLane() {
-  live visits = runs_of(
-    session.night.frames.map(frame => frame.post.map(post => (post.seat, tone_of(post.need))))
-  )
+  live visits = runs_of(session.night.frames.map(frame => visit_in(frame)))
 
   <Lane name={supervisor} class="supervisor-lane">
     <Strip>
@@ -158,10 +155,10 @@ view SupervisorLane() {
   </Lane>
 }
 
-table tone_of(need: Need) -> Literal {
-  :urgent              => "urgent"
-  :begun_talk or :talk => "talk"
-  :hard_call           => "hard"
+// The seat of whoever the supervisor is with, and the tone of what they're doing.
+fn visit_in(frame: Frame) -> (Int, Literal)? {
+  post = try frame.post
+  (post.seat, if post.need == :urgent { "urgent" } else { activity_of(frame, post.seat).tone() })
 }
 
 // An unseen slider lies over the lanes, so the pointer, a finger and the arrow keys all work.

@@ -27,7 +27,7 @@ test "each lane has its own calls, requests and strain" {
   expect has_block(tab, "[data-seat='1']", "urgent", 8, 10)
   expect has_block(tab, "[data-seat='1']", "resting", 35, 5)
   expect has_block(tab, "[data-seat='3']", "heavy", 17, 17)
-  expect has_block(tab, ".supervisor-lane", "hard", 0, 8)
+  expect has_block(tab, ".supervisor-lane", "severe", 0, 8)
   expect has_block(tab, ".supervisor-lane", "urgent", 18, 10)
 
   // Ben's 35 minutes have the supervisor for 25, at 0.8 a minute, and not for 10, at 1.6.
