@@ -1,7 +1,9 @@
 // Looking After Night Listeners: a helpline's overnight shift, to run, rewind and run better.
 import site
+import widgets/tooltips { Tooltips }
 import ./views/aims { Aims }
 import ./views/policy_panel { PolicyPanel }
+import ./views/report_panel { ReportPanel }
 import ./views/room { Room }
 import ./views/team { Team }
 import ./views/timeline { Timeline }
@@ -17,8 +19,10 @@ view Page() {
       <Transport/>
     </header>
     <main>
-      <section class="stage" aria-label="The room"><Room/><Team/></section>
+      <section id="room" class="stage" aria-label="The room"><Room/><Team/></section>
       <div class="pair"><Timeline/><PolicyPanel/></div>
+      <ReportPanel/>
     </main>
+    <Tooltips/>
   </div>
 }

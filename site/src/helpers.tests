@@ -19,3 +19,6 @@ pub fn status_of(tab: BrowserTab, seat: Int) -> Text {
 }
 
 pub fn go_to(tab: BrowserTab, minute: Int) { tab.type("Time of night", "{minute}") }
+
+// The longest wait and the heaviest hour, from the top of the page.
+pub fn aims_on(tab: BrowserTab) -> List<Text> { tab.texts(css(".aims b")) }

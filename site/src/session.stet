@@ -52,6 +52,12 @@ pub fn go_to(wanted: Int) {
   @cursor = wanted.clamp(0, @night.last_minute())
 }
 
+// For a link from further down the page, where the room is out of sight.
+pub fn revisit(wanted: Int) {
+  go_to(wanted)
+  Window.scroll_into_view("room")
+}
+
 pub fn decide(order: Order) { @plan.decide(@minute, order) }
 
 // The clock stops, or one drag of a slider would leave a decision in every minute that it took.

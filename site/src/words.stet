@@ -4,6 +4,7 @@ import ./rules/console { Need }
 import ./rules/listener { Listener }
 import ./rules/night { Frame, names }
 import ./rules/policy { Focus, Rota }
+import ./rules/report { Report, wait_aim }
 
 const opening_hour = 22
 
@@ -69,4 +70,20 @@ pub table rota_label(rota: Rota) -> Str {
 pub table focus_label(focus: Focus) -> Str {
   :talks      => "Recovery talks"
   :live_calls => "Hard calls"
+}
+
+pub fn verdict(report: Report) -> Text {
+  outcome = report.outcome()
+  worst = "{names[report.most_strained().seat]}'s heaviest hour averages {outcome.heaviest_hour}"
+  late = "{report.late_callers().with_noun("caller waits", "callers wait")} over {wait_aim} minutes"
+  judgment = match (outcome.is_prompt(), outcome.is_sustainable()) {
+    (true, true) =>
+      "This is a shift that listeners can sustain, and nobody waits over {wait_aim} minutes."
+    (true, false) => "Callers are answered in time, but listeners pay for it: {worst}."
+    (false, true) => "Listeners can sustain this shift, but callers pay for it: {late}."
+    (false, false) => "This night is hard on everyone: {late}, and {worst}."
+  }
+
+  if report.overtime == 0 { return judgment }
+  "{judgment} The last call or talk ends {report.overtime.with_noun("minute", "minutes")} after closing."
 }

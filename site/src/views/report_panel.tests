@@ -1,0 +1,78 @@
+// The figures for whole nights were worked out apart from this program, by a throwaway script that
+// followed the rules in README.md.
+import test_tabs { BrowserTab, css, open_tab }
+import ../helpers { aims_on, go_to, time_on }
+
+with test_tabs
+
+fn row_of(tab: BrowserTab, row: Int) -> Text {
+  tab.texts(css(".listeners tbody td"))[row * 8..row * 8 + 8].join(" | ")
+}
+
+fn verdict_on(tab: BrowserTab) -> Text { tab.texts(css(".verdict")).join("") }
+
+test "the report has the callers' waits beside each listener's heaviest hour" {
+  tab = open_tab("/")
+  expect aims_on(tab) == ["16 min", "76 strain"] and tab.count(css(".aims .met")) == 0
+  expect tab.texts(css(".figures dd")) == ["46", "1.0 min", "16 min", "1"]
+  expect List.filled_by(4, row => row_of(tab, row)) == [
+    "Amara | 03:53–04:53 | 70 | 86 | 12 | 4 | 2 | 7 min",
+    "Ben | 03:59–04:59 | 71 | 86 | 10 | 4 | 2 | 16 min",
+    "Chen | 02:04–03:04 | 76 | 98 | 13 | 3 | 2 | 9 min",
+    "Dara | 04:24–05:24 | 66 | 78 | 11 | 2 | 1 | 8 min",
+  ]
+
+  expect verdict_on(tab)
+    == "This night is hard on everyone: 1 caller waits over 10 minutes, and Chen's heaviest hour "
+      + "averages 76. The last call or talk ends 3 minutes after closing."
+}
+
+test "the drawings agree with the figures" {
+  tab = open_tab("/")
+  expect tab.count(css(".wait")) == 46
+  expect tab.attribute(css(".wait.late"), "data-tip") == some("Rang at 04:01, and waited 16 min")
+  expect (tab.attribute(css(".wait.late"), "style") else "").contains("height: 80%")
+  expect tab.texts(css(".lane .figure")) == ["16 min", "70", "71", "76", "66", ""]
+  expect tab.attribute(css("[data-seat='2'] .stretch"), "x") == some("244")
+}
+
+test "one backup mends the waits, and a second with a kinder policy meets both aims" {
+  tab = open_tab("/")
+  tab.click("Wake Eli")
+  expect aims_on(tab) == ["6 min", "71 strain"]
+  expect tab.texts(css(".aims .met dt")) == ["Longest wait tonight"]
+  expect row_of(tab, 4) == "Eli | 04:12–05:12 | 71 | 80 | 8 | 3 | 1 | 6 min"
+  expect verdict_on(tab)
+    .starts_with("Callers are answered in time, but listeners pay for it: Eli's")
+
+  tab.click("Wake Farah")
+  tab.click("Least strained")
+  tab.type("A talk is owed from", "40")
+  expect aims_on(tab) == ["2 min", "39 strain"] and tab.count(css(".aims .met")) == 2
+  expect verdict_on(tab).starts_with("This is a shift that listeners can sustain")
+}
+
+test "too much rest is paid for by the callers" {
+  tab = open_tab("/")
+  tab.type("Quiet time after a hard call", "30")
+  tab.type("A talk is owed from", "20")
+  tab.type("A talk lasts", "30")
+  tab.click("Least strained")
+  expect tab.texts(css(".figures dd")) == ["46", "9.2 min", "50 min", "12"]
+  expect verdict_on(tab)
+    == "Listeners can sustain this shift, but callers pay for it: 12 callers wait over 10 minutes. "
+      + "The last call or talk ends 58 minutes after closing."
+}
+
+test "a backup who's woken too late has no calls" {
+  tab = open_tab("/")
+  go_to(tab, 470)
+  tab.click("Wake Farah")
+  expect row_of(tab, 4).ends_with("0 | 0 | 0 | 0 | 0 | No calls")
+}
+
+test "a heaviest hour leads to its minute" {
+  tab = open_tab("/")
+  tab.click("02:04–03:04, go to Chen's heaviest hour")
+  expect time_on(tab) == "02:04"
+}
