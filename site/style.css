@@ -67,7 +67,7 @@ html, body, .app { background: var(--night) }
 
 .app > main { display: grid; grid-template-columns: minmax(0, 1fr); gap: 1rem; padding-bottom: 2rem }
 
-.stage { scroll-margin-top: 10rem; overflow: hidden; border: 1px solid var(--line); border-radius: 14px }
+.stage { position: relative; scroll-margin-top: 10rem; overflow: hidden; border: 1px solid var(--line); border-radius: 14px }
 
 .panel {
   display: flex;

@@ -2,6 +2,7 @@
 import site
 import widgets/tooltips { Tooltips }
 import ./views/aims { Aims }
+import ./views/log { Caption, Log }
 import ./views/policy_panel { PolicyPanel }
 import ./views/report_panel { ReportPanel }
 import ./views/room { Room }
@@ -19,9 +20,10 @@ view Page() {
       <Transport/>
     </header>
     <main>
-      <section id="room" class="stage" aria-label="The room"><Room/><Team/></section>
+      <section id="room" class="stage" aria-label="The room"><Room/><Caption/><Team/></section>
       <div class="pair"><Timeline/><PolicyPanel/></div>
       <ReportPanel/>
+      <section class="panel" aria-label="Log"><Log/></section>
     </main>
     <Tooltips/>
   </div>

@@ -1,6 +1,7 @@
 // The page's state: which night it is, what has been decided, and the minute that's on show. The
 // whole night is worked out from the first two, and playing it only moves the third.
 import ./rules/demand { Demand }
+import ./rules/events { events_in }
 import ./rules/night { Night }
 import ./rules/plan { Plan }
 import ./rules/policy { Policy, Setting }
@@ -22,6 +23,7 @@ pub var speed = Speed.steady
 live callers = Demand.busy.callers(Demand.busy.usual_seed)
 pub live night = Night(@callers, @plan)
 pub live report = Report(@night)
+pub live events = events_in(@night)
 
 // A change of plan can make the night shorter than the cursor.
 pub live minute = min(@cursor, @night.last_minute())
@@ -50,6 +52,11 @@ pub fn set_speed(chosen: Speed) { @speed = chosen }
 pub fn go_to(wanted: Int) {
   @is_playing = false
   @cursor = wanted.clamp(0, @night.last_minute())
+}
+
+pub fn skip_ahead() {
+  next = @events.first_where(event => event.minute > @minute and event.is_notable())
+  go_to(next?.minute else @night.last_minute())
 }
 
 // For a link from further down the page, where the room is out of sight.

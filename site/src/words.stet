@@ -1,8 +1,9 @@
 // Puts the night into words.
 import ./rules/activity { activity_of }
 import ./rules/console { Need }
+import ./rules/events { Event }
 import ./rules/listener { Listener }
-import ./rules/night { Frame, names }
+import ./rules/night { Frame, names, supervisor }
 import ./rules/policy { Focus, Rota }
 import ./rules/report { Report, wait_aim }
 
@@ -86,4 +87,19 @@ pub fn verdict(report: Report) -> Text {
 
   if report.overtime == 0 { return judgment }
   "{judgment} The last call or talk ends {report.overtime.with_noun("minute", "minutes")} after closing."
+}
+
+pub fn tell(event: Event) -> Text {
+  name = names[event.seat]
+  match event.what {
+    :arrives => "{name} arrives."
+    :answers(difficulty, 0) => "{name} answers a {difficulty.name} call."
+    :answers(difficulty, wait) => "{name} answers a {difficulty.name} call that waited {wait} min."
+    :asks_for_help => "{name} asks for urgent help."
+    :is_owed_talk(strain) => "{name} is owed a talk, at strain {strain}."
+    :starts_talk => "{supervisor} sits down with {name}."
+    :is_interrupted(left) => "{name}'s talk is interrupted, with {left} min still owed."
+    :resumes_talk(left) => "{supervisor} returns to {name} for the last {left} min."
+    :finishes_talk(strain) => "{name}'s talk is finished, at strain {strain}."
+  }
 }

@@ -18,10 +18,20 @@ pub view Transport() {
     <button
       class="ghost icon"
       aria-label="Back to 22:00"
+      data-tip="Back to 22:00"
       disabled={session.minute == 0}
       on.click={session.go_to(0)}
     >
       <Icon name={icons.skip_back}/>
+    </button>
+    <button
+      class="ghost icon"
+      aria-label="Skip to what happens next"
+      data-tip="Skip to what happens next"
+      disabled={session.is_over}
+      on.click={session.skip_ahead()}
+    >
+      <Icon name={icons.step_forward}/>
     </button>
     <div class="segmented wide-only" role="group" aria-label="Speed">
       for speed in Speed.all {
