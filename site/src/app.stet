@@ -2,7 +2,9 @@
 import site
 import widgets/tooltips { Tooltips }
 import ./views/aims { Aims }
-import ./views/log { Caption, Log }
+import ./views/journal { Journal }
+import ./views/log { Caption }
+import ./views/night_picker { NightPicker }
 import ./views/policy_panel { PolicyPanel }
 import ./views/report_panel { ReportPanel }
 import ./views/room { Room }
@@ -16,6 +18,7 @@ view Page() {
   <div class="dark app">
     <header class="bar">
       <h1>"Looking After Night Listeners"</h1>
+      <NightPicker/>
       <Aims/>
       <Transport/>
     </header>
@@ -23,7 +26,7 @@ view Page() {
       <section id="room" class="stage" aria-label="The room"><Room/><Caption/><Team/></section>
       <div class="pair"><Timeline/><PolicyPanel/></div>
       <ReportPanel/>
-      <section class="panel" aria-label="Log"><Log/></section>
+      <Journal/>
     </main>
     <Tooltips/>
   </div>

@@ -22,3 +22,9 @@ pub fn go_to(tab: BrowserTab, minute: Int) { tab.type("Time of night", "{minute}
 
 // The longest wait and the heaviest hour, from the top of the page.
 pub fn aims_on(tab: BrowserTab) -> List<Text> { tab.texts(css(".aims b")) }
+
+pub fn decisions_on(tab: BrowserTab) -> List<Text> {
+  times = tab.texts(css(".decisions .link"))
+  texts = tab.texts(css(".decisions li > span"))
+  List.filled_by(times.size, index => "{times[index]} {texts[index]}")
+}

@@ -1,11 +1,13 @@
 // The page's state: which night it is, what has been decided, and the minute that's on show. The
 // whole night is worked out from the first two, and playing it only moves the third.
+import extra/undo
 import ./rules/demand { Demand }
 import ./rules/events { events_in }
 import ./rules/night { Night }
-import ./rules/plan { Plan }
+import ./rules/plan { Decision, Plan }
 import ./rules/policy { Policy, Setting }
 import ./rules/report { Report }
+import ./rules/scenario { Scenario }
 import ./rules/shift { Order }
 
 // `pace` is how many of the night's minutes pass in a second.
@@ -15,13 +17,18 @@ pub table Speed | label: Str | pace: Int {
   fast          | "Fast"     | 20
 }
 
-pub var plan = Plan()
+pub var scenario = Scenario {}
+pub var history = undo.History<Scenario>.new()
+
+// The latest step, if it was a change of policy, which one drag of a slider keeps revising.
+var latest_change: Decision? = none
+
 var cursor: Size = 0
 pub var is_playing = false
 pub var speed = Speed.steady
 
-live callers = Demand.busy.callers(Demand.busy.usual_seed)
-pub live night = Night(@callers, @plan)
+pub live plan = @scenario.plan
+pub live night = Night(@scenario.callers(), @plan)
 pub live report = Report(@night)
 pub live events = events_in(@night)
 
@@ -65,12 +72,63 @@ pub fn revisit(wanted: Int) {
   Window.scroll_into_view("room")
 }
 
-pub fn decide(order: Order) { @plan.decide(@minute, order) }
+// Every change to the scenario goes through here, so that each can be undone.
+fn revise(take next: Scenario, joins_last_step: Bool = false) {
+  if next == @scenario { return }
+  if not joins_last_step { @history.record(@scenario) }
+  @scenario = next
+  @latest_change = none
+}
+
+fn with_decision(order: Order) -> Scenario {
+  var next = copy @scenario
+  next.plan.decide(@minute, order)
+  next
+}
+
+pub fn decide(order: Order) { revise(with_decision(order)) }
 
 // The clock stops, or one drag of a slider would leave a decision in every minute that it took.
 pub fn change_policy(setting: Setting) {
   @is_playing = false
-  decide(:change(setting))
+  next = with_decision(:change(setting))
+  if next == @scenario { return }
+
+  revise(next, joins_last_step: @latest_change?.is_replaced_by(@minute, setting) else false)
+  @latest_change = Decision { minute: @minute, order: :change(setting) }
 }
 
-pub fn use_all_night(policy: Policy) { @plan = @plan.with_policy(policy) }
+pub fn use_all_night(policy: Policy) {
+  revise(Scenario { ..@scenario, plan: @plan.with_policy(policy) })
+}
+
+pub fn take_back(index: Size) {
+  var next = copy @scenario
+  next.plan.remove(index)
+  revise(next)
+}
+
+pub fn start_over() {
+  revise(Scenario { ..@scenario, plan: Plan() })
+  go_to(0)
+}
+
+pub fn choose_night(demand: Demand) {
+  revise(@scenario.with_calls(demand, demand.usual_seed))
+  go_to(0)
+}
+
+pub fn shuffle_calls() {
+  revise(@scenario.with_calls(@scenario.demand, 1 + Random.below(999_999)))
+  go_to(0)
+}
+
+pub fn undo_step() {
+  @history.undo(edit @scenario)
+  @latest_change = none
+}
+
+pub fn redo_step() {
+  @history.redo(edit @scenario)
+  @latest_change = none
+}

@@ -6,6 +6,7 @@ import ./rules/listener { Listener }
 import ./rules/night { Frame, names, supervisor }
 import ./rules/policy { Focus, Rota }
 import ./rules/report { Report, wait_aim }
+import ./rules/shift { Order }
 
 const opening_hour = 22
 
@@ -101,5 +102,18 @@ pub fn tell(event: Event) -> Text {
     :is_interrupted(left) => "{name}'s talk is interrupted, with {left} min still owed."
     :resumes_talk(left) => "{supervisor} returns to {name} for the last {left} min."
     :finishes_talk(strain) => "{name}'s talk is finished, at strain {strain}."
+  }
+}
+
+pub fn describe(order: Order) -> Text {
+  match order {
+    :change(:rest(minutes)) => "Quiet time of {minutes} min"
+    :change(:talk_level(points)) => "Talks from strain {points}"
+    :change(:talk_length(minutes)) => "Talks of {minutes} min"
+    :change(:rota(rota)) => "Who answers: {rota_label(rota).lower_ascii()}"
+    :change(:focus(focus)) => "{supervisor} favors {focus_label(focus).lower_ascii()}"
+    :wake(seat) => "Wake {names[seat]}"
+    :offer_talk(seat) => "A talk for {names[seat]}"
+    :ask_for_help(seat) => "Urgent help for {names[seat]}"
   }
 }

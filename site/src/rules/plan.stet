@@ -5,6 +5,10 @@ import ./shift { Order }
 
 pub data Decision { minute: Size, order: Order }
 
+pub fn Decision.is_replaced_by(self, minute: Int, setting: Setting) -> Bool {
+  @minute == minute and @order is :change(old_setting) and old_setting.is_same_part(setting)
+}
+
 // The decisions are in order of time, and those of one minute in the order that they were made.
 pub type Plan { pub readonly decisions: List<Decision> = [] }
 
@@ -14,18 +18,12 @@ pub fn Plan.new() -> Plan { Plan {} }
 // it puts the setting back as it was.
 pub fn Plan.decide(edit self, minute: Size, order: Order) {
   if order is :change(setting) {
-    @decisions.retain(
-      other => other.minute != minute or not changes_same_part(other.order, setting)
-    )
+    @decisions.retain(other => not other.is_replaced_by(minute, setting))
     if @policy_at(minute).settings().has(setting) { return }
   }
 
   place = @decisions.count(other => other.minute <= minute)
   @decisions.insert(place, Decision { minute, order })
-}
-
-fn changes_same_part(order: Order, setting: Setting) -> Bool {
-  order is :change(other) and other.is_same_part(setting)
 }
 
 pub fn Plan.remove(edit self, index: Size) {
@@ -51,4 +49,9 @@ pub fn Plan.with_policy(self, policy: Policy) -> Plan {
 
 pub fn Plan.changes_policy_midway(self) -> Bool {
   @decisions.any(decision => decision.minute > 0 and decision.order is :change(_))
+}
+
+// Talks and urgent requests were answers to particular calls, so they're left behind.
+pub fn Plan.for_other_calls(self) -> Plan {
+  Plan { decisions: @decisions.filter(decision => decision.order is :change(_) | :wake(_)) }
 }

@@ -6,6 +6,7 @@ with test_tabs
 test "the log tells the night so far, newest first" {
   tab = open_tab("/")
   go_to(tab, 10)
+  tab.click("Log so far")
   expect tab.texts(css(".log time")) == ["22:10", "22:08", "22:00", "22:00"]
   expect tab.texts(css(".log span")) == [
     "Chen answers a severe call.",

@@ -1,0 +1,17 @@
+// All that it takes to run a night again.
+import ./calls { Caller }
+import ./demand { Demand, Seed }
+import ./plan { Plan }
+
+pub data Scenario {
+  demand: Demand = :busy,
+  seed: Seed = Demand.busy.usual_seed,
+  plan: Plan = Plan(),
+}
+
+pub fn Scenario.callers(self) -> List<Caller> { @demand.callers(@seed) }
+
+// The policy and the backups carry over, so that they can be tried on other calls.
+pub fn Scenario.with_calls(self, demand: Demand, seed: Seed) -> Scenario {
+  Scenario { demand, seed, plan: @plan.for_other_calls() }
+}

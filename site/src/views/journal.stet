@@ -1,0 +1,91 @@
+// The coordinator's decisions, any of which can be taken back, and the night's log.
+import icons { Icon }
+import widgets/tabs
+import ../rules/plan { Decision }
+import ../session
+import ../words
+import ./log { Log }
+
+table Part  | label: Str {
+  decisions | "Your decisions"
+  log       | "Log so far"
+}
+
+pub view Journal() {
+  var shown = Part.decisions
+
+  <section class="panel journal" aria-label="Decisions and log">
+    <tabs.Tabs
+      id="journal"
+      aria-label="Journal"
+      items={Part.all}
+      selected={@shown}
+      on.select={@shown = value}
+    >
+      view label(part) { {part.label} }
+    </tabs.Tabs>
+    <tabs.Panel id="journal" class="page">
+      match @shown {
+        :decisions => <Decisions/>
+        :log => <Log/>
+      }
+    </tabs.Panel>
+    <footer>
+      <button
+        class="small"
+        disabled={not session.history.can_undo()}
+        on.click={session.undo_step()}
+      >
+        <Icon name={icons.undo_2}/>"Undo"
+      </button>
+      <button
+        class="small"
+        disabled={not session.history.can_redo()}
+        on.click={session.redo_step()}
+      >
+        <Icon name={icons.redo_2}/>"Redo"
+      </button>
+      <button
+        class="small"
+        disabled={session.plan.decisions.is_empty()}
+        on.click={session.start_over()}
+      >
+        "Start over"
+      </button>
+    </footer>
+  </section>
+}
+
+view Decisions() {
+  if session.plan.decisions.is_empty() {
+    <p class="none">
+      "None yet. Change the policy, wake a backup or offer a talk, and it will be listed here."
+    </p>
+  }
+  <ol class="decisions" tabindex="-1">
+    for index, decision in session.plan.decisions key index {
+      <DecisionRow
+        decision={decision}
+        took_effect={session.night.took_effect[index]}
+        on.remove={session.take_back(index)}
+      />
+    }
+  </ol>
+}
+
+view DecisionRow(decision: Decision, took_effect: Bool, on.remove) {
+  live time = words.clock(decision.minute)
+  live text = words.describe(decision.order)
+
+  <li>
+    <button class="link" aria-label="Go to {@time}" on.click={session.revisit(decision.minute)}>
+      {@time}
+    </button>
+    <span>
+      {@text} if not took_effect { <small>" (no longer applies)"</small> }
+    </span>
+    <button class="ghost icon small" aria-label="Take back {@time}, {@text}" on.click={on.remove()}>
+      <Icon name={icons.x}/>
+    </button>
+  </li>
+}

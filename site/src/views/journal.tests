@@ -1,0 +1,74 @@
+import test_tabs { css, open_tab }
+import ../helpers { aims_on, decisions_on, go_to, time_on }
+
+with test_tabs
+
+test "decisions are listed by time, and each can be taken back" {
+  tab = open_tab("/")
+  expect tab.is_disabled("Undo") and tab.is_disabled("Start over")
+  go_to(tab, 90)
+  tab.click("Hard calls")
+  go_to(tab, 0)
+  tab.click("Wake Eli")
+  expect decisions_on(tab) == ["22:00 Wake Eli", "23:30 Morag favors hard calls"]
+
+  tab.click("Take back 23:30, Morag favors hard calls")
+  expect decisions_on(tab) == ["22:00 Wake Eli"] and aims_on(tab) == ["6 min", "71 strain"]
+  tab.click("Start over")
+  expect decisions_on(tab).is_empty() and aims_on(tab) == ["16 min", "76 strain"]
+  tab.click("Undo")
+  expect decisions_on(tab) == ["22:00 Wake Eli"]
+}
+
+test "a decision that an earlier one has overtaken says so" {
+  tab = open_tab("/")
+  go_to(tab, 60)
+  tab.click("Wake Eli")
+  go_to(tab, 30)
+  tab.click("Wake Eli")
+  expect decisions_on(tab) == ["22:30 Wake Eli", "23:00 Wake Eli (no longer applies)"]
+  tab.click("Go to 23:00")
+  expect time_on(tab) == "23:00"
+}
+
+test "one drag of a slider is one step to undo, and pressing what's chosen is none" {
+  tab = open_tab("/")
+  tab.click("In turn")
+  expect tab.is_disabled("Undo")
+  tab.type("A talk lasts", "20")
+  for minutes in 6..=9 { tab.type("Quiet time after a hard call", "{minutes}") }
+  expect decisions_on(tab) == ["22:00 Talks of 20 min", "22:00 Quiet time of 9 min"]
+  tab.click("Undo")
+  expect decisions_on(tab) == ["22:00 Talks of 20 min"]
+  tab.click("Redo")
+  expect tab.value("Quiet time after a hard call") == "9" and tab.is_disabled("Redo")
+}
+
+test "undoing what made the night longer brings the clock back inside it" {
+  tab = open_tab("/")
+  go_to(tab, 482)
+  tab.click("Talk for Amara")
+  go_to(tab, 497)
+  expect time_on(tab) == "06:17"
+  tab.click("Undo")
+  expect time_on(tab) == "06:03"
+}
+
+test "another night keeps the policy and the backups, but not the talks" {
+  tab = open_tab("/")
+  go_to(tab, 30)
+  tab.click("Least strained")
+  tab.click("Wake Eli")
+  tab.click("Talk for Ben")
+  tab.type("Night", "A quiet Tuesday")
+  expect time_on(tab) == "22:00" and tab.count(css(".wait")) == 26
+  expect decisions_on(tab) == ["22:30 Who answers: least strained", "22:30 Wake Eli"]
+
+  before = tab.attribute(css("[data-seat='0'] .level"), "d")
+  tab.click("Different calls")
+  expect tab.attribute(css("[data-seat='0'] .level"), "d") != before
+    and tab.value("Night") == "quiet"
+  tab.click("Undo")
+  tab.click("Undo")
+  expect tab.value("Night") == "busy" and decisions_on(tab).size == 3
+}

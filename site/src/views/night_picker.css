@@ -1,0 +1,2 @@
+.night-picker { display: flex; align-items: center; gap: 0.25rem }
+select { width: auto }
