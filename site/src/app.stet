@@ -2,6 +2,7 @@
 import site
 import widgets/tooltips { Tooltips }
 import ./views/aims { Aims }
+import ./views/compare { Compare }
 import ./views/journal { Journal }
 import ./views/log { Caption }
 import ./views/night_picker { NightPicker }
@@ -26,7 +27,7 @@ view Page() {
       <section id="room" class="stage" aria-label="The room"><Room/><Caption/><Team/></section>
       <div class="pair"><Timeline/><PolicyPanel/></div>
       <ReportPanel/>
-      <Journal/>
+      <div class="pair"><Compare/><Journal/></div>
     </main>
     <Tooltips/>
   </div>

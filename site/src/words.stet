@@ -4,7 +4,7 @@ import ./rules/console { Need }
 import ./rules/events { Event }
 import ./rules/listener { Listener }
 import ./rules/night { Frame, names, supervisor }
-import ./rules/policy { Focus, Rota }
+import ./rules/policy { Focus, Policy, Rota }
 import ./rules/report { Report, wait_aim }
 import ./rules/shift { Order }
 
@@ -116,4 +116,9 @@ pub fn describe(order: Order) -> Text {
     :offer_talk(seat) => "A talk for {names[seat]}"
     :ask_for_help(seat) => "Urgent help for {names[seat]}"
   }
+}
+
+pub fn describe_policy(policy: Policy) -> Text {
+  rest = if policy.rest == 0 { "no quiet time" } else { "{policy.rest} min quiet" }
+  "{rota_label(policy.rota)}, {rest}, talks from {policy.talk_level}, {focus_label(policy.focus).lower_ascii()} first"
 }

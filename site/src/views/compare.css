@@ -1,0 +1,25 @@
+.comparison { display: grid; grid-template-columns: minmax(0, 1fr) minmax(0, 1.15fr); gap: 1rem 1.5rem; align-items: start }
+.trade-offs { max-height: 19rem }
+.trade-offs button { min-width: 3.75rem }
+
+.chart { display: grid; grid-template: 17.5rem auto / auto minmax(0, 1fr); font-size: 0.75rem; color: var(--muted-foreground) }
+.y-title { writing-mode: vertical-rl; rotate: 180deg; text-align: center }
+.x-title { grid-column: 2; text-align: center }
+.plot { position: relative; margin: 0.5rem 0.75rem 1.4rem 2.2rem; border: solid var(--accent); border-width: 0 0 1px 1px; background: rgb(13 17 34 / 0.55) }
+.plot > * { position: absolute }
+.y-tick { right: calc(100% + 0.55rem); translate: 0 50% }
+.x-tick { top: calc(100% + 0.2rem); translate: -50% }
+
+.goal { bottom: 0; display: flex; align-items: end; background: rgb(111 220 176 / 0.16) }
+.goal span { margin: 0.2rem 0.4rem; color: var(--talk); white-space: nowrap }
+
+.trial, .yours { border-radius: 50%; translate: -50% 50% }
+.trial { width: 9px; height: 9px; background: rgb(143 150 184 / 0.6); cursor: pointer }
+.trial.best { z-index: 1; width: 11px; height: 11px; background: var(--gentle) }
+.trial:hover { outline: 2px solid #fff }
+.yours { z-index: 2; width: 19px; height: 19px; border: 2px solid var(--lamp); pointer-events: none; transition: left 0.3s, bottom 0.3s }
+.yours span { position: absolute; bottom: 100%; left: 100%; padding-inline: 0.3rem; border-radius: 4px; font-weight: 600; color: var(--night); background: var(--lamp) }
+
+@media (width < 44rem) {
+  .comparison { grid-template-columns: minmax(0, 1fr) }
+}

@@ -1,0 +1,137 @@
+// The same night under many policies, as a chart and a list of the best trade-offs.
+import fields
+import extra/data_table
+import ../rules/night { names }
+import ../rules/policy { Policy }
+import ../rules/report { Outcome, strain_aim, wait_aim }
+import ../rules/scenario { Scenario }
+import ../rules/trials { Trial, best_of, policies, run_trial }
+import ../session
+import ../words
+
+var trials: List<Trial> = []
+
+// The scenario without its policy, so that moving a slider doesn't start the trials again.
+live basis = Scenario { ..session.scenario, plan: session.plan.with_policy(Policy {}) }
+live is_done = @trials.size == policies.size
+live best = if @is_done { best_of(@trials) } else { [] }
+
+// Each trial is a whole night, so the page gets a turn between them.
+task run_trials {
+  restart on @basis
+
+  @trials = []
+  for policy in policies {
+    await sleep(5ms)
+    @trials.push(run_trial(@basis, policy))
+  }
+}
+
+pub view Compare() {
+  <section class="panel" aria-labelledby="compare-title">
+    <header>
+      <h2 id="compare-title">"The same calls, under other policies"</h2>
+      <p class="finding">{finding()}</p>
+    </header>
+    <div class="comparison"><Chart/><BestTrials/></div>
+  </section>
+}
+
+fn finding() -> Text {
+  if not @is_done { return "Trying {policies.size} policies…" }
+  passed = @trials.count(trial => trial.meets_aims())
+  if passed > 0 {
+    return "Both aims are met by {passed} of these {policies.size}."
+  }
+
+  has_sleeper = session.report.listeners.size < names.size
+  "None of these {policies.size} meets both aims.{if has_sleeper { " Try waking a backup." } else { "" }}"
+}
+
+view Chart() {
+  live yours = session.report.outcome()
+  live longest =
+    max(@trials.map(trial => trial.outcome.longest_wait).max() else 0, @yours.longest_wait)
+  live widest = (max(@longest, 2 * wait_aim) + 1).ceil_div(10) * 10
+
+  <div class="chart" role="img" aria-label="Each policy's longest wait against its heaviest hour">
+    <span class="y-title">"Heaviest hour"</span>
+    <div class="plot">
+      <div class="goal" style.width="{wait_aim * 100 / @widest}%" style.height="{strain_aim}%">
+        <span>"Both aims"</span>
+      </div>
+      for strain in 0..=100 by 20 {
+        <span class="y-tick" style.bottom="{strain}%">{strain}</span>
+      }
+      for wait in [0, @widest / 2, @widest] {
+        <span class="x-tick" style.left="{wait * 100 / @widest}%">{wait}</span>
+      }
+      for index, trial in reverse @trials key index {
+        <Dot
+          outcome={trial.outcome}
+          widest={@widest}
+          class="trial"
+          class.best={@best.has(trial)}
+          data-tip="{words.describe_policy(trial.policy)}"
+          on.click={session.use_all_night(trial.policy)}
+        />
+      }
+      <Dot outcome={@yours} widest={@widest} class="yours"><span>"You"</span></Dot>
+    </div>
+    <span class="x-title">"Longest wait, in minutes"</span>
+  </div>
+}
+
+view Dot(outcome: Outcome, widest: Int, children: view(), ...div) {
+  <div
+    ...
+    style.left="{outcome.longest_wait * 100 / widest}%"
+    style.bottom="{outcome.heaviest_hour}%"
+  >
+    children()
+  </div>
+}
+
+data Row { place: Int, policy: Text, wait: Int, strain: Int }
+Row is fields.Fields
+
+view BestTrials() {
+  live columns = [
+    data_table.column("policy", "Best trade-offs", sortable: false, cell_class: "wrap"),
+    data_table.column("wait", "Wait", sortable: false),
+    data_table.column("strain", "Strain", sortable: false),
+    data_table.actions_column("Use", width: 92),
+  ]
+  live rows = List.filled_by(@best.size, place => Row {
+    place,
+    policy: words.describe_policy(@best[place].policy),
+    wait: @best[place].outcome.longest_wait,
+    strain: @best[place].outcome.heaviest_hour,
+  })
+
+  live table = data_table.table(if @is_done { @rows } else { none }, row => row.policy, @columns)
+
+  <data_table.Table table={@table} label="Best trade-offs" cards={false} class="trade-offs">
+    view cell(row, field) {
+      match field {
+        "policy" => "{row.policy}"
+        "wait" => <span class.missed={row.wait > wait_aim}>"{row.wait} min"</span>
+        "strain" => <span class.missed={row.strain > strain_aim}>{row.strain}</span>
+        else => if @best.get(row.place) is some(trial) { <UseButton policy={trial.policy}/> }
+      }
+    }
+  </data_table.Table>
+}
+
+view UseButton(policy: Policy) {
+  live is_used = session.plan.policy_at(0) == policy and not session.plan.changes_policy_midway()
+
+  <button
+    class="small"
+    aria-label="Use {words.describe_policy(policy)}"
+    disabled={@is_used}
+    on.click={session.use_all_night(policy)}
+  >
+    if @is_used { "In use" } else { "Use" }
+  </button>
+}

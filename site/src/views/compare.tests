@@ -1,0 +1,60 @@
+import test_tabs { BrowserTab, css, open_tab, wait }
+import ../helpers { aims_on, decisions_on, go_to }
+
+with test_tabs
+
+fn column_of(tab: BrowserTab, column: Int) -> List<Text> {
+  tab.texts(css(".trade-offs tbody td")).chunks(4).map(row => row[column])
+}
+
+test "the comparison says when no policy is enough, and runs again once a backup is woken" {
+  tab = open_tab("/")
+  expect tab.is_visible("Trying 64 policies…")
+  wait(1s)
+  expect tab.is_visible("None of these 64 meets both aims. Try waking a backup.")
+  expect tab.count(css(".trial")) == 64
+  expect column_of(tab, 1) == ["7 min", "15 min", "23 min", "33 min", "42 min", "52 min"]
+  expect column_of(tab, 2) == ["85", "54", "51", "43", "42", "41"]
+
+  tab.click("Wake Eli")
+  wait(1s)
+  expect tab.is_visible("Both aims are met by 9 of these 64.")
+  expect column_of(tab, 2) == ["45", "41", "39", "38"]
+}
+
+test "trials that are cut short by another decision leave nothing behind" {
+  tab = open_tab("/")
+  wait(100ms)
+  tab.click("Wake Eli")
+  wait(1s)
+  expect tab.count(css(".trial")) == 64 and tab.is_visible("Both aims are met by 9 of these 64.")
+}
+
+test "using a policy gives the night that was promised, and keeps the backup" {
+  tab = open_tab("/")
+  tab.click("Wake Eli")
+  go_to(tab, 200)
+  wait(1s)
+  tab.type("A talk lasts", "30")
+  choice = "Use Least strained, no quiet time, talks from 40, recovery talks first"
+  tab.click(choice)
+  expect aims_on(tab) == ["1 min", "45 strain"] and tab.is_disabled(choice)
+  expect decisions_on(tab) == [
+    "22:00 Quiet time of 0 min",
+    "22:00 Talks from strain 40",
+    "22:00 Who answers: least strained",
+    "22:00 Wake Eli",
+  ]
+}
+
+test "a dot is drawn at its wait and its strain" {
+  tab = open_tab("/")
+  wait(1s)
+
+  // The longest wait of any trial is 84 minutes, so the axis runs to 90.
+  expect tab.texts(css(".x-tick")) == ["0", "45", "90"]
+  expect tab.attribute(css(".yours"), "style") == some("bottom: 76%; left: 17%;")
+  expect tab.attribute(css(".goal"), "style") == some("height: 60%; width: 11%;")
+  expect tab.attribute(css(".best[data-tip^='In turn, no quiet']"), "style")
+    == some("bottom: 54%; left: 16%;")
+}
