@@ -1,5 +1,6 @@
 // Looking After Night Listeners: a helpline's overnight shift, to run, rewind and run better.
 import site
+import widgets/toasts { ToastList }
 import widgets/tooltips { Tooltips }
 import ./views/aims { Aims }
 import ./views/compare { Compare }
@@ -30,5 +31,6 @@ view Page() {
       <div class="pair"><Compare/><Journal/></div>
     </main>
     <Tooltips/>
+    <ToastList/>
   </div>
 }

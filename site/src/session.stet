@@ -1,6 +1,7 @@
 // The page's state: which night it is, what has been decided, and the minute that's on show. The
 // whole night is worked out from the first two, and playing it only moves the third.
 import extra/undo
+import ./address
 import ./rules/demand { Demand }
 import ./rules/events { events_in }
 import ./rules/night { Night }
@@ -17,7 +18,7 @@ pub table Speed | label: Str | pace: Int {
   fast          | "Fast"     | 20
 }
 
-pub var scenario = Scenario {}
+pub var scenario = address.linked_scenario() else Scenario {}
 pub var history = undo.History<Scenario>.new()
 
 // The latest step, if it was a change of policy, which one drag of a slider keeps revising.

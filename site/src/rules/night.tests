@@ -1,29 +1,7 @@
 import ./calls { Call, Caller }
 import ./demand { Demand, Seed }
+import ./moves { Minute, Move, plan_of }
 import ./plan { Plan }
-import ./policy { Setting }
-import ./shift { Order }
-
-type Seat = Int where 0 <= it < 6
-type Minute = Int where 0 <= it <= 520
-
-// A generated Order would seldom name a real seat.
-type Move = change(Setting) | wake(Seat) | offer_talk(Seat) | ask_for_help(Seat)
-
-fn Move.order(self) -> Order {
-  match self {
-    :change(setting) => :change(setting)
-    :wake(seat) => :wake(seat)
-    :offer_talk(seat) => :offer_talk(seat)
-    :ask_for_help(seat) => :ask_for_help(seat)
-  }
-}
-
-fn plan_of(moves: [(Minute, Move)]) -> Plan {
-  var plan = Plan()
-  for (minute, move) in moves { plan.decide(minute, move.order()) }
-  plan
-}
 
 test "a night with no calls ends at closing time" { expect Night([], Plan()).last_minute() == 480 }
 

@@ -11,8 +11,15 @@ pub fn Decision.is_replaced_by(self, minute: Int, setting: Setting) -> Bool {
 
 // The decisions are in order of time, and those of one minute in the order that they were made.
 pub type Plan { pub readonly decisions: List<Decision> = [] }
+  claim every later in 0..@decisions.size {
+    every earlier in 0..later { @decisions[earlier].minute <= @decisions[later].minute }
+  }
 
 pub fn Plan.new() -> Plan { Plan {} }
+
+pub fn Plan.of(decisions: [Decision]) -> Plan {
+  Plan { decisions: decisions.sorted_by(decision => decision.minute) }
+}
 
 // Dragging a slider sends many changes in one minute. Only the last is kept, and not even that if
 // it puts the setting back as it was.
@@ -22,8 +29,8 @@ pub fn Plan.decide(edit self, minute: Size, order: Order) {
     if @policy_at(minute).settings().has(setting) { return }
   }
 
-  place = @decisions.count(other => other.minute <= minute)
-  @decisions.insert(place, Decision { minute, order })
+  @decisions.push(Decision { minute, order })
+  @decisions.sort_by(decision => decision.minute)
 }
 
 pub fn Plan.remove(edit self, index: Size) {
@@ -43,8 +50,7 @@ pub fn Plan.policy_at(self, minute: Int) -> Policy {
 pub fn Plan.with_policy(self, policy: Policy) -> Plan {
   var plan = Plan {}
   for setting in policy.settings() { plan.decide(0, :change(setting)) }
-  plan.decisions.append(@decisions.filter(decision => decision.order is not :change(_)))
-  plan
+  Plan.of(plan.decisions + @decisions.filter(decision => decision.order is not :change(_)))
 }
 
 pub fn Plan.changes_policy_midway(self) -> Bool {
@@ -53,5 +59,5 @@ pub fn Plan.changes_policy_midway(self) -> Bool {
 
 // Talks and urgent requests were answers to particular calls, so they're left behind.
 pub fn Plan.for_other_calls(self) -> Plan {
-  Plan { decisions: @decisions.filter(decision => decision.order is :change(_) | :wake(_)) }
+  Plan.of(@decisions.filter(decision => decision.order is :change(_) | :wake(_)))
 }

@@ -1,6 +1,7 @@
 // The coordinator's decisions, any of which can be taken back, and the night's log.
 import icons { Icon }
 import widgets/tabs
+import ../address
 import ../rules/plan { Decision }
 import ../session
 import ../words
@@ -51,6 +52,9 @@ pub view Journal() {
         on.click={session.start_over()}
       >
         "Start over"
+      </button>
+      <button class="small" on.click={address.copy_link()}>
+        <Icon name={icons.link}/>"Copy a link to this night"
       </button>
     </footer>
   </section>

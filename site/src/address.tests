@@ -1,0 +1,38 @@
+import test_tabs { open_tab, wait }
+import ./helpers { aims_on, decisions_on }
+
+with test_tabs
+
+test "a reload brings back the night and the decisions" {
+  tab = open_tab("/")
+  wait(1s)
+  expect tab.address() == "/"
+  tab.click("Wake Eli")
+  wait(1s)
+  expect tab.address() == "/?night=busy-45-0w4"
+  tab.reload()
+  expect decisions_on(tab) == ["22:00 Wake Eli"] and aims_on(tab) == ["6 min", "71 strain"]
+
+  tab.click("Start over")
+  wait(1s)
+  tab.reload()
+  expect decisions_on(tab).is_empty()
+}
+
+test "a link that's copied at once has the latest decision" {
+  tab = open_tab("/?night=quiet-9")
+  tab.click("Wake Farah")
+  tab.click("Copy a link to this night")
+  expect (tab.copied() else "").ends_with("/?night=quiet-9-0w5")
+}
+
+test "a broken link gives a fresh night, and says so" {
+  tab = open_tab("/?night=busy-45-0w9")
+  expect tab.is_visible("That link couldn't be read, so here's a fresh night.")
+  expect aims_on(tab) == ["16 min", "76 strain"]
+}
+
+test "a link's decision that comes after the night's end is only listed" {
+  tab = open_tab("/?night=busy-45-900t0")
+  expect decisions_on(tab) == ["13:00 A talk for Amara (no longer applies)"]
+}
