@@ -1,9 +1,12 @@
 // Looking After Night Listeners: a helpline's overnight shift, to run, rewind and run better.
 import site
+import widgets/shortcuts
 import widgets/toasts { ToastList }
 import widgets/tooltips { Tooltips }
+import ./commands { commands, perform }
 import ./views/aims { Aims }
 import ./views/compare { Compare }
+import ./views/help { HelpButton, Promises }
 import ./views/journal { Journal }
 import ./views/log { Caption }
 import ./views/night_picker { NightPicker }
@@ -17,18 +20,25 @@ import ./views/transport { Transport }
 const config = site.Config { base: "./" }
 
 view Page() {
-  <div class="dark app">
+  var keys = shortcuts.Listener()
+
+  <div
+    class="dark app"
+    on.keydown={if @keys.press(event, commands) is some(chosen) { perform(chosen) }}
+  >
     <header class="bar">
       <h1>"Looking After Night Listeners"</h1>
       <NightPicker/>
       <Aims/>
       <Transport/>
+      <HelpButton/>
     </header>
     <main>
       <section id="room" class="stage" aria-label="The room"><Room/><Caption/><Team/></section>
       <div class="pair"><Timeline/><PolicyPanel/></div>
       <ReportPanel/>
       <div class="pair"><Compare/><Journal/></div>
+      <Promises/>
     </main>
     <Tooltips/>
     <ToastList/>

@@ -81,3 +81,40 @@ test "a backup takes twenty minutes to arrive" {
   expect status_of(tab, 5) == "Ready: Off calls for 0 min"
   expect status_of(tab, 4) == "Asleep at home: Backup"
 }
+
+test "the keys play, skip, rewind and undo" {
+  tab = open_tab("/")
+  tab.press("n")
+  expect time_on(tab) == "22:08"
+  tab.press("p")
+  wait(1100ms)
+  tab.press("p")
+  wait(1s)
+  expect time_on(tab) == "22:13"
+
+  tab.click("Wake Eli")
+  tab.press("ctrl+z")
+  expect status_of(tab, 4) == "Asleep at home: Backup"
+  tab.press("ctrl+shift+z")
+  expect status_of(tab, 4) == "On the way: Here in 20 min"
+  tab.press("b")
+  expect time_on(tab) == "22:00"
+}
+
+test "the guide stops the clock, and gives the rates that the rules use" {
+  tab = open_tab("/")
+  tab.click("Play")
+  tab.click("How it works")
+  wait(1s)
+  expect tab.has_text(css("dialog"), "a heavy call adds 0.4, a hard one 1.2 and a severe one 1.6")
+  expect tab.has_text(css("dialog"), "takes off 0.2, and a minute of a recovery talk 2.0")
+  tab.click("Back to the night")
+  expect tab.count(css("dialog")) == 0 and time_on(tab) == "22:00"
+}
+
+test "no run of random presses breaks the page" {
+  set_time_limit(120s)
+  tab = open_tab("/")
+  tab.set_frame_rate(4)
+  tab.run_random_steps(120)
+}

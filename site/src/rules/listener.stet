@@ -3,18 +3,18 @@ import ./calls { Call }
 import ./policy { Policy, Rest, TalkLength }
 
 // Strain is kept in tenths of a point, and shown in whole points from 0 to 100.
-const tenths_per_point = 10
+pub const tenths_per_point = 10
 pub const most_strain = 1000
 pub type Strain = Int where 0 <= it <= most_strain
 
 pub fn points(strain: Int) -> Int { strain / tenths_per_point }
 
-const quiet_relief = 2
-const talk_relief = 20
+pub const quiet_relief = 2
+pub const talk_relief = 20
 
 // A listener asks for help this far into a severe call, or when a hard one takes them this high.
-const minutes_until_severe_request = 8
-const overwhelming_strain = 800
+pub const minutes_until_severe_request = 8
+pub const overwhelming_strain = 800
 
 // An urgent request stays open until the supervisor has given it this long, or the call ends.
 pub const help_minutes = 10

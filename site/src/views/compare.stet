@@ -71,6 +71,7 @@ view Chart() {
           outcome={trial.outcome}
           widest={@widest}
           class="trial"
+          role="presentation"
           class.best={@best.has(trial)}
           data-tip="{words.describe_policy(trial.policy)}"
           on.click={session.use_all_night(trial.policy)}

@@ -1,0 +1,90 @@
+// What the page promises, and how its simulation works.
+import icons { Icon }
+import widgets/dialog { Dialog }
+import widgets/shortcuts
+import ../commands { commands }
+import ../rules/calls { Difficulty }
+import ../rules/listener
+import ../rules/night { supervisor }
+import ../rules/report { strain_aim, wait_aim }
+import ../session
+
+pub view Promises() {
+  <footer class="promises">
+    <h2>"Whatever you decide"</h2>
+    <ul>
+      <li><Icon name={icons.phone}/>"A call is never ended to improve the numbers."</li>
+      <li>
+        <Icon name={icons.coffee}/>
+        "A listener who's owed a recovery talk gets no new call until it's finished."
+      </li>
+      <li>
+        <Icon name={icons.hand}/>
+        "An urgent request comes first, and a talk that it interrupts is still owed."
+      </li>
+    </ul>
+    <small>
+      "The people, the calls and the rates of strain are all invented. This is a model to think with, and not clinical guidance."
+    </small>
+  </footer>
+}
+
+pub view HelpButton() {
+  var is_open = false
+
+  <button
+    class="ghost icon help"
+    aria-label="How it works"
+    data-tip="How it works"
+    on.click={
+      session.go_to(session.minute)
+      @is_open = true
+    }
+  >
+    <Icon name={icons.circle_question_mark}/>
+  </button>
+  if @is_open {
+    <Dialog aria-labelledby="help-title" class="guide" on.close={@is_open = false}>
+      <h2 id="help-title" tabindex="-1" autofocus>"How it works"</h2>
+      <Guide/>
+      <h3>"Keys"</h3>
+      <shortcuts.Sheet commands={commands}/>
+      <button class="primary" on.click={@is_open = false}>"Back to the night"</button>
+    </Dialog>
+  }
+}
+
+fn in_points(tenths: Int) -> Text { (F64(tenths) / F64(listener.tenths_per_point)).to_fixed(1) }
+
+view Guide() {
+  <p>
+    "You coordinate a helpline from 22:00 to 06:00. Try to have nobody wait over {wait_aim} minutes, "
+    "and no listener's heaviest hour average over {strain_aim} points of strain, on as few backups as you can."
+  </p>
+  <h3>"Strain"</h3>
+  <p>
+    "It runs from 0 to 100. Each minute of a heavy call adds {in_points(Difficulty.heavy.load)}, "
+    "a hard one {in_points(Difficulty.hard.load)} and a severe one {in_points(Difficulty.severe.load)}, "
+    "or half of that with {supervisor} alongside. A gentle call adds none. A quiet minute takes off "
+    "{in_points(listener.quiet_relief)}, and a minute of a recovery talk {in_points(listener.talk_relief)}."
+  </p>
+  <h3>"One supervisor"</h3>
+  <p>
+    "{supervisor} goes first to the oldest urgent request, and then to a talk that she has begun. "
+    "After that, your policy says whether she starts a talk or sits in on a hard call."
+  </p>
+  <p>
+    "A listener asks for urgent help {listener.minutes_until_severe_request} minutes into a severe call, "
+    "or on reaching {listener.points(listener.overwhelming_strain)} in a hard one. They need "
+    "{listener.help_minutes} minutes of it. If the call ends before anyone comes, they're owed a talk."
+  </p>
+  <h3>"What you can do"</h3>
+  <ul>
+    <li><b>"Change the policy."</b>" Quiet time and talks that are already owed stay owed."</li>
+    <li><b>"Wake a backup,"</b>" who takes {listener.wake_minutes} minutes to arrive."</li>
+    <li>
+      <b>"Talk"</b>" has a listener owed a talk now. "<b>"Urgent"</b>" has them ask for help."
+    </li>
+    <li><b>"Go back in time"</b>" and decide differently. The same calls will come."</li>
+  </ul>
+}
