@@ -6,6 +6,7 @@
 :root {
   --font-heading: "Iowan Old Style", "Palatino Linotype", Palatino, Georgia, serif;
   --radius: 8px;
+  --gutter: 1.25rem;
 
   --night: #0d1122;
   --panel: #161b31;
@@ -18,7 +19,7 @@
   --heavy: #e3cf7a;
   --hard: #f5a05a;
   --severe: #f9777f;
-  --urgent: #ff8ad8;
+  --urgent: #f673f0;
   --talk: #6fdcb0;
   --owed: #b9a5fa;
   --resting: #8fb3ab;
@@ -39,6 +40,9 @@
 .urgent { --tone: var(--urgent) }
 
 html, body, .app { background: var(--night) }
+
+/* The look's grays, leaning toward the night's blue. */
+:root { --background: light-dark(#fff, #161b31) }
 .app {
   --background: var(--panel);
   --card: var(--panel);
@@ -50,20 +54,25 @@ html, body, .app { background: var(--night) }
   --border: var(--line);
 }
 
-.bar, .app > main { max-width: 92rem; margin-inline: auto; padding-inline: 1.25rem }
+.bar, .app > main { max-width: 92rem; margin-inline: auto; padding-inline: var(--gutter) }
 
-.bar {
-  position: sticky;
-  top: 0;
-  z-index: 5;
-  display: flex;
-  align-items: center;
-  justify-content: space-between;
-  gap: 0.5rem 1.5rem;
-  padding-block: 0.65rem;
-  background: var(--night);
+.bar { position: sticky; top: 0; z-index: 5; display: flex; justify-content: space-between; gap: 1.5rem; background: var(--night) }
+.masthead, .dashboard { display: flex; align-items: center; gap: 0.25rem; padding-block: 0.65rem }
+.masthead h1 { margin: 0 1rem 0 0; font-size: clamp(1.1rem, 1.45vw, 1.35rem); font-weight: 500; line-height: 1.1; color: var(--lamp) }
+.dashboard { justify-content: space-between; gap: 0.4rem 2rem }
+
+/* With no room for one row, the title scrolls away, and only the aims and the clock stay. */
+@media (width < 78rem) {
+  .bar { display: contents }
+  .masthead, .dashboard { padding-inline: var(--gutter) }
+  .masthead { padding-bottom: 0 }
+  .masthead h1 { flex: 1 }
+  .dashboard { position: sticky; top: 0; z-index: 5; flex-wrap: wrap; background: var(--night) }
 }
-.bar h1 { margin: 0; font-size: 1.35rem; font-weight: 500; color: var(--lamp) }
+@media (width < 44rem) {
+  :root { --gutter: 0.6rem }
+  .masthead h1 { margin-right: 0.25rem; font-size: 1.05rem }
+}
 
 .app > main { display: grid; grid-template-columns: minmax(0, 1fr); gap: 1rem; padding-bottom: 2rem }
 

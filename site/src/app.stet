@@ -27,11 +27,10 @@ view Page() {
     on.keydown={if @keys.press(event, commands) is some(chosen) { perform(chosen) }}
   >
     <header class="bar">
-      <h1>"Looking After Night Listeners"</h1>
-      <NightPicker/>
-      <Aims/>
-      <Transport/>
-      <HelpButton/>
+      <div class="masthead">
+        <h1>"Looking After Night Listeners"</h1><NightPicker/><HelpButton/>
+      </div>
+      <div class="dashboard"><Aims/><Transport/></div>
     </header>
     <main>
       <section id="room" class="stage" aria-label="The room"><Room/><Caption/><Team/></section>

@@ -118,3 +118,12 @@ test "no run of random presses breaks the page" {
   tab.set_frame_rate(4)
   tab.run_random_steps(120)
 }
+
+test "nothing runs off the side, from a phone to a desktop" {
+  tab = open_tab("/?night=bad_news-80-0w4-0w5")
+  wait(1s)
+  for width in [360, 768, 1024, 1260, 1440] {
+    tab.resize(width, 800)
+    expect not tab.overflows_horizontally(css("html"))
+  }
+}

@@ -10,12 +10,15 @@ pub data Point { x: Int, y: Int }
 data Building { x: Int, width: Int, top: Int }
 
 const buildings: List<Building> = make_buildings()
+
+// Callers live high enough up not to be hidden by anyone's cloud.
+const homes: List<Building> = buildings.filter(it => it.top < 104 and 20 < it.x < width - 60)
 const stars: Text = make_stars()
 
 fn make_buildings() -> List<Building> {
   var rng = random.new(7), made = List<Building>(), x = -6
   while x < width {
-    building = Building { x, width: 8 + 12 * rng.between(2, 4), top: rng.between(62, 128) }
+    building = Building { x, width: 8 + 12 * rng.between(2, 4), top: rng.between(62, 118) }
     x += building.width + rng.between(-2, 5)
     made.push(building)
   }
@@ -40,14 +43,16 @@ fn Building.dark_windows(self) -> Text {
 
 // The middle of a caller's window. Callers who ring one after another live well apart.
 pub fn home_of(caller: Int) -> Point {
-  building = buildings[1 + caller * 7 % 23]
-  Point { x: building.x + 10 + 12 * (caller % 2), y: building.top + 11 }
+  building = homes[(2 + caller * 7) % homes.size]
+  Point { x: building.x + 10 + 12 * (caller / homes.size % 2), y: building.top + 11 }
 }
+
+expect homes.size >= 15 and homes.size % 7 != 0
 
 pub view City(minute: Int) {
   live progress = min(F64(minute) / F64(open_minutes), 1.1)
   live dawn = ((@progress - 0.8) * 5.0).clamp(0.0, 1.0)
-  live moon_x = 130.0 + 1150.0 * @progress
+  live moon_x = 790.0 + 390.0 * @progress
   live moon_y = 26.0 + 110.0 * (@progress - 0.45) * (@progress - 0.45)
 
   <defs>

@@ -1,4 +1,5 @@
-.comparison { display: grid; grid-template-columns: minmax(0, 1fr) minmax(0, 1.15fr); gap: 1rem 1.5rem; align-items: start }
+.comparison { display: grid; grid-template-columns: minmax(0, 1fr) minmax(0, 1.35fr); gap: 1rem 1.5rem; align-items: start }
+small { font-size: 0.78rem; color: var(--muted-foreground) }
 .trade-offs { max-height: 19rem }
 .trade-offs button { min-width: 3.75rem }
 

@@ -34,6 +34,9 @@ pub view Compare() {
       <p class="finding">{finding()}</p>
     </header>
     <div class="comparison"><Chart/><BestTrials/></div>
+    <small>
+      "Each dot is one policy, held all night with {Policy {}.talk_length}-minute talks and the backups that you've woken. Click one to use it."
+    </small>
   </section>
 }
 

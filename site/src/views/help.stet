@@ -83,7 +83,10 @@ view Guide() {
     <li><b>"Change the policy."</b>" Quiet time and talks that are already owed stay owed."</li>
     <li><b>"Wake a backup,"</b>" who takes {listener.wake_minutes} minutes to arrive."</li>
     <li>
-      <b>"Talk"</b>" has a listener owed a talk now. "<b>"Urgent"</b>" has them ask for help."
+      <b>"Talk"</b>
+      " books a listener a recovery talk. "
+      <b>"Urgent"</b>
+      " has them ask for help during a call."
     </li>
     <li><b>"Go back in time"</b>" and decide differently. The same calls will come."</li>
   </ul>

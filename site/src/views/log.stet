@@ -11,7 +11,7 @@ pub view Caption() {
 
   <p class="caption">
     if session.minute == 0 {
-      "You're tonight's coordinator. Press Play, and then see whether you can meet both aims."
+      "You coordinate a helpline tonight. Press Play, then find a way to keep waits short and strain low."
     } else if session.is_over {
       "Morning. Every call was heard out, and every talk was had."
     } else {

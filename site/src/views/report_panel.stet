@@ -103,7 +103,7 @@ view Listeners(report: Report) {
 
   <div class="side">
     <h3>"Listeners' heaviest stretches"</h3>
-    <data_table.Table table={@table} label="Listeners" class="listeners">
+    <data_table.Table table={@table} label="Listeners" cards={false} class="listeners pin-first">
       view cell(row, field) {
         match field {
           "start" => <HourLink name={row.name} start={row.start}/>

@@ -1,6 +1,10 @@
 .room { position: relative }
 svg { display: block; width: 100% }
 
+/* A phone shows the first four desks, and scrolls sideways to the rest. */
+.view { overflow-x: auto; scrollbar-width: thin }
+.view svg { min-width: 40rem }
+
 .wall { fill: #1b2040 }
 .window-frame { stroke: #272e55; stroke-width: 7 }
 .volunteer, .supervisor-figure { transition: translate 0.45s ease-in-out }

@@ -30,33 +30,38 @@ fn place_of_supervisor(frame: Frame) -> Point {
 
 pub view Room() {
   live frame = session.frame
-  live queue = words.queue_status(@frame)
 
   <div class="room" class.moving={session.is_playing}>
-    <svg
-      viewBox="0 0 {width} {height}"
-      role="img"
-      aria-label="The room at {words.clock(session.minute)}"
-    >
-      <City minute={session.minute}/>
-      <path class="window-frame" d="M200 0v{horizon}M600 0v{horizon}M1000 0v{horizon}"/>
-      <rect class="wall" y={horizon} width={width} height={height - horizon}/>
-      <path class="window-frame" d="M0 {horizon}h{width}"/>
-      for seat in 0..names.size { <CallLine frame={@frame} seat={seat}/> }
-      for number in @frame.answered..@frame.rung { <WaitingCaller number={number}/> }
-      for seat in 0..names.size {
-        <g transform="translate({desk_x(seat)} {desk_top})"><Chair/></g>
-      }
-      <g transform="translate({sofa_x} {desk_top})"><SofaBack/></g>
-      <Walker place={place_of_supervisor(@frame)} class="supervisor-figure">
-        <Figure look={:morag}/>
-      </Walker>
-      for seat in 0..names.size { <Volunteer frame={@frame} seat={seat}/> }
-      for seat in 0..names.size { <Workplace frame={@frame} seat={seat}/> }
-      <g transform="translate({sofa_x} {desk_top})"><SofaFront/></g>
-    </svg>
-    <p class="queue" class.has-callers={@frame.waiting() > 0}>{@queue}</p>
+    <div class="view"><Picture/></div>
+    <p class="queue" class.has-callers={@frame.waiting() > 0}>{words.queue_status(@frame)}</p>
   </div>
+}
+
+view Picture() {
+  live frame = session.frame
+
+  <svg
+    viewBox="0 0 {width} {height}"
+    role="img"
+    aria-label="The room at {words.clock(session.minute)}"
+  >
+    <City minute={session.minute}/>
+    <path class="window-frame" d="M200 0v{horizon}M600 0v{horizon}M1000 0v{horizon}"/>
+    <rect class="wall" y={horizon} width={width} height={height - horizon}/>
+    <path class="window-frame" d="M0 {horizon}h{width}"/>
+    for seat in 0..names.size { <CallLine frame={@frame} seat={seat}/> }
+    for number in @frame.answered..@frame.rung { <WaitingCaller number={number}/> }
+    for seat in 0..names.size {
+      <g transform="translate({desk_x(seat)} {desk_top})"><Chair/></g>
+    }
+    <g transform="translate({sofa_x} {desk_top})"><SofaBack/></g>
+    <Walker place={place_of_supervisor(@frame)} class="supervisor-figure">
+      <Figure look={:morag}/>
+    </Walker>
+    for seat in 0..names.size { <Volunteer frame={@frame} seat={seat}/> }
+    for seat in 0..names.size { <Workplace frame={@frame} seat={seat}/> }
+    <g transform="translate({sofa_x} {desk_top})"><SofaFront/></g>
+  </svg>
 }
 
 view Walker(place: Point, children: view(), ...g) {

@@ -53,6 +53,7 @@ view SupportButtons(seat: Int) {
     <button
       class="small"
       aria-label="Talk for {names[seat]}"
+      data-tip="No new calls until they've had a recovery talk"
       disabled={@listener.talk is not none or session.is_over}
       on.click={session.decide(:offer_talk(seat))}
     >
@@ -61,6 +62,7 @@ view SupportButtons(seat: Int) {
     <button
       class="small"
       aria-label="Urgent help for {names[seat]}"
+      data-tip="Have them ask for the supervisor during this call"
       disabled={@listener.live is none or @listener.is_urgent()}
       on.click={session.decide(:ask_for_help(seat))}
     >

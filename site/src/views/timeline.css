@@ -2,6 +2,7 @@
 
 .hours { position: relative; height: 1rem; margin-inline: var(--name) var(--figure) }
 .hours span { position: absolute; translate: -50%; font-size: 0.72rem; color: var(--muted-foreground) }
+.hours b { position: absolute; right: calc(-1 * var(--figure)); font-size: 0.72rem; font-weight: 400; color: var(--muted-foreground) }
 
 .lane { display: grid; flex: 1 0 2.6rem; grid-template-columns: var(--name) minmax(0, 1fr) var(--figure); font-size: 0.85rem }
 .lane.supervisor-lane { flex: 0 0 1.3rem }
@@ -19,7 +20,7 @@
 .strip rect { fill: var(--tone) }
 
 .scrubber { position: absolute; inset: 1.1rem var(--figure) 0 var(--name) }
-.future { position: absolute; inset: 0; border-left: 2px solid var(--lamp); background: rgb(22 27 49 / 0.32) }
+.future { position: absolute; inset: 0; border-left: 2px solid var(--lamp); background: rgb(22 27 49 / 0.28) }
 .future::before {
   content: "";
   position: absolute;
@@ -56,5 +57,5 @@
 
 @media (width < 44rem) {
   .lanes { --name: 3rem; --figure: 3.1rem }
-  .hours span:nth-child(even) { display: none }
+  .hours span:nth-child(even), .hours b { display: none }
 }

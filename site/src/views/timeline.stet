@@ -62,6 +62,7 @@ view Hours() {
     for minute in 0..=@span by 60 {
       <span style.left="{percent_across(minute)}%">{words.clock(minute)}</span>
     }
+    <b>"Worst"</b>
   </div>
 }
 

@@ -7,3 +7,8 @@
   font-variant-numeric: tabular-nums;
 }
 .play { min-width: 6.25rem }
+
+@media (width < 44rem) {
+  .transport { flex: 1 }
+  .clock { flex: 1 }
+}
