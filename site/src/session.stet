@@ -74,9 +74,9 @@ pub fn revisit(wanted: Int) {
 }
 
 // Every change to the scenario goes through here, so that each can be undone.
-fn revise(take next: Scenario, joins_last_step: Bool = false) {
+fn revise(take next: Scenario) {
   if next == @scenario { return }
-  if not joins_last_step { @history.record(@scenario) }
+  @history.record(@scenario)
   @scenario = next
   @latest_change = none
 }
@@ -95,7 +95,11 @@ pub fn change_policy(setting: Setting) {
   next = with_decision(:change(setting))
   if next == @scenario { return }
 
-  revise(next, joins_last_step: @latest_change?.is_replaced_by(@minute, setting) else false)
+  // The drag's last step makes way for this one, and a drag back to its start leaves no step.
+  if @latest_change is some(latest) and latest.is_replaced_by(@minute, setting) { undo_step() }
+  if next == @scenario { return }
+
+  revise(next)
   @latest_change = Decision { minute: @minute, order: :change(setting) }
 }
 

@@ -25,12 +25,20 @@ pub fn Plan.of(decisions: [Decision]) -> Plan {
 // it puts the setting back as it was.
 pub fn Plan.decide(edit self, minute: Size, order: Order) {
   if order is :change(setting) {
-    @decisions.retain(other => not other.is_replaced_by(minute, setting))
+    if @replaced_by(minute, setting) is some(index) { @remove(index) }
     if @policy_at(minute).settings().has(setting) { return }
   }
 
   @decisions.push(Decision { minute, order })
   @decisions.sort_by(decision => decision.minute)
+}
+
+// A change that a talk was then booked under has to stay, or that talk's length would change too.
+fn Plan.replaced_by(self, minute: Size, setting: Setting) -> Size? {
+  index = try @decisions.find_last_where(other => other.is_replaced_by(minute, setting))
+  is_relied_on =
+    @decisions[index..].any(other => other.minute == minute and other.order is :offer_talk(_))
+  if is_relied_on and setting is :talk_length(_) { none } else { index }
 }
 
 pub fn Plan.remove(edit self, index: Size) {

@@ -1,5 +1,5 @@
 import test_tabs { css, open_tab }
-import ../helpers { aims_on, decisions_on, go_to, time_on }
+import ../helpers { aims_on, decisions_on, go_to, status_of, time_on }
 
 with test_tabs
 
@@ -42,6 +42,22 @@ test "one drag of a slider is one step to undo, and pressing what's chosen is no
   expect decisions_on(tab) == ["22:00 Talks of 20 min"]
   tab.click("Redo")
   expect tab.value("Quiet time after a hard call") == "9" and tab.is_disabled("Redo")
+}
+
+test "a slider that's dragged back to where it was leaves nothing to undo" {
+  tab = open_tab("/")
+  for minutes in [16, 17, 16, 15] { tab.type("A talk lasts", "{minutes}") }
+  expect decisions_on(tab).is_empty() and tab.is_disabled("Undo")
+}
+
+test "a talk keeps its length when the policy changes again in the same minute" {
+  tab = open_tab("/")
+  tab.type("A talk lasts", "30")
+  tab.click("Talk for Chen")
+  for minutes in [20, 15, 5] { tab.type("A talk lasts", "{minutes}") }
+  expect status_of(tab, 2) == "In a recovery talk: 30 min to go"
+  expect decisions_on(tab)
+    == ["22:00 Talks of 30 min", "22:00 A talk for Chen", "22:00 Talks of 5 min"]
 }
 
 test "undoing what made the night longer brings the clock back inside it" {
