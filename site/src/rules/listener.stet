@@ -52,7 +52,11 @@ pub fn Listener.urgent_for(self) -> Int? {
   if request.helped < help_minutes { live.elapsed - request.asked_at } else { none }
 }
 
-pub fn Listener.is_urgent(self) -> Bool { @urgent_for() is not none }
+pub fn Listener.is_urgent(self) -> Bool {
+  claim result == (@live?.request is some(request) and request.helped < help_minutes)
+
+  @urgent_for() is not none
+}
 
 pub fn Listener.talk_left(self) -> Int {
   if @talk is some(talk) { talk.length - talk.elapsed } else { 0 }

@@ -74,7 +74,14 @@ pub fn Shift.new(on_duty: Size, backups: Size) -> Shift {
   }
 }
 
-pub fn Shift.post(self) -> Post? { choose_post(@listeners, @policy.focus) }
+pub fn Shift.post(self) -> Post? {
+  // Whatever the policy, an open request has the supervisor with someone who asked for her.
+  claim every listener in @listeners {
+    if listener.is_urgent() { result is some(post) and @listeners[post.seat].is_urgent() }
+  }
+
+  choose_post(@listeners, @policy.focus)
+}
 
 // Whether every caller has been heard out, and every talk has been had.
 pub fn Shift.is_settled(self) -> Bool {
