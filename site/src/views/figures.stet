@@ -2,10 +2,10 @@
 
 // By seat, and then the supervisor.
 pub table Look | skin: Literal | hair: Literal | clothes: Literal | hairline: Str {
-  amara        | "#8d5a3c"     | "#2a1c1c"     | "#e0924f"        | "M-16 2a21 21 0 1 1 32 0q-2-12-16-12t-16 12z"
+  amara        | "#8d5a3c"     | "#4a2e29"     | "#e0924f"        | "M-16 2a21 21 0 1 1 32 0q-2-12-16-12t-16 12z"
   ben          | "#efc3a2"     | "#a85f32"     | "#5b8fd0"        | "M-16 0q-3-20 16-20t16 20q-3-8-8-11q-10 5-21 3z"
-  chen         | "#e5bb8f"     | "#23232e"     | "#b36fa5"        | "M-18 15q-5-35 18-35t18 35h-4v-22h-28v22z"
-  dara         | "#c68f66"     | "#4d3324"     | "#7fa862"        | "M-16 0q-2-17 10-19a8 8 0 1 1 12 0q12 2 10 19q-8-4-16-12q-8 8-16 12z"
+  chen         | "#e5bb8f"     | "#454560"     | "#b36fa5"        | "M-18 15q-5-35 18-35t18 35h-4v-22h-28v22z"
+  dara         | "#c68f66"     | "#6b4630"     | "#7fa862"        | "M-16 0q-2-17 10-19a8 8 0 1 1 12 0q12 2 10 19q-8-4-16-12q-8 8-16 12z"
   eli          | "#f2d0b5"     | "#d9b65f"     | "#cf6a64"        | "M-16-1q-2-19 16-19t16 19q-14-2-22-10q-3 7-10 10z"
   farah        | "#b57f57"     | "#7a68c2"     | "#6355a3"        | "M0-21q20 0 20 22q0 23-20 25q-20-2-20-25q0-22 20-22zm0 10q-13 0-13 12q0 14 13 14t13-14q0-12-13-12z"
   morag        | "#ecc5ab"     | "#dfe2ec"     | "#3fae88"        | "M-18 9q-5-30 18-30t18 30l-4-2q0-11-6-16q-8 6-21 6z"

@@ -26,7 +26,7 @@ view ListenerCard(seat: Int, is_next: Bool) {
   <li class="person {activity_of(session.frame, seat).tone()}" class.urgent={@listener.is_urgent()}>
     <header>
       <h3>{names[seat]}</h3>
-      if is_next { <span class="tag next">"Answers next"</span> }
+      if is_next and not session.is_over { <span class="tag next">"Answers next"</span> }
     </header>
     <StatusLines status={words.listener_status(session.frame, seat)}/>
     if @listener.presence == :here {
