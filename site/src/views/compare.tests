@@ -58,3 +58,10 @@ test "a dot is drawn at its wait and its strain" {
   expect tab.attribute(css(".best[data-tip^='In turn, no quiet']"), "style")
     == some("bottom: 54%; left: 16%;")
 }
+
+test "a click on a dot uses its policy" {
+  tab = open_tab("/")
+  wait(1s)
+  tab.click(css(".best[data-tip^='In turn, 30 min quiet']"))
+  expect aims_on(tab) == ["33 min", "43 strain"]
+}

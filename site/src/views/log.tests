@@ -21,10 +21,8 @@ test "skipping ahead stops at what matters, and the caption says what that is" {
   tab.click("Talk for Chen")
   tab.click("Skip to what happens next")
   expect time_on(tab) == "22:08"
-  expect tab.has_text(
-    css(".caption"),
-    "Ben asks for urgent help. Chen's talk is interrupted, with 7 min still owed.",
-  )
+  expect tab.texts(css(".caption"))
+    == ["22:08Ben asks for urgent help. Chen's talk is interrupted, with 7 min still owed."]
 
   tab.click("Skip to what happens next")
   expect time_on(tab) == "22:18"

@@ -1,5 +1,5 @@
-// The figures for whole nights were worked out apart from this program, by a throwaway script that
-// followed the rules in README.md.
+// The figures for whole nights were worked out apart from this program, by a separate
+// implementation of the same rules.
 import test_tabs { BrowserTab, css, open_tab }
 import ../helpers { aims_on, go_to, time_on }
 

@@ -1,5 +1,5 @@
 import test_tabs { css, open_tab }
-import ../helpers { play_for }
+import ../helpers { go_to, play_for }
 
 with test_tabs
 
@@ -25,4 +25,14 @@ test "each caller is a thread to a desk, or a window that shows their wait" {
   tab.click("Talk for Dara")
   play_for(tab, 13)
   expect tab.is_visible("1 caller waiting") and tab.texts(css(".waiting text")) == ["3 min"]
+}
+
+test "a long wait and a heavy strain stand out" {
+  tab = open_tab("/")
+  go_to(tab, 374)
+  expect tab.texts(css(".waiting text")) == ["13 min", "4 min"]
+  expect tab.texts(css(".waiting.late text")) == ["13 min"]
+  expect tab.texts(css(".strain b")) == ["75", "57", "60", "39"]
+  expect tab.count(css(".rain")) == 1 and tab.count(css(".strain.over")) == 1
+  expect tab.attribute(css(".person:first-child .gauge div"), "style") == some("width: 75%;")
 }

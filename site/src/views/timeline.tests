@@ -56,3 +56,13 @@ test "a click on the lanes goes to the minute that's drawn there" {
   tab.click("Time of night")
   expect time_on(tab) is "02:01" | "02:02"
 }
+
+test "the aims and the present minute are marked at the right places" {
+  tab = open_tab("/")
+
+  // A strain of 60 is 40 below the top, and the waits' lane is 20 minutes high.
+  expect tab.attribute(css("[data-seat='0'] .aim"), "d") == some("M0 40H483")
+  expect tab.attribute(css(".queue-lane .aim"), "d") == some("M0 50H483")
+  go_to(tab, 161)
+  expect (tab.attribute(css(".future"), "style") else "").starts_with("left: 33.33")
+}
