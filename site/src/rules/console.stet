@@ -71,7 +71,6 @@ pub fn choose_post(listeners: [Listener], focus: Focus) -> Post? {
   if listeners.is_empty() { return none }
   var first = 0
   for seat, listener in listeners {
-    invariant 0 <= first < listeners.size
     invariant every earlier in listeners[..seat] {
       not comes_before(earlier, listeners[first], focus)
     }

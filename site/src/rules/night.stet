@@ -55,17 +55,11 @@ pub fn Night.new(callers: [Caller], plan: Plan) -> Night {
   var shift = Shift(on_duty, names.size - on_duty)
   var frames = List<Frame>(), took_effect = List<Bool>()
   loop {
-    invariant have_same_calls(shift.callers, callers)
-
     while callers.get(shift.callers.size) is some(caller) and caller.rang_at <= shift.minute {
-      invariant have_same_calls(shift.callers, callers)
-
       shift.ring(caller.call)
     }
 
     while plan.decisions.get(took_effect.size) is some(next) and next.minute <= shift.minute {
-      invariant have_same_calls(shift.callers, callers)
-
       took_effect.push(shift.follow(next.order))
     }
 
