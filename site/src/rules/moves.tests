@@ -1,6 +1,7 @@
-// Generated plans, for the tests of several modules.
+// Generated plans and calls, for the tests of several modules.
+import ./calls { Call, Caller }
 import ./plan { Plan }
-import ./policy { Setting }
+import ./policy { Policy, Setting }
 import ./shift { Order }
 
 pub type Seat = Int where 0 <= it < 6
@@ -21,5 +22,32 @@ fn Move.order(self) -> Order {
 pub fn plan_of(moves: [(Minute, Move)]) -> Plan {
   var plan = Plan()
   for (minute, move) in moves { plan.decide(minute, move.order()) }
+  plan
+}
+
+// A usual night seldom has two things happen in one minute, and is quiet by morning. A rush crowds
+// calls of any length, and decisions, into the minutes around closing time.
+pub type Gap = Int where 0 <= it <= 6
+pub data Rush { policy: Policy, calls: List<(Gap, Call)>, moves: List<(Gap, Move)> }
+
+const rush_start = 440
+
+pub fn rush_callers(rush: Rush) -> List<Caller> {
+  var callers = List<Caller>(), rang_at = rush_start
+  for (gap, call) in rush.calls {
+    rang_at += gap
+    callers.push(Caller { rang_at, call })
+  }
+
+  callers
+}
+
+pub fn rush_plan(rush: Rush) -> Plan {
+  var plan = Plan().with_policy(rush.policy), minute = rush_start
+  for (gap, move) in rush.moves {
+    minute += gap
+    plan.decide(minute, move.order())
+  }
+
   plan
 }

@@ -1,0 +1,189 @@
+// A second, plain version of a whole night, written from README.md and the page's "How it works".
+// The program is tested against it, and the page tests' figures for whole nights come from it.
+//
+// It shares the program's inputs, and none of its rules or numbers. Where the program counts
+// minutes down, this keeps times of night. Don't merge the two, or one slip would change both.
+import ./calls { Caller, Difficulty }
+import ./plan { Decision }
+import ./policy { Policy }
+import ./shift { Order }
+
+// Times are in minutes since 22:00, and strain is in tenths of a point.
+pub data Person {
+  // None for a backup who hasn't been woken.
+  arrives_at: Int? = 0,
+  strain: Int = 0,
+  caller: Int? = none,
+  // The time of the latest request in this call, and the minutes of help that it has had.
+  asked_at: Int? = none,
+  helped: Int = 0,
+  talk_left: Int = 0,
+  has_begun_talk: Bool = false,
+  quiet_until: Int = 0,
+  off_calls_since: Int = 0,
+  talks_had: Int = 0,
+}
+
+pub fn Person.is_here(self, now: Int) -> Bool { @arrives_at is some(time) and time <= now }
+pub fn Person.is_asking(self) -> Bool { @asked_at is not none and @helped < 10 }
+
+// `joined` is the seat of whoever has the supervisor.
+pub data Scene { people: List<Person>, joined: Int?, policy: Policy, waiting: Int }
+
+pub data Pickup { seat: Int, at: Int }
+
+pub data Model {
+  callers: List<Caller>,
+  now: Int = 0,
+  policy: Policy = Policy {
+    rest: 5,
+    talk_level: 70,
+    talk_length: 15,
+    rota: :in_turn,
+    focus: :talks,
+  },
+  people: List<Person> = List.filled(4, Person {}) + List.filled(2, Person { arrives_at: none }),
+  pickups: List<Pickup> = [],
+  took_effect: List<Bool> = [],
+  scenes: List<Scene> = [],
+}
+
+pub fn run(callers: [Caller], decisions: [Decision]) -> Model {
+  var model = Model { callers, took_effect: List.filled(decisions.size, false) }
+  loop {
+    model.put_callers_through()
+    for index, decision in decisions {
+      if decision.minute == model.now { model.took_effect[index] = model.obey(decision.order) }
+    }
+
+    joined = model.whom_to_join()
+    waiting = callers.count(caller => caller.rang_at <= model.now) - model.pickups.size
+    model.scenes.push(Scene { people: model.people, joined, policy: model.policy, waiting })
+
+    is_busy = model.people.any(person => person.caller is not none or person.talk_left > 0)
+    if model.now >= 480 and model.pickups.size == callers.size and not is_busy { return model }
+    model.now += 1
+    for seat in 0..6 {
+      model.people[seat] = model.a_minute_on(seat, joined == some(seat))
+    }
+  }
+}
+
+// The lowest seat of those with the least key.
+fn Model.first_by(self, is_wanted: fn(Person) -> Bool, key: fn(Person) -> (Int, Int)) -> Int? {
+  List
+    .filled_by(6, seat => seat)
+    .filter(seat => is_wanted(@people[seat]))
+    .min_by(seat => key(@people[seat]))
+}
+
+fn Model.put_callers_through(edit self) {
+  while @pickups.size < @callers.size and @callers[@pickups.size].rang_at <= @now {
+    seat = @whom_to_ring() else return
+    @people[seat].caller = @pickups.size
+    @pickups.push(Pickup { seat, at: @now })
+  }
+}
+
+fn Model.whom_to_ring(self) -> Int? {
+  @first_by(
+    it => it.is_here(@now) and it.caller is none and it.talk_left == 0 and it.quiet_until <= @now,
+    it => match @policy.rota {
+      :most_rested => (it.strain, it.off_calls_since)
+      :in_turn => (it.off_calls_since, 0)
+      :first_desk => (0, 0)
+    },
+  )
+}
+
+fn Model.difficulty_for(self, person: Person) -> Difficulty? {
+  @callers[try person.caller].call.difficulty
+}
+
+fn Model.whom_to_join(self) -> Int? {
+  asking = @first_by(it => it.is_asking(), it => (it.asked_at else 0, 0))
+  begun = @first_by(it => it.has_begun_talk, _ => (0, 0))
+  owed = @first_by(it => it.talk_left > 0 and it.caller is none, it => (-it.strain, 0))
+  on_hard_call = @first_by(
+    it => @difficulty_for(it) is some(:hard | :severe),
+    it => (if @difficulty_for(it) == some(:severe) { 0 } else { 1 }, @pickups[it.caller else 0].at),
+  )
+
+  (favored, other) = if @policy.focus == :talks {
+    (owed, on_hard_call)
+  } else {
+    (on_hard_call, owed)
+  }
+
+  [asking, begun, favored, other].filter_map(seat => seat).first()
+}
+
+fn Model.obey(edit self, order: Order) -> Bool {
+  match order {
+    :change(:rest(minutes)) => @policy.rest = minutes
+    :change(:talk_level(level)) => @policy.talk_level = level
+    :change(:talk_length(minutes)) => @policy.talk_length = minutes
+    :change(:rota(rota)) => @policy.rota = rota
+    :change(:focus(focus)) => @policy.focus = focus
+    :wake(seat) => {
+      if @people[seat].arrives_at is not none { return false }
+      @people[seat] = Person { arrives_at: @now + 20, off_calls_since: @now + 20 }
+    }
+    :offer_talk(seat) => {
+      if not @people[seat].is_here(@now) or @people[seat].talk_left > 0 { return false }
+      @people[seat].talk_left = @policy.talk_length
+    }
+    :ask_for_help(seat) => {
+      if @people[seat].caller is none or @people[seat].is_asking() { return false }
+      @people[seat].asked_at = @now
+      @people[seat].helped = 0
+    }
+  }
+
+  true
+}
+
+table strain_a_minute(difficulty: Difficulty, is_joined: Bool) -> Int {
+  :gentle | _     => 0
+  :heavy  | false => 4
+  :heavy  | true  => 2
+  :hard   | false => 12
+  :hard   | true  => 6
+  :severe | false => 16
+  :severe | true  => 8
+}
+
+// The person as they are now, after the minute that has just passed.
+fn Model.a_minute_on(self, seat: Int, was_joined: Bool) -> Person {
+  var person = @people[seat]
+  number = person.caller else {
+    person.strain = max(person.strain - (if was_joined { 20 } else { 2 }), 0)
+    if was_joined {
+      person.talk_left -= 1
+      person.has_begun_talk = person.talk_left > 0
+      if person.talk_left == 0 { person.talks_had += 1 }
+    }
+
+    return person
+  }
+
+  call = @callers[number].call
+  minutes_in = @now - @pickups[number].at
+  is_hard = call.difficulty is :hard | :severe
+  person.strain = min(person.strain + strain_a_minute(call.difficulty, was_joined), 1000)
+  if was_joined and person.asked_at is not none { person.helped += 1 }
+
+  if minutes_in < call.length {
+    is_due = (call.difficulty == :severe and minutes_in == 8) or (is_hard and person.strain >= 800)
+    if is_due and person.asked_at is none { person.asked_at = @now }
+    return person
+  }
+
+  nobody_came = person.asked_at is not none and person.helped == 0
+  if person.talk_left == 0 and (nobody_came or person.strain >= 10 * @policy.talk_level) {
+    person.talk_left = @policy.talk_length
+  }
+
+  quiet_until = @now + (if is_hard { @policy.rest } else { 0 })
+  Person { ..person, caller: none, asked_at: none, helped: 0, quiet_until, off_calls_since: @now }
+}
