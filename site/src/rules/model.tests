@@ -187,3 +187,52 @@ fn Model.a_minute_on(self, seat: Int, was_joined: Bool) -> Person {
   quiet_until = @now + (if is_hard { @policy.rest } else { 0 })
   Person { ..person, caller: none, asked_at: none, helped: 0, quiet_until, off_calls_since: @now }
 }
+
+pub fn Model.waits(self) -> List<Int> {
+  List.filled_by(@callers.size, number => @pickups[number].at - @callers[number].rang_at)
+}
+
+// One listener's line in the morning report. Its strains are in whole points.
+pub data Row {
+  seat: Int,
+  start: Int = 0,
+  average: Int = 0,
+  peak: Int = 0,
+  calls: Int = 0,
+  hard_calls: Int = 0,
+  talks: Int,
+  longest_wait: Int? = none,
+}
+
+pub fn Model.rows(self) -> List<Row> {
+  List
+    .filled_by(6, seat => seat)
+    .filter(seat => @people[seat].arrives_at is not none)
+    .map(seat => @row_for(seat))
+}
+
+fn Model.row_for(self, seat: Int) -> Row {
+  var row = Row { seat, talks: @people[seat].talks_had }
+  for number, wait in @waits() {
+    if @pickups[number].seat != seat { continue }
+    row.calls += 1
+    if @callers[number].call.difficulty is :hard | :severe { row.hard_calls += 1 }
+    row.longest_wait = max(row.longest_wait else 0, wait)
+  }
+
+  strains = @scenes.map(scene => scene.people[seat].strain)
+  var most = -1
+  for start in 0..=strains.size - 60 {
+    hour = strains[start..start + 60]
+    if hour.sum() <= most { continue }
+    most = hour.sum()
+    row = Row { ..row, start, average: most / 600, peak: (hour.max() else 0) / 10 }
+  }
+
+  row
+}
+
+// The longest wait and the heaviest hour.
+pub fn Model.outcome(self) -> (Int, Int) {
+  (@waits().max() else 0, @rows().map(row => row.average).max() else 0)
+}

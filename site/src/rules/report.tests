@@ -1,4 +1,7 @@
 import ./calls { Call, Caller, Difficulty }
+import ./demand { Demand, Seed }
+import ./model { Row }
+import ./moves { Minute, Move, Rush, plan_of, rush_callers, rush_plan }
 import ./night { Night }
 import ./plan { Plan }
 import ./stretch { Stretch }
@@ -53,4 +56,40 @@ test "an aim is met at exactly its figure" {
   missed = Outcome { longest_wait: 11, heaviest_hour: 61 }
   expect met.is_prompt() and met.is_sustainable()
   expect not missed.is_prompt() and not missed.is_sustainable()
+}
+
+test "a heaviest hour can lie wholly after closing time" {
+  // With Morag beside her, Amara climbs 0.6 a minute to 72 at 07:59, and her talk takes off 2 a
+  // minute. The hour has the last 47 minutes of that climb, and the first 13 of the talk.
+  report = Report(Night([caller(479, 120, :hard)], Plan()))
+  expect report.most_strained().heaviest == Stretch { start: 553, average: 58, peak: 72 }
+  expect (report.most_strained().talks, report.overtime) == (1, 134)
+}
+
+fn expect_as_in_model(callers: [Caller], plan: Plan) {
+  report = Report(Night(callers, plan))
+  plain = model.run(callers, plan.decisions)
+  expect report.waits == plain.waits()
+  expect report.overtime == plain.now - 480
+  expect (report.outcome().longest_wait, report.outcome().heaviest_hour) == plain.outcome()
+  expect plain.rows() == report.listeners.map(it => Row {
+    seat: it.seat,
+    start: it.heaviest.start,
+    average: it.heaviest.average,
+    peak: it.heaviest.peak,
+    calls: it.calls,
+    hard_calls: it.hard_calls,
+    talks: it.talks,
+    longest_wait: it.longest_wait,
+  })
+}
+
+test "a night's report is the model's" (demand: Demand, seed: Seed, moves: [(Minute, Move)]) {
+  set_time_limit(120s)
+  expect_as_in_model(demand.callers(seed), plan_of(moves))
+}
+
+test "the report on a rush at closing time is the model's" (rush: Rush) {
+  set_time_limit(120s)
+  expect_as_in_model(rush_callers(rush), rush_plan(rush))
 }

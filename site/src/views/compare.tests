@@ -1,4 +1,6 @@
+// The figures come from a separate model, and ../figures.tests says how to work them out again.
 import test_tabs { BrowserTab, css, open_tab, wait }
+import ../figures { trials_for }
 import ../helpers { aims_on, decisions_on, go_to }
 
 with test_tabs
@@ -64,4 +66,16 @@ test "a click on a dot uses its policy" {
   wait(1s)
   tab.click(css(".best[data-tip^='In turn, 30 min quiet']"))
   expect aims_on(tab) == ["33 min", "43 strain"]
+}
+
+test "the comparison is the model's" {
+  set_time_limit(120s)
+  code = each("busy-45", "busy-45-0w4", "bad_news-7-0w4-30w5-90r30-100t1-200u2")
+  tab = open_tab("/?night={code}")
+  wait(1s)
+  plain = trials_for(code)
+  expect column_of(tab, 1) == plain.best.map(it => "{it.0} min")
+  expect column_of(tab, 2) == plain.best.map(it => "{it.1}")
+  finding = if plain.meeting_aims == 0 { "None" } else { "met by {plain.meeting_aims}" }
+  expect tab.has_text(css(".finding"), "{finding} of these 64")
 }

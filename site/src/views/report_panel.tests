@@ -1,7 +1,8 @@
-// The figures for whole nights were worked out apart from this program, by a separate
-// implementation of the same rules.
+// The figures for whole nights come from a separate model. ../figures.tests says how to work them
+// out again, and the last test here compares the page with the model on each night that's used.
 import test_tabs { BrowserTab, css, open_tab }
-import ../helpers { aims_on, go_to, time_on }
+import ../figures { report_for }
+import ../helpers { aims_on, go_to, status_of, time_on }
 
 with test_tabs
 
@@ -75,4 +76,34 @@ test "a heaviest hour leads to its minute" {
   tab = open_tab("/")
   tab.click("02:04–03:04, go to Chen's heaviest hour")
   expect time_on(tab) == "02:04"
+}
+
+test "a talk and an hour that run past 06:00 are shown, and count" {
+  tab = open_tab("/?night=busy-69")
+  expect aims_on(tab)[1] == "61 strain"
+  expect not tab.texts(css(".aims .met dt")).has("Heaviest hour tonight")
+  expect row_of(tab, 3) == "Dara | 05:12–06:12 | 61 | 77 | 9 | 4 | 1 | 0 min"
+  go_to(tab, 485)
+  expect status_of(tab, 3) == "In a recovery talk: 7 min to go"
+  expect status_of(tab, 6) == "With Dara: Seeing a talk through"
+}
+
+test "the page's report is the model's" {
+  code = each(
+    "busy-45",
+    "busy-45-0w4",
+    "busy-45-0w4-0w5-0a0-0s40",
+    "busy-45-0r30-0s20-0m30-0a0",
+    "busy-45-470w5",
+    "busy-69",
+    "quiet-146",
+    "bad_news-80",
+  )
+
+  tab = open_tab("/?night={code}")
+  report = report_for(code)
+  expect aims_on(tab) == report.aims and tab.texts(css(".figures dd")) == report.callers
+  expect tab.texts(css(".listeners tbody td")).chunks(8).map(row => row.join(" | ")) == report.rows
+  tab.type("Time of night", tab.attribute("Time of night", "max") else "")
+  expect time_on(tab) == report.ends_at
 }

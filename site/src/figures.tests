@@ -1,0 +1,97 @@
+// A night's figures as the page should show them, worked out from the model in rules/model.tests.
+// The page tests' figures for whole nights come from here. To work one out again, give the code
+// from the page's address:
+//
+//     stet eval site/src/figures.tests 'report_for("busy-45-0w4")' 'trials_for("busy-45")'
+//     stet eval site/src/figures.tests 'night_for("busy-45").scenes[374]'
+import ./rules/link
+import ./rules/model { Model }
+import ./rules/plan { Decision }
+import ./rules/scenario { Scenario }
+import ./rules/shift { Order }
+
+const names: List<Text> = ["Amara", "Ben", "Chen", "Dara", "Eli", "Farah"]
+
+fn clock(minute: Int) -> Text {
+  since_midnight = (22 * 60 + minute) % (24 * 60)
+  "{(since_midnight / 60).zero_pad(2)}:{(since_midnight % 60).zero_pad(2)}"
+}
+
+fn scenario_for(code: Str) -> Scenario { link.read(code) else panic("that isn't a night's code") }
+
+pub fn night_for(code: Str) -> Model {
+  scenario = scenario_for(code)
+  model.run(scenario.callers(), scenario.plan.decisions)
+}
+
+pub data ShownReport {
+  // The longest wait and the heaviest hour.
+  aims: List<Text>,
+  // How many were answered, their average and longest waits, and how many waited too long.
+  callers: List<Text>,
+  rows: List<Text>,
+  ends_at: Text,
+}
+
+pub fn report_for(code: Str) -> ShownReport {
+  night = night_for(code)
+  waits = night.waits()
+  (wait, strain) = night.outcome()
+  ShownReport {
+    aims: ["{wait} min", "{strain} strain"],
+    callers: [
+      "{waits.size}",
+      "{(F64(waits.sum()) / F64(waits.size)).to_fixed(1)} min",
+      "{wait} min",
+      "{waits.count(it => it > 10)}",
+    ],
+    rows: night.rows().map(
+      row => [
+        names[row.seat],
+        "{clock(row.start)}–{clock(row.start + 60)}",
+        "{row.average} | {row.peak} | {row.calls} | {row.hard_calls} | {row.talks}",
+        row.longest_wait.map(minutes => "{minutes} min") else "No calls",
+      ].join(" | ")
+    ),
+    ends_at: clock(night.now),
+  }
+}
+
+pub data ShownTrials {
+  meeting_aims: Int,
+  longest_wait: Int,
+  // The wait and the strain of each outcome that no other beats, shortest wait first.
+  best: List<(Int, Int)>,
+}
+
+pub fn trials_for(code: Str) -> ShownTrials {
+  scenario = scenario_for(code)
+  standing = scenario.plan.decisions.filter(decision => decision.order is not :change(_))
+  outcomes = List.filled_by(64, number => {
+    model.run(scenario.callers(), policy_number(number) + standing).outcome()
+  })
+
+  var best = List<(Int, Int)>()
+  for it in outcomes.sorted() {
+    is_beaten = outcomes.any(other => other != it and other.0 <= it.0 and other.1 <= it.1)
+    if not is_beaten and not best.has(it) { best.push(it) }
+  }
+
+  ShownTrials {
+    meeting_aims: outcomes.count(((wait, strain)) => wait <= 10 and strain <= 60),
+    longest_wait: outcomes.map(it => it.0).max() else 0,
+    best,
+  }
+}
+
+// Four lengths of quiet time, four levels for a talk, two rotas and the supervisor's two leanings.
+fn policy_number(number: Int) -> List<Decision> {
+  orders: List<Order> = [
+    :change(:rest(number / 16 * 10)),
+    :change(:talk_level(25 + number / 4 % 4 * 15)),
+    :change(:rota(if number / 2 % 2 == 0 { :most_rested } else { :in_turn })),
+    :change(:focus(if number % 2 == 0 { :talks } else { :live_calls })),
+  ]
+
+  orders.map(order => Decision { minute: 0, order })
+}
