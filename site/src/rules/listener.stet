@@ -47,6 +47,10 @@ pub fn Listener.is_ready(self) -> Bool {
 
 // How long their urgent request has been open, if they have one.
 pub fn Listener.urgent_for(self) -> Int? {
+  claim if result is some(age) {
+    @live is some(live) and live.request?.asked_at == some(live.elapsed - age)
+  }
+
   live = try @live
   request = try live.request
   if request.helped < help_minutes { live.elapsed - request.asked_at } else { none }

@@ -14,6 +14,7 @@ pub spec fn are_kept(
     and talk_stays_owed(before, after, with_supervisor)
     and rest_stays_owed(before, after, minutes)
     and request_stays_open(before, after, minutes, with_supervisor)
+    and request_keeps_its_age(before, after, minutes, with_supervisor)
 }
 
 spec fn call_has_time_left(listener: Listener, minutes: Int) -> Bool {
@@ -55,4 +56,23 @@ spec fn request_stays_open(
   if not call_has_time_left(before, minutes) { return true }
   if request.helped + with_supervisor >= help_minutes { return true }
   after.is_urgent() and after.live?.request?.helped == some(request.helped + with_supervisor)
+}
+
+// An open request ages with the clock, and a new one starts from nothing. So nobody loses their
+// place in the line for the supervisor, and nobody jumps it.
+spec fn request_keeps_its_age(
+  before: Listener,
+  after: Listener,
+  minutes: Int,
+  with_supervisor: Int,
+) -> Bool {
+  age = after.urgent_for() else return true
+  is_the_same_request = call_has_time_left(before, minutes)
+    and before.live?.request is some(request)
+    and request.helped + with_supervisor < help_minutes
+  if is_the_same_request {
+    before.urgent_for() is some(was) and age == was + minutes
+  } else {
+    age == 0 and after.live?.request?.helped == some(0)
+  }
 }

@@ -80,6 +80,13 @@ pub fn Shift.post(self) -> Post? {
     if listener.is_urgent() { result is some(post) and @listeners[post.seat].is_urgent() }
   }
 
+  // And nobody has been asking for longer than they have.
+  claim every listener in @listeners {
+    if listener.urgent_for() is some(age) {
+      result is some(post) and @listeners[post.seat].urgent_for() is some(most) and most >= age
+    }
+  }
+
   choose_post(@listeners, @policy.focus)
 }
 

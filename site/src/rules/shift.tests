@@ -87,3 +87,16 @@ test "an order that makes no sense is refused" {
   expect not shift.follow(order)
   expect shift == Shift(1, 1)
 }
+
+test "a request that's kept waiting keeps its place ahead of a later one" {
+  var shift = Shift(3, 0)
+  for _ in 0..3 { shift.ring(long_chat) }
+  for seat in [0, 2, 1] {
+    expect shift.follow(:ask_for_help(seat))
+    pass(edit shift, 2)
+  }
+
+  pass(edit shift, 4)
+  expect shift.listeners.map(listener => listener.urgent_for()) == [none, some(6), some(8)]
+  expect shift.post()?.seat == some(2)
+}
