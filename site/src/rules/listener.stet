@@ -1,6 +1,8 @@
 // One volunteer, and what a minute of the night does to them.
 import ./calls { Call }
+import ./dues
 import ./policy { Policy, Rest, TalkLength }
+import ./promises
 
 // Strain is kept in tenths of a point, and shown in whole points from 0 to 100.
 pub const tenths_per_point = 10
@@ -39,9 +41,13 @@ pub data Listener {
   talk: Talk? = none,
   rest_left: Rest = 0,
   minutes_off_calls: Int = 0,
-} where presence == :here or (live is none and talk is none), live is none or rest_left == 0
+}
+  where presence == :here or (live is none and talk is none and strain == 0 and rest_left == 0),
+    live is none or rest_left == 0
 
 pub fn Listener.is_ready(self) -> Bool {
+  claim result == (@presence == :here and @live is none and @talk_left() + @rest_left == 0)
+
   @presence == :here and @live is none and @talk is none and @rest_left == 0
 }
 
@@ -63,6 +69,8 @@ pub fn Listener.is_urgent(self) -> Bool {
 }
 
 pub fn Listener.talk_left(self) -> Int {
+  claim if @talk is some(talk) { talk.elapsed + result == talk.length } else { result == 0 }
+
   if @talk is some(talk) { talk.length - talk.elapsed } else { 0 }
 }
 
@@ -95,6 +103,10 @@ pub fn Listener.owe_talk(edit self, length: TalkLength) -> Bool {
 }
 
 pub fn Listener.pass_minute(edit self, has_supervisor: Bool, policy: Policy) {
+  claim promises.are_kept(old self, self, 1, if has_supervisor { 1 } else { 0 })
+  claim dues.are_met(old self, self, has_supervisor, policy)
+  claim dues.are_all(old self, self, has_supervisor, policy)
+
   if @live is some(live) {
     @listen(copy live, has_supervisor, policy)
   } else if @presence is :on_the_way(minutes) {

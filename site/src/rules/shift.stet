@@ -2,6 +2,7 @@
 // them, like any that's added later, has to keep the promises.
 import ./calls { Call, Caller }
 import ./console { Post, choose_listener, choose_post }
+import ./dues
 import ./listener { Listener }
 import ./policy { Policy, Setting }
 import ./promises
@@ -24,6 +25,7 @@ pub type Shift {
   // No caller waits while a listener is ready.
   claim @answers.size == @callers.size or every listener in @listeners { not listener.is_ready() }
   claim every method { keeps_promises(old self, self) }
+  claim every method { meets_dues(old self, self) }
   claim every method { urgent_comes_first(old self, self) }
   claim every method { loses_no_caller(old self, self) }
 
@@ -35,6 +37,18 @@ spec fn keeps_promises(before: Shift, after: Shift) -> Bool {
       with_supervisor = if before.post()?.seat == some(seat) { minutes } else { 0 }
       promises.are_kept(listener, after.listeners[seat], minutes, with_supervisor)
     }
+}
+
+spec fn meets_dues(before: Shift, after: Shift) -> Bool {
+  every seat, was in before.listeners {
+    (now, is_joined) = (after.listeners[seat], before.post()?.seat == some(seat))
+    if after.minute == before.minute {
+      dues.stand_still(was, now)
+    } else {
+      dues.are_met(was, now, is_joined, before.policy)
+        and dues.are_all(was, now, is_joined, before.policy)
+    }
+  }
 }
 
 // No talk moves on while anybody is asking for urgent help.
@@ -98,13 +112,14 @@ pub fn Shift.is_settled(self) -> Bool {
 
 pub fn Shift.ring(edit self, call: Call) {
   claim @callers == old @callers + [Caller { rang_at: @minute, call }]
+  claim @minute == old @minute and @policy == old @policy
 
   @callers.push(Caller { rang_at: @minute, call })
   connect_callers(edit @listeners, edit @answers, @callers, @policy, @minute)
 }
 
 pub fn Shift.pass_minute(edit self) {
-  claim @minute == old @minute + 1 and @callers == old @callers
+  claim @minute == old @minute + 1 and @callers == old @callers and @policy == old @policy
 
   joined = @post()?.seat
   for seat in 0..@listeners.size { @listeners[seat].pass_minute(joined == some(seat), @policy) }
@@ -136,9 +151,21 @@ fn connect_callers(
   policy: Policy,
   minute: Int,
 ) {
+  claim listeners.size == (old listeners).size
+  claim every seat, was in old listeners {
+    listeners[seat] == was or has_picked_up(was, listeners[seat])
+  }
+
   while answers.size < callers.size {
     seat = choose_listener(listeners, policy.rota) else return
     listeners[seat].answer(answers.size, callers[answers.size].call)
     answers.push(Answer { seat, at: minute })
   }
+}
+
+spec fn has_picked_up(before: Listener, after: Listener) -> Bool {
+  before.is_ready()
+    and after.live is some(live)
+    and (live.elapsed == 0 and live.request is none)
+    and after == Listener { ..before, live, minutes_off_calls: 0 }
 }

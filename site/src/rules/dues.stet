@@ -1,0 +1,94 @@
+// What a minute brings a listener: its strain, and any talk, quiet time or request that falls due.
+// promises.stet says that what's owed stays owed, and this says that it becomes owed at all. Each
+// rule compares one listener before and after the minute. None of this runs.
+import ./calls { Difficulty }
+import ./listener { Listener, LiveCall, Presence }
+import ./policy { Policy }
+
+// The rules below name these figures, so a slip in one would otherwise change rule and code alike.
+pub proof fn figures_are_as_told() {
+  claim (listener.tenths_per_point, listener.most_strain) == (10, 1000)
+  claim (listener.quiet_relief, listener.talk_relief) == (2, 20)
+  claim (listener.minutes_until_severe_request, listener.overwhelming_strain) == (8, 800)
+  claim (listener.help_minutes, listener.wake_minutes) == (10, 20)
+  claim every difficulty: Difficulty {
+    (difficulty.load, difficulty.is_hard) == match difficulty {
+      :gentle => (0, false)
+      :heavy => (4, false)
+      :hard => (12, true)
+      :severe => (16, true)
+    }
+  }
+}
+
+// These still hold once the coordinator has booked a talk, raised a request or woken a backup.
+pub spec fn are_met(before: Listener, after: Listener, is_joined: Bool, policy: Policy) -> Bool {
+  after.strain == strain_after(before, is_joined)
+    and after.rest_left == rest_after(before, policy)
+    and (before.presence == :asleep or after.presence == presence_after(before))
+    and (not is_request_due(before, is_joined) or after.urgent_for() == some(0))
+    and (not is_talk_due(before, is_joined, policy) or is_owed_talk(before, after, policy))
+}
+
+// The minute itself brings no other talk or request, and wakes nobody.
+pub spec fn are_all(before: Listener, after: Listener, is_joined: Bool, policy: Policy) -> Bool {
+  (after.talk is none or before.talk is not none or is_talk_due(before, is_joined, policy))
+    and (not after.is_urgent() or before.is_urgent() or is_request_due(before, is_joined))
+    and after.presence == presence_after(before)
+}
+
+// No step changes these unless time passes, though a backup may be woken.
+pub spec fn stand_still(before: Listener, after: Listener) -> Bool {
+  is_woken = before.presence == :asleep and after.presence == :on_the_way(listener.wake_minutes)
+  (after.strain, after.rest_left) == (before.strain, before.rest_left)
+    and (after.presence == before.presence or is_woken)
+}
+
+spec fn strain_after(before: Listener, is_joined: Bool) -> Int {
+  if before.live is some(live) {
+    load = live.call.difficulty.load
+    return min(before.strain + (if is_joined { load / 2 } else { load }), listener.most_strain)
+  }
+
+  is_talking = is_joined and before.talk is not none
+  max(before.strain - (if is_talking { listener.talk_relief } else { listener.quiet_relief }), 0)
+}
+
+spec fn is_last_minute(live: LiveCall) -> Bool { live.elapsed + 1 == live.call.length }
+
+spec fn rest_after(before: Listener, policy: Policy) -> Int {
+  ends_hard_call =
+    before.live is some(live) and is_last_minute(live) and live.call.difficulty.is_hard
+  if ends_hard_call { policy.rest } else { max(before.rest_left - 1, 0) }
+}
+
+spec fn presence_after(before: Listener) -> Presence {
+  :on_the_way(minutes) = before.presence else return before.presence
+  if minutes <= 1 { :here } else { :on_the_way(minutes - 1) }
+}
+
+// A call that goes on, and has had no request yet, brings one if it's severe and has lasted a
+// while, or if it's at least hard and the listener is overwhelmed.
+spec fn is_request_due(before: Listener, is_joined: Bool) -> Bool {
+  live = before.live else return false
+  if is_last_minute(live) or live.request is not none { return false }
+  (live.call.difficulty == :severe and live.elapsed + 1 >= listener.minutes_until_severe_request)
+    or (live.call.difficulty.is_hard
+      and strain_after(before, is_joined) >= listener.overwhelming_strain)
+}
+
+// A call leaves a talk owed if it ends at the policy's level of strain or above, or with a request
+// that nobody came to.
+pub spec fn is_talk_due(before: Listener, is_joined: Bool, policy: Policy) -> Bool {
+  live = before.live else return false
+  nobody_came = live.request is some(request) and request.helped == 0 and not is_joined
+  is_strained = strain_after(before, is_joined) >= policy.talk_level * listener.tenths_per_point
+  is_last_minute(live) and (nobody_came or is_strained)
+}
+
+// They're off the phone, and owed a talk of the policy's length, unless one was already booked.
+spec fn is_owed_talk(before: Listener, after: Listener, policy: Policy) -> Bool {
+  after.live is none
+    and after.talk_left()
+      == (if before.talk is none { policy.talk_length } else { before.talk_left() })
+}
