@@ -23,6 +23,13 @@ table rank(need: Need, focus: Focus) -> Int {
 }
 
 pub fn need_of(listener: Listener) -> Need? {
+  claim (result == some(:urgent)) == listener.is_urgent()
+  claim (result == some(:hard_call))
+    == (listener.live is some(live) and live.call.difficulty.is_hard and not listener.is_urgent())
+  claim (result == some(:talk)) == (listener.live is none and listener.talk?.elapsed == some(0))
+  claim (result == some(:begun_talk))
+    == (listener.live is none and listener.talk is some(talk) and talk.elapsed > 0)
+
   if listener.is_urgent() { return :urgent }
   if listener.live is some(live) {
     return if live.call.difficulty.is_hard { :hard_call } else { none }
@@ -68,6 +75,26 @@ pub fn choose_post(listeners: [Listener], focus: Focus) -> Post? {
     }
   }
 
+  // After those, the policy says whether a talk or a hard call comes first.
+  claim every listener in listeners {
+    (favored, other) = if focus == :talks {
+      (Need.talk, Need.hard_call)
+    } else {
+      (Need.hard_call, Need.talk)
+    }
+
+    if need_of(listener) == some(favored) { result?.need != some(other) }
+  }
+
+  // The most strained listener talks first, and the hardest, longest call is joined first.
+  claim every listener in listeners {
+    if result is some(post) and need_of(listener) == some(post.need) {
+      chosen = listeners[post.seat]
+      (post.need != :talk or chosen.strain >= listener.strain)
+        and (post.need != :hard_call or is_on_harder_call(chosen, listener))
+    }
+  }
+
   if listeners.is_empty() { return none }
   var first = 0
   for seat, listener in listeners {
@@ -79,6 +106,13 @@ pub fn choose_post(listeners: [Listener], focus: Focus) -> Post? {
   }
 
   Post { seat: first, need: try need_of(listeners[first]) }
+}
+
+// A tie counts.
+spec fn is_on_harder_call(one: Listener, other: Listener) -> Bool {
+  one.live is some(a)
+    and other.live is some(b)
+    and (Int(a.call.difficulty), a.elapsed) >= (Int(b.call.difficulty), b.elapsed)
 }
 
 // A tie goes to the lower seat.
@@ -95,6 +129,15 @@ fn answers_before(one: Listener, other: Listener, rota: Rota) -> Bool {
 pub fn choose_listener(listeners: [Listener], rota: Rota) -> Int? {
   claim (result is none) == every listener in listeners { not listener.is_ready() }
   claim if result is some(seat) { 0 <= seat < listeners.size and listeners[seat].is_ready() }
+  claim every seat, listener in listeners {
+    if listener.is_ready() and result is some(first) {
+      match rota {
+        :most_rested => listeners[first].strain <= listener.strain
+        :in_turn => listeners[first].minutes_off_calls >= listener.minutes_off_calls
+        :first_desk => first <= seat
+      }
+    }
+  }
 
   var chosen: Int? = none
   for seat, listener in listeners {

@@ -28,7 +28,19 @@ pub type Setting =
   | rota(Rota)
   | focus(Focus)
 
+pub spec fn Policy.with_setting(self, setting: Setting) -> Policy {
+  match setting {
+    :rest(rest) => Policy { ..self, rest }
+    :talk_level(talk_level) => Policy { ..self, talk_level }
+    :talk_length(talk_length) => Policy { ..self, talk_length }
+    :rota(rota) => Policy { ..self, rota }
+    :focus(focus) => Policy { ..self, focus }
+  }
+}
+
 pub fn Policy.apply(edit self, setting: Setting) {
+  claim self == (old self).with_setting(setting)
+
   match setting {
     :rest(minutes) => @rest = minutes
     :talk_level(points) => @talk_level = points

@@ -3,7 +3,7 @@
 import ./calls { Call, Caller }
 import ./console { Post, choose_listener, choose_post }
 import ./dues
-import ./listener { Listener }
+import ./listener { Listener, Talk, wake_minutes }
 import ./policy { Policy, Setting }
 import ./promises
 
@@ -129,7 +129,9 @@ pub fn Shift.pass_minute(edit self) {
 
 // Returns false, and changes nothing, if the order makes no sense just now.
 pub fn Shift.follow(edit self, order: Order) -> Bool {
-  claim @callers == old @callers
+  claim @callers == old @callers and @answers == old @answers and @minute == old @minute
+  claim result == makes_sense(order, old @listeners)
+  claim if result { is_carried_out(order, old self, self) } else { self == old self }
 
   match order {
     :change(setting) => {
@@ -141,6 +143,39 @@ pub fn Shift.follow(edit self, order: Order) -> Bool {
       0 <= seat < @listeners.size and @listeners[seat].owe_talk(@policy.talk_length)
     :ask_for_help(seat) => 0 <= seat < @listeners.size and @listeners[seat].ask_for_help()
   }
+}
+
+pub spec fn makes_sense(order: Order, listeners: [Listener]) -> Bool {
+  match order {
+    :change(_) => true
+    :wake(seat) => listeners.get(seat) is some(it) and it.presence == :asleep
+    :offer_talk(seat) =>
+      listeners.get(seat) is some(it) and it.presence == :here and it.talk is none
+    :ask_for_help(seat) =>
+      listeners.get(seat) is some(it) and it.live is not none and not it.is_urgent()
+  }
+}
+
+// An order does what it says, to the listener that it names and to nobody else.
+spec fn is_carried_out(order: Order, before: Shift, after: Shift) -> Bool {
+  after.policy
+      == (if order is :change(setting) {
+        before.policy.with_setting(setting)
+      } else {
+        before.policy
+      })
+    and every seat, was in before.listeners {
+      now = after.listeners[seat]
+      if order == :wake(seat) {
+        now == Listener { ..was, presence: :on_the_way(wake_minutes) }
+      } else if order == :offer_talk(seat) {
+        now == Listener { ..was, talk: Talk { length: before.policy.talk_length } }
+      } else if order == :ask_for_help(seat) {
+        now.urgent_for() == some(0) and now == Listener { ..was, live: now.live }
+      } else {
+        now == was
+      }
+    }
 }
 
 // Puts waiting callers through, longest wait first, until they or the ready listeners run out.
