@@ -14,3 +14,9 @@ pub data Call { length: CallLength, difficulty: Difficulty }
 
 // Times are in minutes since the lines opened.
 pub data Caller { rang_at: Int, call: Call }
+
+pub spec fn are_in_order(callers: [Caller]) -> Bool {
+  every later, caller in callers {
+    caller.rang_at >= 0 and every earlier in 0..later { callers[earlier].rang_at <= caller.rang_at }
+  }
+}

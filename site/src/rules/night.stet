@@ -1,11 +1,12 @@
 // Runs a whole night, and keeps a frame of each minute for the page to show.
-import ./calls { Caller }
+import ./calls { Caller, are_in_order }
 import ./console { Post }
 import ./demand { open_minutes }
+import ./frame_rules { are_faithful, comes_next }
 import ./listener { Listener }
 import ./plan { Plan }
 import ./policy { Policy }
-import ./shift { Answer, Shift }
+import ./shift { Answer, Shift, is_put_through }
 
 // The names by seat. The last two are the backups.
 pub const names: List<Text> = ["Amara", "Ben", "Chen", "Dara", "Eli", "Farah"]
@@ -25,6 +26,10 @@ pub data Frame {
 pub fn Frame.waiting(self) -> Int { @rung - @answered }
 
 pub fn Frame.is_talking(self, seat: Int) -> Bool {
+  claim result
+    == (@post == some(Post { seat, need: :talk })
+      or @post == some(Post { seat, need: :begun_talk }))
+
   @post is some(post) and post.seat == seat and post.need.is_talk()
 }
 
@@ -41,25 +46,37 @@ pub type Night {
   // For each of the plan's decisions, whether it still made sense when its minute came.
   pub readonly took_effect: List<Bool>,
 }
-  claim @frames.size > 0
+  claim @frames.size > open_minutes
   // Every caller gets an answer, so no wait is left out of the report.
-  claim @answers.size == @callers.size
+  claim @answers.size == @callers.size and are_in_order(@callers)
+  claim are_faithful(@frames, @callers, @answers)
+  claim every number, answer in @answers {
+    0 <= @callers[number].rang_at <= answer.at < @frames.size
+  }
+  // Nobody goes home from a call, or while they're owed a talk.
+  claim every listener in @frames[@frames.size - 1].listeners {
+    listener.live is none and listener.talk is none
+  }
 
 // The night goes on past closing time for as long as a caller or a talk is left. `callers` have to
 // be in the order that they ring.
 pub fn Night.new(callers: [Caller], plan: Plan) -> Night {
   claim result.callers.size == callers.size and have_same_calls(result.callers, callers)
-  claim result.frames.last() is some(frame)
-    and every listener in frame.listeners { listener.live is none and listener.talk is none }
 
   var shift = Shift(on_duty, names.size - on_duty)
   var frames = List<Frame>(), took_effect = List<Bool>()
   loop {
+    invariant is_recorded(shift, frames)
+
     while callers.get(shift.callers.size) is some(caller) and caller.rang_at <= shift.minute {
+      invariant is_recorded(shift, frames)
+
       shift.ring(caller.call)
     }
 
     while plan.decisions.get(took_effect.size) is some(next) and next.minute <= shift.minute {
+      invariant is_recorded(shift, frames)
+
       took_effect.push(shift.follow(next.order))
     }
 
@@ -73,11 +90,25 @@ pub fn Night.new(callers: [Caller], plan: Plan) -> Night {
   Night { frames, callers: shift.callers, answers: shift.answers, took_effect }
 }
 
+// The frames cover every minute before this one, and lead up to the shift as it is now.
+spec fn is_recorded(shift: Shift, frames: [Frame]) -> Bool {
+  frames.size == shift.minute
+    and shift.listeners.size == names.size
+    and comes_next(frames, shift.minute, shift.listeners)
+    and are_faithful(frames, shift.callers, shift.answers)
+    and every number, answer in shift.answers {
+      answer.at != shift.minute
+        or is_put_through(number, answer, shift.listeners, shift.callers, shift.minute)
+    }
+}
+
 spec fn have_same_calls(rung: [Caller], callers: [Caller]) -> Bool {
   rung.size <= callers.size and every number, caller in rung { caller.call == callers[number].call }
 }
 
 fn frame_of(shift: Shift) -> Frame {
+  claim result.listeners == shift.listeners and result.policy == shift.policy
+
   Frame {
     listeners: shift.listeners,
     post: shift.post(),
@@ -91,6 +122,14 @@ pub fn Night.last_minute(self) -> Size { @frames.size - 1 }
 
 // How long the caller at the front of the queue has waited by that minute.
 pub fn Night.wait_at(self, minute: Size) -> Int {
+  claim every number, caller in @callers {
+    if caller.rang_at <= minute < @answers[number].at { minute - caller.rang_at <= result }
+  }
+
+  claim result == 0 or any number, caller in @callers {
+    minute < @answers[number].at and result == minute - caller.rang_at
+  }
+
   frame = @frames[minute]
   if frame.waiting() == 0 { 0 } else { minute - @callers[frame.answered].rang_at }
 }

@@ -17,6 +17,22 @@ pub spec fn are_kept(
     and request_keeps_its_age(before, after, minutes, with_supervisor)
 }
 
+// The same promises from one frame to the next, which are a minute and any number of decisions
+// apart. The coordinator may book a new talk in the very minute that one ends or a call begins.
+pub spec fn are_kept_between_frames(
+  before: Listener,
+  after: Listener,
+  with_supervisor: Int,
+) -> Bool {
+  still_owed = before.talk_left() - (if before.live is none { with_supervisor } else { 0 })
+  has_new_call = after.live is not none and not call_has_time_left(before, 1)
+  call_runs_on(before, after, 1)
+    and (still_owed <= 0 or (after.talk_left() == still_owed and not has_new_call))
+    and rest_stays_owed(before, after, 1)
+    and request_stays_open(before, after, 1, with_supervisor)
+    and request_keeps_its_age(before, after, 1, with_supervisor)
+}
+
 spec fn call_has_time_left(listener: Listener, minutes: Int) -> Bool {
   listener.live is some(live) and live.elapsed + minutes < live.call.length
 }

@@ -1,6 +1,6 @@
 // The whole helpline at one minute of the night. Only the methods here can change it, and each of
 // them, like any that's added later, has to keep the promises.
-import ./calls { Call, Caller }
+import ./calls { Call, Caller, are_in_order }
 import ./console { Post, choose_listener, choose_post }
 import ./dues
 import ./listener { Listener, Talk, wake_minutes }
@@ -22,12 +22,31 @@ pub type Shift {
   pub readonly answers: List<Answer> = [],
 }
   claim @answers.size <= @callers.size
+  claim are_in_order(@callers) and every caller in @callers { caller.rang_at <= @minute }
+  claim every number, answer in @answers { @callers[number].rang_at <= answer.at <= @minute }
+  claim @minute >= 0 and calls_match_answers(@listeners, @callers, @answers, @minute)
   // No caller waits while a listener is ready.
   claim @answers.size == @callers.size or every listener in @listeners { not listener.is_ready() }
   claim every method { keeps_promises(old self, self) }
   claim every method { meets_dues(old self, self) }
   claim every method { urgent_comes_first(old self, self) }
   claim every method { loses_no_caller(old self, self) }
+
+// Whoever is on the phone is with the caller whom they answered, and has been ever since.
+pub spec fn calls_match_answers(
+  listeners: [Listener],
+  callers: [Caller],
+  answers: [Answer],
+  minute: Int,
+) -> Bool {
+  every seat, listener in listeners {
+    if listener.live is some(live) {
+      0 <= live.number < answers.size <= callers.size
+        and live.call == callers[live.number].call
+        and (answers[live.number].seat, answers[live.number].at) == (seat, minute - live.elapsed)
+    }
+  }
+}
 
 spec fn keeps_promises(before: Shift, after: Shift) -> Bool {
   minutes = after.minute - before.minute
@@ -68,7 +87,7 @@ spec fn loses_no_caller(before: Shift, after: Shift) -> Bool {
     }
 }
 
-spec fn is_put_through(
+pub spec fn is_put_through(
   number: Int,
   answer: Answer,
   listeners: [Listener],

@@ -1,0 +1,65 @@
+// The page and the report never see the shift, only its frames. So the rules are stated again here,
+// of the frames. None of this runs: night.stet has to prove it of every night.
+import ./calls { Caller }
+import ./console { choose_post }
+import ./dues
+import ./listener { Listener }
+import ./night { Frame, names, on_duty }
+import ./promises
+import ./shift { Answer, calls_match_answers, is_put_through }
+
+pub spec fn are_faithful(frames: [Frame], callers: [Caller], answers: [Answer]) -> Bool {
+  every minute, frame in frames {
+    comes_next(frames, minute, frame.listeners)
+      and is_well_run(frame)
+      and shows_queue(frame, minute, callers, answers)
+      and shows_calls(frame, minute, callers, answers)
+  }
+}
+
+// Whether the listeners can be like this at that minute, given the frames before it.
+pub spec fn comes_next(frames: [Frame], minute: Int, listeners: [Listener]) -> Bool {
+  require 0 <= minute <= frames.size
+
+  if minute == 0 { is_opening(listeners) } else { leads_to(frames[minute - 1], listeners) }
+}
+
+// Everyone starts fresh, and only those on duty are here.
+spec fn is_opening(listeners: [Listener]) -> Bool {
+  every seat, it in listeners {
+    it.strain == 0 and it.rest_left == 0 and (it.presence == :here) == (seat < on_duty)
+  }
+}
+
+// The supervisor is where the console puts her, and no caller waits while a listener is ready.
+spec fn is_well_run(frame: Frame) -> Bool {
+  frame.listeners.size == names.size
+    and frame.post == choose_post(frame.listeners, frame.policy.focus)
+    and (frame.answered == frame.rung or every it in frame.listeners { not it.is_ready() })
+}
+
+// A caller is in the queue from the minute that they ring until the minute that they're answered.
+spec fn shows_queue(frame: Frame, minute: Int, callers: [Caller], answers: [Answer]) -> Bool {
+  frame.answered <= frame.rung <= callers.size
+    and frame.answered <= answers.size
+    and (every number, caller in callers { (number < frame.rung) == (caller.rang_at <= minute) })
+    and (every number, answer in answers { (number < frame.answered) == (answer.at <= minute) })
+}
+
+// Each call that's shown is one that was answered, and each answer is shown in its minute.
+spec fn shows_calls(frame: Frame, minute: Int, callers: [Caller], answers: [Answer]) -> Bool {
+  calls_match_answers(frame.listeners, callers, answers, minute)
+    and every number, answer in answers {
+      answer.at != minute or is_put_through(number, answer, frame.listeners, callers, minute)
+    }
+}
+
+// `listeners` are those of the next minute. The supervisor spent this one where the frame shows
+// her.
+spec fn leads_to(frame: Frame, listeners: [Listener]) -> Bool {
+  listeners.size == frame.listeners.size and every seat, was in frame.listeners {
+    is_joined = frame.post?.seat == some(seat)
+    promises.are_kept_between_frames(was, listeners[seat], if is_joined { 1 } else { 0 })
+      and dues.are_met(was, listeners[seat], is_joined, frame.policy)
+  }
+}
