@@ -1,7 +1,7 @@
 // Makes up a night's calls. The same kind of night and the same seed always give the same calls,
 // whatever the coordinator does, so that two policies can be compared fairly.
 import random { Rng }
-import ./calls { Call, Caller, Difficulty }
+import ./calls { Call, Caller, Difficulty, are_in_order }
 
 // The lines are open from 22:00 until 06:00.
 pub const open_minutes = 480
@@ -55,6 +55,8 @@ fn make_call(edit rng: Rng, demand: Demand) -> Call {
 
 // The callers, in the order that they ring. Two are already ringing when the lines open.
 pub fn Demand.callers(self, seed: Seed) -> List<Caller> {
+  claim are_in_order(result) and every caller in result { caller.rang_at < open_minutes }
+
   var rng = random.stream(seed, Int(self)), callers = List<Caller>()
   for _ in 0..2 {
     callers.push(Caller { rang_at: 0, call: make_call(edit rng, self) })

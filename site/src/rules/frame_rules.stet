@@ -5,8 +5,9 @@ import ./console { choose_post }
 import ./dues
 import ./listener { Listener }
 import ./night { Frame, names, on_duty }
+import ./plan { Plan }
 import ./promises
-import ./shift { Answer, calls_match_answers, is_put_through }
+import ./shift { Answer, Order, calls_match_answers, is_put_through }
 
 pub spec fn are_faithful(frames: [Frame], callers: [Caller], answers: [Answer]) -> Bool {
   every minute, frame in frames {
@@ -61,5 +62,22 @@ spec fn leads_to(frame: Frame, listeners: [Listener]) -> Bool {
     is_joined = frame.post?.seat == some(seat)
     promises.are_kept_between_frames(was, listeners[seat], if is_joined { 1 } else { 0 })
       and dues.are_met(was, listeners[seat], is_joined, frame.policy)
+  }
+}
+
+// Each frame has the policy that the plan gives for its minute, and shows that minute's orders.
+pub spec fn shows_plan(frames: [Frame], plan: Plan) -> Bool {
+  (every minute, frame in frames { frame.policy == plan.policy_at(minute) })
+    and every it in plan.decisions {
+      it.minute >= frames.size or shows_order(frames[it.minute].listeners, it.order)
+    }
+}
+
+// In the minute of an order, a backup is up, a talk is owed or a request is open, if it can be.
+pub spec fn shows_order(listeners: [Listener], order: Order) -> Bool {
+  every seat, it in listeners {
+    (order != :wake(seat) or it.presence != :asleep)
+      and (order != :offer_talk(seat) or it.presence != :here or it.talk is not none)
+      and (order != :ask_for_help(seat) or it.live is none or it.is_urgent())
   }
 }

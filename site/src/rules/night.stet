@@ -2,9 +2,9 @@
 import ./calls { Caller, are_in_order }
 import ./console { Post }
 import ./demand { open_minutes }
-import ./frame_rules { are_faithful, comes_next }
+import ./frame_rules { are_faithful, comes_next, shows_order, shows_plan }
 import ./listener { Listener }
-import ./plan { Plan }
+import ./plan { Plan, policy_after }
 import ./policy { Policy }
 import ./shift { Answer, Shift, is_put_through }
 
@@ -63,23 +63,32 @@ pub type Night {
 pub fn Night.new(callers: [Caller], plan: Plan) -> Night {
   claim result.callers.size == callers.size and have_same_calls(result.callers, callers)
 
+  // Each caller rings at their own minute, so none of their wait goes uncounted.
+  claim if are_in_order(callers) { result.callers == callers }
+  claim result.took_effect.size == plan.decisions.size
+  claim shows_plan(result.frames, plan)
+
   var shift = Shift(on_duty, names.size - on_duty)
   var frames = List<Frame>(), took_effect = List<Bool>()
   loop {
-    invariant is_recorded(shift, frames)
+    invariant is_recorded(shift, frames) and is_on_time(shift, callers)
+    invariant shows_plan(frames, plan) and is_following(shift, plan, took_effect.size)
+    invariant plan.has_reached(took_effect.size, shift.minute - 1)
 
     while callers.get(shift.callers.size) is some(caller) and caller.rang_at <= shift.minute {
-      invariant is_recorded(shift, frames)
+      invariant is_recorded(shift, frames) and is_on_time(shift, callers)
 
       shift.ring(caller.call)
     }
 
     while plan.decisions.get(took_effect.size) is some(next) and next.minute <= shift.minute {
-      invariant is_recorded(shift, frames)
+      invariant is_recorded(shift, frames) and is_following(shift, plan, took_effect.size)
 
       took_effect.push(shift.follow(next.order))
     }
 
+    prove plan.has_reached(took_effect.size, shift.minute)
+    prove shift.policy == plan.policy_at(shift.minute)
     frames.push(frame_of(shift))
     has_closed = shift.minute >= open_minutes and shift.callers.size == callers.size
     if has_closed and shift.is_settled() { break }
@@ -99,6 +108,27 @@ spec fn is_recorded(shift: Shift, frames: [Frame]) -> Bool {
     and every number, answer in shift.answers {
       answer.at != shift.minute
         or is_put_through(number, answer, shift.listeners, shift.callers, shift.minute)
+    }
+}
+
+// The callers so far rang at their own minutes, and the next one isn't overdue.
+spec fn is_on_time(shift: Shift, callers: [Caller]) -> Bool {
+  if not are_in_order(callers) { return true }
+  shift.callers.is_prefix_of(callers)
+    and (shift.callers.size == callers.size or callers[shift.callers.size].rang_at >= shift.minute)
+}
+
+// The first `count` decisions have been followed, each at its own minute, and no other is overdue.
+spec fn is_following(shift: Shift, plan: Plan, count: Int) -> Bool {
+  0 <= count <= plan.decisions.size
+    and shift.policy == policy_after(plan.decisions[..count])
+    and every index, it in plan.decisions {
+      if index < count {
+        it.minute < shift.minute
+          or (it.minute == shift.minute and shows_order(shift.listeners, it.order))
+      } else {
+        it.minute >= shift.minute
+      }
     }
 }
 

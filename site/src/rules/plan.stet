@@ -45,7 +45,24 @@ pub fn Plan.remove(edit self, index: Size) {
   if index < @decisions.size { _ = @decisions.remove(index) }
 }
 
+// The usual policy, with each of these decisions' changes made in turn.
+pub spec fn policy_after(decisions: [Decision]) -> Policy {
+  last = decisions.last() else return Policy {}
+  before = policy_after(decisions[..decisions.size - 1])
+  if last.order is :change(setting) { before.with_setting(setting) } else { before }
+}
+
+// Whether the decisions up to and including that minute are just the first `count`.
+pub spec fn Plan.has_reached(self, count: Int, minute: Int) -> Bool {
+  0 <= count <= @decisions.size
+    and every index, decision in @decisions { (index < count) == (decision.minute <= minute) }
+}
+
 pub fn Plan.policy_at(self, minute: Int) -> Policy {
+  claim every count in 0..=@decisions.size {
+    if @has_reached(count, minute) { result == policy_after(@decisions[..count]) }
+  }
+
   var policy = Policy {}
   for decision in @decisions {
     if decision.minute <= minute and decision.order is :change(setting) { policy.apply(setting) }
