@@ -1,7 +1,10 @@
 // What a night cost its callers and its listeners.
 import ./demand { open_minutes }
 import ./night { Night, names }
-import ./stretch { Stretch, heaviest_stretch }
+import ./report_rules {
+  hour_total, is_heaviest_hour, is_longest_wait, is_true_of, strains_of, wait_of,
+}
+import ./stretch { Stretch, heaviest_stretch, total_from }
 
 // The coordinator's two aims: nobody waits longer than this many minutes, and nobody's heaviest
 // hour averages more than this many points.
@@ -28,6 +31,15 @@ pub data Report {
 }
 
 pub fn Report.new(night: Night) -> Report {
+  claim result.waits.size == night.callers.size
+  claim every number, wait in result.waits { wait == wait_of(night, number) }
+  claim every row in result.listeners { is_true_of(row, night) }
+  claim every seat, it in night.frames[night.frames.size - 1].listeners {
+    (it.presence != :asleep) == any row in result.listeners { row.seat == seat }
+  }
+
+  claim result.overtime == night.frames.size - 481
+
   waits = waits_in(night)
   last = night.frames[night.last_minute()]
   Report {
@@ -42,6 +54,7 @@ pub fn Report.new(night: Night) -> Report {
 
 fn waits_in(night: Night) -> List<Int> {
   claim result.size == night.callers.size
+  claim every number, wait in result { wait == wait_of(night, number) }
 
   List.filled_by(
     night.callers.size,
@@ -50,20 +63,41 @@ fn waits_in(night: Night) -> List<Int> {
 }
 
 fn report_on(night: Night, waits: [Int], seat: Int) -> ListenerReport {
+  proved require 0 <= seat < names.size and waits.size == night.callers.size
+  proved require every number, wait in waits { wait == wait_of(night, number) }
+  claim result.seat == seat and is_true_of(result, night)
+
   numbers = List
     .filled_by(waits.size, number => number)
     .filter(number => night.answers[number].seat == seat)
+  prove numbers == range_list(0, waits.size).filter(number => night.answers[number].seat == seat)
+  prove numbers.size == night.answers.count(answer => answer.seat == seat)
+  longest_wait = numbers.map(number => waits[number]).max()
+  prove is_longest_wait(longest_wait, night, seat)
+  strains = night.frames.map(frame => frame.listeners[seat].strain)
+  prove strains == strains_of(night, seat)
+  heaviest = heaviest_stretch(strains)
+  prove every start in 0..=strains.size - 60 {
+    hour_total(night, seat, start) == total_from(strains, start)
+  }
+
+  prove is_heaviest_hour(heaviest, night, seat)
   ListenerReport {
     seat,
     calls: numbers.size,
     hard_calls: numbers.count(number => night.callers[number].call.difficulty.is_hard),
     talks: night.frames.count(frame => frame.finishes_talk(seat)),
-    longest_wait: numbers.map(number => waits[number]).max(),
-    heaviest: heaviest_stretch(night.frames.map(frame => frame.listeners[seat].strain)),
+    longest_wait,
+    heaviest,
   }
 }
 
-pub fn Report.longest_wait(self) -> Int { @waits.max() else 0 }
+pub fn Report.longest_wait(self) -> Int {
+  claim every wait in @waits { wait <= result }
+  claim if @waits.is_empty() { result == 0 } else { @waits.has(result) }
+
+  @waits.max() else 0
+}
 
 pub fn Report.average_wait(self) -> F64 {
   if @waits.is_empty() { 0.0 } else { F64(@waits.sum()) / F64(@waits.size) }
@@ -72,6 +106,9 @@ pub fn Report.average_wait(self) -> F64 {
 pub fn Report.late_callers(self) -> Int { @waits.count(wait => wait > wait_aim) }
 
 pub fn Report.most_strained(self) -> ListenerReport {
+  claim @listeners.has(result)
+  claim every row in @listeners { row.heaviest.average <= result.heaviest.average }
+
   @listeners.min_by(listener => -listener.heaviest.average) else panic("nobody was on duty")
 }
 

@@ -34,6 +34,13 @@ pub fn heaviest_start(strains: [Strain]) -> Size {
 pub data Stretch { start: Size, average: Int, peak: Int }
 
 pub fn heaviest_stretch(strains: [Strain]) -> Stretch {
+  claim result.start + 60 <= strains.size
+    and result.average == total_from(strains, result.start) / 600
+  claim result.peak == (strains[result.start..result.start + 60].max() else 0) / 10
+  claim every other in 0..=strains.size - 60 {
+    total_from(strains, other) <= total_from(strains, result.start)
+  }
+
   start = heaviest_start(strains)
   hour = strains[start..start + stretch_minutes]
   Stretch { start, average: points(hour.sum() / stretch_minutes), peak: points(hour.max() else 0) }

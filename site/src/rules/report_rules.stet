@@ -1,0 +1,59 @@
+// What the report's figures mean, in terms of the night's frames and answers. The numbers are
+// written out, so that they don't come from the code that they judge. None of this runs.
+import ./night { Frame, Night }
+import ./report { ListenerReport }
+import ./stretch { Stretch }
+
+pub spec fn wait_of(night: Night, number: Int) -> Int {
+  require 0 <= number < night.callers.size
+
+  night.answers[number].at - night.callers[number].rang_at
+}
+
+pub spec fn strains_of(night: Night, seat: Int) -> [Int] {
+  require 0 <= seat < 6
+
+  night.frames.map(frame => frame.listeners[seat].strain)
+}
+
+// In tenths of a point, added up over 60 minutes.
+pub spec fn hour_total(night: Night, seat: Int, start: Int) -> Int {
+  require 0 <= seat < 6, 0 <= start <= night.frames.size - 60
+
+  strains_of(night, seat)[start..start + 60].sum()
+}
+
+pub spec fn is_true_of(row: ListenerReport, night: Night) -> Bool {
+  0 <= row.seat < 6
+    and is_heaviest_hour(row.heaviest, night, row.seat)
+    and is_longest_wait(row.longest_wait, night, row.seat)
+    and row.calls == night.answers.count(answer => answer.seat == row.seat)
+    and row.hard_calls == range_list(0, night.callers.size).count(number => {
+      night.answers[number].seat == row.seat and night.callers[number].call.difficulty.is_hard
+    })
+    and row.talks == night.frames.count(frame => has_last_minute_of_talk(frame, row.seat))
+}
+
+// No hour of the night outweighs it, whether that's before or after closing time.
+pub spec fn is_heaviest_hour(hour: Stretch, night: Night, seat: Int) -> Bool {
+  require 0 <= seat < 6
+
+  hour.start <= night.frames.size - 60
+    and hour.average == hour_total(night, seat, hour.start) / 600
+    and hour.peak == (strains_of(night, seat)[hour.start..hour.start + 60].max() else 0) / 10
+    and every start in 0..=night.frames.size - 60 {
+      hour_total(night, seat, start) <= hour_total(night, seat, hour.start)
+    }
+}
+
+pub spec fn is_longest_wait(wait: Int?, night: Night, seat: Int) -> Bool {
+  longest = wait else return every answer in night.answers { answer.seat != seat }
+  (every number, it in night.answers { it.seat != seat or wait_of(night, number) <= longest })
+    and any number, it in night.answers { it.seat == seat and wait_of(night, number) == longest }
+}
+
+spec fn has_last_minute_of_talk(frame: Frame, seat: Int) -> Bool {
+  frame.post?.seat == some(seat)
+    and frame.listeners.get(seat) is some(it)
+    and (it.live is none and it.talk_left() == 1)
+}
