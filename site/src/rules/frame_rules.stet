@@ -48,7 +48,7 @@ spec fn shows_queue(frame: Frame, minute: Int, callers: [Caller], answers: [Answ
 }
 
 // Each call that's shown is one that was answered, and each answer is shown in its minute.
-spec fn shows_calls(frame: Frame, minute: Int, callers: [Caller], answers: [Answer]) -> Bool {
+pub spec fn shows_calls(frame: Frame, minute: Int, callers: [Caller], answers: [Answer]) -> Bool {
   calls_match_answers(frame.listeners, callers, answers, minute)
     and every number, answer in answers {
       answer.at != minute or is_put_through(number, answer, frame.listeners, callers, minute)

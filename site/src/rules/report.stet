@@ -2,7 +2,8 @@
 import ./demand { open_minutes }
 import ./night { Night, names }
 import ./report_rules {
-  hour_total, is_heaviest_hour, is_longest_wait, is_true_of, strains_of, wait_of,
+  hour_total, is_heaviest_hour, is_longest_wait, is_outcome_of, is_report_on, is_true_of,
+  strains_of, wait_of,
 }
 import ./stretch { Stretch, heaviest_stretch, total_from }
 
@@ -31,14 +32,7 @@ pub data Report {
 }
 
 pub fn Report.new(night: Night) -> Report {
-  claim result.waits.size == night.callers.size
-  claim every number, wait in result.waits { wait == wait_of(night, number) }
-  claim every row in result.listeners { is_true_of(row, night) }
-  claim every seat, it in night.frames[night.frames.size - 1].listeners {
-    (it.presence != :asleep) == any row in result.listeners { row.seat == seat }
-  }
-
-  claim result.overtime == night.frames.size - 481
+  claim is_report_on(result, night)
 
   waits = waits_in(night)
   last = night.frames[night.last_minute()]
@@ -116,6 +110,8 @@ pub fn Report.most_strained(self) -> ListenerReport {
 pub data Outcome { longest_wait: Int, heaviest_hour: Int }
 
 pub fn Report.outcome(self) -> Outcome {
+  claim is_outcome_of(result, self)
+
   Outcome { longest_wait: @longest_wait(), heaviest_hour: @most_strained().heaviest.average }
 }
 

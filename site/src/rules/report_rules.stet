@@ -1,8 +1,26 @@
 // What the report's figures mean, in terms of the night's frames and answers. The numbers are
 // written out, so that they don't come from the code that they judge. None of this runs.
 import ./night { Frame, Night }
-import ./report { ListenerReport }
+import ./report { ListenerReport, Outcome, Report }
 import ./stretch { Stretch }
+
+// It has every caller's wait, and a true row for everyone who isn't still asleep in the morning.
+pub spec fn is_report_on(report: Report, night: Night) -> Bool {
+  report.waits.size == night.callers.size
+    and report.overtime == night.frames.size - 481
+    and (every number, wait in report.waits { wait == wait_of(night, number) })
+    and (every row in report.listeners { is_true_of(row, night) })
+    and every seat, it in night.frames[night.frames.size - 1].listeners {
+      (it.presence != :asleep) == any row in report.listeners { row.seat == seat }
+    }
+}
+
+// It has the worst of the waits, and the worst of the heaviest hours.
+pub spec fn is_outcome_of(outcome: Outcome, report: Report) -> Bool {
+  outcome.longest_wait == (report.waits.max() else 0)
+    and (every row in report.listeners { row.heaviest.average <= outcome.heaviest_hour })
+    and any row in report.listeners { row.heaviest.average == outcome.heaviest_hour }
+}
 
 pub spec fn wait_of(night: Night, number: Int) -> Int {
   require 0 <= number < night.callers.size

@@ -1,0 +1,90 @@
+// What must never happen to a caller, a listener or the coordinator, over a whole night. The other
+// rules go a minute at a time, and these check that they add up to what people were promised.
+import ./frame_rules { shows_calls }
+import ./night { Night }
+import ./report { Outcome, Report }
+import ./report_rules { hour_total, is_outcome_of, is_report_on, strains_of, wait_of }
+
+// A caller is never cut off or handed over: one listener is with them for each minute of their
+// call.
+pub proof fn no_caller_is_cut_off(night: Night, number: Int, minutes_in: Int) {
+  require 0 <= number < night.callers.size, 0 <= minutes_in < night.callers[number].call.length
+
+  claim night.frames.get(night.answers[number].at + minutes_in) is some(frame)
+    and frame.listeners.get(night.answers[number].seat)?.live is some(live)
+    and (live.number, live.call, live.elapsed) == (number, night.callers[number].call, minutes_in)
+
+  answer = night.answers[number]
+  prove shows_calls(night.frames[answer.at], answer.at, night.callers, night.answers)
+  if minutes_in > 0 { no_caller_is_cut_off(night, number, minutes_in - 1) }
+}
+
+// Nobody is left asking for help while the supervisor is idle, in a talk or with a later request.
+pub proof fn no_request_is_passed_over(night: Night, minute: Int, seat: Int) {
+  require 0 <= minute < night.frames.size, 0 <= seat < 6
+
+  spec frame = night.frames[minute]
+  claim if frame.listeners[seat].urgent_for() is some(age) {
+    frame.post is some(post)
+      and post.need == :urgent
+      and frame.listeners[post.seat].urgent_for() is some(most)
+      and most >= age
+  }
+}
+
+spec fn minutes_talked(night: Night, seat: Int, from: Int, to: Int) -> Int {
+  require 0 <= from <= to <= night.frames.size
+
+  night.frames[from..to].count(frame => frame.is_talking(seat))
+}
+
+// However often a talk is interrupted, the listener neither takes a new call nor goes home until
+// the supervisor has sat with them for every minute that they were owed.
+pub proof fn no_talk_is_skipped(night: Night, seat: Int, from: Int, to: Int) {
+  require 0 <= seat < 6, 0 <= from <= to < night.frames.size
+
+  spec still_owed =
+    night.frames[from].listeners[seat].talk_left() - minutes_talked(night, seat, from, to)
+  spec now = night.frames[to].listeners[seat]
+  claim if still_owed > 0 {
+    now.talk_left() == still_owed
+      and to < night.frames.size - 1
+      and (now.live is none or now.live is some(live) and to - live.elapsed <= from)
+  }
+
+  if from < to { no_talk_is_skipped(night, seat, from, to - 1) }
+}
+
+// A report never says that an aim is met when it isn't, nor the reverse. Leaving the sleeping
+// backups out of it hides nothing.
+pub proof fn no_aim_is_misjudged(night: Night, report: Report, outcome: Outcome) {
+  require is_report_on(report, night), is_outcome_of(outcome, report)
+
+  claim outcome.is_prompt()
+    == every number in 0..night.callers.size { wait_of(night, number) <= 10 }
+  claim outcome.is_sustainable() == every seat in 0..6 {
+    every start in 0..=night.frames.size - 60 { hour_total(night, seat, start) / 600 <= 60 }
+  }
+
+  last = night.frames.size - 1
+  prove every seat in 0..6 {
+    every start in 0..=night.frames.size - 60 {
+      hour_total(night, seat, start) / 600 <= max(outcome.heaviest_hour, 0)
+    }
+  } by {
+    if night.frames[last].listeners[seat].presence == :asleep {
+      sleepers_have_no_strain(night, seat, last)
+      prove every strain in strains_of(night, seat) { strain == 0 }
+    }
+  }
+}
+
+proof fn sleepers_have_no_strain(night: Night, seat: Int, minute: Int) {
+  require 0 <= seat < 6, 0 <= minute < night.frames.size
+
+  claim if night.frames[minute].listeners[seat].presence == :asleep {
+    every earlier in 0..=minute { night.frames[earlier].listeners[seat].strain == 0 }
+  }
+
+  if minute > 0 { sleepers_have_no_strain(night, seat, minute - 1) }
+}
