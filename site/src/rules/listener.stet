@@ -2,6 +2,7 @@
 import ./calls { Call }
 import ./dues
 import ./policy { Policy, Rest, TalkLength }
+import ./progress { work_of }
 import ./promises
 
 // Strain is kept in tenths of a point, and shown in whole points from 0 to 100.
@@ -106,6 +107,10 @@ pub fn Listener.pass_minute(edit self, has_supervisor: Bool, policy: Policy) {
   claim promises.are_kept(old self, self, 1, if has_supervisor { 1 } else { 0 })
   claim dues.are_met(old self, self, has_supervisor, policy)
   claim dues.are_all(old self, self, has_supervisor, policy)
+  claim work_of(self) <= work_of(old self)
+  claim if old (@live is not none or @rest_left > 0 or (has_supervisor and @talk is not none)) {
+    work_of(self) < work_of(old self)
+  }
 
   if @live is some(live) {
     @listen(copy live, has_supervisor, policy)

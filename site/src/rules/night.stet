@@ -2,11 +2,13 @@
 import ./calls { Caller, are_in_order }
 import ./console { Post }
 import ./demand { open_minutes }
-import ./frame_rules { are_faithful, comes_next, shows_order, shows_plan }
+import ./frame_rules { are_faithful, shows_plan }
 import ./listener { Listener }
-import ./plan { Plan, policy_after }
+import ./plan { Plan }
 import ./policy { Policy }
-import ./shift { Answer, Shift, is_put_through }
+import ./progress { is_staffed, minutes_to_next_call, work_in }
+import ./shift { Answer, Shift }
+import ./so_far { is_following, is_on_time, is_recorded }
 
 // The names by seat. The last two are the backups.
 pub const names: List<Text> = ["Amara", "Ben", "Chen", "Dara", "Eli", "Farah"]
@@ -61,6 +63,7 @@ pub type Night {
 // The night goes on past closing time for as long as a caller or a talk is left. `callers` have to
 // be in the order that they ring.
 pub fn Night.new(callers: [Caller], plan: Plan) -> Night {
+  claim terminates
   claim result.callers.size == callers.size and have_same_calls(result.callers, callers)
 
   // Each caller rings at their own minute, so none of their wait goes uncounted.
@@ -74,19 +77,36 @@ pub fn Night.new(callers: [Caller], plan: Plan) -> Night {
     invariant is_recorded(shift, frames) and is_on_time(shift, callers)
     invariant shows_plan(frames, plan) and is_following(shift, plan, took_effect.size)
     invariant plan.has_reached(took_effect.size, shift.minute - 1)
+    invariant is_staffed(shift)
+    decreases (
+      max(open_minutes - shift.minute, 0),
+      callers.size - shift.callers.size,
+      minutes_to_next_call(callers, shift.callers.size, shift.minute),
+      plan.decisions.size - took_effect.size,
+      callers.size - shift.answers.size,
+      work_in(shift.listeners),
+    )
 
+    spec (before, followed) = (shift, took_effect.size)
     while callers.get(shift.callers.size) is some(caller) and caller.rang_at <= shift.minute {
       invariant is_recorded(shift, frames) and is_on_time(shift, callers)
+      invariant shift.callers.size > before.callers.size or shift == before
 
       shift.ring(caller.call)
     }
 
     while plan.decisions.get(took_effect.size) is some(next) and next.minute <= shift.minute {
       invariant is_recorded(shift, frames) and is_following(shift, plan, took_effect.size)
+      invariant shift.callers.size > before.callers.size
+        or took_effect.size > followed
+        or shift == before
 
       took_effect.push(shift.follow(next.order))
     }
 
+    prove if callers.get(shift.callers.size) is some(caller) { caller.rang_at > shift.minute }
+    prove shift.minute == before.minute
+      and before.callers.size <= shift.callers.size <= callers.size
     prove plan.has_reached(took_effect.size, shift.minute)
     prove shift.policy == plan.policy_at(shift.minute)
     frames.push(frame_of(shift))
@@ -97,39 +117,6 @@ pub fn Night.new(callers: [Caller], plan: Plan) -> Night {
 
   took_effect.grow_by(plan.decisions.size - took_effect.size, false)
   Night { frames, callers: shift.callers, answers: shift.answers, took_effect }
-}
-
-// The frames cover every minute before this one, and lead up to the shift as it is now.
-spec fn is_recorded(shift: Shift, frames: [Frame]) -> Bool {
-  frames.size == shift.minute
-    and shift.listeners.size == names.size
-    and comes_next(frames, shift.minute, shift.listeners)
-    and are_faithful(frames, shift.callers, shift.answers)
-    and every number, answer in shift.answers {
-      answer.at != shift.minute
-        or is_put_through(number, answer, shift.listeners, shift.callers, shift.minute)
-    }
-}
-
-// The callers so far rang at their own minutes, and the next one isn't overdue.
-spec fn is_on_time(shift: Shift, callers: [Caller]) -> Bool {
-  if not are_in_order(callers) { return true }
-  shift.callers.is_prefix_of(callers)
-    and (shift.callers.size == callers.size or callers[shift.callers.size].rang_at >= shift.minute)
-}
-
-// The first `count` decisions have been followed, each at its own minute, and no other is overdue.
-spec fn is_following(shift: Shift, plan: Plan, count: Int) -> Bool {
-  0 <= count <= plan.decisions.size
-    and shift.policy == policy_after(plan.decisions[..count])
-    and every index, it in plan.decisions {
-      if index < count {
-        it.minute < shift.minute
-          or (it.minute == shift.minute and shows_order(shift.listeners, it.order))
-      } else {
-        it.minute >= shift.minute
-      }
-    }
 }
 
 spec fn have_same_calls(rung: [Caller], callers: [Caller]) -> Bool {

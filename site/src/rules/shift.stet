@@ -5,6 +5,7 @@ import ./console { Post, choose_listener, choose_post }
 import ./dues
 import ./listener { Listener, Talk, wake_minutes }
 import ./policy { Policy, Setting }
+import ./progress { is_staffed, work_in, work_lessens }
 import ./promises
 
 // All that the coordinator can do. Ending a call or canceling a talk isn't among them.
@@ -139,9 +140,17 @@ pub fn Shift.ring(edit self, call: Call) {
 
 pub fn Shift.pass_minute(edit self) {
   claim @minute == old @minute + 1 and @callers == old @callers and @policy == old @policy
+  claim if is_staffed(old self) and not old @is_settled() {
+    @answers.size > old @answers.size or work_in(@listeners) < work_in(old @listeners)
+  }
 
   joined = @post()?.seat
   for seat in 0..@listeners.size { @listeners[seat].pass_minute(joined == some(seat), @policy) }
+  proof work_lessens(old @listeners, @listeners)
+  prove if is_staffed(old self) and not old @is_settled() {
+    work_in(@listeners) < work_in(old @listeners)
+  }
+
   @minute += 1
   connect_callers(edit @listeners, edit @answers, @callers, @policy, @minute)
 }
@@ -205,7 +214,19 @@ fn connect_callers(
   policy: Policy,
   minute: Int,
 ) {
+  proved require answers.size <= callers.size
   claim listeners.size == (old listeners).size
+  claim (old answers).is_prefix_of(answers) and answers.size <= callers.size
+  claim answers.size == callers.size or every listener in listeners { not listener.is_ready() }
+  claim every number in (old answers).size..answers.size {
+    is_put_through(number, answers[number], listeners, callers, minute)
+  }
+
+  claim if calls_match_answers(old listeners, callers, old answers, minute) {
+    calls_match_answers(listeners, callers, answers, minute)
+  }
+
+  claim answers.size > (old answers).size or listeners == old listeners
   claim every seat, was in old listeners {
     listeners[seat] == was or has_picked_up(was, listeners[seat])
   }
