@@ -12,6 +12,16 @@ pub type Activity =
   | on_call(Difficulty)
 
 pub fn activity_of(frame: Frame, seat: Int) -> Activity {
+  spec it = frame.listeners[seat]
+  claim (result == :ready) == (it.is_ready() and not frame.is_talking(seat))
+  claim (result is :on_call(_)) == (it.live is not none)
+  claim if result is :on_call(difficulty) { it.live?.call.difficulty == some(difficulty) }
+
+  // A talk that's owed is never hidden behind quiet time.
+  claim if it.live is none and it.talk is not none {
+    result == (if frame.is_talking(seat) { Activity.in_talk } else { Activity.owed_talk })
+  }
+
   listener = frame.listeners[seat]
   if listener.presence == :asleep { return :asleep }
   if listener.presence != :here { return :on_the_way }

@@ -1,6 +1,9 @@
 import ./calls { Call, Caller }
+import ./demand { Demand, Seed }
+import ./moves { Minute, Move, Rush, plan_of, rush_callers, rush_plan }
 import ./night { Night }
 import ./plan { Plan }
+import ./model
 
 test "an interrupted talk is told from start to finish" {
   var plan = Plan()
@@ -26,4 +29,64 @@ test "two talks in a row are told as two" {
   plan.decide(15, :offer_talk(1))
   expect events_in(Night([], plan)).filter(event => event.minute == 15).map(event => event.what)
     == [:finishes_talk(0), :is_owed_talk(0), :starts_talk]
+}
+
+type TalkState = not_owed | owed | talking | interrupted
+
+// How a reader would follow one listener's talks. It's none if the log has stopped making sense.
+table after_reading(state: TalkState, what: Happening) -> TalkState? {
+  :not_owed    | :is_owed_talk(_)   => :owed
+  :owed        | :starts_talk       => :talking
+  :talking     | :is_interrupted(_) => :interrupted
+  :interrupted | :resumes_talk(_)   => :talking
+  :talking     | :finishes_talk(_)  => :not_owed
+  :not_owed    | :answers(_, _) or :arrives or :asks_for_help => :not_owed
+  :owed        | :asks_for_help     => :owed
+  _            | _                  => none
+}
+
+fn expect_log_to_tell_model(callers: [Caller], plan: Plan) {
+  events = events_in(Night(callers, plan))
+  plain = model.run(callers, plan.decisions)
+  expect events.filter(it => it.what is :answers(_, _)).map(it => (it.minute, it.seat, it.what))
+    == List.filled_by(
+      callers.size,
+      number => (
+        plain.pickups[number].at,
+        plain.pickups[number].seat,
+        Happening.answers(callers[number].call.difficulty, plain.waits()[number]),
+      ),
+    )
+
+  for seat in 0..6 {
+    theirs = events.filter(event => event.seat == seat)
+    var state = TalkState.not_owed
+    for minute, scene in plain.scenes {
+      person = scene.people[seat]
+      told = theirs.filter(event => event.minute == minute).map(event => event.what)
+      for what in told {
+        state = after_reading(state, what) else panic("the log is out of order at {minute}")
+        if what is :is_owed_talk(strain) | :finishes_talk(strain) {
+          expect strain == person.strain / 10
+        }
+
+        if what is :is_interrupted(left) | :resumes_talk(left) { expect left == person.talk_left }
+      }
+
+      expect (state != :not_owed) == (person.talk_left > 0)
+      expect (state == :talking) == (scene.joined == some(seat) and person.caller is none)
+      expect told.has(:asks_for_help) == (person.asked_at == some(minute))
+      expect told.has(:arrives) == (minute > 0 and person.arrives_at == some(minute))
+    }
+  }
+}
+
+test "the log tells the model's night" (demand: Demand, seed: Seed, moves: [(Minute, Move)]) {
+  set_time_limit(120s)
+  expect_log_to_tell_model(demand.callers(seed), plan_of(moves))
+}
+
+test "the log tells the model's rush at closing time" (rush: Rush) {
+  set_time_limit(120s)
+  expect_log_to_tell_model(rush_callers(rush), rush_plan(rush))
 }

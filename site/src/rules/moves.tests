@@ -10,7 +10,7 @@ pub type Minute = Int where 0 <= it <= 520
 // A generated Order would seldom name a real seat.
 pub type Move = change(Setting) | wake(Seat) | offer_talk(Seat) | ask_for_help(Seat)
 
-fn Move.order(self) -> Order {
+pub fn Move.order(self) -> Order {
   match self {
     :change(setting) => :change(setting)
     :wake(seat) => :wake(seat)

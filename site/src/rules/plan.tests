@@ -1,3 +1,6 @@
+import ./demand { Demand }
+import ./moves { Move }
+import ./night { Night }
 import ./policy { Policy }
 
 test "decisions are kept in order of time, whatever order they're made in" {
@@ -33,4 +36,19 @@ test "a policy for the whole night replaces every change, and keeps the rest" (p
   steady = plan.with_policy(policy)
   expect steady.policy_at(0) == policy and steady.policy_at(480) == policy
   expect steady.decisions.last() == Decision { minute: 90, order: :wake(4) }
+}
+
+// With only two minutes, decisions often share one.
+test "the changes that a new decision drops make no difference to the night" (
+  moves: [(Bool, Move)],
+) {
+  set_time_limit(120s)
+  callers = Demand.busy.callers(45)[..6]
+  var plan = Plan()
+  for (is_later, move) in moves {
+    decision = Decision { minute: if is_later { 20 } else { 12 }, order: move.order() }
+    with_all_kept = Plan.of(plan.decisions + [decision])
+    plan.decide(decision.minute, decision.order)
+    expect Night(callers, plan).frames == Night(callers, with_all_kept).frames
+  }
 }
