@@ -35,6 +35,16 @@ pub spec fn are_all(before: Listener, after: Listener, is_joined: Bool, policy: 
   (after.talk is none or before.talk is not none or is_talk_due(before, is_joined, policy))
     and (not after.is_urgent() or before.is_urgent() or is_request_due(before, is_joined))
     and after.presence == presence_after(before)
+    and remembers_request(before, after, is_joined)
+}
+
+// A request stays on record for the rest of its call, so it closes once it has had its help, and
+// the call brings no second one.
+spec fn remembers_request(before: Listener, after: Listener, is_joined: Bool) -> Bool {
+  live = before.live else return true
+  request = live.request else return true
+  is_last_minute(live)
+    or after.live?.request?.helped == some(request.helped + (if is_joined { 1 } else { 0 }))
 }
 
 // No step changes these unless time passes, though a backup may be woken.

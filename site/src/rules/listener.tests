@@ -81,3 +81,10 @@ test "a backup is ready twenty minutes after being woken, and can't be woken twi
   expect not backup.wake()
   expect not after(19, backup).is_ready() and after(20, backup).is_ready()
 }
+
+test "a request that was raised by hand takes the place of the call's own" {
+  var listener = on_call(60, :hard, strain: 700)
+  expect listener.ask_for_help()
+  later = after(20, after(10, listener, has_supervisor: true))
+  expect later.strain == 1000 and not later.is_urgent()
+}
