@@ -18,28 +18,50 @@ It's written in Stet, whose pages are experimental. It has only been tried in Ch
 
 ## The rules that it keeps
 
-These are **proved** for every step of a shift, under any calls, policy and decisions. Most are stated in [promises.stet](site/src/rules/promises.stet) and [shift.stet](site/src/rules/shift.stet).
+These are **proved** under any calls, policy and decisions, both for each step of a shift and for the frames, one for each minute, that the page and the report read. [promises.stet](site/src/rules/promises.stet) and [dues.stet](site/src/rules/dues.stet) state them a minute at a time, [frame_rules.stet](site/src/rules/frame_rules.stet) ties them to the frames, and [harms.stet](site/src/rules/harms.stet) says what they add up to over a night.
 
 - **A call is never ended early.** It goes on, with the same listener, for its whole length.
 - **A listener who's owed a recovery talk gets no new call until it's finished.** The same goes for quiet time.
-- **An urgent request takes priority.** While any is open, the supervisor is with the one that has been open longest, and no talk moves on. A request stays open until it has had 10 minutes of help, or its call is over.
+- **An urgent request takes priority.** While any is open, the supervisor is with the one that has been open longest, counted from the minute that it was raised, and no talk moves on. A request stays open until it has had 10 minutes of help, or its call is over.
 - **An interrupted talk remains owed.** A talk gets shorter by just the minutes that are spent in it with the supervisor.
-- No caller is dropped from the queue, and callers are answered in the order that they rang. None waits while a listener is ready, which means present, off the phone, and owed neither a talk nor quiet time.
-- When a night ends, every caller has been answered, and no call or talk is left over.
+- A talk becomes owed when a call ends at or above the policy's level of strain, or with a request that nobody came to. The policy's quiet time follows each hard or severe call.
+- A request opens 8 minutes into a severe call, or at 80 points in a hard or severe one, unless that call is ending or has already had one.
+- Strain starts at 0, and rises and falls at the rates in "How it works". A backup arrives 20 minutes after being woken, and stays.
+- A change of policy, a woken backup, a booked talk and a request that you raise each take hold in their own minute, if they make sense then.
+- When nothing is urgent, the supervisor sees a begun talk through, and otherwise goes where the policy says.
+- Each caller is in the queue from the minute that they ring, and callers are answered in that order. None waits while a listener is ready, which means present, off the phone, and owed neither a talk nor quiet time.
+- Every night ends, at 06:00 or later, with every caller answered and no call or talk left over.
 
-It's also proved that the search for a heaviest hour finds one that no other hour outweighs. Giving it the right listener's strain, and averaging that hour, are only tested.
+The report is **proved** against those frames and the night's answers, in [report_rules.stet](site/src/rules/report_rules.stet).
 
-These are **only tested**, by examples, generated plans and page tests.
+- It has every caller's wait, the overtime, and a row for everyone but the backups who slept. A row has that listener's own calls, hard calls, finished talks and longest wait.
+- A listener's heaviest hour is one that no other hour of their night outweighs, the time after 06:00 included, and its average and peak are that hour's.
+- The first aim is met just when nobody waits over 10 minutes, and the second just when no hour of anyone's averages over 60, rounded down.
 
-- How strain rises and falls, and when a talk, quiet time or an urgent request becomes due.
-- Which ready listener answers, and whom the supervisor prefers when nothing is urgent.
-- That every night does end, and that a decision changes nothing before its minute.
-- The report's figures, the log, the comparison, links, undo, and what the page draws. The page tests' figures for whole nights came from a separate implementation of the rules, which isn't kept here.
+**Where the proofs stop.** They cover the functions in site/src/rules, and not the page's own code, which hands them the night and draws the result. These are **only tested**.
+
+- Which ready listener answers. The console's choice is proved for each rota, but handing it the policy's rota, and breaking ties, are only tested.
+- That a frame has no talk or request besides those that fell due or were ordered. That's proved of each step of a shift, and only tested of a whole night.
+- That a decision changes nothing before its minute, which decisions are marked as no longer making sense, and how the plan is edited.
+- The number of volunteers, the usual policy, and how many calls there are and how hard.
+- The average wait, the count of late callers, the order of the report's rows, and which of two equal hours it shows.
+- The log, the comparison, links, undo, and all that the page draws and says.
+
+Indexes, sums and the `where` conditions on types, such as strain's range, are **checked at run time** wherever the compiler can't rule a mistake out. A failed check panics, and the proofs say nothing of a run that does. That none fails is only tested.
+
+### The model, and the page tests' figures
+
+[model.tests](site/src/rules/model.tests) is a second, plain version of a night, with its own copy of every rule and rate. The frames, the report and the log are compared with it on generated nights, and on rushes of calls and decisions around 06:00. The page's report and comparison are compared with it on a few fixed nights. It shares the program's calls, and this README's reading of the brief.
+
+The page tests' figures for whole nights come from it. If a rate changes, change it in the program, in dues.stet and in the model, and then work the figures out again from the code in the page's address:
+
+    stet eval site/src/figures.tests 'report_for("busy-45-0w4")' 'trials_for("busy-45")'
+    stet eval site/src/figures.tests 'night_for("busy-45").scenes[374]'    # one minute
 
 ## Where the brief was silent
 
-- A call has only a length and a difficulty, so urgent requests come from those: 8 minutes into a severe call, or when a hard one takes its listener to 80 points. That happens once in a call at most, though you can raise more.
-- A request that nobody came to before the call ended leaves a talk owed, whatever the policy.
+- A call has only a length and a difficulty, so urgent requests come from those: 8 minutes into a severe call, or when a hard one takes its listener to 80 points. That happens once in a call at most, though you can raise more. If you raise one first, it takes the place of the call's own.
+- A request that nobody came to before the call ended leaves a talk owed, whatever the policy. A listener is owed one talk at most, so one that was booked during the call serves.
 - A talk that's interrupted resumes where it stopped, ahead of anything that isn't urgent.
 - Callers never hang up, since that would flatter the waits. The team stays past 06:00 until every call and talk is done.
 - A heaviest stretch is the 60 minutes with the most strain. Strain is shown rounded down, and the aim is judged on what's shown.
@@ -48,6 +70,6 @@ These are **only tested**, by examples, generated plans and page tests.
 
 ## The code
 
-site/src/rules has no vars or views. `Shift` is the helpline at one minute, and `Night` runs it against a `Plan` of decisions and keeps a frame of each minute. site/src/session.stet holds the page's state, words.stet its sentences, and views/ draws it.
+site/src/rules has no vars or views. `Shift` is the helpline at one minute, and `Night` runs it against a `Plan` of decisions and keeps a frame of each minute. The five files that state the proved rules never run, and nor do progress.stet and so_far.stet, which serve their proofs. site/src/session.stet holds the page's state, words.stet its sentences, and views/ draws it.
 
 The page uses Stet's look, icons, data tables, dialog, tabs, toasts, tooltips, shortcuts and undo. Stet has no part for charts, so those are drawn here. It leaves out extra/zoomable, since a drag along the timeline moves the clock and the whole night fits, and widgets/menus, since a plain select is enough for three nights.
