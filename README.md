@@ -38,10 +38,10 @@ The report is **proved** against those frames and the night's answers, in [repor
 - A listener's heaviest hour is one that no other hour of their night outweighs, the time after 06:00 included, and its average and peak are that hour's.
 - The first aim is met just when nobody waits over 10 minutes, and the second just when no hour of anyone's averages over 60, rounded down.
 
-**Where the proofs stop.** They cover the functions in site/src/rules, and not the page's own code, which hands them the night and draws the result. These are **only tested**.
+**Where the proofs stop.** They end at a night and its report. The page's own code, which asks for those and draws them, has no proof. These are **only tested**.
 
 - Which ready listener answers. The console's choice is proved for each rota, but handing it the policy's rota, and breaking ties, are only tested.
-- That a frame has no talk or request besides those that fell due or were ordered. That's proved of each step of a shift, and only tested of a whole night.
+- That a frame has no talk, request or woken backup besides those that fell due or were ordered. That's proved of each step of a shift, and only tested of a whole night.
 - That a decision changes nothing before its minute, which decisions are marked as no longer making sense, and how the plan is edited.
 - The number of volunteers, the usual policy, and how many calls there are and how hard.
 - The average wait, the count of late callers, the order of the report's rows, and which of two equal hours it shows.

@@ -25,7 +25,7 @@ pub proof fn figures_are_as_told() {
 pub spec fn are_met(before: Listener, after: Listener, is_joined: Bool, policy: Policy) -> Bool {
   after.strain == strain_after(before, is_joined)
     and after.rest_left == rest_after(before, policy)
-    and (before.presence == :asleep or after.presence == presence_after(before))
+    and (after.presence == presence_after(before) or is_woken(before, after))
     and (not is_request_due(before, is_joined) or after.urgent_for() == some(0))
     and (not is_talk_due(before, is_joined, policy) or is_owed_talk(before, after, policy))
 }
@@ -49,9 +49,12 @@ spec fn remembers_request(before: Listener, after: Listener, is_joined: Bool) ->
 
 // No step changes these unless time passes, though a backup may be woken.
 pub spec fn stand_still(before: Listener, after: Listener) -> Bool {
-  is_woken = before.presence == :asleep and after.presence == :on_the_way(listener.wake_minutes)
   (after.strain, after.rest_left) == (before.strain, before.rest_left)
-    and (after.presence == before.presence or is_woken)
+    and (after.presence == before.presence or is_woken(before, after))
+}
+
+spec fn is_woken(before: Listener, after: Listener) -> Bool {
+  before.presence == :asleep and after.presence == :on_the_way(listener.wake_minutes)
 }
 
 spec fn strain_after(before: Listener, is_joined: Bool) -> Int {

@@ -3,7 +3,7 @@
 import ./calls { Caller }
 import ./console { choose_post }
 import ./dues
-import ./listener { Listener }
+import ./listener { Listener, wake_minutes }
 import ./night { Frame, names, on_duty }
 import ./plan { Plan }
 import ./promises
@@ -25,10 +25,15 @@ pub spec fn comes_next(frames: [Frame], minute: Int, listeners: [Listener]) -> B
   if minute == 0 { is_opening(listeners) } else { leads_to(frames[minute - 1], listeners) }
 }
 
-// Everyone starts fresh, and only those on duty are here.
+// Everyone starts fresh, and a backup is asleep or has only just been woken.
 spec fn is_opening(listeners: [Listener]) -> Bool {
   every seat, it in listeners {
-    it.strain == 0 and it.rest_left == 0 and (it.presence == :here) == (seat < on_duty)
+    (it.strain == 0 and it.rest_left == 0)
+      and if seat < on_duty {
+        it.presence == :here
+      } else {
+        it.presence == :asleep or it.presence == :on_the_way(wake_minutes)
+      }
   }
 }
 

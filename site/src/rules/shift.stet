@@ -133,6 +133,9 @@ pub fn Shift.is_settled(self) -> Bool {
 pub fn Shift.ring(edit self, call: Call) {
   claim @callers == old @callers + [Caller { rang_at: @minute, call }]
   claim @minute == old @minute and @policy == old @policy
+  claim every seat, was in old @listeners {
+    @listeners[seat] == was or has_picked_up(was, @listeners[seat])
+  }
 
   @callers.push(Caller { rang_at: @minute, call })
   connect_callers(edit @listeners, edit @answers, @callers, @policy, @minute)
