@@ -20,6 +20,32 @@ pub fn status_of(tab: BrowserTab, seat: Int) -> Text {
 
 pub fn go_to(tab: BrowserTab, minute: Int) { tab.type("Time of night", "{minute}") }
 
+// Takes hold of a slider, and moves it to each value in turn without letting go. It needs Chromium.
+pub fn hold_slider(tab: BrowserTab, label: Str, values: [Int]) {
+  point_at_value(tab, label, number_in(tab.value(label)))
+  tab.pointer_down()
+  for value in values {
+    point_at_value(tab, label, value)
+    expect tab.value(label) == "{value}"
+  }
+}
+
+pub fn drag_slider(tab: BrowserTab, label: Str, values: [Int]) {
+  hold_slider(tab, label, values)
+  tab.pointer_up()
+}
+
+const thumb_width = 16.0
+
+fn point_at_value(tab: BrowserTab, label: Str, value: Int) {
+  (least, most) = (number_in(tab.attribute(label, "min")), number_in(tab.attribute(label, "max")))
+  box = tab.bounding_box(label)
+  along = (box.width - thumb_width) * F64(value - least) / F64(most - least)
+  tab.point_at(label, thumb_width / 2.0 + along, box.height / 2.0)
+}
+
+fn number_in(text: Text?) -> Int { text?.to_int() else panic("that isn't a slider") }
+
 // The longest wait and the heaviest hour, from the top of the page.
 pub fn aims_on(tab: BrowserTab) -> List<Text> { tab.texts(css(".aims b")) }
 

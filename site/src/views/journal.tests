@@ -1,5 +1,5 @@
 import test_tabs { css, open_tab }
-import ../helpers { aims_on, decisions_on, go_to, status_of, time_on }
+import ../helpers { aims_on, decisions_on, drag_slider, go_to, status_of, time_on }
 
 with test_tabs
 
@@ -48,6 +48,38 @@ test "a slider that's dragged back to where it was leaves nothing to undo" {
   tab = open_tab("/")
   for minutes in [16, 17, 16, 15] { tab.type("A talk lasts", "{minutes}") }
   expect decisions_on(tab).is_empty() and tab.is_disabled("Undo")
+}
+
+test "undoing a choice brings back the one before it, and leaves other decisions alone" {
+  tab = open_tab("/")
+  tab.click("Wake Eli")
+  tab.click("Least strained")
+  tab.click("In turn")
+  tab.click("Undo")
+  expect decisions_on(tab) == ["22:00 Wake Eli", "22:00 Who answers: least strained"]
+}
+
+test "two drags of one slider are two steps" {
+  tab = open_tab("/")
+  drag_slider(tab, "A talk lasts", [18, 20])
+  drag_slider(tab, "A talk lasts", [25, 30])
+  tab.click("Undo")
+  expect decisions_on(tab) == ["22:00 Talks of 20 min"]
+}
+
+test "a slider that's dragged back to where it was leaves Redo as it was" {
+  tab = open_tab("/")
+  tab.click("Wake Eli")
+  tab.click("Undo")
+  drag_slider(tab, "A talk lasts", [16, 17, 15])
+  tab.click("Redo")
+  expect decisions_on(tab) == ["22:00 Wake Eli"]
+}
+
+test "pressing what's chosen is no step, even after other decisions" {
+  tab = open_tab("/?night=busy-45-0a0-0w4")
+  tab.click("Least strained")
+  expect tab.is_disabled("Undo")
 }
 
 test "a talk keeps its length when the policy changes again in the same minute" {
