@@ -24,6 +24,11 @@ pub fn Plan.of(decisions: [Decision]) -> Plan {
 // Dragging a slider sends many changes in one minute. Only the last is kept, and not even that if
 // it puts the setting back as it was.
 pub fn Plan.decide(edit self, minute: Size, order: Order) {
+  // Choosing what's already in force is no decision, and disturbs none.
+  claim if order is :change(setting) and (old self).policy_at(minute).settings().has(setting) {
+    self == old self
+  }
+
   if order is :change(setting) {
     if @replaced_by(minute, setting) is some(index) { @remove(index) }
     if @policy_at(minute).settings().has(setting) { return }

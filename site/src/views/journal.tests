@@ -1,4 +1,5 @@
 import test_tabs { css, open_tab }
+import ../gestures { Gestures, perform, work_on }
 import ../helpers { aims_on, decisions_on, drag_slider, go_to, status_of, time_on }
 
 with test_tabs
@@ -79,6 +80,37 @@ test "a slider that's dragged back to where it was leaves Redo as it was" {
 test "pressing what's chosen is no step, even after other decisions" {
   tab = open_tab("/?night=busy-45-0a0-0w4")
   tab.click("Least strained")
+  expect tab.is_disabled("Undo")
+}
+
+test "whatever changes the night is one step, which Undo and Redo go back and forth over" (
+  gestures: Gestures,
+) {
+  set_time_limit(120s)
+  tab = open_tab("/")
+  var versions: List<List<Text>> = [work_on(tab)], at = 0
+  for gesture in gestures {
+    perform(tab, gesture)
+    if gesture == :undo {
+      at = max(at - 1, 0)
+    } else if gesture == :redo {
+      at = min(at + 1, versions.size - 1)
+    } else if work_on(tab) != versions[at] {
+      at += 1
+      versions.truncate(at)
+      versions.push(work_on(tab))
+    }
+
+    expect work_on(tab) == versions[at]
+    expect tab.is_enabled("Undo") == (at > 0)
+    expect tab.is_enabled("Redo") == (at < versions.size - 1)
+  }
+
+  for version in reverse versions[..at] {
+    tab.click("Undo")
+    expect work_on(tab) == version
+  }
+
   expect tab.is_disabled("Undo")
 }
 
