@@ -1,6 +1,6 @@
 // Generated things that a coordinator does, each of them whole, as a click is. There are few
 // minutes and values, so that a run often comes back to one that it has used.
-import test_tabs { BrowserTab, css }
+import test_tabs { BrowserTab, css, role }
 import ./helpers { decisions_on, go_to }
 
 pub table Choice | label: Str {
@@ -39,7 +39,7 @@ pub fn perform(tab: BrowserTab, gesture: Gesture) {
     :choose(choice) => tab.click(choice.label)
     :set_quiet_time(notch) => tab.type("Quiet time after a hard call", "{5 * notch}")
     :set_talk_length(notch) => tab.type("A talk lasts", "{10 + 5 * notch}")
-    :press(button) => click_if_offered(tab, button.label)
+    :press(button) => click_if_offered(tab, role(:button, button.label))
     :go_to(notch) => go_to(tab, 12 * notch)
     :take_back_first => click_if_offered(tab, css(".decisions li:first-child .icon"))
     :undo => click_if_offered(tab, "Undo")

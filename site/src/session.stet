@@ -18,16 +18,17 @@ pub table Speed | label: Str | pace: Int {
   fast          | "Fast"     | 20
 }
 
-pub var scenario = address.linked_scenario() else Scenario {}
+var decided = address.linked_scenario() else Scenario {}
 pub var history = undo.History<Scenario>.new()
 
-// The latest step, if it was a change of policy, which one drag of a slider keeps revising.
-var latest_change: Decision? = none
+// Where a slider is being held. The page shows its effect, but it's only decided once it's let go.
+var held: Decision? = none
 
 var cursor: Size = 0
 pub var is_playing = false
 pub var speed = Speed.steady
 
+pub live scenario = if @held is some(change) { @decided.with_decision(change) } else { @decided }
 pub live plan = @scenario.plan
 pub live night = Night(@scenario.callers(), @plan)
 pub live report = Report(@night)
@@ -74,33 +75,36 @@ pub fn revisit(wanted: Int) {
 }
 
 // Every change to the scenario goes through here, so that each can be undone.
+fn take_step(take next: Scenario) {
+  if next == @decided { return }
+  @history.record(@decided)
+  @decided = next
+}
+
+pub fn let_go() {
+  take_step(@scenario)
+  @held = none
+}
+
+// A slider that's still held is a step of its own.
 fn revise(take next: Scenario) {
-  if next == @scenario { return }
-  @history.record(@scenario)
-  @scenario = next
-  @latest_change = none
+  let_go()
+  take_step(next)
 }
 
-fn with_decision(order: Order) -> Scenario {
-  var next = copy @scenario
-  next.plan.decide(@minute, order)
-  next
+pub fn decide(order: Order) {
+  revise(@scenario.with_decision(Decision { minute: @minute, order }))
 }
 
-pub fn decide(order: Order) { revise(with_decision(order)) }
-
-// The clock stops, or one drag of a slider would leave a decision in every minute that it took.
-pub fn change_policy(setting: Setting) {
+// The clock stops, so that a change holds from the minute at which the coordinator reached for it.
+pub fn hold_setting(setting: Setting) {
   @is_playing = false
-  next = with_decision(:change(setting))
-  if next == @scenario { return }
+  @held = Decision { minute: @minute, order: :change(setting) }
+}
 
-  // The drag's last step makes way for this one, and a drag back to its start leaves no step.
-  if @latest_change is some(latest) and latest.is_replaced_by(@minute, setting) { undo_step() }
-  if next == @scenario { return }
-
-  revise(next)
-  @latest_change = Decision { minute: @minute, order: :change(setting) }
+pub fn change_policy(setting: Setting) {
+  hold_setting(setting)
+  let_go()
 }
 
 pub fn use_all_night(policy: Policy) {
@@ -129,11 +133,11 @@ pub fn shuffle_calls() {
 }
 
 pub fn undo_step() {
-  @history.undo(edit @scenario)
-  @latest_change = none
+  let_go()
+  @history.undo(edit @decided)
 }
 
 pub fn redo_step() {
-  @history.redo(edit @scenario)
-  @latest_change = none
+  let_go()
+  @history.redo(edit @decided)
 }

@@ -5,7 +5,7 @@ import ./shift { Order }
 
 pub data Decision { minute: Size, order: Order }
 
-pub fn Decision.is_replaced_by(self, minute: Int, setting: Setting) -> Bool {
+fn Decision.is_replaced_by(self, minute: Int, setting: Setting) -> Bool {
   @minute == minute and @order is :change(old_setting) and old_setting.is_same_part(setting)
 }
 
@@ -21,8 +21,8 @@ pub fn Plan.of(decisions: [Decision]) -> Plan {
   Plan { decisions: decisions.sorted_by(decision => decision.minute) }
 }
 
-// Dragging a slider sends many changes in one minute. Only the last is kept, and not even that if
-// it puts the setting back as it was.
+// Of several changes to one setting in one minute, only the last is kept, and not even that if it
+// puts the setting back as it was.
 pub fn Plan.decide(edit self, minute: Size, order: Order) {
   // Choosing what's already in force is no decision, and disturbs none.
   claim if order is :change(setting) and (old self).policy_at(minute).settings().has(setting) {
@@ -30,6 +30,7 @@ pub fn Plan.decide(edit self, minute: Size, order: Order) {
   }
 
   if order is :change(setting) {
+    if @policy_at(minute).settings().has(setting) { return }
     if @replaced_by(minute, setting) is some(index) { @remove(index) }
     if @policy_at(minute).settings().has(setting) { return }
   }

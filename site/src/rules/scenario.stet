@@ -1,7 +1,7 @@
 // All that it takes to run a night again.
 import ./calls { Caller }
 import ./demand { Demand, Seed }
-import ./plan { Plan }
+import ./plan { Decision, Plan }
 
 pub data Scenario {
   demand: Demand = :busy,
@@ -10,6 +10,12 @@ pub data Scenario {
 }
 
 pub fn Scenario.callers(self) -> List<Caller> { @demand.callers(@seed) }
+
+pub fn Scenario.with_decision(self, decision: Decision) -> Scenario {
+  var plan = copy @plan
+  plan.decide(decision.minute, decision.order)
+  Scenario { ..self, plan }
+}
 
 // The policy and the backups carry over, so that they can be tried on other calls.
 pub fn Scenario.with_calls(self, demand: Demand, seed: Seed) -> Scenario {

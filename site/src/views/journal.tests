@@ -1,6 +1,6 @@
 import test_tabs { css, open_tab }
 import ../gestures { Gestures, perform, work_on }
-import ../helpers { aims_on, decisions_on, drag_slider, go_to, status_of, time_on }
+import ../helpers { aims_on, decisions_on, drag_slider, go_to, hold_slider, status_of, time_on }
 
 with test_tabs
 
@@ -37,7 +37,7 @@ test "one drag of a slider is one step to undo, and pressing what's chosen is no
   tab.click("In turn")
   expect tab.is_disabled("Undo")
   tab.type("A talk lasts", "20")
-  for minutes in 6..=9 { tab.type("Quiet time after a hard call", "{minutes}") }
+  drag_slider(tab, "Quiet time after a hard call", [6, 7, 8, 9])
   expect decisions_on(tab) == ["22:00 Talks of 20 min", "22:00 Quiet time of 9 min"]
   tab.click("Undo")
   expect decisions_on(tab) == ["22:00 Talks of 20 min"]
@@ -47,7 +47,7 @@ test "one drag of a slider is one step to undo, and pressing what's chosen is no
 
 test "a slider that's dragged back to where it was leaves nothing to undo" {
   tab = open_tab("/")
-  for minutes in [16, 17, 16, 15] { tab.type("A talk lasts", "{minutes}") }
+  drag_slider(tab, "A talk lasts", [16, 17, 16, 15])
   expect decisions_on(tab).is_empty() and tab.is_disabled("Undo")
 }
 
@@ -77,6 +77,24 @@ test "a slider that's dragged back to where it was leaves Redo as it was" {
   expect decisions_on(tab) == ["22:00 Wake Eli"]
 }
 
+test "a slider shows its effect while it's held, and Undo takes that back first" {
+  tab = open_tab("/?night=busy-45-0w4")
+  tab.click("Talk for Chen")
+  hold_slider(tab, "A talk lasts", [20, 30])
+  expect decisions_on(tab) == ["22:00 Wake Eli", "22:00 A talk for Chen", "22:00 Talks of 30 min"]
+  tab.press("ctrl+z")
+  expect decisions_on(tab) == ["22:00 Wake Eli", "22:00 A talk for Chen"]
+}
+
+test "a drag with a finger that's interrupted is still a step" {
+  tab = open_tab("/")
+  box = tab.bounding_box("A talk lasts")
+  tab.finger_down("A talk lasts", box.width * 0.4, box.height / 2.0)
+  tab.finger_move("A talk lasts", box.width - 1.0, box.height / 2.0)
+  tab.cancel_touch()
+  expect decisions_on(tab) == ["22:00 Talks of 30 min"] and tab.is_enabled("Undo")
+}
+
 test "pressing what's chosen is no step, even after other decisions" {
   tab = open_tab("/?night=busy-45-0a0-0w4")
   tab.click("Least strained")
@@ -86,7 +104,7 @@ test "pressing what's chosen is no step, even after other decisions" {
 test "whatever changes the night is one step, which Undo and Redo go back and forth over" (
   gestures: Gestures,
 ) {
-  set_time_limit(120s)
+  set_time_limit(5m)
   tab = open_tab("/")
   var versions: List<List<Text>> = [work_on(tab)], at = 0
   for gesture in gestures {

@@ -1,6 +1,6 @@
 // The rest policy at the minute that's on show. A change holds from that minute on.
 import ../rules/policy { Focus, Rota }
-import ../session { change_policy }
+import ../session { change_policy, hold_setting, let_go }
 import ../words
 
 pub view PolicyPanel() {
@@ -24,7 +24,7 @@ pub view PolicyPanel() {
         amount={@policy.rest}
         least={0}
         most={30}
-        on.slide={change_policy(:rest(value))}
+        on.slide={hold_setting(:rest(value))}
       />
       <Slider
         label="A talk is owed from"
@@ -32,7 +32,7 @@ pub view PolicyPanel() {
         amount={@policy.talk_level}
         least={20}
         most={100}
-        on.slide={change_policy(:talk_level(value))}
+        on.slide={hold_setting(:talk_level(value))}
       />
       <Slider
         label="A talk lasts"
@@ -40,7 +40,7 @@ pub view PolicyPanel() {
         amount={@policy.talk_length}
         least={5}
         most={30}
-        on.slide={change_policy(:talk_length(value))}
+        on.slide={hold_setting(:talk_length(value))}
       />
       <Choice label="Who answers next">
         for rota in Rota.all {
@@ -67,6 +67,7 @@ pub view PolicyPanel() {
   </section>
 }
 
+// A drag that's interrupted, or that ends where it began, sends no `change`.
 view Slider(label: Str, unit: Str, amount: Int, least: Int, most: Int, on.slide: Int) {
   <div class="setting">
     <p aria-hidden="true">{label}<b>"{amount} {unit}"</b></p>
@@ -78,6 +79,9 @@ view Slider(label: Str, unit: Str, amount: Int, least: Int, most: Int, on.slide:
       max={most}
       value={amount}
       on.input={on.slide(value)}
+      on.change={let_go()}
+      on.pointerup={let_go()}
+      on.pointercancel={let_go()}
     />
   </div>
 }
