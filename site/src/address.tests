@@ -19,6 +19,17 @@ test "a reload brings back the night and the decisions" {
   expect decisions_on(tab).is_empty()
 }
 
+test "a reload straight after a run of decisions brings them all back" {
+  tab = open_tab("/")
+  for label in ["Wake Eli", "Wake Farah", "Talk for Chen"] {
+    tab.click(label)
+    wait(250ms)
+  }
+
+  tab.reload()
+  expect decisions_on(tab) == ["22:00 Wake Eli", "22:00 Wake Farah", "22:00 A talk for Chen"]
+}
+
 test "a link that's copied at once has the latest decision" {
   tab = open_tab("/?night=quiet-9")
   tab.click("Wake Farah")
