@@ -1,4 +1,5 @@
 import test_tabs { open_tab, wait }
+import ./gestures { Gestures, perform, work_on }
 import ./helpers { aims_on, decisions_on }
 
 with test_tabs
@@ -28,6 +29,31 @@ test "a reload straight after a run of decisions brings them all back" {
 
   tab.reload()
   expect decisions_on(tab) == ["22:00 Wake Eli", "22:00 Wake Farah", "22:00 A talk for Chen"]
+}
+
+test "whatever has been done, a reload at once loses none of it" (gestures: Gestures) {
+  set_time_limit(5m)
+  tab = open_tab("/")
+  for gesture in gestures { perform(tab, gesture) }
+  made = work_on(tab)
+  tab.reload()
+  expect work_on(tab) == made
+}
+
+// Safari refuses a page that changes its address over 100 times in 30 seconds.
+test "a key that repeats for half a minute doesn't flood the address, which then catches up" {
+  set_time_limit(120s)
+  tab = open_tab("/")
+  var address = tab.address(), changes = 0
+  for press in 0..300 {
+    tab.press_in("A talk is owed from", if press / 40 % 2 == 0 { "left" } else { "right" })
+    wait(100ms)
+    if tab.address() != address { (address, changes) = (tab.address(), changes + 1) }
+  }
+
+  expect changes <= 100
+  wait(500ms)
+  expect tab.address() == "/?night=busy-45-0s50"
 }
 
 test "a link that's copied at once has the latest decision" {
