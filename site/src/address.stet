@@ -8,7 +8,25 @@ import ./session
 
 pub fn linked_scenario() -> Scenario? { link.read(try router.query("night")) }
 
-fn save() { router.replace("?night={link.write(session.scenario)}") }
+// Browsers limit how often an address may change: Safari to 100 times in 30 seconds. So it changes
+// at once for a burst of decisions, and past that, as when a key repeats, only as the count drains.
+const burst = 20
+const drain_time = 500ms
+var recent_saves = 0
+
+fn save() {
+  router.replace("?night={link.write(session.decided)}")
+  @recent_saves += 1
+}
+
+task drain {
+  run while @recent_saves > 0
+
+  loop {
+    await sleep(drain_time)
+    @recent_saves -= 1
+  }
+}
 
 task warn_of_broken_link {
   if router.query("night") is not none and linked_scenario() is none {
@@ -16,12 +34,11 @@ task warn_of_broken_link {
   }
 }
 
-// Browsers limit how often an address may change, so this waits for a slider to come to rest.
 task follow_scenario {
-  restart on session.scenario
+  run while @recent_saves < burst
+  restart on session.decided
 
-  await sleep(300ms)
-  if session.scenario != (linked_scenario() else Scenario {}) { save() }
+  if session.decided != (linked_scenario() else Scenario {}) { save() }
 }
 
 pub action copy_link() {

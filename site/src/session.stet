@@ -18,7 +18,7 @@ pub table Speed | label: Str | pace: Int {
   fast          | "Fast"     | 20
 }
 
-var decided = address.linked_scenario() else Scenario {}
+pub var decided = address.linked_scenario() else Scenario {}
 pub var history = undo.History<Scenario>.new()
 
 // Where a slider is being held. The page shows its effect, but it's only decided once it's let go.
