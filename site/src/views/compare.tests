@@ -68,6 +68,15 @@ test "a click on a dot uses its policy" {
   expect aims_on(tab) == ["33 min", "43 strain"]
 }
 
+test "a policy that isn't among the best can be taken up with the keyboard" {
+  tab = open_tab("/")
+  wait(1s)
+  tab.press_in("All 64", "enter")
+  tab.press_in("Use In turn, 10 min quiet, talks from 55, hard calls first", "enter")
+  expect decisions_on(tab)
+    == ["22:00 Quiet time of 10 min", "22:00 Talks from strain 55", "22:00 Morag favors hard calls"]
+}
+
 test "the comparison is the model's" {
   set_time_limit(120s)
   code = each("busy-45", "busy-45-0w4", "bad_news-7-0w4-30w5-90r30-100t1-200u2")
