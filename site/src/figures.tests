@@ -60,7 +60,8 @@ pub fn report_for(code: Str) -> ShownReport {
 pub data ShownTrials {
   meeting_aims: Int,
   longest_wait: Int,
-  // The wait and the strain of each outcome that no other beats, shortest wait first.
+  // The wait and the strain of each outcome, shortest wait first, and of those that no other beats.
+  all: List<(Int, Int)>,
   best: List<(Int, Int)>,
 }
 
@@ -80,6 +81,7 @@ pub fn trials_for(code: Str) -> ShownTrials {
   ShownTrials {
     meeting_aims: outcomes.count(((wait, strain)) => wait <= 10 and strain <= 60),
     longest_wait: outcomes.map(it => it.0).max() else 0,
+    all: outcomes.sorted(),
     best,
   }
 }

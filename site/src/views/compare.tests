@@ -77,6 +77,20 @@ test "a policy that isn't among the best can be taken up with the keyboard" {
     == ["22:00 Quiet time of 10 min", "22:00 Talks from strain 55", "22:00 Morag favors hard calls"]
 }
 
+test "every dot has a row, whose button gives the night that the row promises" {
+  set_time_limit(120s)
+  tab = open_tab("/?night={each("quiet-146", "bad_news-7-0w4-90r30-100t1-200u2")}")
+  wait(1s)
+  tab.press_in("All 64", "enter")
+  (labels, waits, strains) = (column_of(tab, 0), column_of(tab, 1), column_of(tab, 2))
+  expect Set.of(labels).size == tab.count(css(".trial"))
+  for row, policy in labels {
+    expect tab.count(css(".trial[data-tip='{policy}']")) == 1
+    tab.press_in("Use {policy}", "enter")
+    expect aims_on(tab) == [waits[row], "{strains[row]} strain"]
+  }
+}
+
 test "the comparison is the model's" {
   set_time_limit(120s)
   code = each("busy-45", "busy-45-0w4", "bad_news-7-0w4-30w5-90r30-100t1-200u2")
@@ -87,4 +101,8 @@ test "the comparison is the model's" {
   expect column_of(tab, 2) == plain.best.map(it => "{it.1}")
   finding = if plain.meeting_aims == 0 { "None" } else { "met by {plain.meeting_aims}" }
   expect tab.has_text(css(".finding"), "{finding} of these 64")
+
+  tab.click("All 64")
+  expect column_of(tab, 1) == plain.all.map(it => "{it.0} min")
+  expect column_of(tab, 2) == plain.all.map(it => "{it.1}")
 }
