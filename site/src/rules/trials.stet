@@ -30,10 +30,14 @@ pub fn run_trial(scenario: Scenario, policy: Policy) -> Trial {
 
 pub fn Trial.meets_aims(self) -> Bool { @outcome.is_prompt() and @outcome.is_sustainable() }
 
+pub fn by_wait(trials: [Trial]) -> List<Trial> {
+  trials.sorted_by(it => (it.outcome.longest_wait, it.outcome.heaviest_hour))
+}
+
 // The trials that no other one beats, from the shortest wait to the lightest hour.
 pub fn best_of(trials: [Trial]) -> List<Trial> {
   var best = List<Trial>()
-  for trial in trials.sorted_by(it => (it.outcome.longest_wait, it.outcome.heaviest_hour)) {
+  for trial in by_wait(trials) {
     if best.last() is some(last) and last.outcome.heaviest_hour <= trial.outcome.heaviest_hour {
       continue
     }

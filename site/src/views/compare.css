@@ -1,5 +1,7 @@
 .comparison { display: grid; grid-template-columns: minmax(0, 1fr) minmax(0, 1.35fr); gap: 1rem 1.5rem; align-items: start }
 small { font-size: 0.78rem; color: var(--muted-foreground) }
+.listing { display: grid; grid-template-columns: minmax(0, 1fr); gap: 0.4rem }
+.listing .segmented { justify-self: start }
 .trade-offs { max-height: 19rem }
 .trade-offs button { min-width: 3.75rem }
 

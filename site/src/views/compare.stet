@@ -1,11 +1,11 @@
-// The same night under many policies, as a chart and a list of the best trade-offs.
+// The same night under many policies, as a chart and a list.
 import fields
 import extra/data_table
 import ../rules/night { names }
 import ../rules/policy { Policy }
 import ../rules/report { Outcome, strain_aim, wait_aim }
 import ../rules/scenario { Scenario }
-import ../rules/trials { Trial, best_of, policies, run_trial }
+import ../rules/trials { Trial, best_of, by_wait, policies, run_trial }
 import ../session
 import ../words
 
@@ -33,7 +33,7 @@ pub view Compare() {
       <h2 id="compare-title">"The same calls, under other policies"</h2>
       <p class="finding">{finding()}</p>
     </header>
-    <div class="comparison"><Chart/><BestTrials/></div>
+    <div class="comparison"><Chart/><Listing/></div>
     <small>
       "Each dot is one policy, held all night with {Policy {}.talk_length}-minute talks and the backups that you've woken. Click one to use it."
     </small>
@@ -99,29 +99,47 @@ view Dot(outcome: Outcome, widest: Int, children: view(), ...div) {
 data Row { place: Int, policy: Text, wait: Int, strain: Int }
 Row is fields.Fields
 
-view BestTrials() {
+// Dots can hide each other, and need a pointer, so the list can show every trial too.
+view Listing() {
+  var shows_all = false
+
+  <div class="listing">
+    <div class="segmented" role="group" aria-label="Policies to list">
+      <button aria-pressed={not @shows_all} on.click={@shows_all = false}>"Best trade-offs"</button>
+      <button aria-pressed={@shows_all} on.click={@shows_all = true}>"All {policies.size}"</button>
+    </div>
+    <TrialTable listed={if @shows_all { by_wait(@trials) } else { @best }}/>
+  </div>
+}
+
+view TrialTable(listed: [Trial]) {
   live columns = [
-    data_table.column("policy", "Best trade-offs", sortable: false, cell_class: "wrap"),
+    data_table.column("policy", "Policy", sortable: false, cell_class: "wrap"),
     data_table.column("wait", "Wait", sortable: false),
     data_table.column("strain", "Strain", sortable: false),
     data_table.actions_column("Use", width: 92),
   ]
-  live rows = List.filled_by(@best.size, place => Row {
+  live rows = List.filled_by(listed.size, place => Row {
     place,
-    policy: words.describe_policy(@best[place].policy),
-    wait: @best[place].outcome.longest_wait,
-    strain: @best[place].outcome.heaviest_hour,
+    policy: words.describe_policy(listed[place].policy),
+    wait: listed[place].outcome.longest_wait,
+    strain: listed[place].outcome.heaviest_hour,
   })
 
-  live table = data_table.table(if @is_done { @rows } else { none }, row => row.policy, @columns)
+  live table = data_table.table(
+    if @is_done { @rows } else { none },
+    row => row.policy,
+    @columns,
+    data_table.Query { page_size: policies.size },
+  )
 
-  <data_table.Table table={@table} label="Best trade-offs" cards={false} class="trade-offs">
+  <data_table.Table table={@table} label="Policies" cards={false} class="trade-offs">
     view cell(row, field) {
       match field {
         "policy" => "{row.policy}"
         "wait" => <span class.missed={row.wait > wait_aim}>"{row.wait} min"</span>
         "strain" => <span class.missed={row.strain > strain_aim}>{row.strain}</span>
-        else => if @best.get(row.place) is some(trial) { <UseButton policy={trial.policy}/> }
+        else => if listed.get(row.place) is some(trial) { <UseButton policy={trial.policy}/> }
       }
     }
   </data_table.Table>
