@@ -91,6 +91,20 @@ test "every dot has a row, whose button gives the night that the row promises" {
   }
 }
 
+test "a policy isn't in use while a talk is booked at another length" {
+  tab = open_tab("/?night=busy-45-0r0-0s55-0a0")
+  tab.type("A talk lasts", "30")
+  tab.click("Talk for Chen")
+  tab.click("Talk for Dara")
+  tab.type("A talk lasts", "15")
+  wait(1s)
+  choice = "Use Least strained, no quiet time, talks from 55, recovery talks first"
+  expect aims_on(tab) != ["19 min", "63 strain"]
+  expect tab.is_enabled(choice) and tab.is_enabled("Use this policy all night")
+  tab.click(choice)
+  expect aims_on(tab) == ["19 min", "63 strain"] and tab.is_disabled(choice)
+}
+
 test "the comparison is the model's" {
   set_time_limit(120s)
   code = each("busy-45", "busy-45-0w4", "bad_news-7-0w4-30w5-90r30-100t1-200u2")
