@@ -1,5 +1,5 @@
 import ./demand { Demand }
-import ./moves { Move }
+import ./moves { Move, plan_of }
 import ./night { Night }
 import ./policy { Policy }
 
@@ -50,5 +50,21 @@ test "the changes that a new decision drops make no difference to the night" (
     with_all_kept = Plan.of(plan.decisions + [decision])
     plan.decide(decision.minute, decision.order)
     expect Night(callers, plan).frames == Night(callers, with_all_kept).frames
+  }
+}
+
+// The page calls such a policy "In use", and doesn't offer to use it all night.
+test "a policy that's said not to change gives the same night as holding it from the start" (
+  moves: [(Bool, Move)],
+) {
+  set_time_limit(120s)
+  callers = Demand.busy.callers(45)[..6]
+  for count in 0..=moves.size {
+    plan = plan_of(moves[..count].map(((is_later, move)) => (if is_later { 20 } else { 0 }, move)))
+    steady = plan.with_policy(plan.policy_at(0))
+    expect not steady.changes_policy_midway()
+    if not plan.changes_policy_midway() {
+      expect Night(callers, plan).frames == Night(callers, steady).frames
+    }
   }
 }
