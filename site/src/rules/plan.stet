@@ -84,8 +84,11 @@ pub fn Plan.with_policy(self, policy: Policy) -> Plan {
   Plan.of(plan.decisions + @decisions.filter(decision => decision.order is not :change(_)))
 }
 
+// Even in the first minute, a talk that has been booked keeps the length that talks had then.
 pub fn Plan.changes_policy_midway(self) -> Bool {
-  @decisions.any(decision => decision.minute > 0 and decision.order is :change(_))
+  first_talk = @decisions.find_where(it => it.order is :offer_talk(_)) else @decisions.size
+  @decisions.any(it => it.minute > 0 and it.order is :change(_))
+    or @decisions[first_talk..].any(it => it.order is :change(:talk_length(_)))
 }
 
 // Talks and urgent requests were answers to particular calls, so they're left behind.
