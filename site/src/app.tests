@@ -1,5 +1,5 @@
 import test_tabs { css, open_tab, wait }
-import ./helpers { play_for, status_of, time_on }
+import ./helpers { go_to, play_for, status_of, time_on }
 
 with test_tabs
 
@@ -110,6 +110,20 @@ test "the guide stops the clock, and gives the rates that the rules use" {
   expect tab.has_text(css("dialog"), "takes off 0.2, and a minute of a recovery talk 2.0")
   tab.click("Back to the night")
   expect tab.count(css("dialog")) == 0 and time_on(tab) == "22:00"
+}
+
+test "a request that you raise takes the place of the call's own, as the guide says" {
+  // Amara's hard call begins at 04:03, and left alone she asks at 04:19, on reaching 80.
+  tab = open_tab("/")
+  go_to(tab, 379)
+  expect status_of(tab, 0).starts_with("Needs urgent help")
+  go_to(tab, 363)
+  tab.click("Urgent help for Amara")
+  go_to(tab, 383)
+  expect tab.texts(css(".strain b"))[0] == "80" and status_of(tab, 0).starts_with("On a hard call")
+
+  tab.click("How it works")
+  expect tab.has_text(css("dialog"), "only if that call has had no request yet, even one of yours")
 }
 
 test "no run of random presses breaks the page" {

@@ -105,6 +105,13 @@ test "a policy isn't in use while a talk is booked at another length" {
   expect aims_on(tab) == ["19 min", "63 strain"] and tab.is_disabled(choice)
 }
 
+test "the comparison counts the talks that have been booked, and says so" {
+  tab = open_tab("/?night=busy-45-0t2-0t3")
+  wait(1s)
+  expect column_of(tab, 1)[0] == "18 min"
+  expect tab.has_text(css(".comparison + small"), "Your backups, talks and requests stand")
+}
+
 test "the comparison is the model's" {
   set_time_limit(120s)
   code = each("busy-45", "busy-45-0w4", "bad_news-7-0w4-30w5-90r30-100t1-200u2")
