@@ -35,7 +35,8 @@ pub view Compare() {
     </header>
     <div class="comparison"><Chart/><Listing/></div>
     <small>
-      "Each dot is one policy, held all night with {Policy {}.talk_length}-minute talks and the backups that you've woken. Click one to use it."
+      "Each dot is one policy, held all night with {Policy {}.talk_length}-minute talks. "
+      "Your backups, talks and requests stand. Click a dot to use its policy."
     </small>
   </section>
 }

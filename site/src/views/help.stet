@@ -71,12 +71,14 @@ view Guide() {
   <h3>"One supervisor"</h3>
   <p>
     "{supervisor} goes first to the oldest urgent request, and then to a talk that she has begun. "
-    "After that, your policy says whether she starts a talk or sits in on a hard call."
+    "After that, your policy says whether she starts a talk or sits in on a hard call. "
+    "Of those who are owed a talk, the most strained goes first."
   </p>
   <p>
     "A listener asks for urgent help {listener.minutes_until_severe_request} minutes into a severe call, "
-    "or on reaching {listener.points(listener.overwhelming_strain)} in a hard one. They need "
-    "{listener.help_minutes} minutes of it. If the call ends before anyone comes, they're owed a talk."
+    "or on reaching {listener.points(listener.overwhelming_strain)} in a hard one, "
+    "but only if that call has had no request yet, even one of yours. They need "
+    "{listener.help_minutes} minutes of help. If the call ends before anyone comes, they're owed a talk."
   </p>
   <h3>"What you can do"</h3>
   <ul>
@@ -84,7 +86,7 @@ view Guide() {
     <li><b>"Wake a backup,"</b>" who takes {listener.wake_minutes} minutes to arrive."</li>
     <li>
       <b>"Talk"</b>
-      " books a listener a recovery talk. "
+      " books a listener a recovery talk, which also serves for any that their call leaves owed. "
       <b>"Urgent"</b>
       " has them ask for help during a call."
     </li>
