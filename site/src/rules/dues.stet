@@ -67,6 +67,12 @@ spec fn strain_after(before: Listener, is_joined: Bool) -> Int {
   max(before.strain - (if is_talking { listener.talk_relief } else { listener.quiet_relief }), 0)
 }
 
+// The time that the rota goes by. It stands still during a call, and until a backup has arrived.
+pub spec fn off_calls_after(before: Listener, minutes: Int) -> Int {
+  is_off_calls = before.presence == :here and before.live is none
+  before.minutes_off_calls + (if is_off_calls { minutes } else { 0 })
+}
+
 spec fn is_last_minute(live: LiveCall) -> Bool { live.elapsed + 1 == live.call.length }
 
 spec fn rest_after(before: Listener, policy: Policy) -> Int {

@@ -4,7 +4,7 @@ import ./calls { Call, Caller, are_in_order }
 import ./console { Post, choose_listener, choose_post }
 import ./dues
 import ./listener { Listener, Talk, wake_minutes }
-import ./policy { Policy, Setting }
+import ./policy { Policy, Rota, Setting }
 import ./progress { is_staffed, work_in, work_lessens }
 import ./promises
 
@@ -32,6 +32,7 @@ pub type Shift {
   claim every method { meets_dues(old self, self) }
   claim every method { urgent_comes_first(old self, self) }
   claim every method { loses_no_caller(old self, self) }
+  claim every method { follows_rota(old self, self) }
 
 // Whoever is on the phone is with the caller whom they answered, and has been ever since.
 pub spec fn calls_match_answers(
@@ -86,6 +87,25 @@ spec fn loses_no_caller(before: Shift, after: Shift) -> Bool {
     and every number in before.answers.size..after.answers.size {
       is_put_through(number, after.answers[number], after.listeners, after.callers, after.minute)
     }
+}
+
+// Nobody is handed a call while someone whom the policy's rota puts ahead of them is left ready.
+spec fn follows_rota(before: Shift, after: Shift) -> Bool {
+  every number in before.answers.size..after.answers.size {
+    seat = after.answers[number].seat
+    off_for = dues.off_calls_after(before.listeners[seat], after.minute - before.minute)
+    is_first(seat, after.listeners[seat].strain, off_for, after.listeners, before.policy.rota)
+  }
+}
+
+spec fn is_first(seat: Int, strain: Int, off_for: Int, others: [Listener], rota: Rota) -> Bool {
+  every other_seat, other in others {
+    not other.is_ready() or match rota {
+      :most_rested => strain <= other.strain
+      :in_turn => off_for >= other.minutes_off_calls
+      :first_desk => seat < other_seat
+    }
+  }
 }
 
 pub spec fn is_put_through(
@@ -223,6 +243,12 @@ fn connect_callers(
   claim answers.size == callers.size or every listener in listeners { not listener.is_ready() }
   claim every number in (old answers).size..answers.size {
     is_put_through(number, answers[number], listeners, callers, minute)
+  }
+
+  claim every number in (old answers).size..answers.size {
+    seat = answers[number].seat
+    was = (old listeners)[seat]
+    was.is_ready() and is_first(seat, was.strain, was.minutes_off_calls, listeners, policy.rota)
   }
 
   claim if calls_match_answers(old listeners, callers, old answers, minute) {
