@@ -70,6 +70,16 @@ spec fn leads_to(frame: Frame, listeners: [Listener]) -> Bool {
   }
 }
 
+// From 06:00 on, a frame is only followed by another if a caller, a call or a talk is left.
+pub spec fn has_no_idle_overtime(frames: [Frame], count: Int, callers: Int) -> Bool {
+  every minute, frame in frames {
+    minute < 480
+      or minute >= count
+      or frame.answered < callers
+      or any it in frame.listeners { it.live is not none or it.talk is not none }
+  }
+}
+
 // Each frame has the policy that the plan gives for its minute, and shows that minute's orders.
 pub spec fn shows_plan(frames: [Frame], plan: Plan) -> Bool {
   (every minute, frame in frames { frame.policy == plan.policy_at(minute) })

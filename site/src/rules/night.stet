@@ -2,7 +2,7 @@
 import ./calls { Caller, are_in_order }
 import ./console { Post }
 import ./demand { open_minutes }
-import ./frame_rules { are_faithful, shows_plan }
+import ./frame_rules { are_faithful, has_no_idle_overtime, shows_plan }
 import ./listener { Listener }
 import ./plan { Plan }
 import ./policy { Policy }
@@ -70,6 +70,7 @@ pub fn Night.new(callers: [Caller], plan: Plan) -> Night {
   claim if are_in_order(callers) { result.callers == callers }
   claim result.took_effect.size == plan.decisions.size
   claim shows_plan(result.frames, plan)
+  claim has_no_idle_overtime(result.frames, result.frames.size - 1, callers.size)
 
   var shift = Shift(on_duty, names.size - on_duty)
   var frames = List<Frame>(), took_effect = List<Bool>()
@@ -77,7 +78,7 @@ pub fn Night.new(callers: [Caller], plan: Plan) -> Night {
     invariant is_recorded(shift, frames) and is_on_time(shift, callers)
     invariant shows_plan(frames, plan) and is_following(shift, plan, took_effect.size)
     invariant plan.has_reached(took_effect.size, shift.minute - 1)
-    invariant is_staffed(shift)
+    invariant is_staffed(shift) and has_no_idle_overtime(frames, frames.size, callers.size)
     decreases (
       max(open_minutes - shift.minute, 0),
       callers.size - shift.callers.size,
