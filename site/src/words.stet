@@ -34,7 +34,8 @@ pub fn listener_status(frame: Frame, seat: Int) -> Status {
 }
 
 fn minutes_away(listener: Listener) -> Int {
-  if listener.presence is :on_the_way(minutes) { minutes } else { 0 }
+  :on_the_way(minutes) = listener.presence else panic("the listener isn't on the way")
+  minutes
 }
 
 fn call_detail(listener: Listener) -> Text {

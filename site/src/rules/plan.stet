@@ -47,9 +47,7 @@ fn Plan.replaced_by(self, minute: Size, setting: Setting) -> Size? {
   if is_relied_on and setting is :talk_length(_) { none } else { index }
 }
 
-pub fn Plan.remove(edit self, index: Size) {
-  if index < @decisions.size { _ = @decisions.remove(index) }
-}
+pub fn Plan.remove(edit self, index: Size) { _ = @decisions.remove(index) }
 
 // The usual policy, with each of these decisions' changes made in turn.
 pub spec fn policy_after(decisions: [Decision]) -> Policy {

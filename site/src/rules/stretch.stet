@@ -43,5 +43,6 @@ pub fn heaviest_stretch(strains: [Strain]) -> Stretch {
 
   start = heaviest_start(strains)
   hour = strains[start..start + stretch_minutes]
-  Stretch { start, average: points(hour.sum() / stretch_minutes), peak: points(hour.max() else 0) }
+  peak = hour.max() else panic("an hour has no minutes")
+  Stretch { start, average: points(hour.sum() / stretch_minutes), peak: points(peak) }
 }
