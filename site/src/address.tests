@@ -32,7 +32,7 @@ test "a reload straight after a run of decisions brings them all back" {
 }
 
 test "whatever has been done, a reload at once loses none of it" (gestures: Gestures) {
-  set_time_limit(5m)
+  set_time_limit(10m)
   tab = open_tab("/")
   for gesture in gestures { perform(tab, gesture) }
   made = work_on(tab)

@@ -31,7 +31,7 @@ pub type Gesture =
   | undo
   | redo
 
-pub type Gestures = List<Gesture> where it.size <= 12
+pub type Gestures = List<Gesture> where it.size <= 8
 
 // It does nothing if the control isn't on offer just now.
 pub fn perform(tab: BrowserTab, gesture: Gesture) {

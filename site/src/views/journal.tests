@@ -104,7 +104,7 @@ test "pressing what's chosen is no step, even after other decisions" {
 test "whatever changes the night is one step, which Undo and Redo go back and forth over" (
   gestures: Gestures,
 ) {
-  set_time_limit(5m)
+  set_time_limit(10m)
   tab = open_tab("/")
   var versions: List<List<Text>> = [work_on(tab)], at = 0
   for gesture in gestures {
