@@ -5,7 +5,7 @@ A helpline staffing simulation in one web page, with no server. Four volunteers 
 - **Play** the night, or drag along its timeline. The console chooses who answers next and whom the supervisor joins.
 - **Change the rest policy, wake a backup, book a talk or raise an urgent request** at any minute. The rest of the night is redrawn at once, with the same calls.
 - **Read the morning report,** which has callers' waits beside each listener's heaviest hour. Below it, the same calls are run under 64 policies, and you can take up any of them.
-- Any decision can be taken back. The address holds the calls and the decisions, so a reload or a link brings them back.
+- Any decision can be taken back, and each click or drag is one step to undo. The address holds the calls and the decisions, so a reload or a link brings them back. After a burst of 20 quick changes, it can be half a second behind.
 
 "How it works", on the page, gives the rates and the keys. The people, the calls and the rates are invented, and none of this is clinical guidance.
 
@@ -15,6 +15,15 @@ It's written in Stet, whose pages are experimental. It has only been tried in Ch
     stet test           # runs the tests, a few of them in Chromium
     stet prove          # proves the claims
     stet release        # writes the site to site/dist, which works in any folder
+
+## Open questions for the owner
+
+The brief doesn't settle these. Each example is a night's code, to put after `?night=` in the address.
+
+1. **Should a request that you raise use up the call's own?** It does. In `busy-45-363u0`, Amara is helped from 04:03, and passes 80 points at 04:23 without asking again. Left alone, she asks at 04:19. A severe call, likewise, brings no second request at 80. The alternative is that reaching 80 always brings one, which would take more of the supervisor from talks.
+2. **Should a talk that has been owed for long go first?** The most strained listener does. Strain fades while someone waits, so they can be passed over again and again, and take no calls meanwhile. In `bad_news-80-0r0-0s25-0a0-0f1`, one of the 64 policies, a listener waits 357 minutes while 9 other talks begin. The alternative is to take talks in the order that they fell due.
+3. **Should a short talk that was booked serve for a longer one?** It does. In `busy-45-0m5-0t1-0m30-0s20`, Ben's first call would leave 30 minutes owed, but he gets just the 5 that were booked during it. The alternative is to owe the longer.
+4. **Can a shift that runs hours late be sustained?** The verdict goes by the heaviest hour alone, so it says so of `bad_news-80-0r30-0s20-0m30-0f1`, which ends at 10:43. The alternative is a limit on overtime.
 
 ## The rules that it keeps
 
@@ -26,11 +35,11 @@ These are **proved** under any calls, policy and decisions, both for each step o
 - **An interrupted talk remains owed.** A talk gets shorter by just the minutes that are spent in it with the supervisor.
 - A talk becomes owed when a call ends at or above the policy's level of strain, or with a request that nobody came to. The policy's quiet time follows each hard or severe call.
 - A request opens 8 minutes into a severe call, or at 80 points in a hard or severe one, unless that call is ending or has already had one.
-- Strain starts at 0, and rises and falls at the rates in "How it works". A backup arrives 20 minutes after being woken, and stays.
-- A change of policy, a woken backup, a booked talk and a request that you raise each take hold in their own minute, if they make sense then.
+- Strain starts at 0, and rises and falls at the rates in "How it works". A backup arrives 20 minutes after being woken, unless the night has ended, and stays.
+- A change of policy, a woken backup, a booked talk and a request that you raise each take hold in their own minute, if they make sense then. That's after the calls of that minute have ended or been answered.
 - When nothing is urgent, the supervisor sees a begun talk through, and otherwise goes where the policy says.
 - Each caller is in the queue from the minute that they ring, and callers are answered in that order. None waits while a listener is ready, which means present, off the phone, and owed neither a talk nor quiet time.
-- Every night ends, at 06:00 or later, with every caller answered and no call or talk left over.
+- Every night ends, at the first minute from 06:00 on at which every caller has been answered and no call or talk is left.
 
 The report is **proved** against those frames and the night's answers, in [report_rules.stet](site/src/rules/report_rules.stet).
 
@@ -40,12 +49,12 @@ The report is **proved** against those frames and the night's answers, in [repor
 
 **Where the proofs stop.** They end at a night and its report. The page's own code, which asks for those and draws them, has no proof. These are **only tested**.
 
-- Which ready listener answers. The console's choice is proved for each rota, but handing it the policy's rota, and breaking ties, are only tested.
+- Which ready listener answers, over a whole night. Each step of a shift is proved to pass over nobody whom the policy's rota puts first, but breaking ties is only tested.
 - That a frame has no talk, request or woken backup besides those that fell due or were ordered. That's proved of each step of a shift, and only tested of a whole night.
-- That a decision changes nothing before its minute, which decisions are marked as no longer making sense, and how the plan is edited.
+- That a decision changes nothing before its minute, which decisions are marked as no longer making sense, and how the plan is edited, apart from a proof that choosing what's in force changes nothing.
 - The number of volunteers, the usual policy, and how many calls there are and how hard.
 - The average wait, the count of late callers, the order of the report's rows, and which of two equal hours it shows.
-- The log, the comparison, links, undo, and all that the page draws and says.
+- The log, the comparison, links, undo, reloads, and all that the page draws and says.
 
 Indexes, sums and the `where` conditions on types, such as strain's range, are **checked at run time** wherever the compiler can't rule a mistake out. A failed check panics, and the proofs say nothing of a run that does. That none fails is only tested.
 
@@ -60,13 +69,14 @@ The page tests' figures for whole nights come from it. If a rate changes, change
 
 ## Where the brief was silent
 
-- A call has only a length and a difficulty, so urgent requests come from those: 8 minutes into a severe call, or when a hard one takes its listener to 80 points. That happens once in a call at most, though you can raise more. If you raise one first, it takes the place of the call's own.
+- A call has only a length and a difficulty, so urgent requests come from those: 8 minutes into a severe call, or when a hard one takes its listener to 80 points. That happens once in a call at most, and not after one of yours, though you can raise more.
 - A request that nobody came to before the call ended leaves a talk owed, whatever the policy. A listener is owed one talk at most, so one that was booked during the call serves.
 - A talk that's interrupted resumes where it stopped, ahead of anything that isn't urgent.
 - Callers never hang up, since that would flatter the waits. The team stays past 06:00 until every call and talk is done.
 - A heaviest stretch is the 60 minutes with the most strain. Strain is shown rounded down, and the aim is judged on what's shown.
 - Deciding at an earlier minute runs the night again from there. Later decisions stand, and any that no longer make sense are marked.
 - A backup who has been woken stays until morning.
+- The comparison keeps your backups, talks and requests, and replaces only the policy.
 
 ## The code
 
