@@ -5,7 +5,7 @@ import ./shift { Order }
 
 pub data Decision { minute: Size, order: Order }
 
-fn Decision.is_replaced_by(self, minute: Int, setting: Setting) -> Bool {
+pub fn Decision.is_replaced_by(self, minute: Int, setting: Setting) -> Bool {
   @minute == minute and @order is :change(old_setting) and old_setting.is_same_part(setting)
 }
 

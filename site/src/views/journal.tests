@@ -86,6 +86,17 @@ test "a slider shows its effect while it's held, and Undo takes that back first"
   expect decisions_on(tab) == ["22:00 Wake Eli", "22:00 A talk for Chen"]
 }
 
+test "a slider that's held keeps its value when another setting is changed" {
+  tab = open_tab("/")
+  hold_slider(tab, "A talk lasts", [20])
+
+  // As from a second finger, which doesn't move the focus, and so doesn't end the drag.
+  tab.fire_event("Least strained", "click")
+  expect decisions_on(tab) == ["22:00 Talks of 20 min", "22:00 Who answers: least strained"]
+  tab.press("ctrl+z")
+  expect decisions_on(tab) == ["22:00 Talks of 20 min"]
+}
+
 test "a drag with a finger that's interrupted is still a step" {
   tab = open_tab("/")
   box = tab.bounding_box("A talk lasts")
