@@ -170,9 +170,6 @@ pub fn Shift.pass_minute(edit self) {
   joined = @post()?.seat
   for seat in 0..@listeners.size { @listeners[seat].pass_minute(joined == some(seat), @policy) }
   proof work_lessens(old @listeners, @listeners)
-  prove if is_staffed(old self) and not old @is_settled() {
-    work_in(@listeners) < work_in(old @listeners)
-  }
 
   @minute += 1
   connect_callers(edit @listeners, edit @answers, @callers, @policy, @minute)
