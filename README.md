@@ -16,15 +16,6 @@ It's written in Stet, whose pages are experimental. It has only been tried in Ch
     stet prove          # proves the claims
     stet release        # writes the site to site/dist, which works in any folder
 
-## Open questions for the owner
-
-The brief doesn't settle these. Each example is a night's code, to put after `?night=` in the address.
-
-1. **Should a request that you raise use up the call's own?** It does. In `busy-45-363u0`, Amara is helped from 04:03, and passes 80 points at 04:23 without asking again. Left alone, she asks at 04:19. A severe call, likewise, brings no second request at 80. The alternative is that reaching 80 always brings one, which would take more of the supervisor from talks.
-2. **Should a talk that has been owed for long go first?** The most strained listener does. Strain fades while someone waits, so they can be passed over again and again, and take no calls meanwhile. In `bad_news-80-0r0-0s25-0a0-0f1`, one of the 64 policies, a listener waits 357 minutes while 9 other talks begin. The alternative is to take talks in the order that they fell due.
-3. **Should a short talk that was booked serve for a longer one?** It does. In `busy-45-0m5-0t1-0m30-0s20`, Ben's first call would leave 30 minutes owed, but he gets just the 5 that were booked during it. The alternative is to owe the longer.
-4. **Can a shift that runs hours late be sustained?** The verdict goes by the heaviest hour alone, so it says so of `bad_news-80-0r30-0s20-0m30-0f1`, which ends at 10:43. The alternative is a limit on overtime.
-
 ## The rules that it keeps
 
 These are **proved** under any calls, policy and decisions, both for each step of a shift and for the frames, one for each minute, that the page and the report read. [promises.stet](site/src/rules/promises.stet) and [dues.stet](site/src/rules/dues.stet) state them a minute at a time, [frame_rules.stet](site/src/rules/frame_rules.stet) ties them to the frames, and [harms.stet](site/src/rules/harms.stet) says what they add up to over a night.
@@ -69,8 +60,9 @@ The page tests' figures for whole nights come from it. If a rate changes, change
 
 ## Where the brief was silent
 
-- A call has only a length and a difficulty, so urgent requests come from those: 8 minutes into a severe call, or when a hard one takes its listener to 80 points. That happens once in a call at most, and not after one of yours, though you can raise more.
-- A request that nobody came to before the call ended leaves a talk owed, whatever the policy. A listener is owed one talk at most, so one that was booked during the call serves.
+- A call has only a length and a difficulty, so urgent requests come from those: one 8 minutes into a severe call, and one after the first minute of a hard or severe call that leaves its listener at 80 points or more. Each comes once, whatever was asked before, and neither comes as the call ends. A request that's still open serves, and keeps its age and its minutes of help.
+- A call that ends with nobody having come to its latest request leaves a talk owed, whatever the policy. A listener is owed one talk at most, so one that was booked during the call serves, even for a longer one.
+- A talk waits from the first minute at which it's owed and its listener is off the phone, quiet time or not. The supervisor starts the one that has waited longest, if that's 30 minutes or more, and otherwise the most strained listener's. Equal waits go to the more strained, and then to the earlier desk.
 - A talk that's interrupted resumes where it stopped, ahead of anything that isn't urgent.
 - Callers never hang up, since that would flatter the waits. The team stays past 06:00 until every call and talk is done.
 - A heaviest stretch is the 60 minutes with the most strain. Strain is shown rounded down, and the aim is judged on what's shown.
