@@ -112,6 +112,15 @@ test "the guide stops the clock, and gives the rates that the rules use" {
   expect tab.count(css("dialog")) == 0 and time_on(tab) == "22:00"
 }
 
+test "the guide says which talk goes first" {
+  tab = open_tab("/")
+  tab.click("How it works")
+  expect tab.has_text(
+    css("dialog"),
+    "the one that has waited longest, if that's 30 minutes or more",
+  )
+}
+
 test "a request that you raise takes the place of the call's own, as the guide says" {
   // Amara's hard call begins at 04:03, and left alone she asks at 04:19, on reaching 80.
   tab = open_tab("/")

@@ -5,6 +5,9 @@
 import ./listener { Listener }
 import ./policy { Focus, Rota }
 
+// A talk that has waited this many minutes goes ahead of a more strained listener's.
+pub const overdue_minutes = 30
+
 // The reasons that a listener can have to need the supervisor.
 pub type Need = urgent | begun_talk | talk | hard_call
 
@@ -39,11 +42,16 @@ pub fn need_of(listener: Listener) -> Need? {
   if talk.elapsed > 0 { :begun_talk } else { :talk }
 }
 
-// Among equal needs, the largest weight is served first. A call is weighed by its difficulty and
-// then its age. Strain would have the supervisor flit between two calls, since she slows it.
+// Among equal needs, the largest weight is served first. A talk is weighed by its wait, once it's
+// overdue, and then by strain. A call is weighed by its difficulty and then its age. Strain would
+// have the supervisor flit between two calls, since she slows it.
 fn weight(listener: Listener) -> (Int, Int) {
   if listener.urgent_for() is some(minutes) { return (minutes, 0) }
-  live = listener.live else return (listener.strain, 0)
+  if listener.talk_wait() is some(wait) and wait >= overdue_minutes {
+    return (wait, listener.strain)
+  }
+
+  live = listener.live else return (0, listener.strain)
   (live.call.difficulty.load, live.elapsed)
 }
 
@@ -86,11 +94,11 @@ pub fn choose_post(listeners: [Listener], focus: Focus) -> Post? {
     if need_of(listener) == some(favored) { result?.need != some(other) }
   }
 
-  // The most strained listener talks first, and the hardest, longest call is joined first.
-  claim every listener in listeners {
+  // Talks are started in their turn, and the hardest, longest call is joined first.
+  claim every seat, listener in listeners {
     if result is some(post) and need_of(listener) == some(post.need) {
       chosen = listeners[post.seat]
-      (post.need != :talk or chosen.strain >= listener.strain)
+      (post.need != :talk or talks_sooner(chosen, listener, post.seat <= seat))
         and (post.need != :hard_call or is_on_harder_call(chosen, listener))
     }
   }
@@ -102,10 +110,20 @@ pub fn choose_post(listeners: [Listener], focus: Focus) -> Post? {
       not comes_before(earlier, listeners[first], focus)
     }
 
+    invariant every earlier in listeners[..first] { comes_before(listeners[first], earlier, focus) }
+
     if comes_before(listener, listeners[first], focus) { first = seat }
   }
 
   Post { seat: first, need: try need_of(listeners[first]) }
+}
+
+// If either has waited 30 minutes, the longer wait goes first. Otherwise the more strained listener
+// does, and then the earlier desk.
+spec fn talks_sooner(one: Listener, other: Listener, wins_tie: Bool) -> Bool {
+  (some(wait), some(other_wait)) = (one.talk_wait(), other.talk_wait()) else return false
+  if max(wait, other_wait) >= 30 and wait != other_wait { return wait > other_wait }
+  if one.strain == other.strain { wins_tie } else { one.strain > other.strain }
 }
 
 // A tie counts.

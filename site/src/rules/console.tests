@@ -6,8 +6,8 @@ fn on_call(difficulty: Difficulty, elapsed: Int = 20, request: Request? = none) 
   Listener { live: LiveCall { number: 0, call: Call { length: 60, difficulty }, elapsed, request } }
 }
 
-fn owed(strain: Int, elapsed: Int = 0) -> Listener {
-  Listener { strain, talk: Talk { length: 15, elapsed } }
+fn owed(strain: Int, elapsed: Int = 0, waited: Int = 0) -> Listener {
+  Listener { strain, talk: Talk { length: 15, elapsed, waited } }
 }
 
 test "the supervisor stays free when every call is an ordinary one" (focus: Focus) {
@@ -40,6 +40,25 @@ test "the most strained listener talks first, and the hardest, oldest call is jo
   expect choose_post([owed(500), owed(700), owed(600)], :talks)?.seat == some(1)
   expect choose_post([on_call(:hard), on_call(:severe, elapsed: 3)], :talks)?.seat == some(1)
   expect choose_post([on_call(:hard, elapsed: 3), on_call(:hard)], :talks)?.seat == some(1)
+}
+
+test "the talk that has waited longest goes first, from exactly 30 minutes" {
+  expect choose_post([owed(900), owed(100, waited: 29)], :talks)?.seat == some(0)
+  expect choose_post([owed(900, waited: 29), owed(0, waited: 30)], :talks)?.seat == some(1)
+  expect choose_post([owed(900, waited: 30), owed(0, waited: 31)], :talks)?.seat == some(1)
+}
+
+test "equal waits go to the more strained, and then to the earlier desk" {
+  listeners = [owed(100, waited: 40), owed(200, waited: 40), owed(200, waited: 40), owed(900)]
+  expect choose_post(listeners, :talks)?.seat == some(1)
+}
+
+test "a long wait doesn't outrank a request, a begun talk or the policy" (focus: Focus) {
+  overdue = owed(900, waited: 300)
+  asking = on_call(:gentle, request: Request { asked_at: 20 })
+  expect choose_post([overdue, asking], focus)?.need == some(:urgent)
+  expect choose_post([overdue, owed(0, elapsed: 1)], focus)?.need == some(:begun_talk)
+  expect choose_post([overdue, on_call(:hard)], :live_calls)?.need == some(:hard_call)
 }
 
 test "a talk that's owed waits for the listener's call to end" {

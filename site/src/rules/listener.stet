@@ -30,7 +30,9 @@ pub data Request { asked_at: Size, helped: Int = 0 }
 pub data LiveCall { number: Int, call: Call, elapsed: Int = 0, request: Request? = none }
   where 0 <= elapsed < call.length
 
-pub data Talk { length: TalkLength, elapsed: Int = 0 } where 0 <= elapsed < length
+// `waited` counts the minutes for which it has been owed with its listener off the phone, before it
+// began.
+pub data Talk { length: TalkLength, elapsed: Int = 0, waited: Int = 0 } where 0 <= elapsed < length
 
 pub type Presence = asleep | on_the_way(minutes: Int) | here
 
@@ -73,6 +75,14 @@ pub fn Listener.talk_left(self) -> Int {
   claim if @talk is some(talk) { talk.elapsed + result == talk.length } else { result == 0 }
 
   if @talk is some(talk) { talk.length - talk.elapsed } else { 0 }
+}
+
+// How long their talk has waited, if they're off the phone and it hasn't begun.
+pub fn Listener.talk_wait(self) -> Int? {
+  claim result == (if @live is none and @talk?.elapsed == some(0) { @talk?.waited } else { none })
+
+  talk = try @talk
+  if @live is none and talk.elapsed == 0 { talk.waited } else { none }
 }
 
 pub fn Listener.answer(edit self, number: Int, call: Call) {
@@ -164,5 +174,6 @@ fn Listener.recover(edit self, has_supervisor: Bool) {
     }
   } else {
     @strain = max(@strain - quiet_relief, 0)
+    if edit @talk is some(talk) and talk.elapsed == 0 { talk.waited += 1 }
   }
 }

@@ -53,6 +53,15 @@ test "a talk is owed from exactly the policy's level" {
   expect after(10, on_call(10, :hard, strain: 280), policy: policy).talk_left() == 20
 }
 
+test "a talk waits from the end of the call, through quiet time, until it begins" {
+  var listener = on_call(10, :hard)
+  expect listener.owe_talk(15)
+  expect after(9, listener).talk_wait() is none and after(10, listener).talk_wait() == some(0)
+  resting = after(13, listener)
+  expect (resting.rest_left, resting.talk_wait()) == (2, some(3))
+  expect after(1, resting, has_supervisor: true).talk_wait() is none
+}
+
 test "a severe call brings one request, which ten minutes of help settle" {
   expect not after(7, on_call(40, :severe)).is_urgent()
   asking = after(8, on_call(40, :severe))

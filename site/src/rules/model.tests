@@ -19,6 +19,8 @@ pub data Person {
   helped: Int = 0,
   talk_left: Int = 0,
   has_begun_talk: Bool = false,
+  // When they were last given a talk to have, which may have been during a call.
+  owed_at: Int = 0,
   quiet_until: Int = 0,
   off_calls_since: Int = 0,
   talks_had: Int = 0,
@@ -26,6 +28,12 @@ pub data Person {
 
 pub fn Person.is_here(self, now: Int) -> Bool { @arrives_at is some(time) and time <= now }
 pub fn Person.is_asking(self) -> Bool { @asked_at is not none and @helped < 10 }
+
+pub fn Person.is_waiting_to_talk(self) -> Bool {
+  @talk_left > 0 and @caller is none and not @has_begun_talk
+}
+
+pub fn Person.waiting_since(self) -> Int { max(@owed_at, @off_calls_since) }
 
 // `joined` is the seat of whoever has the supervisor.
 pub data Scene { people: List<Person>, joined: Int?, policy: Policy, waiting: Int }
@@ -103,7 +111,12 @@ fn Model.difficulty_for(self, person: Person) -> Difficulty? {
 fn Model.whom_to_join(self) -> Int? {
   asking = @first_by(it => it.is_asking(), it => (it.asked_at else 0, 0))
   begun = @first_by(it => it.has_begun_talk, _ => (0, 0))
-  owed = @first_by(it => it.talk_left > 0 and it.caller is none, it => (-it.strain, 0))
+  overdue = @first_by(
+    it => it.is_waiting_to_talk() and it.waiting_since() + 30 <= @now,
+    it => (it.waiting_since(), -it.strain),
+  )
+  most_strained = @first_by(it => it.is_waiting_to_talk(), it => (-it.strain, 0))
+  owed = if overdue is none { most_strained } else { overdue }
   on_hard_call = @first_by(
     it => @difficulty_for(it) is some(:hard | :severe),
     it => (if @difficulty_for(it) == some(:severe) { 0 } else { 1 }, @pickups[it.caller else 0].at),
@@ -132,6 +145,7 @@ fn Model.obey(edit self, order: Order) -> Bool {
     :offer_talk(seat) => {
       if not @people[seat].is_here(@now) or @people[seat].talk_left > 0 { return false }
       @people[seat].talk_left = @policy.talk_length
+      @people[seat].owed_at = @now
     }
     :ask_for_help(seat) => {
       if @people[seat].caller is none or @people[seat].is_asking() { return false }
@@ -182,6 +196,7 @@ fn Model.a_minute_on(self, seat: Int, was_joined: Bool) -> Person {
   nobody_came = person.asked_at is not none and person.helped == 0
   if person.talk_left == 0 and (nobody_came or person.strain >= 10 * @policy.talk_level) {
     person.talk_left = @policy.talk_length
+    person.owed_at = @now
   }
 
   quiet_until = @now + (if is_hard { @policy.rest } else { 0 })

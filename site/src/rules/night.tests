@@ -63,6 +63,8 @@ fn expect_same_person(listener: Listener, person: Person, minute: Int) {
 
   expect (minute, listener.strain, listener.live?.number) == (minute, person.strain, person.caller)
   expect (minute, listener.talk_left()) == (minute, person.talk_left)
+  waited = if person.is_waiting_to_talk() { some(minute - person.waiting_since()) } else { none }
+  expect (minute, listener.talk_wait()) == (minute, waited)
   expect (minute, listener.rest_left) == (minute, max(person.quiet_until - minute, 0))
   open_for = if person.is_asking() { person.asked_at.map(time => minute - time) } else { none }
   expect (minute, listener.urgent_for()) == (minute, open_for)

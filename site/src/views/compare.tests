@@ -15,8 +15,8 @@ test "the comparison says when no policy is enough, and runs again once a backup
   wait(1s)
   expect tab.is_visible("None of these 64 meets both aims. Try waking a backup.")
   expect tab.count(css(".trial")) == 64
-  expect column_of(tab, 1) == ["7 min", "15 min", "23 min", "33 min", "42 min", "52 min"]
-  expect column_of(tab, 2) == ["85", "54", "51", "43", "42", "41"]
+  expect column_of(tab, 1) == ["7 min", "15 min", "16 min", "23 min", "33 min", "42 min"]
+  expect column_of(tab, 2) == ["85", "67", "58", "51", "43", "42"]
 
   tab.click("Wake Eli")
   wait(1s)
@@ -53,12 +53,12 @@ test "a dot is drawn at its wait and its strain" {
   tab = open_tab("/")
   wait(1s)
 
-  // The longest wait of any trial is 84 minutes, so the axis runs to 90.
+  // The longest wait of any trial is 89 minutes, so the axis runs to 90.
   expect tab.texts(css(".x-tick")) == ["0", "45", "90"]
   expect tab.attribute(css(".yours"), "style") == some("bottom: 76%; left: 17%;")
   expect tab.attribute(css(".goal"), "style") == some("height: 60%; width: 11%;")
   expect tab.attribute(css(".best[data-tip^='In turn, no quiet']"), "style")
-    == some("bottom: 54%; left: 16%;")
+    == some("bottom: 58%; left: 17%;")
 }
 
 test "a click on a dot uses its policy" {

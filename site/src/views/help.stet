@@ -4,6 +4,7 @@ import widgets/dialog { Dialog }
 import widgets/shortcuts
 import ../commands { commands }
 import ../rules/calls { Difficulty }
+import ../rules/console { overdue_minutes }
 import ../rules/listener
 import ../rules/night { supervisor }
 import ../rules/report { strain_aim, wait_aim }
@@ -71,8 +72,12 @@ view Guide() {
   <h3>"One supervisor"</h3>
   <p>
     "{supervisor} goes first to the oldest urgent request, and then to a talk that she has begun. "
-    "After that, your policy says whether she starts a talk or sits in on a hard call. "
-    "Of those who are owed a talk, the most strained goes first."
+    "After that, your policy says whether she starts a talk or sits in on a hard call."
+  </p>
+  <p>
+    "A talk waits from when it's owed and its listener is off the phone, quiet time or not. "
+    "She starts the one that has waited longest, if that's {overdue_minutes} minutes or more, "
+    "and otherwise the most strained listener's. Equal waits go to the more strained, and then to the earlier desk."
   </p>
   <p>
     "A listener asks for urgent help {listener.minutes_until_severe_request} minutes into a severe call, "
