@@ -24,8 +24,8 @@ These are **proved** under any calls, policy and decisions, both for each step o
 - **A listener who's owed a recovery talk gets no new call until it's finished.** The same goes for quiet time.
 - **An urgent request takes priority.** While any is open, the supervisor is with the one that has been open longest, counted from the minute that it was raised, and no talk moves on. A request stays open until it has had 10 minutes of help, or its call is over.
 - **An interrupted talk remains owed.** A talk gets shorter by just the minutes that are spent in it with the supervisor.
-- A talk becomes owed when a call ends at or above the policy's level of strain, or with a request that nobody came to. The policy's quiet time follows each hard or severe call.
-- A request opens 8 minutes into a severe call, or at 80 points in a hard or severe one, unless that call is ending or has already had one.
+- A talk becomes owed when a call ends at or above the policy's level of strain, or with nobody having come to its latest request. The policy's quiet time follows each hard or severe call.
+- A request is open 8 minutes into a severe call, and in the minute that a hard or severe call first leaves its listener at 80 points or more, unless that call is ending.
 - Strain starts at 0, and rises and falls at the rates in "How it works". A backup arrives 20 minutes after being woken, unless the night has ended, and stays.
 - A change of policy, a woken backup, a booked talk and a request that you raise each take hold in their own minute, if they make sense then. That's after the calls of that minute have ended or been answered.
 - When nothing is urgent, the supervisor sees a begun talk through, and otherwise goes where the policy says.

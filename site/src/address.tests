@@ -66,7 +66,7 @@ test "a link that's copied at once has the latest decision" {
 test "a broken link gives a fresh night, and says so" {
   tab = open_tab("/?night=busy-45-0w9")
   expect tab.is_visible("That link couldn't be read, so here's a fresh night.")
-  expect aims_on(tab) == ["16 min", "76 strain"]
+  expect aims_on(tab) == ["16 min", "78 strain"]
 }
 
 test "a link's decision that comes after the night's end is only listed" {

@@ -1,5 +1,5 @@
 import test_tabs { css, open_tab, wait }
-import ./helpers { go_to, play_for, status_of, time_on }
+import ./helpers { aims_on, go_to, play_for, status_of, time_on }
 
 with test_tabs
 
@@ -121,18 +121,31 @@ test "the guide says which talk goes first" {
   )
 }
 
-test "a request that you raise takes the place of the call's own, as the guide says" {
-  // Amara's hard call begins at 04:03, and left alone she asks at 04:19, on reaching 80.
-  tab = open_tab("/")
-  go_to(tab, 379)
-  expect status_of(tab, 0).starts_with("Needs urgent help")
-  go_to(tab, 363)
-  tab.click("Urgent help for Amara")
-  go_to(tab, 383)
-  expect tab.texts(css(".strain b"))[0] == "80" and status_of(tab, 0).starts_with("On a hard call")
+test "reaching 80 brings a request even after one that you raised, as the guide says" {
+  // Ben's call begins at 00:52, and the request that's raised for him then is closed at 01:02.
+  tab = open_tab("/?night=bad_news-80")
+  go_to(tab, 172)
+  tab.click("Urgent help for Ben")
+  go_to(tab, 181)
+  expect status_of(tab, 1).starts_with("Needs urgent help")
+  for minute in [182, 197] {
+    go_to(tab, minute)
+    expect status_of(tab, 1).starts_with("On a hard call")
+  }
+
+  expect status_of(tab, 6) == "With Dara: Starting a talk that's owed"
+  go_to(tab, 198)
+  expect tab.texts(css(".strain b"))[1] == "80"
+  expect status_of(tab, 1).starts_with("Needs urgent help")
+  expect status_of(tab, 3).starts_with("Talk interrupted")
+  expect status_of(tab, 6) == "With Ben: Urgent help comes first"
+  expect aims_on(tab) == ["65 min", "80 strain"]
 
   tab.click("How it works")
-  expect tab.has_text(css("dialog"), "only if that call has had no request yet, even one of yours")
+  expect tab.has_text(
+    css("dialog"),
+    "at 80 or more. Each request comes once, whatever was asked before",
+  )
 }
 
 test "no run of random presses breaks the page" {

@@ -26,7 +26,7 @@ pub spec fn are_met(before: Listener, after: Listener, is_joined: Bool, policy: 
   after.strain == strain_after(before, is_joined)
     and after.rest_left == rest_after(before, policy)
     and (after.presence == presence_after(before) or is_woken(before, after))
-    and (not is_request_due(before, is_joined) or after.urgent_for() == some(0))
+    and (not is_request_due(before, is_joined) or after.is_urgent())
     and (not is_talk_due(before, is_joined, policy) or is_owed_talk(before, after, policy))
 }
 
@@ -38,13 +38,15 @@ pub spec fn are_all(before: Listener, after: Listener, is_joined: Bool, policy: 
     and remembers_request(before, after, is_joined)
 }
 
-// A request stays on record for the rest of its call, so it closes once it has had its help, and
-// the call brings no second one.
+// A request stays on record until its call ends or the next one opens, so it closes once it has had
+// its help.
 spec fn remembers_request(before: Listener, after: Listener, is_joined: Bool) -> Bool {
   live = before.live else return true
   request = live.request else return true
+  helped = request.helped + (if is_joined { 1 } else { 0 })
   is_last_minute(live)
-    or after.live?.request?.helped == some(request.helped + (if is_joined { 1 } else { 0 }))
+    or (helped >= listener.help_minutes and is_request_due(before, is_joined))
+    or after.live?.request?.helped == some(helped)
 }
 
 // No step changes these unless time passes, though a backup may be woken.
@@ -86,18 +88,21 @@ spec fn presence_after(before: Listener) -> Presence {
   if minutes <= 1 { :here } else { :on_the_way(minutes - 1) }
 }
 
-// A call that goes on, and has had no request yet, brings one if it's severe and has lasted a
-// while, or if it's at least hard and the listener is overwhelmed.
+// A call that goes on brings two requests, whatever was asked before: one a while into a severe
+// call, and one after the first minute of a hard or severe call that leaves the listener
+// overwhelmed. promises.stet says that an open request keeps its age and its help, and that any
+// other is new.
 spec fn is_request_due(before: Listener, is_joined: Bool) -> Bool {
   live = before.live else return false
-  if is_last_minute(live) or live.request is not none { return false }
-  (live.call.difficulty == :severe and live.elapsed + 1 >= listener.minutes_until_severe_request)
+  if is_last_minute(live) { return false }
+  (live.call.difficulty == :severe and live.elapsed + 1 == listener.minutes_until_severe_request)
     or (live.call.difficulty.is_hard
+      and (live.elapsed == 0 or before.strain < listener.overwhelming_strain)
       and strain_after(before, is_joined) >= listener.overwhelming_strain)
 }
 
-// A call leaves a talk owed if it ends at the policy's level of strain or above, or with a request
-// that nobody came to.
+// A call leaves a talk owed if it ends at the policy's level of strain or above, or with nobody
+// having come to its latest request.
 pub spec fn is_talk_due(before: Listener, is_joined: Bool, policy: Policy) -> Bool {
   live = before.live else return false
   nobody_came = live.request is some(request) and request.helped == 0 and not is_joined

@@ -15,7 +15,8 @@ pub fn points(strain: Int) -> Int { strain / tenths_per_point }
 pub const quiet_relief = 2
 pub const talk_relief = 20
 
-// A listener asks for help this far into a severe call, or when a hard one takes them this high.
+// A listener asks for help this far into a severe call, and when a hard or severe one first leaves
+// them this high.
 pub const minutes_until_severe_request = 8
 pub const overwhelming_strain = 800
 
@@ -26,7 +27,8 @@ pub const wake_minutes = 20
 // `asked_at` is how far into the call the listener asked.
 pub data Request { asked_at: Size, helped: Int = 0 }
 
-// `number` is the caller's place among all of the night's callers, counting from 0.
+// `number` is the caller's place among all of the night's callers, counting from 0. `request` is
+// the latest in this call, open or closed.
 pub data LiveCall { number: Int, call: Call, elapsed: Int = 0, request: Request? = none }
   where 0 <= elapsed < call.length
 
@@ -134,9 +136,13 @@ pub fn Listener.pass_minute(edit self, has_supervisor: Bool, policy: Policy) {
 
 fn Listener.listen(edit self, live: LiveCall, has_supervisor: Bool, policy: Policy) {
   load = live.call.difficulty.load
-  @strain = min(@strain + (if has_supervisor { load / 2 } else { load }), most_strain)
 
-  request = next_request(live, @strain, has_supervisor)
+  // Strain never falls during a call, so only the minute before this one has to be looked at.
+  was_overwhelmed = live.elapsed > 0 and @strain >= overwhelming_strain
+  @strain = min(@strain + (if has_supervisor { load / 2 } else { load }), most_strain)
+  becomes_overwhelmed = not was_overwhelmed and @strain >= overwhelming_strain
+
+  request = next_request(live, becomes_overwhelmed, has_supervisor)
   if live.elapsed + 1 < live.call.length {
     @live = LiveCall { ..live, elapsed: live.elapsed + 1, request }
     return
@@ -145,21 +151,22 @@ fn Listener.listen(edit self, live: LiveCall, has_supervisor: Bool, policy: Poli
   @live = none
   if live.call.difficulty.is_hard { @rest_left = policy.rest }
 
-  // Someone who asked for help and never got any is owed a talk, whatever the policy says.
+  // Someone whose latest request got no help is owed a talk, whatever the policy says.
   was_left_alone = not has_supervisor and live.request?.helped == some(0)
   if was_left_alone or points(@strain) >= policy.talk_level { _ = @owe_talk(policy.talk_length) }
 }
 
-// The call's request as it stands a minute later. A listener only asks unprompted once in a call.
-fn next_request(live: LiveCall, strain: Strain, has_supervisor: Bool) -> Request? {
-  if live.request is some(request) {
-    return Request { ..request, helped: request.helped + (if has_supervisor { 1 } else { 0 }) }
-  }
+// The call's latest request as it stands a minute later. One that's still open serves for any that
+// falls due.
+fn next_request(live: LiveCall, becomes_overwhelmed: Bool, has_supervisor: Bool) -> Request? {
+  var latest = live.request
+  if has_supervisor and edit latest is some(request) { request.helped += 1 }
+  if latest is some(request) and request.helped < help_minutes { return latest }
 
   difficulty = live.call.difficulty
-  is_crisis = difficulty == :severe and live.elapsed + 1 >= minutes_until_severe_request
-  is_overwhelmed = difficulty.is_hard and strain >= overwhelming_strain
-  if is_crisis or is_overwhelmed { Request { asked_at: live.elapsed + 1 } } else { none }
+  is_crisis = difficulty == :severe and live.elapsed + 1 == minutes_until_severe_request
+  is_due = is_crisis or (difficulty.is_hard and becomes_overwhelmed)
+  if is_due { Request { asked_at: live.elapsed + 1 } } else { latest }
 }
 
 fn Listener.recover(edit self, has_supervisor: Bool) {

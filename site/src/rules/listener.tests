@@ -91,9 +91,37 @@ test "a backup is ready twenty minutes after being woken, and can't be woken twi
   expect not after(19, backup).is_ready() and after(20, backup).is_ready()
 }
 
-test "a request that was raised by hand takes the place of the call's own" {
+test "reaching 80 brings one request, even after one that was raised by hand" {
   var listener = on_call(60, :hard, strain: 700)
   expect listener.ask_for_help()
-  later = after(20, after(10, listener, has_supervisor: true))
+  helped = after(10, listener, has_supervisor: true)
+  expect not after(3, helped).is_urgent() and after(4, helped).urgent_for() == some(0)
+  later = after(20, after(10, after(4, helped), has_supervisor: true))
   expect later.strain == 1000 and not later.is_urgent()
+}
+
+test "someone who picks up a hard call at 80 or more asks after its first minute, and only then" {
+  listener = on_call(60, :hard, strain: each(800, 1000))
+  expect not listener.is_urgent() and after(1, listener).urgent_for() == some(0)
+  for minutes in 11..60 {
+    expect not after(minutes, listener, has_supervisor: true).is_urgent()
+  }
+}
+
+test "an open request serves, and keeps its age and its help" {
+  listener = after(8, on_call(60, :severe, strain: 900), has_supervisor: true)
+  expect listener.live?.request == some(Request { asked_at: 1, helped: 7 })
+  expect not after(3, listener, has_supervisor: true).is_urgent()
+}
+
+test "a request that has just had its tenth minute is closed, so a new one opens" {
+  listener = after(18, on_call(60, :severe, strain: 656), has_supervisor: true)
+  expect listener.strain == 800 and listener.live?.request == some(Request { asked_at: 18 })
+}
+
+test "a talk is owed if nobody came to the latest request, but none comes as the call ends" {
+  // The first request is closed 18 minutes in, and they reach 80 two minutes later.
+  (length, owed) = each((20, 0), (21, 15))
+  helped = after(18, on_call(length, :severe, strain: 624), has_supervisor: true)
+  expect after(length - 18, helped, policy: Policy { talk_level: 100 }).talk_left() == owed
 }

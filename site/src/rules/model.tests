@@ -17,6 +17,7 @@ pub data Person {
   // The time of the latest request in this call, and the minutes of help that it has had.
   asked_at: Int? = none,
   helped: Int = 0,
+  has_reached_80: Bool = false,
   talk_left: Int = 0,
   has_begun_talk: Bool = false,
   // When they were last given a talk to have, which may have been during a call.
@@ -188,8 +189,10 @@ fn Model.a_minute_on(self, seat: Int, was_joined: Bool) -> Person {
   if was_joined and person.asked_at is not none { person.helped += 1 }
 
   if minutes_in < call.length {
-    is_due = (call.difficulty == :severe and minutes_in == 8) or (is_hard and person.strain >= 800)
-    if is_due and person.asked_at is none { person.asked_at = @now }
+    reaches_80 = is_hard and person.strain >= 800 and not person.has_reached_80
+    if reaches_80 { person.has_reached_80 = true }
+    is_due = (call.difficulty == :severe and minutes_in == 8) or reaches_80
+    if is_due and not person.is_asking() { person = Person { ..person, asked_at: @now, helped: 0 } }
     return person
   }
 
@@ -200,7 +203,15 @@ fn Model.a_minute_on(self, seat: Int, was_joined: Bool) -> Person {
   }
 
   quiet_until = @now + (if is_hard { @policy.rest } else { 0 })
-  Person { ..person, caller: none, asked_at: none, helped: 0, quiet_until, off_calls_since: @now }
+  Person {
+    ..person,
+    caller: none,
+    asked_at: none,
+    helped: 0,
+    has_reached_80: false,
+    quiet_until,
+    off_calls_since: @now,
+  }
 }
 
 pub fn Model.waits(self) -> List<Int> {

@@ -55,7 +55,7 @@ test "a dot is drawn at its wait and its strain" {
 
   // The longest wait of any trial is 89 minutes, so the axis runs to 90.
   expect tab.texts(css(".x-tick")) == ["0", "45", "90"]
-  expect tab.attribute(css(".yours"), "style") == some("bottom: 76%; left: 17%;")
+  expect tab.attribute(css(".yours"), "style") == some("bottom: 78%; left: 17%;")
   expect tab.attribute(css(".goal"), "style") == some("height: 60%; width: 11%;")
   expect tab.attribute(css(".best[data-tip^='In turn, no quiet']"), "style")
     == some("bottom: 58%; left: 17%;")

@@ -81,9 +81,10 @@ view Guide() {
   </p>
   <p>
     "A listener asks for urgent help {listener.minutes_until_severe_request} minutes into a severe call, "
-    "or on reaching {listener.points(listener.overwhelming_strain)} in a hard one, "
-    "but only if that call has had no request yet, even one of yours. They need "
-    "{listener.help_minutes} minutes of help. If the call ends before anyone comes, they're owed a talk."
+    "and after the first minute of a hard or severe call that leaves them at "
+    "{listener.points(listener.overwhelming_strain)} or more. Each request comes once, whatever was asked before, "
+    "and neither comes as the call ends. One that's still open serves. A request needs "
+    "{listener.help_minutes} minutes of help. If the call ends before anyone comes to the latest, they're owed a talk."
   </p>
   <h3>"What you can do"</h3>
   <ul>

@@ -16,7 +16,7 @@ test "decisions are listed by time, and each can be taken back" {
   tab.click("Take back 23:30, Morag favors hard calls")
   expect decisions_on(tab) == ["22:00 Wake Eli"] and aims_on(tab) == ["6 min", "71 strain"]
   tab.click("Start over")
-  expect decisions_on(tab).is_empty() and aims_on(tab) == ["16 min", "76 strain"]
+  expect decisions_on(tab).is_empty() and aims_on(tab) == ["16 min", "78 strain"]
   tab.click("Undo")
   expect decisions_on(tab) == ["22:00 Wake Eli"]
 }

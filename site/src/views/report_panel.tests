@@ -14,27 +14,28 @@ fn verdict_on(tab: BrowserTab) -> Text { tab.texts(css(".verdict")).join("") }
 
 test "the report has the callers' waits beside each listener's heaviest hour" {
   tab = open_tab("/")
-  expect aims_on(tab) == ["16 min", "76 strain"] and tab.count(css(".aims .met")) == 0
-  expect tab.texts(css(".figures dd")) == ["46", "1.0 min", "16 min", "1"]
+  expect aims_on(tab) == ["16 min", "78 strain"] and tab.count(css(".aims .met")) == 0
+  expect tab.texts(css(".figures dd")) == ["46", "1.1 min", "16 min", "2"]
   expect List.filled_by(4, row => row_of(tab, row)) == [
-    "Amara | 03:53–04:53 | 70 | 86 | 12 | 4 | 2 | 7 min",
-    "Ben | 03:59–04:59 | 71 | 86 | 10 | 4 | 2 | 16 min",
-    "Chen | 02:04–03:04 | 76 | 98 | 13 | 3 | 2 | 9 min",
-    "Dara | 04:24–05:24 | 66 | 78 | 11 | 2 | 1 | 8 min",
+    "Amara | 01:47–02:47 | 55 | 72 | 12 | 3 | 2 | 1 min",
+    "Ben | 03:58–04:58 | 70 | 84 | 10 | 4 | 2 | 16 min",
+    "Chen | 04:26–05:26 | 78 | 91 | 12 | 4 | 3 | 15 min",
+    "Dara | 04:56–05:56 | 56 | 60 | 12 | 2 | 0 | 7 min",
   ]
 
   expect verdict_on(tab)
-    == "This night is hard on everyone: 1 caller waits over 10 minutes, and Chen's heaviest hour "
-      + "averages 76. The last call or talk ends 3 minutes after closing."
+    == "This night is hard on everyone: 2 callers wait over 10 minutes, and Chen's heaviest hour "
+      + "averages 78. The last call or talk ends 3 minutes after closing."
 }
 
 test "the drawings agree with the figures" {
   tab = open_tab("/")
   expect tab.count(css(".wait")) == 46
-  expect tab.attribute(css(".wait.late"), "data-tip") == some("Rang at 04:01, and waited 16 min")
-  expect (tab.attribute(css(".wait.late"), "style") else "").contains("height: 80%")
-  expect tab.texts(css(".lane .figure")) == ["16 min", "70", "71", "76", "66", ""]
-  expect tab.attribute(css("[data-seat='2'] .stretch"), "x") == some("244")
+  expect tab.count(css(".wait.late")) == 2
+  longest = css(".wait.late[data-tip='Rang at 04:01, and waited 16 min']")
+  expect (tab.attribute(longest, "style") else "").contains("height: 80%")
+  expect tab.texts(css(".lane .figure")) == ["16 min", "55", "70", "78", "56", ""]
+  expect tab.attribute(css("[data-seat='2'] .stretch"), "x") == some("386")
 }
 
 test "one backup mends the waits, and a second with a kinder policy meets both aims" {
@@ -74,8 +75,8 @@ test "a backup who's woken too late has no calls" {
 
 test "a heaviest hour leads to its minute" {
   tab = open_tab("/")
-  tab.click("02:04–03:04, go to Chen's heaviest hour")
-  expect time_on(tab) == "02:04"
+  tab.click("04:26–05:26, go to Chen's heaviest hour")
+  expect time_on(tab) == "04:26"
 }
 
 test "a talk and an hour that run past 06:00 are shown, and count" {

@@ -32,7 +32,9 @@ test "a long wait and a heavy strain stand out" {
   go_to(tab, 374)
   expect tab.texts(css(".waiting text")) == ["13 min", "4 min"]
   expect tab.texts(css(".waiting.late text")) == ["13 min"]
-  expect tab.texts(css(".strain b")) == ["75", "57", "60", "39"]
+
+  go_to(tab, 366)
+  expect tab.texts(css(".strain b")) == ["60", "73", "51", "28"]
   expect tab.count(css(".rain")) == 1 and tab.count(css(".strain.over")) == 1
-  expect tab.attribute(css(".person:first-child .gauge div"), "style") == some("width: 75%;")
+  expect tab.attribute(css(".person:first-child .gauge div"), "style") == some("width: 60%;")
 }
