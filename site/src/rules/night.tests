@@ -1,4 +1,5 @@
 import ./calls { Call, Caller }
+import ./console { Post }
 import ./demand { Demand, Seed }
 import ./link
 import ./listener { Listener }
@@ -6,6 +7,7 @@ import ./model { Person }
 import ./moves { Minute, Move, Rush, plan_of, rush_callers, rush_plan }
 import ./plan { Plan }
 import ./policy { Policy }
+import ./report { Outcome, Report }
 
 test "a night with no calls ends at closing time" { expect Night([], Plan()).last_minute() == 480 }
 
@@ -106,7 +108,71 @@ test "each minute of a rush at closing time is as the model has it" (rush: Rush)
   expect_as_in_model(rush_callers(rush), rush_plan(rush))
 }
 
-test "the three usual nights, and one with a talk after 06:00, are as the model has them" {
-  scenario = link.read(each("quiet-146", "busy-45", "bad_news-80", "busy-69")) else panic("a typo")
+test "the three usual nights, one with a talk after 06:00, and those below are as in the model" {
+  code = each(
+    "quiet-146",
+    "busy-45",
+    "bad_news-80",
+    "busy-69",
+    "bad_news-80-172u1",
+    "bad_news-80-0r0-0s25-0a0-0f1",
+    "quiet-146-166u1",
+    "quiet-146-165u1",
+  )
+  scenario = link.read(code) else panic("a typo")
   expect_as_in_model(scenario.callers(), scenario.plan)
+}
+
+fn night_for(code: Str) -> Night {
+  scenario = link.read(code) else panic("that isn't a night's code")
+  Night(scenario.callers(), scenario.plan)
+}
+
+// The wait and the strain of each listener whose talk hasn't begun.
+fn talks_waiting(frame: Frame) -> List<(Text, Int, Int)> {
+  List.filled_by(6, seat => seat).filter_map(seat => {
+    listener = frame.listeners[seat]
+    (names[seat], try listener.talk_wait(), listener.strain / 10)
+  })
+}
+
+// The minutes from `from` until the end of the call at which that listener asks, and their strain.
+fn requests_in_call(night: Night, seat: Int, from: Int) -> List<(Int, Int)> {
+  live = night.frames[from].listeners[seat].live else panic("they aren't on a call")
+  List
+    .filled_by(live.call.length - live.elapsed, minutes => from + minutes)
+    .filter(minute => night.frames[minute].listeners[seat].urgent_for() == some(0))
+    .map(minute => (minute, night.frames[minute].listeners[seat].strain / 10))
+}
+
+test "a talk goes ahead of a more strained listener's after 30 minutes, but not after 29" {
+  frames = night_for("bad_news-80-172u1").frames
+  expect talks_waiting(frames[222]) == [("Amara", 30, 64), ("Ben", 13, 84), ("Chen", 14, 71)]
+  expect talks_waiting(frames[237]) == [("Ben", 28, 81), ("Chen", 29, 68)]
+  expect [222, 237, 252].map(minute => frames[minute].post)
+    == [0, 1, 2].map(seat => some(Post { seat, need: :talk }))
+}
+
+test "the longest that a talk waits is 169 minutes, on a night where strain alone would give 357" {
+  night = night_for("bad_news-80-0r0-0s25-0a0-0f1")
+  expect night.frames.flat_map(talks_waiting).map(it => it.1).max() == some(169)
+  expect night.frames[319].post == some(Post { seat: 1, need: :talk })
+  expect night.frames[319].listeners[1].talk_wait() == some(169)
+  expect night.last_minute() == 581
+  expect Report(night).outcome() == Outcome { longest_wait: 195, heaviest_hour: 39 }
+}
+
+test "a severe call brings one request after 8 minutes, and another at 80" {
+  night = night_for("busy-45")
+  expect night.frames[64].listeners[2].live?.elapsed == some(0)
+  expect requests_in_call(night, 2, 64) == [(72, 57), (92, 81)]
+}
+
+test "a request that's open at 80 serves, and one that closes just then doesn't" {
+  served = night_for("quiet-146-166u1")
+  bens = served.frames[173..=176].map(frame => frame.listeners[1])
+  expect bens.map(it => it.strain >= 800) == [false, true, true, true]
+  expect bens.map(it => it.urgent_for()) == [some(7), some(8), some(9), none]
+  expect requests_in_call(served, 1, 167).is_empty()
+  expect requests_in_call(night_for("quiet-146-165u1"), 1, 166) == [(175, 80)]
 }
