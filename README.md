@@ -29,6 +29,7 @@ These are **proved** under any calls, policy and decisions, both for each step o
 - Strain starts at 0, and rises and falls at the rates in "How it works". A backup arrives 20 minutes after being woken, unless the night has ended, and stays.
 - A change of policy, a woken backup, a booked talk and a request that you raise each take hold in their own minute, if they make sense then. That's after the calls of that minute have ended or been answered.
 - When nothing is urgent, the supervisor sees a begun talk through, and otherwise goes where the policy says.
+- No talk begins while another has waited longer, and 30 minutes or more. Among equal waits, or if none has reached 30, the most strained listener goes first, and then the earlier desk.
 - Each caller is in the queue from the minute that they ring, and callers are answered in that order. None waits while a listener is ready, which means present, off the phone, and owed neither a talk nor quiet time.
 - Every night ends, at the first minute from 06:00 on at which every caller has been answered and no call or talk is left.
 

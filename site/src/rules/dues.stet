@@ -28,6 +28,7 @@ pub spec fn are_met(before: Listener, after: Listener, is_joined: Bool, policy: 
     and (after.presence == presence_after(before) or is_woken(before, after))
     and (not is_request_due(before, is_joined) or after.is_urgent())
     and (not is_talk_due(before, is_joined, policy) or is_owed_talk(before, after, policy))
+    and after.talk_wait() == talk_wait_after(before, after, is_joined)
 }
 
 // The minute itself brings no other talk or request, and wakes nobody.
@@ -52,6 +53,7 @@ spec fn remembers_request(before: Listener, after: Listener, is_joined: Bool) ->
 // No step changes these unless time passes, though a backup may be woken.
 pub spec fn stand_still(before: Listener, after: Listener) -> Bool {
   (after.strain, after.rest_left) == (before.strain, before.rest_left)
+    and (before.talk is none or after.talk == before.talk)
     and (after.presence == before.presence or is_woken(before, after))
 }
 
@@ -73,6 +75,15 @@ spec fn strain_after(before: Listener, is_joined: Bool) -> Int {
 pub spec fn off_calls_after(before: Listener, minutes: Int) -> Int {
   is_off_calls = before.presence == :here and before.live is none
   before.minutes_off_calls + (if is_off_calls { minutes } else { 0 })
+}
+
+// A talk waits from the first minute at which it's owed and its listener is off the phone, until
+// the supervisor has spent a minute on it.
+spec fn talk_wait_after(before: Listener, after: Listener, is_joined: Bool) -> Int? {
+  if after.talk is none or after.live is not none { return none }
+  is_first_minute = before.live is not none or before.talk_left() <= (if is_joined { 1 } else { 0 })
+  if is_first_minute { return 0 }
+  if is_joined { none } else { (try before.talk_wait()) + 1 }
 }
 
 spec fn is_last_minute(live: LiveCall) -> Bool { live.elapsed + 1 == live.call.length }

@@ -28,7 +28,7 @@ pub spec fn comes_next(frames: [Frame], minute: Int, listeners: [Listener]) -> B
 // Everyone starts fresh, and a backup is asleep or has only just been woken.
 spec fn is_opening(listeners: [Listener]) -> Bool {
   every seat, it in listeners {
-    (it.strain == 0 and it.rest_left == 0)
+    (it.strain == 0 and it.rest_left == 0 and (it.talk_wait() else 0) == 0)
       and if seat < on_duty {
         it.presence == :here
       } else {

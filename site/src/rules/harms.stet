@@ -1,7 +1,7 @@
 // What must never happen to a caller, a listener or the coordinator, over a whole night. The other
 // rules go a minute at a time, and these check that they add up to what people were promised.
 import ./frame_rules { shows_calls }
-import ./night { Night }
+import ./night { Frame, Night }
 import ./report { Outcome, Report }
 import ./report_rules { hour_total, is_outcome_of, is_report_on, strains_of, wait_of }
 
@@ -30,6 +30,57 @@ pub proof fn no_request_is_passed_over(night: Night, minute: Int, seat: Int) {
       and frame.listeners[post.seat].urgent_for() is some(most)
       and most >= age
   }
+}
+
+// Whatever was asked earlier in a hard or severe call, the minute that first leaves its listener at
+// 80 points has them asking for help, unless it's the call's last.
+pub proof fn nobody_is_overwhelmed_in_silence(night: Night, minute: Int, seat: Int) {
+  require 0 < minute < night.frames.size, 0 <= seat < 6
+
+  spec (was, now) = (night.frames[minute - 1].listeners[seat], night.frames[minute].listeners[seat])
+  claim if was.live is some(live) and live.call.difficulty is :hard | :severe {
+    is_first = now.strain >= 800 and (was.strain < 800 or live.elapsed == 0)
+    not is_first or live.elapsed + 1 == live.call.length or now.is_urgent()
+  }
+}
+
+spec fn is_free_to_talk(frame: Frame, seat: Int) -> Bool {
+  frame.listeners.get(seat) is some(it) and it.talk is not none and it.live is none
+}
+
+// The minutes in a row before this one for which they were left owed a talk, off the phone. This
+// goes by the frames, and not by the count that the console keeps.
+spec fn minutes_left_waiting(night: Night, seat: Int, minute: Int) -> Int {
+  require 0 <= minute < night.frames.size
+
+  if minute == 0 { return 0 }
+  frame = night.frames[minute - 1]
+  if not is_free_to_talk(frame, seat) or frame.is_talking(seat) { return 0 }
+  minutes_left_waiting(night, seat, minute - 1) + 1
+}
+
+// No talk begins while another has waited longer, and 30 minutes or more.
+pub proof fn no_talk_is_passed_over(night: Night, minute: Int, seat: Int) {
+  require 0 <= minute < night.frames.size, 0 <= seat < 6
+
+  spec frame = night.frames[minute]
+  spec waited = minutes_left_waiting(night, seat, minute)
+  claim if frame.post is some(post) and post.need == :talk and is_free_to_talk(frame, seat) {
+    waited < 30 or waited <= minutes_left_waiting(night, post.seat, minute)
+  }
+
+  talk_waits_are_true(night, seat, minute)
+  if frame.post is some(post) { talk_waits_are_true(night, post.seat, minute) }
+}
+
+proof fn talk_waits_are_true(night: Night, seat: Int, minute: Int) {
+  require 0 <= seat < 6, 0 <= minute < night.frames.size
+
+  claim if night.frames[minute].listeners[seat].talk_wait() is some(wait) {
+    wait == minutes_left_waiting(night, seat, minute)
+  }
+
+  if minute > 0 { talk_waits_are_true(night, seat, minute - 1) }
 }
 
 spec fn minutes_talked(night: Night, seat: Int, from: Int, to: Int) -> Int {

@@ -48,7 +48,8 @@ pub data Listener {
   minutes_off_calls: Int = 0,
 }
   where presence == :here or (live is none and talk is none and strain == 0 and rest_left == 0),
-    live is none or rest_left == 0
+    live is none or rest_left == 0,
+    live is none or talk is none or (talk?.elapsed == some(0) and talk?.waited == some(0))
 
 pub fn Listener.is_ready(self) -> Bool {
   claim result == (@presence == :here and @live is none and @talk_left() + @rest_left == 0)
