@@ -66,6 +66,26 @@ test "too much rest is paid for by the callers" {
       + "The last call or talk ends 58 minutes after closing."
 }
 
+test "a shift that ends after 07:30 isn't called one that listeners can sustain" {
+  tab = open_tab("/?night=bad_news-80-0r30-0s20-0m30-0f1")
+  expect aims_on(tab) == ["325 min", "43 strain"]
+  expect tab.texts(css(".aims .met dt")) == ["Heaviest hour tonight"]
+  expect verdict_on(tab)
+    == "This night is hard on everyone: 35 callers wait over 10 minutes, and the team stays until 10:43."
+
+  tab.visit("/?night=quiet-146-0r10-0s25-480m30-480t0-480t1-480t3")
+  expect aims_on(tab) == ["7 min", "60 strain"] and tab.count(css(".aims .met")) == 2
+  expect verdict_on(tab)
+    == "Callers are answered in time, but listeners pay for it: the team stays until 07:31."
+}
+
+test "a shift that ends at exactly 07:30 can be sustained" {
+  tab = open_tab("/?night=quiet-146-0r20-0s55-0a0-480m30-480t0-480t1-480t3")
+  expect verdict_on(tab)
+    == "This is a shift that listeners can sustain, and nobody waits over 10 minutes. "
+      + "The last call or talk ends 90 minutes after closing."
+}
+
 test "a backup who's woken too late has no calls" {
   tab = open_tab("/")
   go_to(tab, 470)
