@@ -57,6 +57,34 @@ pub fn report_for(code: Str) -> ShownReport {
   }
 }
 
+pub fn verdict_for(night: Model) -> Text {
+  strain = night.outcome().1
+  late = night.waits().count(it => it > 10)
+  waiting = "{late} {if late == 1 { "caller waits" } else { "callers wait" }} over 10 minutes"
+  opening = if late == 0 {
+    "Callers are answered in time, but listeners pay for it:"
+  } else {
+    "This night is hard on everyone: {waiting}, and"
+  }
+
+  // 07:30 is minute 570.
+  if strain <= 60 and night.now > 570 { return "{opening} the team stays until {clock(night.now)}." }
+  judgment = if strain > 60 {
+    worst = night.rows().first_where(row => row.average == strain) else panic("it's nobody's")
+    "{opening} {names[worst.seat]}'s heaviest hour averages {strain}."
+  } else if late == 0 {
+    "This is a shift that listeners can sustain, and nobody waits over 10 minutes."
+  } else {
+    "Listeners can sustain this shift, but callers pay for it: {waiting}."
+  }
+
+  match night.now - 480 {
+    0 => judgment
+    1 => "{judgment} The last call or talk ends 1 minute after closing."
+    else => "{judgment} The last call or talk ends {night.now - 480} minutes after closing."
+  }
+}
+
 pub data ShownTrials {
   meeting_aims: Int,
   longest_wait: Int,

@@ -76,6 +76,18 @@ pub table focus_label(focus: Focus) -> Str {
 }
 
 pub fn verdict(report: Report) -> Text {
+  // It opens by saying that listeners can sustain the shift just when the team is home by 07:30 and
+  // nobody's heaviest hour is over 60. Otherwise it opens by saying that they pay for it.
+  spec is_bearable = report.overtime <= 90
+    and every row in report.listeners { row.heaviest.average <= 60 }
+  claim if is_bearable {
+    result.starts_with("This is a shift that listeners can sustain")
+      or result.starts_with("Listeners can sustain this shift")
+  } else {
+    result.starts_with("Callers are answered in time, but listeners pay")
+      or result.starts_with("This night is hard on everyone")
+  }
+
   outcome = report.outcome()
   worst = "{names[report.most_strained().seat]}'s heaviest hour averages {outcome.heaviest_hour}"
   late = "{report.late_callers().with_noun("caller waits", "callers wait")} over {wait_aim} minutes"
