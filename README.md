@@ -38,21 +38,22 @@ The report is **proved** against those frames and the night's answers, in [repor
 - It has every caller's wait, the overtime, and a row for everyone but the backups who slept. A row has that listener's own calls, hard calls, finished talks and longest wait.
 - A listener's heaviest hour is one that no other hour of their night outweighs, the time after 06:00 included, and its average and peak are that hour's.
 - The first aim is met just when nobody waits over 10 minutes, and the second just when no hour of anyone's averages over 60, rounded down.
+- The verdict opens by saying that listeners can sustain the shift just when it meets the second aim and ends by 07:30. That claim is in [words.stet](site/src/words.stet), and the rest of the verdict's words are only tested.
 
-**Where the proofs stop.** They end at a night and its report. The page's own code, which asks for those and draws them, has no proof. These are **only tested**.
+**Where the proofs stop.** They end at a night, its report and the verdict's opening. The page's own code, which asks for those and draws them, has no proof. These are **only tested**.
 
 - Which ready listener answers, over a whole night. Each step of a shift is proved to pass over nobody whom the policy's rota puts first, but breaking ties is only tested.
 - That a frame has no talk, request or woken backup besides those that fell due or were ordered. That's proved of each step of a shift, and only tested of a whole night.
 - That a decision changes nothing before its minute, which decisions are marked as no longer making sense, and how the plan is edited, apart from a proof that choosing what's in force changes nothing.
 - The number of volunteers, the usual policy, and how many calls there are and how hard.
 - The average wait, the count of late callers, the order of the report's rows, and which of two equal hours it shows.
-- The log, the comparison, links, undo, reloads, and all that the page draws and says.
+- The log, the comparison, links, undo, reloads, and all else that the page draws and says.
 
 Indexes, sums and the `where` conditions on types, such as strain's range, are **checked at run time** wherever the compiler can't rule a mistake out. A failed check panics, and the proofs say nothing of a run that does. That none fails is only tested.
 
 ### The model, and the page tests' figures
 
-[model.tests](site/src/rules/model.tests) is a second, plain version of a night, with its own copy of every rule and rate. The frames, the report and the log are compared with it on generated nights, and on rushes of calls and decisions around 06:00. The page's report and comparison are compared with it on a few fixed nights. It shares the program's calls, and this README's reading of the brief.
+[model.tests](site/src/rules/model.tests) is a second, plain version of a night, with its own copy of every rule and rate. The frames, the report and the log are compared with it on generated nights, and they and the verdict on rushes of calls and decisions around 06:00. The page's report and comparison are compared with it on a few fixed nights. It shares the program's calls, and this README's reading of the brief.
 
 The page tests' figures for whole nights come from it. If a rate changes, change it in the program, in dues.stet and in the model, and then work the figures out again from the code in the page's address:
 
@@ -66,6 +67,7 @@ The page tests' figures for whole nights come from it. If a rate changes, change
 - A talk waits from the first minute at which it's owed and its listener is off the phone, quiet time or not. The supervisor starts the one that has waited longest, if that's 30 minutes or more, and otherwise the most strained listener's. Equal waits go to the more strained, and then to the earlier desk.
 - A talk that's interrupted resumes where it stopped, ahead of anything that isn't urgent.
 - Callers never hang up, since that would flatter the waits. The team stays past 06:00 until every call and talk is done.
+- Listeners can't sustain a night that ends after 07:30. If its heaviest hour is within the aim, the verdict says when the team goes home. That's no third aim, so the comparison doesn't count it.
 - A heaviest stretch is the 60 minutes with the most strain. Strain is shown rounded down, and the aim is judged on what's shown.
 - Deciding at an earlier minute runs the night again from there. Later decisions stand, and any that no longer make sense are marked.
 - A backup who has been woken stays until morning.

@@ -112,13 +112,14 @@ test "the guide stops the clock, and gives the rates that the rules use" {
   expect tab.count(css("dialog")) == 0 and time_on(tab) == "22:00"
 }
 
-test "the guide says which talk goes first" {
+test "the guide says which talk goes first, and how late a shift may end" {
   tab = open_tab("/")
   tab.click("How it works")
   expect tab.has_text(
     css("dialog"),
     "the one that has waited longest, if that's 30 minutes or more",
   )
+  expect tab.has_text(css("dialog"), "If that's after 07:30, listeners can't sustain the shift")
 }
 
 test "reaching 80 brings a request even after one that you raised, as the guide says" {

@@ -68,7 +68,10 @@ pub fn verdict_for(night: Model) -> Text {
   }
 
   // 07:30 is minute 570.
-  if strain <= 60 and night.now > 570 { return "{opening} the team stays until {clock(night.now)}." }
+  if strain <= 60 and night.now > 570 {
+    return "{opening} the team stays until {clock(night.now)}."
+  }
+
   judgment = if strain > 60 {
     worst = night.rows().first_where(row => row.average == strain) else panic("it's nobody's")
     "{opening} {names[worst.seat]}'s heaviest hour averages {strain}."
@@ -81,7 +84,7 @@ pub fn verdict_for(night: Model) -> Text {
   match night.now - 480 {
     0 => judgment
     1 => "{judgment} The last call or talk ends 1 minute after closing."
-    else => "{judgment} The last call or talk ends {night.now - 480} minutes after closing."
+    else => "{judgment} The last call or talk ends {(night.now - 480).with_commas()} minutes after closing."
   }
 }
 

@@ -1,11 +1,12 @@
 // Puts the night into words.
 import ./rules/activity { activity_of }
 import ./rules/console { Need }
+import ./rules/demand { open_minutes }
 import ./rules/events { Event }
 import ./rules/listener { Listener }
 import ./rules/night { Frame, names, supervisor }
 import ./rules/policy { Focus, Policy, Rota }
-import ./rules/report { Report, wait_aim }
+import ./rules/report { Report, overtime_limit, wait_aim }
 import ./rules/shift { Order }
 
 const opening_hour = 22
@@ -89,14 +90,21 @@ pub fn verdict(report: Report) -> Text {
   }
 
   outcome = report.outcome()
-  worst = "{names[report.most_strained().seat]}'s heaviest hour averages {outcome.heaviest_hour}"
   late = "{report.late_callers().with_noun("caller waits", "callers wait")} over {wait_aim} minutes"
-  judgment = match (outcome.is_prompt(), outcome.is_sustainable()) {
-    (true, true) =>
-      "This is a shift that listeners can sustain, and nobody waits over {wait_aim} minutes."
-    (true, false) => "Callers are answered in time, but listeners pay for it: {worst}."
-    (false, true) => "Listeners can sustain this shift, but callers pay for it: {late}."
-    (false, false) => "This night is hard on everyone: {late}, and {worst}."
+  listeners_pay = if outcome.is_prompt() {
+    "Callers are answered in time, but listeners pay for it:"
+  } else {
+    "This night is hard on everyone: {late}, and"
+  }
+
+  judgment = if not outcome.is_light() {
+    "{listeners_pay} {names[report.most_strained().seat]}'s heaviest hour averages {outcome.heaviest_hour}."
+  } else if report.overtime > overtime_limit {
+    return "{listeners_pay} the team stays until {clock(open_minutes + report.overtime)}."
+  } else if outcome.is_prompt() {
+    "This is a shift that listeners can sustain, and nobody waits over {wait_aim} minutes."
+  } else {
+    "Listeners can sustain this shift, but callers pay for it: {late}."
   }
 
   if report.overtime == 0 { return judgment }

@@ -113,7 +113,7 @@ pub proof fn no_aim_is_misjudged(night: Night, report: Report, outcome: Outcome)
 
   claim outcome.is_prompt()
     == every number in 0..night.callers.size { wait_of(night, number) <= 10 }
-  claim outcome.is_sustainable() == every seat in 0..6 {
+  claim outcome.is_light() == every seat in 0..6 {
     every start in 0..=night.frames.size - 60 { hour_total(night, seat, start) / 600 <= 60 }
   }
 

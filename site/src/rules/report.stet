@@ -12,6 +12,10 @@ import ./stretch { Stretch, heaviest_stretch, total_from }
 pub const wait_aim = 10
 pub const strain_aim = 60
 
+// Nobody can sustain a shift that runs more than this many minutes past closing time. It's not an
+// aim.
+pub const overtime_limit = 90
+
 // `longest_wait` is among the callers whom this listener answered.
 pub data ListenerReport {
   seat: Int,
@@ -116,4 +120,4 @@ pub fn Report.outcome(self) -> Outcome {
 }
 
 pub fn Outcome.is_prompt(self) -> Bool { @longest_wait <= wait_aim }
-pub fn Outcome.is_sustainable(self) -> Bool { @heaviest_hour <= strain_aim }
+pub fn Outcome.is_light(self) -> Bool { @heaviest_hour <= strain_aim }

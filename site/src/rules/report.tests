@@ -54,8 +54,8 @@ test "a night with no calls reports zeros, and lists a backup only if they were 
 test "an aim is met at exactly its figure" {
   met = Outcome { longest_wait: 10, heaviest_hour: 60 }
   missed = Outcome { longest_wait: 11, heaviest_hour: 61 }
-  expect met.is_prompt() and met.is_sustainable()
-  expect not missed.is_prompt() and not missed.is_sustainable()
+  expect met.is_prompt() and met.is_light()
+  expect not missed.is_prompt() and not missed.is_light()
 }
 
 test "a heaviest hour can lie wholly after closing time" {

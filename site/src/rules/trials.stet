@@ -28,7 +28,7 @@ pub fn run_trial(scenario: Scenario, policy: Policy) -> Trial {
   Trial { policy, outcome: Report(night).outcome() }
 }
 
-pub fn Trial.meets_aims(self) -> Bool { @outcome.is_prompt() and @outcome.is_sustainable() }
+pub fn Trial.meets_aims(self) -> Bool { @outcome.is_prompt() and @outcome.is_light() }
 
 pub fn by_wait(trials: [Trial]) -> List<Trial> {
   trials.sorted_by(it => (it.outcome.longest_wait, it.outcome.heaviest_hour))

@@ -17,7 +17,7 @@ pub view Aims() {
       label="Heaviest hour tonight"
       figure="{@outcome.heaviest_hour} strain"
       aim={strain_aim}
-      is_met={@outcome.is_sustainable()}
+      is_met={@outcome.is_light()}
     />
   </dl>
 }

@@ -5,10 +5,12 @@ import widgets/shortcuts
 import ../commands { commands }
 import ../rules/calls { Difficulty }
 import ../rules/console { overdue_minutes }
+import ../rules/demand { open_minutes }
 import ../rules/listener
 import ../rules/night { supervisor }
-import ../rules/report { strain_aim, wait_aim }
+import ../rules/report { overtime_limit, strain_aim, wait_aim }
 import ../session
+import ../words
 
 pub view Promises() {
   <footer class="promises">
@@ -61,6 +63,10 @@ view Guide() {
   <p>
     "You coordinate a helpline from 22:00 to 06:00. Try to have nobody wait over {wait_aim} minutes, "
     "and no listener's heaviest hour average over {strain_aim} points of strain, on as few backups as you can."
+  </p>
+  <p>
+    "The team stays until every call and talk is done. If that's after {words.clock(open_minutes + overtime_limit)}, "
+    "listeners can't sustain the shift, even if it meets both aims."
   </p>
   <h3>"Strain"</h3>
   <p>
