@@ -46,6 +46,19 @@ fn point_at_value(tab: BrowserTab, label: Str, value: Int) {
 
 fn number_in(text: Text?) -> Int { text?.to_int() else panic("that isn't a slider") }
 
+// The pairs among those elements that cover each other, by their places. It needs Chromium.
+pub fn overlaps_among(tab: BrowserTab, selector: Str) -> List<(Int, Int)> {
+  boxes = tab.bounding_boxes(css(selector))
+  var pairs = List<(Int, Int)>()
+  for later, box in boxes {
+    for earlier in 0..later {
+      if box.overlaps(boxes[earlier]) { pairs.push((earlier, later)) }
+    }
+  }
+
+  pairs
+}
+
 // The longest wait and the heaviest hour, from the top of the page.
 pub fn aims_on(tab: BrowserTab) -> List<Text> { tab.texts(css(".aims b")) }
 

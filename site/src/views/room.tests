@@ -1,5 +1,5 @@
 import test_tabs { css, open_tab }
-import ../helpers { go_to, play_for }
+import ../helpers { go_to, overlaps_among, play_for }
 
 with test_tabs
 
@@ -37,4 +37,13 @@ test "a long wait and a heavy strain stand out" {
   expect tab.texts(css(".strain b")) == ["60", "73", "51", "28"]
   expect tab.count(css(".rain")) == 1 and tab.count(css(".strain.over")) == 1
   expect tab.attribute(css(".person:first-child .gauge div"), "style") == some("width: 60%;")
+}
+
+test "with 22 callers waiting, no label covers another, and the longest wait has one" {
+  tab = open_tab("/?night=bad_news-80-0r30-0s20-0m30-0f1")
+  tab.resize(each(1440, 390), 900)
+  go_to(tab, 400)
+  expect tab.is_visible("22 callers waiting") and tab.count(css(".waiting .pane")) == 22
+  expect tab.texts(css(".waiting text")).has("224 min")
+  expect overlaps_among(tab, ".waiting text") == []
 }
