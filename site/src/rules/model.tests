@@ -218,6 +218,14 @@ pub fn Model.waits(self) -> List<Int> {
   List.filled_by(@callers.size, number => @pickups[number].at - @callers[number].rang_at)
 }
 
+// How long each caller who's in the queue at that minute has waited, longest first.
+pub fn Model.waits_at(self, minute: Int) -> List<Int> {
+  List
+    .filled_by(@callers.size, number => number)
+    .filter(number => @callers[number].rang_at <= minute < @pickups[number].at)
+    .map(number => minute - @callers[number].rang_at)
+}
+
 // One listener's line in the morning report. Its strains are in whole points.
 pub data Row {
   seat: Int,

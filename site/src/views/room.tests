@@ -1,4 +1,5 @@
 import test_tabs { css, open_tab }
+import ../figures as expected { night_for }
 import ../helpers { go_to, overlaps_among, play_for }
 
 with test_tabs
@@ -46,4 +47,28 @@ test "with 22 callers waiting, no label covers another, and the longest wait has
   expect tab.is_visible("22 callers waiting") and tab.count(css(".waiting .pane")) == 22
   expect tab.texts(css(".waiting text")).has("224 min")
   expect overlaps_among(tab, ".waiting text") == []
+}
+
+test "all night and at any width, no words in the room cover others, and the longest wait is in view" {
+  set_time_limit(120s)
+
+  // The second night has waits of over 12 hours, and at 05:31 a caption that takes two lines.
+  code = each("bad_news-80", "bad_news-111-0r30-0s20-0m30-0f1")
+  night = night_for(code)
+  tab = open_tab("/?night={code}")
+  screen_width = each(360, 768, 1152, 1440)
+  tab.resize(screen_width, 900)
+  for minute in 1..night.now by 30 {
+    go_to(tab, minute)
+    expect (minute, overlaps_among(tab, ".waiting text, .queue, .caption")) == (minute, [])
+
+    waits = night.waits_at(minute).map(wait => "{wait} min")
+    shown = tab.texts(css(".waiting text"))
+    expect shown.first() == waits.first() and shown.all(label => waits.has(label))
+
+    // A phone's picture scrolls sideways, so there the longest wait has to be written out as well.
+    longest = waits.first() else continue
+    box = tab.bounding_boxes(css(".waiting text"))[0]
+    expect box.x + box.width <= F64(screen_width) or tab.is_visible("longest {longest}")
+  }
 }

@@ -1,5 +1,5 @@
 import test_tabs { BrowserTab, css, open_tab, wait }
-import ../helpers { go_to, status_of, time_on }
+import ../helpers { go_to, overlaps_among, status_of, time_on }
 
 with test_tabs
 
@@ -65,4 +65,13 @@ test "the aims and the present minute are marked at the right places" {
   expect tab.attribute(css(".queue-lane .aim"), "d") == some("M0 50H483")
   go_to(tab, 161)
   expect (tab.attribute(css(".future"), "style") else "").starts_with("left: 33.33")
+}
+
+test "no hour's label covers another, however late the night ends" {
+  // These end at 10:43, 11:53 and 21:54.
+  tab = open_tab("/?night=bad_news-{each(80, 18, 90)}-0r30-0s20-0m30-0f1")
+  for width in [360, 704, 960, 1440] {
+    tab.resize(width, 900)
+    expect (width, overlaps_among(tab, ".hours > *")) == (width, [])
+  }
 }
