@@ -40,7 +40,9 @@ The report is **proved** against those frames and the night's answers, in [repor
 - The first aim is met just when nobody waits over 10 minutes, and the second just when no hour of anyone's averages over 60, rounded down.
 - The verdict opens by saying that listeners can sustain the shift just when it meets the second aim and ends by 07:30. That claim is in [words.stet](site/src/words.stet), and the rest of the verdict's words are only tested.
 
-**Where the proofs stop.** They end at a night, its report and the verdict's opening. The page's own code, which asks for those and draws them, has no proof. These are **only tested**.
+[labels.stet](site/src/rules/labels.stet) **proves** that the first of a list of labels is always shown, and that no two that are shown overlap. That the room lists the longest wait first, and that each label fits the space that it's given, is only tested.
+
+**Where the proofs stop.** They end at a night, its report, the verdict's opening and that choice of labels. The page's own code, which asks for those and draws them, has no proof. These are **only tested**.
 
 - Which ready listener answers, over a whole night. Each step of a shift is proved to pass over nobody whom the policy's rota puts first, but breaking ties is only tested.
 - That a frame has no talk, request or woken backup besides those that fell due or were ordered. That's proved of each step of a shift, and only tested of a whole night.
@@ -71,6 +73,7 @@ The page tests' figures for whole nights come from it. If a rate changes, change
 - A heaviest stretch is the 60 minutes with the most strain. Strain is shown rounded down, and the aim is judged on what's shown.
 - Deciding at an earlier minute runs the night again from there. Later decisions stand, and any that no longer make sense are marked.
 - A backup who has been woken stays until morning.
+- Where the waiting callers' labels don't all fit in the room, longer waits come first. A phone's room scrolls sideways, so there the longest wait is also given beside the count of callers.
 - The comparison keeps your backups, talks and requests, and replaces only the policy.
 
 ## The code

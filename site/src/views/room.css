@@ -25,6 +25,7 @@ svg { display: block; width: 100% }
   font-size: 14px;
   font-weight: 600;
   text-anchor: middle;
+  dominant-baseline: central;
 }
 
 .alarm { fill: none; stroke: var(--tone, var(--urgent)); stroke-width: 2.5; transform-box: fill-box; transform-origin: center }
@@ -41,6 +42,12 @@ svg { display: block; width: 100% }
   background: rgb(13 17 34 / 0.75);
 }
 .queue.has-callers { color: var(--night); background: #fff; font-weight: 600 }
+
+/* On a phone, the label of the longest wait may be scrolled out of sight. */
+.longest::before { content: ", " }
+@media (width >= 44rem) {
+  .longest { display: none }
+}
 
 @media (prefers-reduced-motion: no-preference) {
   .moving .call path, .moving :global(.rain) { animation: flow 2.5s linear infinite }

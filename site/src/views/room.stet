@@ -1,6 +1,7 @@
 // A picture of the room at the minute that's on show. It says nothing that the cards don't, apart
-// from how long each caller has been waiting.
+// from how long callers have been waiting.
 import ../rules/activity { activity_of }
+import ../rules/labels { Label, those_that_fit }
 import ../rules/listener { points }
 import ../rules/night { Frame, names }
 import ../rules/report { strain_aim, wait_aim }
@@ -12,6 +13,10 @@ import ./figures { Chair, Cloud, Desk, Figure, Look, Mug, SofaBack, SofaFront }
 const height = 280
 const desk_top = 244
 const sofa_x = 1300
+
+// The room that a caller's label needs at the size that room.css gives it, even in a wide font.
+const letter_width = 10
+const label_height = 18
 
 // Each desk is above its listener's card.
 fn desk_x(seat: Int) -> Int { 100 + 200 * seat }
@@ -28,12 +33,34 @@ fn place_of_supervisor(frame: Frame) -> Point {
   Point { x: sofa_x + 38, y: desk_top }
 }
 
+live waiting = List.filled_by(session.frame.waiting(), place => session.frame.answered + place)
+
+fn wait_of(caller: Int) -> Int { session.minute - session.night.callers[caller].rang_at }
+fn wait_text(caller: Int) -> Text { "{wait_of(caller)} min" }
+
+// It goes below their window, since the caption and the count of callers lie over the sky.
+fn label_for(caller: Int) -> Label {
+  home = home_of(caller)
+  Label {
+    id: caller,
+    x: home.x,
+    y: home.y + 24,
+    width: letter_width * wait_text(caller).size,
+    height: label_height,
+  }
+}
+
 pub view Room() {
   live frame = session.frame
 
   <div class="room" class.moving={session.is_playing}>
     <div class="view"><Picture/></div>
-    <p class="queue" class.has-callers={@frame.waiting() > 0}>{words.queue_status(@frame)}</p>
+    <p class="queue" class.has-callers={@frame.waiting() > 0}>
+      <span>{words.queue_status(@frame)}</span>
+      if @waiting.first() is some(caller) {
+        <span class="longest">"longest {wait_text(caller)}"</span>
+      }
+    </p>
   </div>
 }
 
@@ -50,7 +77,7 @@ view Picture() {
     <rect class="wall" y={horizon} width={width} height={height - horizon}/>
     <path class="window-frame" d="M0 {horizon}h{width}"/>
     for seat in 0..names.size { <CallLine frame={@frame} seat={seat}/> }
-    for number in @frame.answered..@frame.rung { <WaitingCaller number={number}/> }
+    for number in @waiting { <WaitingCaller number={number}/> }
     for seat in 0..names.size {
       <g transform="translate({desk_x(seat)} {desk_top})"><Chair/></g>
     }
@@ -61,6 +88,7 @@ view Picture() {
     for seat in 0..names.size { <Volunteer frame={@frame} seat={seat}/> }
     for seat in 0..names.size { <Workplace frame={@frame} seat={seat}/> }
     <g transform="translate({sofa_x} {desk_top})"><SofaFront/></g>
+    for label in those_that_fit(@waiting.map(label_for)) key label.id { <WaitLabel label={label}/> }
   </svg>
 }
 
@@ -110,12 +138,16 @@ view CallLine(frame: Frame, seat: Int) {
 
 view WaitingCaller(number: Int) {
   live home = home_of(number)
-  live waited = session.minute - session.night.callers[number].rang_at
 
-  <g class="waiting" class.late={@waited > wait_aim}>
+  <g class="waiting" class.late={wait_of(number) > wait_aim}>
     <circle class="alarm" cx={@home.x} cy={@home.y} r="14"/>
     <LitWindow at={@home}/>
-    <text x={@home.x} y={@home.y - 20}>"{@waited} min"</text>
+  </g>
+}
+
+view WaitLabel(label: Label) {
+  <g class="waiting" class.late={wait_of(label.id) > wait_aim}>
+    <text x={label.x} y={label.y}>{wait_text(label.id)}</text>
   </g>
 }
 

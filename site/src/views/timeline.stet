@@ -57,9 +57,14 @@ pub view Timeline() {
   </section>
 }
 
+// No more fit along the lanes, so a longer night skips some hours.
+const most_hours_marked = 13
+
 view Hours() {
+  live step = 60 * @span.ceil_div(60 * most_hours_marked)
+
   <div class="hours" aria-hidden="true">
-    for minute in 0..=@span by 60 {
+    for minute in 0..=@span by @step {
       <span style.left="{percent_across(minute)}%">{words.clock(minute)}</span>
     }
     <b>"Worst"</b>
