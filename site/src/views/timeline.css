@@ -19,6 +19,9 @@
 .strip { flex: none; width: 100%; height: 9px }
 .strip rect { fill: var(--tone) }
 
+/* A journey is the only hollow block, since its color is near that of a talk that's owed. */
+.strip .away { fill: none; stroke: var(--ready); vector-effect: non-scaling-stroke }
+
 .scrubber { position: absolute; inset: 1.1rem var(--figure) 0 var(--name) }
 .future { position: absolute; inset: 0; border-left: 2px solid var(--lamp); background: rgb(22 27 49 / 0.28) }
 .future::before {
@@ -51,6 +54,7 @@
 .legend li { display: flex; align-items: center; gap: 0.3rem; margin: 0 }
 .legend li::before { content: ""; width: 0.9rem; height: 9px; background: var(--tone) }
 .legend :is(.resting, .owed)::before { height: 4px }
+.legend .away::before { background: none; border: 1px solid var(--ready) }
 .legend .strain-key::before { background: rgb(195 201 232 / 0.3); border-top: 1px solid var(--strain) }
 .legend .stretch-key::before { background: rgb(245 194 107 / 0.35) }
 .legend .aim-key::before { height: 0; border-top: 1px dashed var(--away) }

@@ -1,6 +1,6 @@
 // The whole night at a glance, with a lane for the queue, each listener and the supervisor. In a
 // lane's drawing, x is the minute.
-import ../rules/activity { activity_of }
+import ../rules/activity { Activity, activity_of }
 import ../rules/listener { points }
 import ../rules/night { Frame, names, supervisor }
 import ../rules/report { ListenerReport, strain_aim, wait_aim }
@@ -18,6 +18,7 @@ const legend: List<(Literal, Text)> = [
   ("resting", "Quiet time"),
   ("owed", "Owed a talk"),
   ("talk", "In a talk"),
+  ("away", "On the way"),
 ]
 
 live span = session.night.last_minute()
@@ -99,6 +100,13 @@ view Block(start: Int, minutes: Int, tone: Literal, height: Int = 10) {
   <rect class={tone} x={start} y={(10 - height) / 2} width={F64(minutes) - 0.5} height={height}/>
 }
 
+// A journey leaves room for its outline.
+table block_height(activity: Activity) -> Int {
+  :on_call(_) or :in_talk => 10
+  :on_the_way             => 8
+  else                    => 4
+}
+
 view QueueLane() {
   live longest = session.report.longest_wait()
   live top = max(@longest, 2 * wait_aim)
@@ -130,13 +138,13 @@ view ListenerLane(report: ListenerReport) {
     </Area>
     <Strip>
       for run in @activities key run.start {
-        (activity, call) = run.value
+        (activity, _) = run.value
         if activity is :asleep | :ready { continue }
         <Block
           start={run.start}
           minutes={run.minutes}
           tone={activity.tone()}
-          height={if call is not none or activity == :in_talk { 10 } else { 4 }}
+          height={block_height(activity)}
         />
       }
       for run in @requests key run.start {

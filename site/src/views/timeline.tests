@@ -75,3 +75,17 @@ test "no hour's label covers another, however late the night ends" {
     expect (width, overlaps_among(tab, ".hours > *")) == (width, [])
   }
 }
+
+test "a backup's journey has a tone and a height of its own" {
+  tab = open_tab("/?night=busy-45-0s25-60w4")
+  expect has_block(tab, "[data-seat='4']", "away", 60, 20)
+  expect tab.attribute(css("rect.away"), "height") == some("8")
+  expect tab.count(css("rect.owed[height='4']")) == tab.count(css("rect.owed")) > 0
+}
+
+test "the key has an entry for every kind of block that's drawn" {
+  tab = open_tab("/?night=busy-45-0s25-60w4")
+  expect tab.texts(css(".legend .away")) == ["On the way"]
+  expect legend.sum(((tone, _)) => tab.count(css(".strip rect.{tone}")))
+    == tab.count(css(".strip rect"))
+}
