@@ -12,7 +12,7 @@ A helpline staffing simulation in one web page, with no server. Four volunteers 
 It's written in Stet, whose pages are experimental. It has only been tried in Chromium, and these commands need Node 22.15 or later.
 
     stet run --watch    # serves it at http://127.0.0.1:8080
-    stet test           # runs the tests, a few of them in Chromium
+    stet test           # runs the tests, some of them in Chromium
     stet prove          # proves the claims
     stet release        # writes the site to site/dist, which works in any folder
 

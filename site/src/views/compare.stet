@@ -1,5 +1,7 @@
 // The same night under many policies, as a chart and a list.
 import fields
+import icons { Icon }
+import page
 import extra/data_table
 import ../rules/night { names }
 import ../rules/policy { Policy }
@@ -103,14 +105,40 @@ Row is fields.Fields
 // Dots can hide each other, and need a pointer, so the list can show every trial too.
 view Listing() {
   var shows_all = false
+  live listed = if @shows_all { by_wait(@trials) } else { @best }
+  live count = if @shows_all {
+    "{@listed.size} policies"
+  } else {
+    @listed.size.with_noun("best trade-off", "best trade-offs")
+  }
 
   <div class="listing">
     <div class="segmented" role="group" aria-label="Policies to list">
       <button aria-pressed={not @shows_all} on.click={@shows_all = false}>"Best trade-offs"</button>
       <button aria-pressed={@shows_all} on.click={@shows_all = true}>"All {policies.size}"</button>
     </div>
-    <TrialTable listed={if @shows_all { by_wait(@trials) } else { @best }}/>
+    <TrialTable listed={@listed}/>
+    <small class="extent">
+      if @is_done { <b>{@count}</b><MoreBelow/> }
+    </small>
   </div>
+}
+
+// The list's box may end just between two rows, and many browsers hide their scroll bars.
+view MoreBelow() {
+  var goes_on = false
+
+  task watch_rows {
+    await page.watch_rect(".trade-offs table", rows => {
+      @goes_on = rows is some(all)
+        and page.rect(".trade-offs") is some(box)
+        and all.y + all.height > box.y + box.height + 1.0
+    })
+  }
+
+  if @goes_on {
+    <span>"Scroll for more"<Icon name={icons.arrow_down}/></span>
+  }
 }
 
 view TrialTable(listed: [Trial]) {

@@ -1,5 +1,5 @@
 // The figures come from a separate model, and ../figures.tests says how to work them out again.
-import test_tabs { BrowserTab, css, open_tab, wait }
+import test_tabs { BrowserTab, becomes_true, css, open_tab, wait }
 import ../figures { trials_for }
 import ../helpers { aims_on, decisions_on, go_to }
 
@@ -126,4 +126,29 @@ test "the comparison is the model's" {
   tab.click("All 64")
   expect column_of(tab, 1) == plain.all.map(it => "{it.0} min")
   expect column_of(tab, 2) == plain.all.map(it => "{it.1}")
+}
+
+test "the list says how long it is, and that it goes on until its end is in view" {
+  tab = open_tab("/?night=bad_news-80")
+  tab.resize(each(1440, 390), 900)
+  expect tab.count(css(".extent b")) == 0
+  wait(1s)
+  (waits, strains) = (column_of(tab, 1), column_of(tab, 2))
+  expect (waits.size, waits[0], strains[0], waits[8], strains[8])
+    == (9, "47 min", "69", "194 min", "37")
+  expect tab.is_visible("9 best trade-offs") and tab.is_visible("Scroll for more")
+
+  tab.scroll_by(css(".trade-offs"), 0.0, 2000.0)
+  expect becomes_true(2s, () => not tab.is_visible("Scroll for more"))
+  tab.click("All 64")
+  expect becomes_true(2s, () => tab.is_visible("64 policies") and tab.is_visible("Scroll for more"))
+}
+
+test "a list that fits doesn't say that it goes on, until the window narrows" {
+  tab = open_tab("/?night=busy-45-0w4")
+  tab.resize(1440, 900)
+  wait(1s)
+  expect tab.is_visible("4 best trade-offs") and not tab.is_visible("Scroll for more")
+  tab.resize(360, 900)
+  expect becomes_true(2s, () => tab.is_visible("Scroll for more"))
 }
