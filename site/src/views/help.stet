@@ -82,7 +82,7 @@ view Guide() {
   </p>
   <p>
     "A talk waits from when it's owed and its listener is off the phone, quiet time or not. "
-    "She starts the one that has waited longest, if that's {overdue_minutes} minutes or more, "
+    "{supervisor} starts the one that has waited longest, if that's {overdue_minutes} minutes or more, "
     "and otherwise the most strained listener's. Equal waits go to the more strained, and then to the earlier desk."
   </p>
   <p>
