@@ -42,7 +42,7 @@ The report is **proved** against those frames and the night's answers, in [repor
 
 [labels.stet](site/src/rules/labels.stet) **proves** that the first of a list of labels is always shown, and that no two that are shown overlap. That the room lists the longest wait first, and that each label fits the space that it's given, is only tested.
 
-**Where the proofs stop.** They end at a night, its report, the verdict's opening and that choice of labels. The page's own code, which asks for those and draws them, has no proof. These are **only tested**.
+**Where the proofs stop.** They end at a night, its report, the verdict's opening and that choice of labels. The rest of the page's code, which asks for those and draws them, has no proof. These are **only tested**.
 
 - Which ready listener answers, over a whole night. Each step of a shift is proved to pass over nobody whom the policy's rota puts first, but breaking ties is only tested.
 - That a frame has no talk, request or woken backup besides those that fell due or were ordered. That's proved of each step of a shift, and only tested of a whole night.
@@ -57,7 +57,7 @@ Indexes, sums and the `where` conditions on types, such as strain's range, are *
 
 [model.tests](site/src/rules/model.tests) is a second, plain version of a night, with its own copy of every rule and rate. The frames, the report and the log are compared with it on generated nights, and they and the verdict on rushes of calls and decisions around 06:00. The page's report and comparison are compared with it on a few fixed nights. It shares the program's calls, and this README's reading of the brief.
 
-The page tests' figures for whole nights come from it. If a rate changes, change it in the program, in dues.stet and in the model, and then work the figures out again from the code in the page's address:
+The page tests' figures for whole nights come from it. If a rate or a limit changes, change it in the program, in the claims that write it out (most are in dues.stet) and in the model, and then work the figures out again from the code in the page's address:
 
     stet eval site/src/figures.tests 'report_for("busy-45-0w4")' 'trials_for("busy-45")'
     stet eval site/src/figures.tests 'night_for("busy-45").scenes[374]'    # one minute

@@ -69,7 +69,10 @@ pub proof fn no_talk_is_passed_over(night: Night, minute: Int, seat: Int) {
     waited < 30 or waited <= minutes_left_waiting(night, post.seat, minute)
   }
 
+  // The console goes by its own count of each wait. That's true of this listener's talk,
   talk_waits_are_true(night, seat, minute)
+
+  // and of the one that begins.
   if frame.post is some(post) { talk_waits_are_true(night, post.seat, minute) }
 }
 
