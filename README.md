@@ -62,6 +62,16 @@ The page tests' figures for whole nights come from it. If a rate or a limit chan
     stet eval site/src/figures.tests 'report_for("busy-45-0w4")' 'trials_for("busy-45")'
     stet eval site/src/figures.tests 'night_for("busy-45").scenes[374]'    # one minute
 
+## Planning for calls that you can't foresee
+
+- **The rule for waking** is "Never", as usual, or 1 to 30 minutes. It can be changed at any minute, and is listed, undone and linked like any other decision. Its letter in a link is `b`, with 0 for "Never".
+- A minute is uncovered if no listener is ready once its calls are answered and your decisions made. With the rule at N, the console wakes one backup in any minute, up to and including 05:30, that's at least the Nth uncovered minute in a row, unless a backup is on the way. Minutes from before you chose the rule count, and Eli goes before Farah. The log tells of it, and it isn't one of your decisions.
+- The rule is no part of the rest policy. Whatever keeps your wakes keeps it too.
+- **Backup time** is the minutes from each backup's waking to the night's end, added up. An average of it is rounded down to the minute.
+- **The hundred nights** are seeds 1 to 100 of this kind of night, with what "Different calls" keeps: your policy, your wakes and your rule. A night is good if it meets both aims and ends by 07:30. The worst has the longest wait, then the heavier heaviest hour, and then the lower seed. Opening one is like "Different calls" with that seed.
+- **The best policy** is the one of the comparison's 64 with the most good nights, under your wakes and your rule, and then the least total backup time. Remaining ties go to less quiet time, a higher talk level, "Least strained" and "Recovery talks", in that order. The list of five goes when your wakes, your rule or the kind of night change, and at no other time.
+- What the page shows of the hundred nights agrees with their own reports, and is never left over from another plan.
+
 ## Where the brief was silent
 
 - A call has only a length and a difficulty, so urgent requests come from those: one 8 minutes into a severe call, and one after the first minute of a hard or severe call that leaves its listener at 80 points or more. Each comes once, whatever was asked before, and neither comes as the call ends. A request that's still open serves, and keeps its age and its minutes of help.
@@ -74,7 +84,7 @@ The page tests' figures for whole nights come from it. If a rate or a limit chan
 - Deciding at an earlier minute runs the night again from there. Later decisions stand, and any that no longer make sense are marked.
 - A backup who has been woken stays until morning.
 - Where the waiting callers' labels don't all fit in the room, longer waits come first. A phone's room scrolls sideways, so there the longest wait is also given beside the count of callers.
-- The comparison keeps your backups, talks and requests, and replaces only the policy.
+- The comparison keeps your backups, talks and requests and your rule for waking, and replaces only the policy.
 
 ## The code
 
