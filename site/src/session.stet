@@ -99,7 +99,7 @@ pub fn decide(order: Order) {
 // The clock stops, so that a change holds from the minute at which the coordinator reached for it.
 pub fn hold_setting(setting: Setting) {
   @is_playing = false
-  if @held is some(other) and not other.is_replaced_by(@minute, setting) { let_go() }
+  if @held is some(other) and not other.is_replaced_by(@minute, :change(setting)) { let_go() }
   @held = Decision { minute: @minute, order: :change(setting) }
 }
 

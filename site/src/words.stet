@@ -8,6 +8,7 @@ import ./rules/night { Frame, names, supervisor }
 import ./rules/policy { Focus, Policy, Rota }
 import ./rules/report { Report, overtime_limit, wait_aim }
 import ./rules/shift { Order }
+import ./rules/wake_rule { never_wake }
 
 const opening_hour = 22
 
@@ -133,6 +134,8 @@ pub fn describe(order: Order) -> Text {
     :change(:talk_length(minutes)) => "Talks of {minutes} min"
     :change(:rota(rota)) => "Who answers: {rota_label(rota).lower_ascii()}"
     :change(:focus(focus)) => "{supervisor} favors {focus_label(focus).lower_ascii()}"
+    :set_wake_rule(minutes) if minutes == never_wake => "Rule: never wake a backup"
+    :set_wake_rule(minutes) => "Rule: wake a backup when nobody is ready for {minutes} min"
     :wake(seat) => "Wake {names[seat]}"
     :offer_talk(seat) => "A talk for {names[seat]}"
     :ask_for_help(seat) => "Urgent help for {names[seat]}"

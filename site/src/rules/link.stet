@@ -7,6 +7,7 @@ import ./plan { Decision, Plan }
 import ./policy { Focus, Rest, Rota, TalkLength, TalkLevel }
 import ./scenario { Scenario }
 import ./shift { Order }
+import ./wake_rule { WakeRule }
 
 const digits = ascii_set("0123456789")
 
@@ -26,6 +27,7 @@ fn write_order(order: Order) -> Text {
     :change(:talk_length(minutes)) => "m{minutes}"
     :change(:rota(rota)) => "a{Int(rota)}"
     :change(:focus(focus)) => "f{Int(focus)}"
+    :set_wake_rule(minutes) => "b{minutes}"
     :wake(seat) => "w{seat}"
     :offer_talk(seat) => "t{seat}"
     :ask_for_help(seat) => "u{seat}"
@@ -62,6 +64,7 @@ fn read_order(letter: u8, number: Size) -> Order? {
     'm' => :change(:talk_length(try TalkLength.of(number)))
     'a' => :change(:rota(try Rota.all.get(number)))
     'f' => :change(:focus(try Focus.all.get(number)))
+    'b' => :set_wake_rule(try WakeRule.of(number))
     'w' if is_seat => :wake(number)
     't' if is_seat => :offer_talk(number)
     'u' if is_seat => :ask_for_help(number)

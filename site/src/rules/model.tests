@@ -37,7 +37,14 @@ pub fn Person.is_waiting_to_talk(self) -> Bool {
 pub fn Person.waiting_since(self) -> Int { max(@owed_at, @off_calls_since) }
 
 // `joined` is the seat of whoever has the supervisor.
-pub data Scene { people: List<Person>, joined: Int?, policy: Policy, waiting: Int }
+pub data Scene {
+  people: List<Person>,
+  joined: Int?,
+  policy: Policy,
+  waiting: Int,
+  wake_rule: Int,
+  woken_by_rule: Int?,
+}
 
 pub data Pickup { seat: Int, at: Int }
 
@@ -51,6 +58,10 @@ pub data Model {
     rota: :in_turn,
     focus: :talks,
   },
+  // It's 0 for "Never".
+  wake_rule: Int = 0,
+  // The latest minute at which anyone was ready.
+  covered_at: Int = -1,
   people: List<Person> = List.filled(4, Person {}) + List.filled(2, Person { arrives_at: none }),
   pickups: List<Pickup> = [],
   took_effect: List<Bool> = [],
@@ -65,9 +76,20 @@ pub fn run(callers: [Caller], decisions: [Decision]) -> Model {
       if decision.minute == model.now { model.took_effect[index] = model.obey(decision.order) }
     }
 
+    if model.whom_to_ring() is not none { model.covered_at = model.now }
+    woken_by_rule = model.whom_to_wake()
+    if woken_by_rule is some(seat) { _ = model.obey(:wake(seat)) }
+
     joined = model.whom_to_join()
     waiting = callers.count(caller => caller.rang_at <= model.now) - model.pickups.size
-    model.scenes.push(Scene { people: model.people, joined, policy: model.policy, waiting })
+    model.scenes.push(Scene {
+      people: model.people,
+      joined,
+      policy: model.policy,
+      waiting,
+      wake_rule: model.wake_rule,
+      woken_by_rule,
+    })
 
     is_busy = model.people.any(person => person.caller is not none or person.talk_left > 0)
     if model.now >= 480 and model.pickups.size == callers.size and not is_busy { return model }
@@ -105,6 +127,17 @@ fn Model.whom_to_ring(self) -> Int? {
   )
 }
 
+// 05:30 is minute 450.
+fn Model.whom_to_wake(self) -> Int? {
+  is_due = @wake_rule > 0 and @now - @covered_at >= @wake_rule and @now <= 450
+  is_anyone_coming = @people.any(it => it.arrives_at is some(time) and time > @now)
+  if is_due and not is_anyone_coming {
+    @first_by(it => it.arrives_at is none, _ => (0, 0))
+  } else {
+    none
+  }
+}
+
 fn Model.difficulty_for(self, person: Person) -> Difficulty? {
   @callers[try person.caller].call.difficulty
 }
@@ -139,6 +172,7 @@ fn Model.obey(edit self, order: Order) -> Bool {
     :change(:talk_length(minutes)) => @policy.talk_length = minutes
     :change(:rota(rota)) => @policy.rota = rota
     :change(:focus(focus)) => @policy.focus = focus
+    :set_wake_rule(minutes) => @wake_rule = minutes
     :wake(seat) => {
       if @people[seat].arrives_at is not none { return false }
       @people[seat] = Person { arrives_at: @now + 20, off_calls_since: @now + 20 }

@@ -3,16 +3,23 @@ import ./calls { Call, Caller }
 import ./plan { Plan }
 import ./policy { Policy, Setting }
 import ./shift { Order }
+import ./wake_rule { WakeRule }
 
 pub type Seat = Int where 0 <= it < 6
 pub type Minute = Int where 0 <= it <= 520
 
 // A generated Order would seldom name a real seat.
-pub type Move = change(Setting) | wake(Seat) | offer_talk(Seat) | ask_for_help(Seat)
+pub type Move =
+  | change(Setting)
+  | set_wake_rule(WakeRule)
+  | wake(Seat)
+  | offer_talk(Seat)
+  | ask_for_help(Seat)
 
 pub fn Move.order(self) -> Order {
   match self {
     :change(setting) => :change(setting)
+    :set_wake_rule(rule) => :set_wake_rule(rule)
     :wake(seat) => :wake(seat)
     :offer_talk(seat) => :offer_talk(seat)
     :ask_for_help(seat) => :ask_for_help(seat)

@@ -9,6 +9,7 @@ import ./policy { Policy }
 import ./progress { is_staffed, minutes_to_next_call, work_in }
 import ./shift { Answer, Shift }
 import ./so_far { is_following, is_on_time, is_recorded }
+import ./wake_rule { WakeRule }
 
 // The names by seat. The last two are the backups.
 pub const names: List<Text> = ["Amara", "Ben", "Chen", "Dara", "Eli", "Farah"]
@@ -21,6 +22,11 @@ pub data Frame {
   listeners: List<Listener>,
   post: Post?,
   policy: Policy,
+  wake_rule: WakeRule,
+  // The uncovered minutes in a row, up to and including this one.
+  uncovered: Int,
+  // The seat of whoever the rule woke in this minute.
+  woken_by_rule: Int?,
   answered: Size,
   rung: Size,
 }
@@ -105,12 +111,13 @@ pub fn Night.new(callers: [Caller], plan: Plan) -> Night {
       took_effect.push(shift.follow(next.order))
     }
 
+    woken_by_rule = shift.follow_wake_rule()
     prove if callers.get(shift.callers.size) is some(caller) { caller.rang_at > shift.minute }
     prove shift.minute == before.minute
       and before.callers.size <= shift.callers.size <= callers.size
     prove plan.has_reached(took_effect.size, shift.minute)
     prove shift.policy == plan.policy_at(shift.minute)
-    frames.push(frame_of(shift))
+    frames.push(frame_of(shift, woken_by_rule))
     has_closed = shift.minute >= open_minutes and shift.callers.size == callers.size
     if has_closed and shift.is_settled() { break }
     shift.pass_minute()
@@ -124,13 +131,16 @@ spec fn have_same_calls(rung: [Caller], callers: [Caller]) -> Bool {
   rung.size <= callers.size and every number, caller in rung { caller.call == callers[number].call }
 }
 
-fn frame_of(shift: Shift) -> Frame {
+fn frame_of(shift: Shift, woken_by_rule: Int?) -> Frame {
   claim result.listeners == shift.listeners and result.policy == shift.policy
 
   Frame {
     listeners: shift.listeners,
     post: shift.post(),
     policy: shift.policy,
+    wake_rule: shift.wake_rule,
+    uncovered: shift.uncovered(),
+    woken_by_rule,
     answered: shift.answers.size,
     rung: shift.callers.size,
   }

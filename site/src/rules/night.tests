@@ -8,6 +8,7 @@ import ./moves { Minute, Move, Rush, plan_of, rush_callers, rush_plan }
 import ./plan { Plan }
 import ./policy { Policy }
 import ./report { Outcome, Report }
+import ./wake_rule { WakeRule }
 
 test "a night with no calls ends at closing time" { expect Night([], Plan()).last_minute() == 480 }
 
@@ -82,6 +83,8 @@ fn expect_as_in_model(callers: [Caller], plan: Plan) {
     frame = night.frames[minute]
     expect (minute, frame.post?.seat, frame.waiting(), frame.policy)
       == (minute, scene.joined, scene.waiting, scene.policy)
+    expect (minute, frame.wake_rule, frame.woken_by_rule)
+      == (minute, scene.wake_rule, scene.woken_by_rule)
     for seat, person in scene.people { expect_same_person(frame.listeners[seat], person, minute) }
   }
 
@@ -103,6 +106,19 @@ test "each minute of a night is as the model has it" (
   )
 }
 
+// A generated move seldom sets a rule early enough to wake anyone.
+test "each minute of a night under a rule for waking is as the model has it" (
+  demand: Demand,
+  seed: Seed,
+  rule: WakeRule,
+  moves: [(Minute, Move)],
+) {
+  set_time_limit(120s)
+  var plan = plan_of(moves)
+  plan.decide(0, :set_wake_rule(rule))
+  expect_as_in_model(demand.callers(seed), plan)
+}
+
 test "each minute of a rush at closing time is as the model has it" (rush: Rush) {
   set_time_limit(120s)
   expect_as_in_model(rush_callers(rush), rush_plan(rush))
@@ -118,6 +134,12 @@ test "the three usual nights, one with a talk after 06:00, and those below are a
     "bad_news-80-0r0-0s25-0a0-0f1",
     "quiet-146-166u1",
     "quiet-146-165u1",
+    "busy-45-0b5",
+    "busy-45-160b5",
+    "busy-45-0b5-35w5",
+    "bad_news-80-0b10",
+    "bad_news-80-0b1-0t2-0t3",
+    "bad_news-80-0r30-0s20-0m30-0f1-450b1",
   )
   scenario = link.read(code) else panic("a typo")
   expect_as_in_model(scenario.callers(), scenario.plan)
@@ -175,4 +197,64 @@ test "a request that's open at 80 serves, and one that closes just then doesn't"
   expect bens.map(it => it.urgent_for()) == [some(7), some(8), some(9), none]
   expect requests_in_call(served, 1, 167).is_empty()
   expect requests_in_call(night_for("quiet-146-165u1"), 1, 166) == [(175, 80)]
+}
+
+// Whom the rule wakes, and at which minute.
+fn rule_wakes(code: Str) -> List<(Text, Int)> {
+  frames = night_for(code).frames
+  List
+    .filled_by(frames.size, minute => minute)
+    .filter_map(minute => (names[try frames[minute].woken_by_rule], minute))
+}
+
+test "the rule wakes Eli and then Farah, each in the Nth uncovered minute in a row" {
+  night = night_for("busy-45-0b5")
+  expect night.frames[30..=35].map(frame => frame.uncovered) == [0, 1, 2, 3, 4, 5]
+  expect rule_wakes("busy-45-0b5") == [("Eli", 35), ("Farah", 360)]
+  expect Report(night).outcome() == Outcome { longest_wait: 4, heaviest_hour: 73 }
+  expect night.last_minute() == 483
+  expect rule_wakes("busy-45-0b8")[0] == ("Eli", 57)
+  expect rule_wakes("busy-45-0b9")[0] == ("Eli", 153)
+}
+
+test "minutes from before the rule was chosen count" {
+  expect night_for("busy-45-160b5").frames[144..=145].map(frame => frame.uncovered) == [0, 1]
+  expect rule_wakes("busy-45-160b5")[0] == ("Eli", 160)
+}
+
+test "a backup whom the rule woke stays when it's switched off, and the other sleeps" {
+  expect rule_wakes("busy-45-0b5-120b0") == [("Eli", 35)]
+  expect night_for("busy-45-0b5-120b0").frames[483].listeners[4..].map(it => it.presence)
+    == [:here, :asleep]
+}
+
+test "a backup who arrives to a waiting caller covers nothing, so the next is woken at once" {
+  expect rule_wakes("bad_news-80-0b10") == [("Eli", 116), ("Farah", 136)]
+}
+
+test "the minute's decisions come before the rule" {
+  expect rule_wakes("busy-45-0b5-35w5") == [("Eli", 360)]
+  expect rule_wakes("bad_news-80-0b1-0t2-0t3")[0] == ("Eli", 0)
+  expect night_for("busy-45-0b5-60w4").took_effect == [true, false]
+}
+
+test "the rule wakes a backup at 05:30, and none after it" {
+  expect rule_wakes("bad_news-80-0r30-0s20-0m30-0f1-450b1") == [("Eli", 450)]
+  expect rule_wakes("bad_news-80-0r30-0s20-0m30-0f1-451b1").is_empty()
+}
+
+test "a night under the rule is the night that the same wakes by hand give, with no rule" (
+  demand: Demand,
+  seed: Seed,
+  rule: WakeRule,
+) {
+  set_time_limit(120s)
+  ruled = Night(demand.callers(seed), plan_of([(0, :set_wake_rule(rule))]))
+  var plan = Plan()
+  for minute, frame in ruled.frames {
+    if frame.woken_by_rule is some(seat) { plan.decide(minute, :wake(seat)) }
+  }
+
+  expect Night(demand.callers(seed), plan).frames
+    == ruled.frames.map(frame => Frame { ..frame, wake_rule: 0, woken_by_rule: none })
 }

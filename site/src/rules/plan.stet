@@ -1,12 +1,17 @@
 // The coordinator's decisions. A night is nothing but its calls and a plan, so it can be rewound,
 // changed and run again.
-import ./policy { Policy, Setting }
+import ./policy { Policy }
 import ./shift { Order }
+import ./wake_rule { WakeRule, never_wake }
 
 pub data Decision { minute: Size, order: Order }
 
-pub fn Decision.is_replaced_by(self, minute: Int, setting: Setting) -> Bool {
-  @minute == minute and @order is :change(old_setting) and old_setting.is_same_part(setting)
+pub fn Decision.is_replaced_by(self, minute: Int, order: Order) -> Bool {
+  @minute == minute and match order {
+    :change(setting) => @order is :change(old_setting) and old_setting.is_same_part(setting)
+    :set_wake_rule(_) => @order is :set_wake_rule(_)
+    else => false
+  }
 }
 
 // The decisions are in order of time, and those of one minute in the order that they were made.
@@ -29,22 +34,30 @@ pub fn Plan.decide(edit self, minute: Size, order: Order) {
     self == old self
   }
 
-  if order is :change(setting) {
-    if @policy_at(minute).settings().has(setting) { return }
-    if @replaced_by(minute, setting) is some(index) { @remove(index) }
-    if @policy_at(minute).settings().has(setting) { return }
-  }
+  claim if order == :set_wake_rule((old self).wake_rule_at(minute)) { self == old self }
+
+  if @has_in_force(minute, order) { return }
+  if @replaced_by(minute, order) is some(index) { @remove(index) }
+  if @has_in_force(minute, order) { return }
 
   @decisions.push(Decision { minute, order })
   @decisions.sort_by(decision => decision.minute)
 }
 
+fn Plan.has_in_force(self, minute: Size, order: Order) -> Bool {
+  match order {
+    :change(setting) => @policy_at(minute).settings().has(setting)
+    :set_wake_rule(rule) => @wake_rule_at(minute) == rule
+    else => false
+  }
+}
+
 // A change that a talk was then booked under has to stay, or that talk's length would change too.
-fn Plan.replaced_by(self, minute: Size, setting: Setting) -> Size? {
-  index = try @decisions.find_last_where(other => other.is_replaced_by(minute, setting))
+fn Plan.replaced_by(self, minute: Size, order: Order) -> Size? {
+  index = try @decisions.find_last_where(other => other.is_replaced_by(minute, order))
   is_relied_on =
     @decisions[index..].any(other => other.minute == minute and other.order is :offer_talk(_))
-  if is_relied_on and setting is :talk_length(_) { none } else { index }
+  if is_relied_on and order is :change(:talk_length(_)) { none } else { index }
 }
 
 pub fn Plan.remove(edit self, index: Size) { _ = @decisions.remove(index) }
@@ -75,6 +88,15 @@ pub fn Plan.policy_at(self, minute: Int) -> Policy {
   policy
 }
 
+pub fn Plan.wake_rule_at(self, minute: Int) -> WakeRule {
+  var rule = never_wake
+  for decision in @decisions {
+    if decision.minute <= minute and decision.order is :set_wake_rule(chosen) { rule = chosen }
+  }
+
+  rule
+}
+
 // The same plan, but with one policy from the start of the night to its end.
 pub fn Plan.with_policy(self, policy: Policy) -> Plan {
   var plan = Plan {}
@@ -91,5 +113,7 @@ pub fn Plan.changes_policy_midway(self) -> Bool {
 
 // Talks and urgent requests were answers to particular calls, so they're left behind.
 pub fn Plan.for_other_calls(self) -> Plan {
-  Plan.of(@decisions.filter(decision => decision.order is :change(_) | :wake(_)))
+  Plan.of(
+    @decisions.filter(decision => decision.order is :change(_) | :set_wake_rule(_) | :wake(_))
+  )
 }

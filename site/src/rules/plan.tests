@@ -38,6 +38,21 @@ test "a policy for the whole night replaces every change, and keeps the rest" (p
   expect steady.decisions.last() == Decision { minute: 90, order: :wake(4) }
 }
 
+test "dragging the rule's slider leaves one decision, or none if it's dragged back" {
+  var plan = plan_of([(10, :set_wake_rule(5)), (60, :set_wake_rule(6)), (60, :set_wake_rule(0))])
+  expect plan.decisions.map(decision => decision.order) == [:set_wake_rule(5), :set_wake_rule(0)]
+  expect [9, 10, 59, 60].map(minute => plan.wake_rule_at(minute)) == [0, 5, 5, 0]
+  plan.decide(60, :set_wake_rule(5))
+  expect plan.decisions.size == 1
+}
+
+test "the rule is no part of the policy, and is kept as a wake is" (policy: Policy) {
+  plan = plan_of([(10, :set_wake_rule(5)), (20, :wake(5)), (60, :set_wake_rule(0))])
+  expect not plan.changes_policy_midway()
+  expect plan.for_other_calls() == plan
+  expect plan.with_policy(policy).decisions.filter(it => it.minute > 0) == plan.decisions
+}
+
 // With only two minutes, decisions often share one.
 test "the changes that a new decision drops make no difference to the night" (
   moves: [(Bool, Move)],

@@ -7,15 +7,24 @@ import ./listener { Listener, Talk, wake_minutes }
 import ./policy { Policy, Rota, Setting }
 import ./progress { is_staffed, work_in, work_lessens }
 import ./promises
+import ./wake_rule { WakeRule, choose_backup, never_wake }
 
 // All that the coordinator can do. Ending a call or canceling a talk isn't among them.
-pub type Order = change(Setting) | wake(seat: Int) | offer_talk(seat: Int) | ask_for_help(seat: Int)
+pub type Order =
+  | change(Setting)
+  | set_wake_rule(WakeRule)
+  | wake(seat: Int)
+  | offer_talk(seat: Int)
+  | ask_for_help(seat: Int)
 
 pub data Answer { seat: Int, at: Int }
 
 pub type Shift {
   pub readonly minute: Int = 0,
   pub readonly policy: Policy = Policy {},
+  pub readonly wake_rule: WakeRule = never_wake,
+  // The uncovered minutes in a row just before this one. They're counted whatever the rule.
+  pub readonly uncovered_before: Int = 0,
   pub readonly listeners: List<Listener>,
   // Everyone who has rung, in order. The first of them have an answer each, and the rest are
   // waiting.
@@ -150,6 +159,11 @@ pub fn Shift.is_settled(self) -> Bool {
     and @listeners.all(listener => listener.live is none and listener.talk is none)
 }
 
+// The uncovered minutes in a row, up to and including this one as it stands.
+pub fn Shift.uncovered(self) -> Int {
+  if @listeners.any(listener => listener.is_ready()) { 0 } else { @uncovered_before + 1 }
+}
+
 pub fn Shift.ring(edit self, call: Call) {
   claim @callers == old @callers + [Caller { rang_at: @minute, call }]
   claim @minute == old @minute and @policy == old @policy
@@ -167,6 +181,7 @@ pub fn Shift.pass_minute(edit self) {
     @answers.size > old @answers.size or work_in(@listeners) < work_in(old @listeners)
   }
 
+  @uncovered_before = @uncovered()
   joined = @post()?.seat
   for seat in 0..@listeners.size { @listeners[seat].pass_minute(joined == some(seat), @policy) }
   proof work_lessens(old @listeners, @listeners)
@@ -186,6 +201,10 @@ pub fn Shift.follow(edit self, order: Order) -> Bool {
       @policy.apply(setting)
       true
     }
+    :set_wake_rule(rule) => {
+      @wake_rule = rule
+      true
+    }
     :wake(seat) => 0 <= seat < @listeners.size and @listeners[seat].wake()
     :offer_talk(seat) =>
       0 <= seat < @listeners.size and @listeners[seat].owe_talk(@policy.talk_length)
@@ -193,9 +212,16 @@ pub fn Shift.follow(edit self, order: Order) -> Bool {
   }
 }
 
+// This comes after the minute's calls and decisions. It returns the seat of whoever it woke.
+pub fn Shift.follow_wake_rule(edit self) -> Int? {
+  seat = try choose_backup(@listeners, @wake_rule, @uncovered(), @minute)
+  _ = @listeners[seat].wake()
+  seat
+}
+
 pub spec fn makes_sense(order: Order, listeners: [Listener]) -> Bool {
   match order {
-    :change(_) => true
+    :change(_) | :set_wake_rule(_) => true
     :wake(seat) => listeners.get(seat) is some(it) and it.presence == :asleep
     :offer_talk(seat) =>
       listeners.get(seat) is some(it) and it.presence == :here and it.talk is none
