@@ -99,6 +99,7 @@ html, body, .app { background: var(--night) }
 
 /* A wide panel with a narrow one beside it. */
 .pair { display: grid; grid-template-columns: minmax(0, 1fr) 23rem; gap: 1rem }
+.settings { display: grid; grid-template: 1fr auto / minmax(0, 1fr); gap: 1rem }
 
 @media (width < 60rem) {
   .pair { grid-template-columns: minmax(0, 1fr) }

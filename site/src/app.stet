@@ -13,6 +13,7 @@ import ./views/night_picker { NightPicker }
 import ./views/policy_panel { PolicyPanel }
 import ./views/report_panel { ReportPanel }
 import ./views/room { Room }
+import ./views/rule_panel { RulePanel }
 import ./views/team { Team }
 import ./views/timeline { Timeline }
 import ./views/transport { Transport }
@@ -34,7 +35,7 @@ view Page() {
     </header>
     <main>
       <section id="room" class="stage" aria-label="The room"><Room/><Caption/><Team/></section>
-      <div class="pair"><Timeline/><PolicyPanel/></div>
+      <div class="pair"><Timeline/><div class="settings"><PolicyPanel/><RulePanel/></div></div>
       <ReportPanel/>
       <div class="pair"><Compare/><Journal/></div>
       <Promises/>

@@ -1,7 +1,7 @@
 // Generated things that a coordinator does, each of them whole, as a click is. There are few
 // minutes and values, so that a run often comes back to one that it has used.
 import test_tabs { BrowserTab, css, role }
-import ./helpers { decisions_on, go_to }
+import ./helpers { decisions_on, go_to, rule_label }
 
 pub table Choice | label: Str {
   least_strained | "Least strained"
@@ -25,6 +25,7 @@ pub type Gesture =
   | choose(Choice)
   | set_quiet_time(Notch)
   | set_talk_length(Notch)
+  | set_wake_rule(Notch)
   | press(Press)
   | go_to(Notch)
   | take_back_first
@@ -39,6 +40,7 @@ pub fn perform(tab: BrowserTab, gesture: Gesture) {
     :choose(choice) => tab.click(choice.label)
     :set_quiet_time(notch) => tab.type("Quiet time after a hard call", "{5 * notch}")
     :set_talk_length(notch) => tab.type("A talk lasts", "{10 + 5 * notch}")
+    :set_wake_rule(notch) => tab.type(rule_label, "{5 * notch}")
     :press(button) => click_if_offered(tab, role(:button, button.label))
     :go_to(notch) => go_to(tab, 12 * notch)
     :take_back_first => click_if_offered(tab, css(".decisions li:first-child .icon"))

@@ -4,6 +4,8 @@
 //     22:31 gentle, 7 min     22:34 heavy, 26 min     22:48 gentle, 12 min    22:50 severe, 42 min
 import test_tabs { BrowserTab, css, wait }
 
+pub const rule_label = "Wake a backup when nobody is ready for"
+
 pub fn time_on(tab: BrowserTab) -> Text { tab.texts(css(".clock")).join("") }
 
 // At the steady speed, a minute takes a fifth of a second.

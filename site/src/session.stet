@@ -97,14 +97,14 @@ pub fn decide(order: Order) {
 }
 
 // The clock stops, so that a change holds from the minute at which the coordinator reached for it.
-pub fn hold_setting(setting: Setting) {
+pub fn hold(order: Order) {
   @is_playing = false
-  if @held is some(other) and not other.is_replaced_by(@minute, :change(setting)) { let_go() }
-  @held = Decision { minute: @minute, order: :change(setting) }
+  if @held is some(other) and not other.is_replaced_by(@minute, order) { let_go() }
+  @held = Decision { minute: @minute, order }
 }
 
 pub fn change_policy(setting: Setting) {
-  hold_setting(setting)
+  hold(:change(setting))
   let_go()
 }
 

@@ -116,6 +116,8 @@ pub fn tell(event: Event) -> Text {
   name = names[event.seat]
   match event.what {
     :arrives => "{name} arrives."
+    :is_woken_by_rule(minutes) =>
+      "The rule wakes {name}, as nobody has been ready for {minutes} min."
     :answers(difficulty, 0) => "{name} answers a {difficulty.name} call."
     :answers(difficulty, wait) => "{name} answers a {difficulty.name} call that waited {wait} min."
     :asks_for_help => "{name} asks for urgent help."

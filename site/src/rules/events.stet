@@ -12,6 +12,7 @@ pub type Happening =
   | is_interrupted(minutes_left: Int)
   | starts_talk
   | resumes_talk(minutes_left: Int)
+  | is_woken_by_rule(uncovered: Int)
 
 // Within a minute, a cause is told before its effect.
 table Happening.place(self) -> Int {
@@ -77,5 +78,6 @@ fn changes(before: Frame, after: Frame, seat: Int) -> List<Happening> {
     )
   }
 
+  if after.woken_by_rule == some(seat) { found.push(:is_woken_by_rule(after.uncovered)) }
   found
 }

@@ -35,14 +35,15 @@ type TalkState = not_owed | owed | talking | interrupted
 
 // How a reader would follow one listener's talks. It's none if the log has stopped making sense.
 table after_reading(state: TalkState, what: Happening) -> TalkState? {
-  :not_owed    | :is_owed_talk(_)   => :owed
-  :owed        | :starts_talk       => :talking
-  :talking     | :is_interrupted(_) => :interrupted
-  :interrupted | :resumes_talk(_)   => :talking
-  :talking     | :finishes_talk(_)  => :not_owed
+  :not_owed    | :is_owed_talk(_)     => :owed
+  :owed        | :starts_talk         => :talking
+  :talking     | :is_interrupted(_)   => :interrupted
+  :interrupted | :resumes_talk(_)     => :talking
+  :talking     | :finishes_talk(_)    => :not_owed
   :not_owed    | :answers(_, _) or :arrives or :asks_for_help => :not_owed
-  :owed        | :asks_for_help     => :owed
-  _            | _                  => none
+  :not_owed    | :is_woken_by_rule(_) => :not_owed
+  :owed        | :asks_for_help       => :owed
+  _            | _                    => none
 }
 
 fn expect_log_to_tell_model(callers: [Caller], plan: Plan) {
@@ -76,6 +77,7 @@ fn expect_log_to_tell_model(callers: [Caller], plan: Plan) {
       expect (state != :not_owed) == (person.talk_left > 0)
       expect (state == :talking) == (scene.joined == some(seat) and person.caller is none)
       expect told.has(:asks_for_help) == (person.asked_at == some(minute))
+      expect told.any(what => what is :is_woken_by_rule(_)) == (scene.woken_by_rule == some(seat))
       expect told.has(:arrives) == (minute > 0 and person.arrives_at == some(minute))
     }
   }
@@ -84,6 +86,14 @@ fn expect_log_to_tell_model(callers: [Caller], plan: Plan) {
 test "the log tells the model's night" (demand: Demand, seed: Seed, moves: [(Minute, Move)]) {
   set_time_limit(120s)
   expect_log_to_tell_model(demand.callers(seed), plan_of(moves))
+}
+
+test "the log tells of the rule's wakes, and not of one by hand" {
+  plan = plan_of([(0, :set_wake_rule(5)), (35, :wake(5))])
+  expect_log_to_tell_model(Demand.busy.callers(45), plan)
+  expect events_in(Night(Demand.busy.callers(45), plan))
+      .filter(it => it.what is :is_woken_by_rule(_))
+    == [Event { minute: 360, seat: 4, what: :is_woken_by_rule(5) }]
 }
 
 test "the log tells the model's rush at closing time" (rush: Rush) {

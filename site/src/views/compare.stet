@@ -38,7 +38,7 @@ pub view Compare() {
     <div class="comparison"><Chart/><Listing/></div>
     <small>
       "Each dot is one policy, held all night with {Policy {}.talk_length}-minute talks. "
-      "Your backups, talks and requests stand. Click a dot to use its policy."
+      "Your backups, talks and requests stand, and so does your rule. Click a dot to use its policy."
     </small>
   </section>
 }

@@ -114,7 +114,8 @@ test "the comparison counts the talks that have been booked, and says so" {
 
 test "the comparison is the model's" {
   set_time_limit(120s)
-  code = each("busy-45", "busy-45-0w4", "bad_news-7-0w4-30w5-90r30-100t1-200u2")
+  code =
+    each("busy-45", "busy-45-0w4", "bad_news-7-0w4-30w5-90r30-100t1-200u2", "busy-45-0b5-300b12")
   tab = open_tab("/?night={code}")
   wait(1s)
   plain = trials_for(code)

@@ -9,6 +9,7 @@ import ../rules/demand { open_minutes }
 import ../rules/listener
 import ../rules/night { supervisor }
 import ../rules/report { overtime_limit, strain_aim, wait_aim }
+import ../rules/wake_rule { last_wake_minute }
 import ../session
 import ../words
 
@@ -104,4 +105,14 @@ view Guide() {
     </li>
     <li><b>"Go back in time"</b>" and decide differently. The same calls will come."</li>
   </ul>
+  <h3>"A standing rule"</h3>
+  <p>
+    "The console can wake the backups for you. A minute is uncovered if no listener is ready once its calls are answered "
+    "and your decisions made. With the rule at 5, the console wakes one backup in any minute, up to and including "
+    "{words.clock(last_wake_minute)}, that's at least the fifth uncovered minute in a row, unless a backup is on the way. "
+    "Minutes from before you chose the rule count. Eli goes before Farah, and they travel and stay as if you'd woken them."
+  </p>
+  <p>
+    "The rule is no part of the rest policy. It stays, as your wakes do, when you use another policy or change the calls."
+  </p>
 }

@@ -4,7 +4,7 @@ import ../helpers { go_to, status_of, time_on }
 with test_tabs
 
 fn settings_on(tab: BrowserTab) -> List<Text> {
-  tab.texts(css(".setting b")) + tab.texts(css(".setting [aria-pressed=true]"))
+  tab.texts(css("fieldset .setting b")) + tab.texts(css(".setting [aria-pressed=true]"))
 }
 
 test "each slider changes its own setting, and the night follows" {
