@@ -17,6 +17,11 @@ fn clock(minute: Int) -> Text {
   "{(since_midnight / 60).zero_pad(2)}:{(since_midnight % 60).zero_pad(2)}"
 }
 
+fn hours_and_minutes(minutes: Int) -> Text {
+  hours = if minutes >= 60 { "{minutes / 60} h " } else { "" }
+  "{hours}{minutes % 60} min"
+}
+
 fn scenario_for(code: Str) -> Scenario { link.read(code) else panic("that isn't a night's code") }
 
 pub fn night_for(code: Str) -> Model {
@@ -31,6 +36,7 @@ pub data ShownReport {
   callers: List<Text>,
   rows: List<Text>,
   ends_at: Text,
+  backup_time: Text,
 }
 
 pub fn report_for(code: Str) -> ShownReport {
@@ -54,6 +60,7 @@ pub fn report_for(code: Str) -> ShownReport {
       ].join(" | ")
     ),
     ends_at: clock(night.now),
+    backup_time: hours_and_minutes(night.backup_time()),
   }
 }
 

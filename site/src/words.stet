@@ -16,6 +16,10 @@ pub fn clock(minute: Int) -> Text {
   "{((opening_hour + minute / 60) % 24).zero_pad(2)}:{(minute % 60).zero_pad(2)}"
 }
 
+pub fn duration(minutes: Int) -> Text {
+  if minutes < 60 { "{minutes} min" } else { "{minutes / 60} h {minutes % 60} min" }
+}
+
 pub data Status { headline: Text, detail: Text }
 
 pub fn listener_status(frame: Frame, seat: Int) -> Status {

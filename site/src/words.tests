@@ -10,3 +10,10 @@ test "the verdict on a rush at closing time is the model's" (rush: Rush) {
   (callers, plan) = (rush_callers(rush), rush_plan(rush))
   expect verdict(Report(Night(callers, plan))) == verdict_for(model.run(callers, plan.decisions))
 }
+
+test duration {
+  0   => "0 min"
+  59  => "59 min"
+  60  => "1 h 0 min"
+  571 => "9 h 31 min"
+}

@@ -304,3 +304,8 @@ fn Model.row_for(self, seat: Int) -> Row {
 pub fn Model.outcome(self) -> (Int, Int) {
   (@waits().max() else 0, @rows().map(row => row.average).max() else 0)
 }
+
+// A backup was woken 20 minutes before they were due.
+pub fn Model.backup_time(self) -> Int {
+  @people[4..].filter_map(person => person.arrives_at).sum(time => @now - (time - 20))
+}

@@ -1,6 +1,6 @@
 // What a night cost its callers and its listeners.
 import ./demand { open_minutes }
-import ./night { Night, names }
+import ./night { Night, names, on_duty }
 import ./report_rules {
   hour_total, is_heaviest_hour, is_longest_wait, is_outcome_of, is_report_on, is_true_of,
   strains_of, wait_of,
@@ -33,6 +33,8 @@ pub data Report {
   listeners: List<ListenerReport>,
   // The minutes for which the team stayed on after closing time.
   overtime: Int,
+  // The minutes from each backup's waking to the night's end, added up.
+  backup_time: Int,
 }
 
 pub fn Report.new(night: Night) -> Report {
@@ -47,7 +49,15 @@ pub fn Report.new(night: Night) -> Report {
       .map(seat => report_on(night, waits, seat)),
     waits,
     overtime: night.last_minute() - open_minutes,
+    backup_time: List
+      .filled_by(names.size - on_duty, backup => minutes_up(night, on_duty + backup))
+      .sum(),
   }
+}
+
+// The last frame is the night's end, and no minute is worked in it.
+fn minutes_up(night: Night, seat: Int) -> Int {
+  night.frames[..night.last_minute()].count(frame => frame.listeners[seat].presence != :asleep)
 }
 
 fn waits_in(night: Night) -> List<Int> {

@@ -51,6 +51,12 @@ test "a night with no calls reports zeros, and lists a backup only if they were 
   expect report.outcome() == Outcome { longest_wait: 0, heaviest_hour: 0 }
 }
 
+test "backup time runs from each waking to the night's end, even if the backup never arrives" {
+  expect Report(Night([], Plan())).backup_time == 0
+  expect Report(Night([], plan_of([(0, :wake(5)), (470, :wake(4))]))).backup_time == 480 + 10
+  expect Report(Night([], plan_of([(480, :wake(4)), (481, :wake(5))]))).backup_time == 0
+}
+
 test "an aim is met at exactly its figure" {
   met = Outcome { longest_wait: 10, heaviest_hour: 60 }
   missed = Outcome { longest_wait: 11, heaviest_hour: 61 }
@@ -71,6 +77,7 @@ fn expect_as_in_model(callers: [Caller], plan: Plan) {
   plain = model.run(callers, plan.decisions)
   expect report.waits == plain.waits()
   expect report.overtime == plain.now - 480
+  expect report.backup_time == plain.backup_time()
   expect (report.outcome().longest_wait, report.outcome().heaviest_hour) == plain.outcome()
   expect plain.rows() == report.listeners.map(it => Row {
     seat: it.seat,

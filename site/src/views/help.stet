@@ -115,4 +115,7 @@ view Guide() {
   <p>
     "The rule is no part of the rest policy. It stays, as your wakes do, when you use another policy or change the calls."
   </p>
+  <p>
+    "Backups aren't free. Backup time, in the morning report, is the minutes from each one's waking to the night's end, added up."
+  </p>
 }

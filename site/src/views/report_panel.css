@@ -3,6 +3,9 @@
 .side { display: flex; flex-direction: column; gap: 0.6rem }
 .side > small { margin-top: auto; font-size: 0.78rem; color: var(--muted-foreground) }
 h3 { margin: 0; font-family: var(--font-sans); font-size: 0.9rem; color: var(--lamp) }
+.side > header { display: flex; flex-wrap: wrap; align-items: baseline; justify-content: space-between; gap: 0.2rem 1rem }
+.backup-time { margin: 0; font-size: 0.85rem; color: var(--muted-foreground) }
+.backup-time b { color: var(--foreground); font-variant-numeric: tabular-nums }
 
 .figures { display: flex; justify-content: space-between; gap: 0.5rem; margin: 0 }
 dt { font-size: 0.78rem; font-weight: 400; color: var(--muted-foreground) }

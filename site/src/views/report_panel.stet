@@ -102,7 +102,10 @@ view Listeners(report: Report) {
   live table = data_table.table(report.listeners.map(row_for), row => row.name, @columns)
 
   <div class="side">
-    <h3>"Listeners' heaviest stretches"</h3>
+    <header>
+      <h3>"Listeners' heaviest stretches"</h3>
+      <p class="backup-time">"Backup time " <b>{words.duration(report.backup_time)}</b></p>
+    </header>
     <data_table.Table table={@table} label="Listeners" cards={false} class="listeners pin-first">
       view cell(row, field) {
         match field {
@@ -115,7 +118,8 @@ view Listeners(report: Report) {
     </data_table.Table>
     <small>
       "Strain is the average over that hour, and Peak is its highest point. Hard includes severe. "
-      "Longest wait is among the callers whom that listener answered."
+      "Longest wait is among the callers whom that listener answered. "
+      "Backup time runs from each backup's waking to the night's end."
     </small>
   </div>
 }

@@ -93,6 +93,16 @@ test "a backup who's woken too late has no calls" {
   expect row_of(tab, 4).ends_with("0 | 0 | 0 | 0 | 0 | No calls")
 }
 
+test "backup time adds up the backups, whoever woke them" {
+  (code, time) = each(
+    ("busy-45", "0 min"),
+    ("busy-45-0w4", "8 h 3 min"),
+    ("busy-45-0b5", "9 h 31 min"),
+    ("busy-45-0b5-120b0", "7 h 28 min"),
+  )
+  expect open_tab("/?night={code}").texts(css(".backup-time")) == ["Backup time {time}"]
+}
+
 test "a heaviest hour leads to its minute" {
   tab = open_tab("/")
   tab.click("04:26–05:26, go to Chen's heaviest hour")
@@ -116,6 +126,8 @@ test "the page's report is the model's" {
     "busy-45-0w4-0w5-0a0-0s40",
     "busy-45-0r30-0s20-0m30-0a0",
     "busy-45-470w5",
+    "busy-45-0b5",
+    "busy-45-0b5-120b0",
     "busy-69",
     "quiet-146",
     "bad_news-80",
@@ -125,6 +137,7 @@ test "the page's report is the model's" {
   report = report_for(code)
   expect aims_on(tab) == report.aims and tab.texts(css(".figures dd")) == report.callers
   expect tab.texts(css(".listeners tbody td")).chunks(8).map(row => row.join(" | ")) == report.rows
+  expect tab.texts(css(".backup-time b")) == [report.backup_time]
   tab.type("Time of night", tab.attribute("Time of night", "max") else "")
   expect time_on(tab) == report.ends_at
 }
