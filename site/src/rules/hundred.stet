@@ -1,0 +1,84 @@
+// Runs a plan on a hundred nights of one kind, to show how often it works.
+import ./demand { Seed }
+import ./night { Night, on_duty }
+import ./report { Outcome, Report, overtime_limit }
+import ./scenario { Scenario }
+
+pub const night_count = 100
+
+// What's kept of one night's report.
+pub data Summary {
+  seed: Seed,
+  outcome: Outcome,
+  overtime: Int,
+  backup_time: Int,
+  wakes_backup: Bool,
+}
+
+fn summarize(scenario: Scenario) -> Summary {
+  summary_of(scenario.seed, Report(Night(scenario.callers(), scenario.plan)))
+}
+
+fn summary_of(seed: Seed, report: Report) -> Summary {
+  Summary {
+    seed,
+    outcome: report.outcome(),
+    overtime: report.overtime,
+    backup_time: report.backup_time,
+    wakes_backup: report.listeners.any(row => row.seat >= on_duty),
+  }
+}
+
+pub fn Summary.ends_late(self) -> Bool { @overtime > overtime_limit }
+
+pub fn Summary.is_good(self) -> Bool {
+  @outcome.is_prompt() and @outcome.is_light() and not @ends_late()
+}
+
+// All that the hundred nights depend on, which is the first of them. Tonight's seed, talks and
+// requests make no difference.
+pub fn basis_of(scenario: Scenario) -> Scenario { scenario.with_calls(scenario.demand, 1) }
+
+// The nights stay with the plan that they were run for, so they can't be taken for another's.
+pub type Hundred { pub readonly basis: Scenario, pub readonly nights: List<Summary> }
+
+pub fn Hundred.new(basis: Scenario) -> Hundred {
+  Hundred {
+    basis,
+    nights: List.filled_by(
+      night_count,
+      index => summarize(basis.with_calls(basis.demand, index + 1)),
+    ),
+  }
+}
+
+// A night may count in several of these. `backup_time` is that of all the nights together.
+pub data Tally {
+  good: Int,
+  missing_waits: Int,
+  missing_strain: Int,
+  ending_late: Int,
+  waking_backup: Int,
+  backup_time: Int,
+}
+
+pub fn tally_of(nights: [Summary]) -> Tally {
+  Tally {
+    good: nights.count(night => night.is_good()),
+    missing_waits: nights.count(night => not night.outcome.is_prompt()),
+    missing_strain: nights.count(night => not night.outcome.is_light()),
+    ending_late: nights.count(night => night.ends_late()),
+    waking_backup: nights.count(night => night.wakes_backup),
+    backup_time: nights.sum(night => night.backup_time),
+  }
+}
+
+pub fn Tally.average_backup_time(self) -> Int { @backup_time / night_count }
+
+// The longest wait is the worst, then the heavier heaviest hour, and then the lower seed.
+pub fn worst_of(nights: [Summary]) -> Summary {
+  require not nights.is_empty()
+
+  nights.min_by(it => (-it.outcome.longest_wait, -it.outcome.heaviest_hour, it.seed))
+    else panic("there are no nights")
+}
