@@ -7,6 +7,7 @@ import ./commands { commands, perform }
 import ./views/aims { Aims }
 import ./views/compare { Compare }
 import ./views/help { HelpButton, Promises }
+import ./views/hundred_panel { HundredPanel }
 import ./views/journal { Journal }
 import ./views/log { Caption }
 import ./views/night_picker { NightPicker }
@@ -38,6 +39,7 @@ view Page() {
       <div class="pair"><Timeline/><div class="settings"><PolicyPanel/><RulePanel/></div></div>
       <ReportPanel/>
       <div class="pair"><Compare/><Journal/></div>
+      <HundredPanel/>
       <Promises/>
     </main>
     <Tooltips/>

@@ -135,3 +135,41 @@ fn policy_number(number: Int) -> List<Decision> {
 
   orders.map(order => Decision { minute: 0, order })
 }
+
+pub data ShownHundred {
+  good: Int,
+  // How many miss each aim, end late and wake a backup, and then the average backup time.
+  tally: List<Text>,
+  marks: List<Text>,
+  worst: Int,
+}
+
+pub fn hundred_for(code: Str) -> ShownHundred {
+  scenario = scenario_for(code)
+  kept = scenario.plan.decisions.filter(it => it.order is not :offer_talk(_) | :ask_for_help(_))
+  var good = 0, slow = 0, heavy = 0, late = 0, waking = 0, backup_time = 0
+  var marks = List<Text>(), worst = 0, worst_outcome = (-1, -1)
+  for seed in 1..=100 {
+    night = model.run(scenario.demand.callers(seed), kept)
+    (wait, strain) = night.outcome()
+    is_good = wait <= 10 and strain <= 60 and night.now <= 570
+    if is_good { good += 1 }
+    if wait > 10 { slow += 1 }
+    if strain > 60 { heavy += 1 }
+    if night.now > 570 { late += 1 }
+    if night.people[4..].any(it => it.arrives_at is not none) { waking += 1 }
+    backup_time += night.backup_time()
+    if (wait, strain) > worst_outcome { (worst, worst_outcome) = (seed, (wait, strain)) }
+    figures = "Longest wait {wait} min, heaviest hour {strain}, ends at {clock(night.now)}."
+    marks.push("Seed {seed} is {if is_good { "good" } else { "bad" }}. {figures}")
+  }
+
+  tally: List<Text> = [
+    "{slow}",
+    "{heavy}",
+    "{late}",
+    "{waking}",
+    hours_and_minutes(backup_time / 100),
+  ]
+  ShownHundred { good, tally, marks, worst }
+}

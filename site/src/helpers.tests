@@ -69,3 +69,6 @@ pub fn decisions_on(tab: BrowserTab) -> List<Text> {
   texts = tab.texts(css(".decisions li > span"))
   List.filled_by(times.size, index => "{times[index]} {texts[index]}")
 }
+
+// The lead of "A hundred nights", and then its figures.
+pub fn hundred_on(tab: BrowserTab) -> List<Text> { tab.texts(css(".lead, .tally dd")) }

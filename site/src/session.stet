@@ -2,7 +2,7 @@
 // whole night is worked out from the first two, and playing it only moves the third.
 import extra/undo
 import ./address
-import ./rules/demand { Demand }
+import ./rules/demand { Demand, Seed }
 import ./rules/events { events_in }
 import ./rules/night { Night }
 import ./rules/plan { Decision, Plan }
@@ -128,10 +128,12 @@ pub fn choose_night(demand: Demand) {
   go_to(0)
 }
 
-pub fn shuffle_calls() {
-  revise(@scenario.with_calls(@scenario.demand, 1 + Random.below(999_999)))
+pub fn open_calls(seed: Seed) {
+  revise(@scenario.with_calls(@scenario.demand, seed))
   go_to(0)
 }
+
+pub fn shuffle_calls() { open_calls(1 + Random.below(999_999)) }
 
 pub fn undo_step() {
   let_go()

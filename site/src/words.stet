@@ -3,10 +3,11 @@ import ./rules/activity { activity_of }
 import ./rules/console { Need }
 import ./rules/demand { open_minutes }
 import ./rules/events { Event }
+import ./rules/hundred { Summary }
 import ./rules/listener { Listener }
 import ./rules/night { Frame, names, supervisor }
 import ./rules/policy { Focus, Policy, Rota }
-import ./rules/report { Report, overtime_limit, wait_aim }
+import ./rules/report { Outcome, Report, overtime_limit, wait_aim }
 import ./rules/shift { Order }
 import ./rules/wake_rule { never_wake }
 
@@ -151,4 +152,9 @@ pub fn describe(order: Order) -> Text {
 pub fn describe_policy(policy: Policy) -> Text {
   rest = if policy.rest == 0 { "no quiet time" } else { "{policy.rest} min quiet" }
   "{rota_label(policy.rota)}, {rest}, talks from {policy.talk_level}, {focus_label(policy.focus).lower_ascii()} first"
+}
+
+pub fn describe_night(night: Summary) -> Text {
+  Outcome { longest_wait, heaviest_hour } = night.outcome
+  "Longest wait {longest_wait} min, heaviest hour {heaviest_hour}, ends at {clock(open_minutes + night.overtime)}."
 }

@@ -6,6 +6,7 @@ import ../commands { commands }
 import ../rules/calls { Difficulty }
 import ../rules/console { overdue_minutes }
 import ../rules/demand { open_minutes }
+import ../rules/hundred { night_count }
 import ../rules/listener
 import ../rules/night { supervisor }
 import ../rules/report { overtime_limit, strain_aim, wait_aim }
@@ -117,5 +118,16 @@ view Guide() {
   </p>
   <p>
     "Backups aren't free. Backup time, in the morning report, is the minutes from each one's waking to the night's end, added up."
+  </p>
+  <h3>"A hundred nights"</h3>
+  <p>
+    "A plan that suits one night's calls may not suit the next. So yours is also run on {night_count} nights of the same kind, "
+    "whose calls are numbered by a seed. They keep what “Different calls” keeps: your policy, your wakes and your rule, "
+    "but not your talks or requests. A night is good if it meets both aims and ends by {words.clock(open_minutes + overtime_limit)}. "
+    "Average backup time is over all {night_count}, rounded down."
+  </p>
+  <p>
+    "The worst night has the longest wait. Ties go to the heavier heaviest hour, and then the lower seed. "
+    "You can open any of the nights, and Undo brings you back."
   </p>
 }

@@ -1,0 +1,110 @@
+import test_tabs { BrowserTab, css, open_tab, wait }
+import ../figures { hundred_for }
+import ../helpers { aims_on, go_to, hold_slider, hundred_on, rule_label, time_on }
+
+with test_tabs
+
+const under_rule: List<Text> = ["23 of 100 nights are good", "13", "76", "0", "99", "10 h 15 min"]
+const running: List<Text> = ["Running 100 nights…", "…", "…", "…", "…", "…"]
+
+fn mark(seed: Int) -> Text { css("#seed-{seed}") }
+
+fn open_when_run(code: Str) -> BrowserTab {
+  tab = open_tab("/?night={code}")
+  wait(200ms)
+  tab
+}
+
+test "the panel counts the good nights, and marks them by more than color" {
+  tab = open_when_run(each("busy-45-0b5", "busy-45-0b5-100t0"))
+  expect hundred_on(tab) == under_rule
+  expect tab.texts(css(".worst p > *"))[0] == "The worst night is seed 88"
+  expect (tab.count(css(".mark.good svg")), tab.count(css(".mark.bad svg"))) == (23, 77)
+
+  // A tick is one stroke, and a cross is two.
+  expect tab.count(css(".mark.good path")) == 23
+}
+
+test "opening the worst night leaves the figures as they are, and is one step to undo" {
+  tab = open_when_run("busy-45-0b5-100t0")
+  go_to(tab, 200)
+  always(
+    () => hundred_on(tab) == under_rule,
+    () => {
+      tab.click("Open the worst night")
+      expect tab.address() == "/?night=busy-88-0b5" and time_on(tab) == "22:00"
+      expect aims_on(tab) == ["20 min", "78 strain"]
+      tab.click("Undo")
+    },
+  )
+
+  expect tab.address() == "/?night=busy-45-0b5-100t0" and tab.is_disabled("Undo")
+}
+
+test "a mark opens its night, and is the current one until a talk is booked" {
+  tab = open_when_run("busy-45-0b5")
+  expect tab.texts(css(".mark[aria-current=true]")) == ["45"]
+  tab.click(mark(7))
+  expect tab.address() == "/?night=busy-7-0b5"
+  expect tab.texts(css(".mark[aria-current=true]")) == ["7"]
+  tab.click("Talk for Chen")
+  expect tab.count(css(".mark[aria-current=true]")) == 0
+}
+
+test "the marks are one stop for Tab, and the keys reach and open any of them" {
+  tab = open_when_run("busy-45-0b5")
+  tab.focus(mark(1))
+  for (key, seed) in [
+    ("up", 1), ("left", 1), ("down", 11), ("right", 12), ("end", 100), ("down", 100), ("up", 90),
+    ("left", 89),
+  ] {
+    tab.press(key)
+    expect tab.is_focused(mark(seed))
+  }
+
+  tab.press("enter")
+  expect tab.address() == "/?night=busy-89-0b5" and tab.is_focused(mark(89))
+  tab.press("tab")
+  expect tab.is_focused("Open the worst night")
+}
+
+test "nothing is left of one plan's nights while another's are run" {
+  tab = open_when_run("busy-45-0b5")
+  match each(0..6) {
+    0 => tab.type(rule_label, "6")
+    1 => tab.type("A talk lasts", "20")
+    2 => tab.click("Wake Farah")
+    3 => tab.type("Night", "After bad news")
+    4 => tab.click("Start over")
+    else => hold_slider(tab, rule_label, [9])
+  }
+
+  expect hundred_on(tab) == running and tab.count(css(".mark.good, .mark.bad")) == 0
+  expect tab.is_disabled("Open the worst night") and not tab.has_text(css(".worst"), "88")
+  wait(200ms)
+  expect hundred_on(tab) != running and hundred_on(tab) != under_rule
+}
+
+test "a run that's overtaken by another decision is never shown" {
+  tab = open_tab("/?night=busy-45-0b9")
+  wait(1ms * each(50, 100, 105, 110))
+  tab.type(rule_label, "5")
+  always(() => hundred_on(tab) == running or hundred_on(tab) == under_rule, () => wait(200ms))
+  expect hundred_on(tab) == under_rule
+}
+
+test "the hundred nights are the model's" {
+  set_time_limit(120s)
+  code =
+    each("quiet-146-0r0-0s25-0a0-0m30-0b1", "bad_news-7-0s40-30b3-60w5-90r20-100t1-200u2-300b0")
+  tab = open_when_run(code)
+  plain = hundred_for(code)
+  expect hundred_on(tab) == ["{plain.good} of 100 nights are good"] + plain.tally
+  expect List.filled_by(100, index => tab.name_of(mark(index + 1))) == plain.marks
+  expect tab.texts(css(".mark.good")).map(seed => seed.to_int() else 0)
+    == List
+      .filled_by(100, index => index + 1)
+      .filter(seed => plain.marks[seed - 1].contains("good"))
+  expect tab.texts(css(".worst b")) == ["The worst night is seed {plain.worst}"]
+  expect plain.marks[plain.worst - 1].ends_with(tab.texts(css(".worst span"))[0])
+}
