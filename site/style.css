@@ -99,6 +99,7 @@ html, body, .app { background: var(--night) }
 
 /* A wide panel with a narrow one beside it. */
 .pair { display: grid; grid-template-columns: minmax(0, 1fr) 23rem; gap: 1rem }
+.pair.even { grid-template-columns: repeat(auto-fit, minmax(min(38rem, 100%), 1fr)) }
 .settings { display: grid; grid-template: 1fr auto / minmax(0, 1fr); gap: 1rem }
 
 @media (width < 60rem) {

@@ -5,6 +5,7 @@ import widgets/toasts { ToastList }
 import widgets/tooltips { Tooltips }
 import ./commands { commands, perform }
 import ./views/aims { Aims }
+import ./views/best_panel { BestPanel }
 import ./views/compare { Compare }
 import ./views/help { HelpButton, Promises }
 import ./views/hundred_panel { HundredPanel }
@@ -39,7 +40,7 @@ view Page() {
       <div class="pair"><Timeline/><div class="settings"><PolicyPanel/><RulePanel/></div></div>
       <ReportPanel/>
       <div class="pair"><Compare/><Journal/></div>
-      <HundredPanel/>
+      <div class="pair even"><HundredPanel/><BestPanel/></div>
       <Promises/>
     </main>
     <Tooltips/>

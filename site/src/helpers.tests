@@ -39,7 +39,7 @@ pub fn drag_slider(tab: BrowserTab, label: Str, values: [Int]) {
 
 const thumb_width = 16.0
 
-fn point_at_value(tab: BrowserTab, label: Str, value: Int) {
+pub fn point_at_value(tab: BrowserTab, label: Str, value: Int) {
   (least, most) = (number_in(tab.attribute(label, "min")), number_in(tab.attribute(label, "max")))
   box = tab.bounding_box(label)
   along = (box.width - thumb_width) * F64(value - least) / F64(most - least)

@@ -174,11 +174,11 @@ view TrialTable(listed: [Trial]) {
   </data_table.Table>
 }
 
-view UseButton(policy: Policy) {
+pub view UseButton(policy: Policy) {
   live is_used = session.plan.policy_at(0) == policy and not session.plan.changes_policy_midway()
 
   <button
-    class="small"
+    class="small use"
     aria-label="Use {words.describe_policy(policy)}"
     disabled={@is_used}
     on.click={session.use_all_night(policy)}

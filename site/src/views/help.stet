@@ -10,6 +10,7 @@ import ../rules/hundred { night_count }
 import ../rules/listener
 import ../rules/night { supervisor }
 import ../rules/report { overtime_limit, strain_aim, wait_aim }
+import ../rules/trials { policies }
 import ../rules/wake_rule { last_wake_minute }
 import ../session
 import ../words
@@ -129,5 +130,14 @@ view Guide() {
   <p>
     "The worst night has the longest wait. Ties go to the heavier heaviest hour, and then the lower seed. "
     "You can open any of the nights, and Undo brings you back."
+  </p>
+  <h3>"The best policy"</h3>
+  <p>
+    "“Find the best policy” runs the comparison's {policies.size} policies on those nights, with your wakes and your rule, "
+    "and lists the best five. More good nights come first, and then less total backup time. Remaining ties go to "
+    "less quiet time, a higher talk level, “Least strained” and “Recovery talks”, in that order."
+  </p>
+  <p>
+    "The list stays if you use a policy or open another night of this kind. It goes if your wakes, your rule or the kind of night change."
   </p>
 }

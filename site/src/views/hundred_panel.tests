@@ -1,4 +1,4 @@
-import test_tabs { BrowserTab, css, open_tab, wait }
+import test_tabs { BrowserTab, css, open_tab, role, wait }
 import ../figures { hundred_for }
 import ../helpers { aims_on, go_to, hold_slider, hundred_on, rule_label, time_on }
 
@@ -107,4 +107,19 @@ test "the hundred nights are the model's" {
       .filter(seed => plain.marks[seed - 1].contains("good"))
   expect tab.texts(css(".worst b")) == ["The worst night is seed {plain.worst}"]
   expect plain.marks[plain.worst - 1].ends_with(tab.texts(css(".worst span"))[0])
+}
+
+test "a mark's tooltip isn't left over from another plan" {
+  tab = open_when_run("busy-45")
+  tab.type(rule_label, "5")
+  tab.focus(mark(87))
+
+  // Scrolling hides a tooltip, so the page has to settle first.
+  wait(1s)
+  tab.press("right")
+  wait(1s)
+  expect tab.texts(role(:tooltip))
+    == ["Seed 88 is bad. Longest wait 20 min, heaviest hour 78, ends at 06:16."]
+  tab.press("ctrl+z")
+  expect not tab.has_text(css("body"), "Longest wait 20 min")
 }

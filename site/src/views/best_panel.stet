@@ -1,0 +1,113 @@
+// The search for the policies that do best on the hundred nights.
+import fields
+import extra/data_table
+import ../rules/hundred { night_count, tally_of }
+import ../rules/policy { Policy }
+import ../rules/ranking { Score, basis_under, best_count, best_scores }
+import ../rules/scenario { Scenario }
+import ../rules/trials { policies }
+import ../session
+import ../words
+import ./compare { UseButton }
+import ./hundred_panel { run_aside }
+
+// All that a search depends on: the kind of night, the wakes and the rule.
+fn terms_of(scenario: Scenario) -> Scenario { basis_under(scenario, Policy {}) }
+
+// `scores` grows as the policies are tried.
+data Search { terms: Scenario, scores: List<Score> = [] }
+
+var latest: Search? = none
+
+// A slider that's held only hides the search, since it may yet go back to where it was.
+live terms = terms_of(session.scenario)
+live decided_terms = terms_of(session.decided)
+live scores = if @latest is some(it) and it.terms == @terms { some(it.scores) } else { none }
+
+action find_best() {
+  restart if running
+
+  var search = Search { terms: @decided_terms }
+  @latest = search
+  for policy in policies {
+    hundred = await run_aside(basis_under(search.terms, policy))
+    search.scores.push(Score { policy, tally: tally_of(hundred.nights) })
+    @latest = search
+  }
+}
+
+task forget {
+  restart on @decided_terms
+
+  find_best.stop()
+  @latest = none
+}
+
+pub view BestPanel() {
+  <section class="panel" aria-labelledby="best-title">
+    <header>
+      <h2 id="best-title">"The best policy"</h2>
+      <p>
+        "The {policies.size} policies on those {night_count} nights, with your wakes and your rule."
+      </p>
+    </header>
+    <div class="search" tabindex="-1">
+      match @scores {
+        none => <Invitation/>
+        some(so_far) if so_far.size < policies.size => <Progress tried={so_far.size}/>
+        some(all) => <BestTable best={best_scores(all)}/>
+      }
+    </div>
+    <small>
+      "Each policy is held all night, with {Policy {}.talk_length}-minute talks. More good nights come first, and then less backup time. "
+      "The list goes if your wakes, your rule or the kind of night change."
+    </small>
+  </section>
+}
+
+view Invitation() {
+  <div class="waiting">
+    <button on.click={find_best()}>"Find the best policy"</button>
+    <small>
+      "That's {(policies.size * night_count).with_commas()} nights, and you can carry on while they run."
+    </small>
+  </div>
+}
+
+view Progress(tried: Int) {
+  <div class="waiting">
+    <progress aria-label="Policies tried" max={policies.size} value={tried}></progress>
+    <small>"Tried {tried} of {policies.size} policies…"</small>
+  </div>
+}
+
+data Row { place: Int, policy: Text, good: Int, backup_time: Int }
+Row is fields.Fields
+
+view BestTable(best: [Score]) {
+  live columns = [
+    data_table.column("policy", "Policy", sortable: false, cell_class: "wrap"),
+    data_table.column("good", "Good nights", sortable: false),
+    data_table.column("backup_time", "Average backup time", sortable: false),
+    data_table.actions_column("Use", width: 92),
+  ]
+  live rows = List.filled_by(best.size, place => Row {
+    place,
+    policy: words.describe_policy(best[place].policy),
+    good: best[place].tally.good,
+    backup_time: best[place].tally.average_backup_time(),
+  })
+
+  live table = data_table.table(@rows, row => row.policy, @columns)
+
+  <data_table.Table table={@table} label="The best {best_count} policies" class="best-five">
+    view cell(row, field) {
+      match field {
+        "policy" => "{row.policy}"
+        "good" => "{row.good}"
+        "backup_time" => "{words.duration(row.backup_time)}"
+        else => if best.get(row.place) is some(score) { <UseButton policy={score.policy}/> }
+      }
+    }
+  </data_table.Table>
+}
