@@ -72,3 +72,17 @@ pub fn decisions_on(tab: BrowserTab) -> List<Text> {
 
 // The lead of "A hundred nights", and then its figures.
 pub fn hundred_on(tab: BrowserTab) -> List<Text> { tab.texts(css(".lead, .tally dd")) }
+
+// Whether there are such elements, and none reaches past either side of `outer`. It needs Chromium.
+pub fn is_within_sides(tab: BrowserTab, inner: Str, outer: Str) -> Bool {
+  (boxes, frame) = (tab.bounding_boxes(css(inner)), tab.bounding_box(css(outer)))
+  not boxes.is_empty()
+    and boxes.all(box => box.x >= frame.x and box.x + box.width <= frame.x + frame.width + 0.5)
+}
+
+pub fn is_inside(tab: BrowserTab, inner: Str, outer: Str) -> Bool {
+  (box, frame) = (tab.bounding_box(css(inner)), tab.bounding_box(css(outer)))
+  is_within_sides(tab, inner, outer)
+    and box.y >= frame.y
+    and box.y + box.height <= frame.y + frame.height
+}

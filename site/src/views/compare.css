@@ -1,6 +1,6 @@
 .comparison { display: grid; grid-template-columns: minmax(0, 1fr) minmax(0, 1.35fr); gap: 1rem 1.5rem; align-items: start }
 small { font-size: 0.78rem; color: var(--muted-foreground) }
-.listing { display: grid; grid-template-columns: minmax(0, 1fr); gap: 0.4rem }
+.listing { container-type: inline-size; display: grid; grid-template-columns: minmax(0, 1fr); gap: 0.4rem }
 .listing .segmented { justify-self: start }
 .trade-offs { max-height: 19rem }
 .extent { display: flex; justify-content: space-between; min-height: 1lh }
@@ -25,6 +25,17 @@ small { font-size: 0.78rem; color: var(--muted-foreground) }
 .trial:hover { outline: 2px solid #fff }
 .yours { z-index: 2; width: 19px; height: 19px; border: 2px solid var(--lamp); pointer-events: none; transition: left 0.3s, bottom 0.3s }
 .yours span { position: absolute; bottom: 100%; left: 100%; padding-inline: 0.3rem; border-radius: 4px; font-weight: 600; color: var(--night); background: var(--lamp) }
+
+/* The label keeps to the side of its dot that has room. */
+.yours .to-left { left: auto; right: 100% }
+.yours .below { bottom: auto; top: 100% }
+
+/* In a narrow list, the policy's words give way, so that its button stays whole. */
+@container (width < 26rem) {
+  .trade-offs :global(:is(th, td)) { min-width: 0 }
+  .trade-offs :global(:is(th, td):not(:first-child)) { width: 0; padding-inline-start: 0.5rem }
+  .trade-offs :global(:is(th, td):not(:last-child)) { padding-inline-end: 0 }
+}
 
 @media (width < 44rem) {
   .comparison { grid-template-columns: minmax(0, 1fr) }

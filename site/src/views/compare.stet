@@ -83,7 +83,14 @@ view Chart() {
           on.click={session.use_all_night(trial.policy)}
         />
       }
-      <Dot outcome={@yours} widest={@widest} class="yours"><span>"You"</span></Dot>
+      <Dot outcome={@yours} widest={@widest} class="yours">
+        <span
+          class.to-left={@yours.longest_wait * 2 > @widest}
+          class.below={@yours.heaviest_hour > 85}
+        >
+          "You"
+        </span>
+      </Dot>
     </div>
     <span class="x-title">"Longest wait, in minutes"</span>
   </div>

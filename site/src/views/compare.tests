@@ -1,7 +1,7 @@
 // The figures come from a separate model, and ../figures.tests says how to work them out again.
 import test_tabs { BrowserTab, becomes_true, css, open_tab, wait }
 import ../figures { trials_for }
-import ../helpers { aims_on, decisions_on, go_to }
+import ../helpers { aims_on, decisions_on, go_to, is_inside, is_within_sides }
 
 with test_tabs
 
@@ -150,6 +150,25 @@ test "a list that fits doesn't say that it goes on, until the window narrows" {
   tab.resize(1440, 900)
   wait(1s)
   expect tab.is_visible("4 best trade-offs") and not tab.is_visible("Scroll for more")
-  tab.resize(360, 900)
+  tab.resize(320, 900)
   expect becomes_true(2s, () => tab.is_visible("Scroll for more"))
+}
+
+test "on a phone, the label \"You\" stays inside the chart, and every \"Use\" is whole" {
+  set_time_limit(120s)
+
+  // "You" is at the far right of the first chart, and at the top of the second.
+  tab = open_tab(
+    "/?night={each("bad_news-80-0r30-0s20-0m30-0f1-450b1", "bad_news-80-0r0-0s100-0a2")}"
+  )
+  wait(1s)
+  for list in ["Best trade-offs", "All 64"] {
+    tab.click(list)
+    for width in [320, 360, 390, 600, 705, 768, 961, 1024, 1440] {
+      tab.resize(width, 900)
+      expect (width, is_inside(tab, ".yours span", ".chart")) == (width, true)
+      expect (width, tab.overflows_horizontally(css(".trade-offs"))) == (width, false)
+      expect (width, is_within_sides(tab, ".trade-offs .use", ".listing")) == (width, true)
+    }
+  }
 }
