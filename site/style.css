@@ -99,9 +99,13 @@ html, body, .app { background: var(--night) }
 
 /* A wide panel with a narrow one beside it. */
 .pair { display: grid; grid-template-columns: minmax(0, 1fr) 23rem; gap: 1rem }
-.pair.even { grid-template-columns: repeat(auto-fit, minmax(min(38rem, 100%), 1fr)) }
 .settings { display: grid; grid-template: 1fr auto / minmax(0, 1fr); gap: 1rem }
 
 @media (width < 60rem) {
   .pair { grid-template-columns: minmax(0, 1fr) }
 }
+
+.planning { display: grid; grid-template-columns: repeat(auto-fit, minmax(min(38rem, 100%), 1fr)); gap: 1rem }
+
+/* Opening a night changes the height of the panels above, which mustn't move the marks from under the pointer. */
+main:has(.planning:is(:hover, :focus-within)) > :not(.planning) { overflow-anchor: none }

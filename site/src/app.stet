@@ -40,7 +40,7 @@ view Page() {
       <div class="pair"><Timeline/><div class="settings"><PolicyPanel/><RulePanel/></div></div>
       <ReportPanel/>
       <div class="pair"><Compare/><Journal/></div>
-      <div class="pair even"><HundredPanel/><BestPanel/></div>
+      <div class="planning"><HundredPanel/><BestPanel/></div>
       <Promises/>
     </main>
     <Tooltips/>

@@ -123,3 +123,19 @@ test "a mark's tooltip isn't left over from another plan" {
   tab.press("ctrl+z")
   expect not tab.has_text(css("body"), "Longest wait 20 min")
 }
+
+test "the marks stay where they are while one night after another is opened" {
+  set_time_limit(120s)
+  tab = open_tab("/?night=busy-45-0b5")
+  tab.resize(each(1440, 390), 1000)
+  wait(1s)
+  tab.click(mark(45))
+  top = tab.bounding_box(mark(1)).y
+  for seed in [1, 2] {
+    tab.click(mark(seed))
+    for time in [50ms, 500ms] {
+      wait(time)
+      expect (tab.bounding_box(mark(1)).y - top).abs() < 2.0
+    }
+  }
+}
