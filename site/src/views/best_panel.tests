@@ -1,5 +1,5 @@
 import test_tabs { BrowserTab, css, open_tab, wait }
-import ../helpers { aims_on, hold_slider, hundred_on, point_at_value, rule_label }
+import ../helpers { aims_on, hold_slider, hundred_on, is_within_sides, point_at_value, rule_label }
 
 with test_tabs
 
@@ -94,6 +94,30 @@ test "a search that follows one that was cut short has none of its scores" {
   tab.click(find)
   wait(search_time)
   expect best_on(tab) == under_rule
+}
+
+test "the rule, the hundred nights, the best five and the guide all fit a phone" {
+  set_time_limit(5m)
+  tab = open_tab("/?night=bad_news-80-0b1")
+  tab.click(find)
+  wait(search_time)
+  for width in [360, 390, 600, 641, 705, 768, 1024, 1280, 1440] {
+    tab.resize(width, 800)
+    for box in ["html", ".best-five", ".marks", ".findings"] {
+      expect (width, box, tab.overflows_horizontally(css(box))) == (width, box, false)
+    }
+
+    expect is_within_sides(tab, ".best-five .use", ".search")
+    expect is_within_sides(tab, ".mark, .tally dd", ".hundred")
+    expect is_within_sides(tab, ".settings b, .settings input", ".settings")
+    expect tab.bounding_box(css("#seed-1")).width >= 24.0
+  }
+
+  tab.resize(360, 800)
+  tab.click("How it works")
+  expect not tab.overflows_horizontally(css("dialog"))
+  expect tab.has_text(css("dialog"), "A night is good if it meets both aims and ends by 07:30")
+  expect tab.has_text(css("dialog"), "More good nights come first, and then less total backup time")
 }
 
 test "the rule's slider hides a search while it's held, and spares it if it's dragged back" {
