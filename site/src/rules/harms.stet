@@ -2,8 +2,10 @@
 // rules go a minute at a time, and these check that they add up to what people were promised.
 import ./frame_rules { shows_calls }
 import ./night { Frame, Night }
+import ./plan { Plan }
 import ./report { Outcome, Report }
 import ./report_rules { hour_total, is_outcome_of, is_report_on, strains_of, wait_of }
+import ./waking { is_uncovered, is_woken_by_hand, shows_wakes, was_asleep }
 
 // A caller is never cut off or handed over: one listener is with them for each minute of their
 // call.
@@ -141,4 +143,49 @@ proof fn sleepers_have_no_strain(night: Night, seat: Int, minute: Int) {
   }
 
   if minute > 0 { sleepers_have_no_strain(night, seat, minute - 1) }
+}
+
+// Whether nobody was ready in any of the last `count` minutes, this one included. This goes by the
+// frames, and not by the count that the console keeps.
+spec fn is_uncovered_for(night: Night, minute: Int, count: Int) -> Bool {
+  count <= minute + 1 and every earlier, frame in night.frames {
+    earlier <= minute - count or earlier > minute or is_uncovered(frame.listeners)
+  }
+}
+
+// Nobody's sleep is broken, unless by the coordinator, until the rule's minutes have all gone
+// uncovered. With "Never", or after 05:30, it isn't broken at all.
+pub proof fn no_backup_is_woken_needlessly(night: Night, plan: Plan, minute: Int, seat: Int) {
+  require shows_wakes(night.frames, plan), 0 <= minute < night.frames.size, 0 <= seat < 6
+
+  spec rule = plan.wake_rule_at(minute)
+  claim if was_asleep(night.frames, minute, seat)
+      and night.frames[minute].listeners[seat].presence != :asleep {
+    is_woken_by_hand(plan, minute, seat)
+      or (rule != 0 and minute <= 450 and is_uncovered_for(night, minute, rule))
+  }
+
+  uncovered_minutes_are_true(night, plan, minute, rule)
+}
+
+// Once they have, by 05:30, help is on the way, unless there's nobody left to wake.
+pub proof fn no_help_is_left_asleep(night: Night, plan: Plan, minute: Int) {
+  require shows_wakes(night.frames, plan), 0 <= minute < night.frames.size
+
+  spec (rule, team) = (plan.wake_rule_at(minute), night.frames[minute].listeners)
+  claim if rule != 0 and minute <= 450 and is_uncovered_for(night, minute, rule) {
+    (any it in team { it.presence is :on_the_way(_) }) or every it in team { it.presence == :here }
+  }
+
+  uncovered_minutes_are_true(night, plan, minute, rule)
+}
+
+proof fn uncovered_minutes_are_true(night: Night, plan: Plan, minute: Int, count: Int) {
+  require shows_wakes(night.frames, plan), 0 <= minute < night.frames.size, count >= 0
+
+  claim (night.frames[minute].uncovered >= count) == is_uncovered_for(night, minute, count)
+
+  if minute > 0 {
+    uncovered_minutes_are_true(night, plan, minute - 1, max(count - 1, 0))
+  }
 }

@@ -8,8 +8,9 @@ import ./plan { Plan }
 import ./policy { Policy }
 import ./progress { is_staffed, minutes_to_next_call, work_in }
 import ./shift { Answer, Shift }
-import ./so_far { is_following, is_on_time, is_recorded }
+import ./so_far { is_following, is_on_time, is_recorded, is_waking }
 import ./wake_rule { WakeRule }
+import ./waking { shows_wakes }
 
 // The names by seat. The last two are the backups.
 pub const names: List<Text> = ["Amara", "Ben", "Chen", "Dara", "Eli", "Farah"]
@@ -76,6 +77,7 @@ pub fn Night.new(callers: [Caller], plan: Plan) -> Night {
   claim if are_in_order(callers) { result.callers == callers }
   claim result.took_effect.size == plan.decisions.size
   claim shows_plan(result.frames, plan)
+  claim shows_wakes(result.frames, plan)
   claim has_no_idle_overtime(result.frames, result.frames.size - 1, callers.size)
 
   var shift = Shift(on_duty, names.size - on_duty)
@@ -83,6 +85,7 @@ pub fn Night.new(callers: [Caller], plan: Plan) -> Night {
   loop {
     invariant is_recorded(shift, frames) and is_on_time(shift, callers)
     invariant shows_plan(frames, plan) and is_following(shift, plan, took_effect.size)
+    invariant shows_wakes(frames, plan) and is_waking(shift, frames, plan, took_effect.size)
     invariant plan.has_reached(took_effect.size, shift.minute - 1)
     invariant is_staffed(shift) and has_no_idle_overtime(frames, frames.size, callers.size)
     decreases (
@@ -97,6 +100,7 @@ pub fn Night.new(callers: [Caller], plan: Plan) -> Night {
     spec (before, followed) = (shift, took_effect.size)
     while callers.get(shift.callers.size) is some(caller) and caller.rang_at <= shift.minute {
       invariant is_recorded(shift, frames) and is_on_time(shift, callers)
+      invariant is_waking(shift, frames, plan, took_effect.size)
       invariant shift.callers.size > before.callers.size or shift == before
 
       shift.ring(caller.call)
@@ -104,6 +108,7 @@ pub fn Night.new(callers: [Caller], plan: Plan) -> Night {
 
     while plan.decisions.get(took_effect.size) is some(next) and next.minute <= shift.minute {
       invariant is_recorded(shift, frames) and is_following(shift, plan, took_effect.size)
+      invariant is_waking(shift, frames, plan, took_effect.size)
       invariant shift.callers.size > before.callers.size
         or took_effect.size > followed
         or shift == before

@@ -88,7 +88,21 @@ pub fn Plan.policy_at(self, minute: Int) -> Policy {
   policy
 }
 
+// The last rule that these decisions chose.
+pub spec fn wake_rule_after(decisions: [Decision]) -> Int {
+  last = decisions.last() else return 0
+  if last.order is :set_wake_rule(rule) {
+    rule
+  } else {
+    wake_rule_after(decisions[..decisions.size - 1])
+  }
+}
+
 pub fn Plan.wake_rule_at(self, minute: Int) -> WakeRule {
+  claim every count in 0..=@decisions.size {
+    if @has_reached(count, minute) { result == wake_rule_after(@decisions[..count]) }
+  }
+
   var rule = never_wake
   for decision in @decisions {
     if decision.minute <= minute and decision.order is :set_wake_rule(chosen) { rule = chosen }

@@ -8,6 +8,7 @@ import ./policy { Policy, Rota, Setting }
 import ./progress { is_staffed, work_in, work_lessens }
 import ./promises
 import ./wake_rule { WakeRule, choose_backup, never_wake }
+import ./waking { is_due, is_rule_followed, is_uncovered }
 
 // All that the coordinator can do. Ending a call or canceling a talk isn't among them.
 pub type Order =
@@ -161,12 +162,15 @@ pub fn Shift.is_settled(self) -> Bool {
 
 // The uncovered minutes in a row, up to and including this one as it stands.
 pub fn Shift.uncovered(self) -> Int {
+  claim result == (if is_uncovered(@listeners) { @uncovered_before + 1 } else { 0 })
+
   if @listeners.any(listener => listener.is_ready()) { 0 } else { @uncovered_before + 1 }
 }
 
 pub fn Shift.ring(edit self, call: Call) {
   claim @callers == old @callers + [Caller { rang_at: @minute, call }]
   claim @minute == old @minute and @policy == old @policy
+  claim @wake_rule == old @wake_rule and @uncovered_before == old @uncovered_before
   claim every seat, was in old @listeners {
     @listeners[seat] == was or has_picked_up(was, @listeners[seat])
   }
@@ -177,6 +181,7 @@ pub fn Shift.ring(edit self, call: Call) {
 
 pub fn Shift.pass_minute(edit self) {
   claim @minute == old @minute + 1 and @callers == old @callers and @policy == old @policy
+  claim @wake_rule == old @wake_rule and @uncovered_before == old @uncovered()
   claim if is_staffed(old self) and not old @is_settled() {
     @answers.size > old @answers.size or work_in(@listeners) < work_in(old @listeners)
   }
@@ -193,6 +198,8 @@ pub fn Shift.pass_minute(edit self) {
 // Returns false, and changes nothing, if the order makes no sense just now.
 pub fn Shift.follow(edit self, order: Order) -> Bool {
   claim @callers == old @callers and @answers == old @answers and @minute == old @minute
+  claim @uncovered_before == old @uncovered_before
+  claim @wake_rule == (if order is :set_wake_rule(rule) { rule } else { old @wake_rule })
   claim result == makes_sense(order, old @listeners)
   claim if result { is_carried_out(order, old self, self) } else { self == old self }
 
@@ -214,6 +221,19 @@ pub fn Shift.follow(edit self, order: Order) -> Bool {
 
 // This comes after the minute's calls and decisions. It returns the seat of whoever it woke.
 pub fn Shift.follow_wake_rule(edit self) -> Int? {
+  claim is_rule_followed(@listeners, result, is_due(@wake_rule, @uncovered(), @minute))
+
+  // It's just as if the coordinator had woken them, and nothing else changes.
+  claim if result is some(seat) {
+    makes_sense(:wake(seat), old @listeners) and is_carried_out(:wake(seat), old self, self)
+  } else {
+    self == old self
+  }
+
+  claim @callers == old @callers and @answers == old @answers and @minute == old @minute
+  claim @wake_rule == old @wake_rule and @uncovered_before == old @uncovered_before
+  claim work_in(@listeners) == work_in(old @listeners)
+
   seat = try choose_backup(@listeners, @wake_rule, @uncovered(), @minute)
   _ = @listeners[seat].wake()
   seat

@@ -3,8 +3,9 @@
 import ./calls { Caller, are_in_order }
 import ./frame_rules { are_faithful, comes_next, shows_order }
 import ./night { Frame, names }
-import ./plan { Plan, policy_after }
+import ./plan { Plan, policy_after, wake_rule_after }
 import ./shift { Shift, is_put_through }
+import ./waking { uncovered_before, was_asleep }
 
 // The frames cover every minute before this one, and lead up to the shift as it is now.
 pub spec fn is_recorded(shift: Shift, frames: [Frame]) -> Bool {
@@ -36,5 +37,21 @@ pub spec fn is_following(shift: Shift, plan: Plan, count: Int) -> Bool {
       } else {
         it.minute >= shift.minute
       }
+    }
+}
+
+// The shift has the rule that the first `count` decisions leave, and so far in this minute only
+// those have woken anyone.
+pub spec fn is_waking(shift: Shift, frames: [Frame], plan: Plan, count: Int) -> Bool {
+  frames.size == shift.minute
+    and 0 <= count <= plan.decisions.size
+    and shift.wake_rule == wake_rule_after(plan.decisions[..count])
+    and shift.uncovered_before == uncovered_before(frames, shift.minute)
+    and every seat, listener in shift.listeners {
+      is_woken = any index in 0..count {
+        plan.decisions[index].minute == shift.minute and plan.decisions[index].order == :wake(seat)
+      }
+
+      (listener.presence == :asleep) == (was_asleep(frames, shift.minute, seat) and not is_woken)
     }
 }
