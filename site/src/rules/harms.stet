@@ -4,7 +4,9 @@ import ./frame_rules { shows_calls }
 import ./night { Frame, Night }
 import ./plan { Plan }
 import ./report { Outcome, Report }
-import ./report_rules { hour_total, is_outcome_of, is_report_on, strains_of, wait_of }
+import ./report_rules {
+  hour_total, is_outcome_of, is_report_on, minutes_awake, strains_of, wait_of,
+}
 import ./waking { is_uncovered, is_woken_by_hand, shows_wakes, was_asleep }
 
 // A caller is never cut off or handed over: one listener is with them for each minute of their
@@ -188,4 +190,28 @@ proof fn uncovered_minutes_are_true(night: Night, plan: Plan, minute: Int, count
   if minute > 0 {
     uncovered_minutes_are_true(night, plan, minute - 1, max(count - 1, 0))
   }
+}
+
+// A backup's time is every minute since they were woken, with the journey, and none before.
+pub proof fn no_backup_time_is_lost(night: Night, seat: Int, woken_at: Int, end: Int) {
+  require 4 <= seat < 6, 0 <= woken_at < night.frames.size, 0 <= end < night.frames.size
+  require was_asleep(night.frames, woken_at, seat),
+    night.frames[woken_at].listeners[seat].presence != :asleep
+
+  claim minutes_awake(night, seat, end) == max(end - woken_at, 0)
+
+  if end > 0 {
+    no_backup_time_is_lost(night, seat, woken_at, end - 1)
+    nobody_goes_back_to_sleep(night, seat, if end > woken_at { end - 1 } else { woken_at - 1 })
+  }
+}
+
+proof fn nobody_goes_back_to_sleep(night: Night, seat: Int, minute: Int) {
+  require 0 <= seat < 6, -1 <= minute < night.frames.size
+
+  claim if minute >= 0 and night.frames[minute].listeners[seat].presence == :asleep {
+    every earlier in 0..=minute { night.frames[earlier].listeners[seat].presence == :asleep }
+  }
+
+  if minute > 0 { nobody_goes_back_to_sleep(night, seat, minute - 1) }
 }

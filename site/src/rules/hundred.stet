@@ -2,6 +2,7 @@
 import ./demand { Seed }
 import ./night { Night, on_duty }
 import ./report { Outcome, Report, overtime_limit }
+import ./report_rules { is_outcome_of }
 import ./scenario { Scenario }
 
 pub const night_count = 100
@@ -20,6 +21,10 @@ fn summarize(scenario: Scenario) -> Summary {
 }
 
 fn summary_of(seed: Seed, report: Report) -> Summary {
+  claim result.seed == seed and is_outcome_of(result.outcome, report)
+  claim result.overtime == report.overtime and result.backup_time == report.backup_time
+  claim result.wakes_backup == any row in report.listeners { row.seat >= 4 }
+
   Summary {
     seed,
     outcome: report.outcome(),
@@ -41,8 +46,14 @@ pub fn basis_of(scenario: Scenario) -> Scenario { scenario.with_calls(scenario.d
 
 // The nights stay with the plan that they were run for, so they can't be taken for another's.
 pub type Hundred { pub readonly basis: Scenario, pub readonly nights: List<Summary> }
+  claim @nights.size == 100
+  claim every index, night in @nights {
+    night == summarize(@basis.with_calls(@basis.demand, index + 1))
+  }
 
 pub fn Hundred.new(basis: Scenario) -> Hundred {
+  claim result.basis == basis
+
   Hundred {
     basis,
     nights: List.filled_by(
@@ -63,6 +74,20 @@ pub data Tally {
 }
 
 pub fn tally_of(nights: [Summary]) -> Tally {
+  // 07:30 is 90 minutes after closing.
+  claim result.good == nights.count(
+    it => it.outcome.longest_wait <= 10 and it.outcome.heaviest_hour <= 60 and it.overtime <= 90
+  )
+  claim result.missing_waits == nights.count(it => it.outcome.longest_wait > 10)
+  claim result.missing_strain == nights.count(it => it.outcome.heaviest_hour > 60)
+  claim result.ending_late == nights.count(it => it.overtime > 90)
+  claim result.waking_backup == nights.count(it => it.wakes_backup)
+  claim result.backup_time == nights.sum(it => it.backup_time)
+
+  // No night is both good and counted against the plan.
+  claim result.good + max(result.missing_waits, max(result.missing_strain, result.ending_late))
+    <= nights.size
+
   Tally {
     good: nights.count(night => night.is_good()),
     missing_waits: nights.count(night => not night.outcome.is_prompt()),
@@ -78,6 +103,12 @@ pub fn Tally.average_backup_time(self) -> Int { @backup_time / night_count }
 // The longest wait is the worst, then the heavier heaviest hour, and then the lower seed.
 pub fn worst_of(nights: [Summary]) -> Summary {
   require not nights.is_empty()
+
+  claim nights.has(result)
+  claim every it in nights {
+    (it.outcome.longest_wait, it.outcome.heaviest_hour, result.seed)
+      <= (result.outcome.longest_wait, result.outcome.heaviest_hour, it.seed)
+  }
 
   nights.min_by(it => (-it.outcome.longest_wait, -it.outcome.heaviest_hour, it.seed))
     else panic("there are no nights")

@@ -8,6 +8,9 @@ import ./stretch { Stretch }
 pub spec fn is_report_on(report: Report, night: Night) -> Bool {
   report.waits.size == night.callers.size
     and report.overtime == night.frames.size - 481
+    and report.backup_time
+      == minutes_awake(night, 4, night.frames.size - 1)
+        + minutes_awake(night, 5, night.frames.size - 1)
     and (every number, wait in report.waits { wait == wait_of(night, number) })
     and (every row in report.listeners { is_true_of(row, night) })
     and every seat, it in night.frames[night.frames.size - 1].listeners {
@@ -26,6 +29,13 @@ pub spec fn wait_of(night: Night, number: Int) -> Int {
   require 0 <= number < night.callers.size
 
   night.answers[number].at - night.callers[number].rang_at
+}
+
+// The minutes before `end` for which that listener was on the way or here.
+pub spec fn minutes_awake(night: Night, seat: Int, end: Int) -> Int {
+  require 0 <= seat < 6, 0 <= end < night.frames.size
+
+  night.frames[..end].count(frame => frame.listeners[seat].presence != :asleep)
 }
 
 pub spec fn strains_of(night: Night, seat: Int) -> [Int] {
