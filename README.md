@@ -5,6 +5,7 @@ A helpline staffing simulation in one web page, with no server. Four volunteers 
 - **Play** the night, or drag along its timeline. The console chooses who answers next and whom the supervisor joins.
 - **Change the rest policy, wake a backup, book a talk or raise an urgent request** at any minute. The rest of the night is redrawn at once, with the same calls.
 - **Read the morning report,** which has callers' waits beside each listener's heaviest hour. Below it, the same calls are run under 64 policies, and you can take up any of them.
+- **Plan for calls that you can't foresee.** Set a standing rule that wakes the backups, see how your plan does on a hundred nights of the same kind, and find the policy that does best on them.
 - Any decision can be taken back, and each click or drag is one step to undo. The address holds the calls and the decisions, so a reload or a link brings them back. After a burst of 20 quick changes, it can be half a second behind.
 
 "How it works", on the page, gives the rates and the keys. The people, the calls and the rates are invented, and none of this is clinical guidance.
@@ -31,35 +32,41 @@ These are **proved** under any calls, policy and decisions, both for each step o
 - When nothing is urgent, the supervisor sees a begun talk through, and otherwise goes where the policy says.
 - No talk begins while another has waited longer, and 30 minutes or more. Among equal waits, or if none has reached 30, the most strained listener goes first, and then the earlier desk.
 - Each caller is in the queue from the minute that they ring, and callers are answered in that order. None waits while a listener is ready, which means present, off the phone, and owed neither a talk nor quiet time.
+- **A backup is woken just when you or the rule says.** The rule is given under "Planning for calls that you can't foresee", and [waking.stet](site/src/rules/waking.stet) states it of the frames. With "Never", only you wake anyone, and a minute in which the rule wakes nobody is left as it was.
 - Every night ends, at the first minute from 06:00 on at which every caller has been answered and no call or talk is left.
 
 The report is **proved** against those frames and the night's answers, in [report_rules.stet](site/src/rules/report_rules.stet).
 
 - It has every caller's wait, the overtime, and a row for everyone but the backups who slept. A row has that listener's own calls, hard calls, finished talks and longest wait.
 - A listener's heaviest hour is one that no other hour of their night outweighs, the time after 06:00 included, and its average and peak are that hour's.
+- Its backup time has every minute from each backup's waking to the night's end, and no other.
 - The first aim is met just when nobody waits over 10 minutes, and the second just when no hour of anyone's averages over 60, rounded down.
 - The verdict opens by saying that listeners can sustain the shift just when it meets the second aim and ends by 07:30. That claim is in [words.stet](site/src/words.stet), and the rest of the verdict's words are only tested.
 
+[hundred.stet](site/src/rules/hundred.stet) **proves** that the hundred nights are seeds 1 to 100 of the plan that's kept with them, that each one's figures are its own report's, that the counts and the total backup time are right, and that no night is worse than the worst. [ranking.stet](site/src/rules/ranking.stet) **proves** that five scores are listed, in the order given below, and that none that's left out beats one of them. Which plan the page asks for, and that it shows no other's results, is only tested.
+
 [labels.stet](site/src/rules/labels.stet) **proves** that the first of a list of labels is always shown, and that no two that are shown overlap. That the room lists the longest wait first, and that each label fits the space that it's given, is only tested.
 
-**Where the proofs stop.** They end at a night, its report, the verdict's opening and that choice of labels. The rest of the page's code, which asks for those and draws them, has no proof. These are **only tested**.
+**Where the proofs stop.** They end at a night, its report, the verdict's opening, the hundred nights' counts, the order of the best five and that choice of labels. The rest of the page's code, which asks for those and draws them, has no proof. These are **only tested**.
 
 - Which ready listener answers, over a whole night. Each step of a shift is proved to pass over nobody whom the policy's rota puts first, but breaking ties is only tested.
-- That a frame has no talk, request or woken backup besides those that fell due or were ordered. That's proved of each step of a shift, and only tested of a whole night.
+- That a frame has no talk or request besides those that fell due or were ordered. That's proved of each step of a shift, and only tested of a whole night.
+- That a night under the rule is the one that the same wakes by hand would give.
+- What other calls and other policies keep of a plan, and so which plans the hundred nights and the search are run on.
 - That a decision changes nothing before its minute, which decisions are marked as no longer making sense, and how the plan is edited, apart from a proof that choosing what's in force changes nothing.
 - The number of volunteers, the usual policy, and how many calls there are and how hard.
-- The average wait, the count of late callers, the order of the report's rows, and which of two equal hours it shows.
-- The log, the comparison, links, undo, reloads, and all else that the page draws and says.
+- The average wait, the average backup time, the count of late callers, the order of the report's rows, and which of two equal hours it shows.
+- The log, the comparison, the marks, when the best five are cleared, links, undo, reloads, and all else that the page draws and says.
 
 Indexes, sums and the `where` conditions on types, such as strain's range, are **checked at run time** wherever the compiler can't rule a mistake out. A failed check panics, and the proofs say nothing of a run that does. That none fails is only tested.
 
 ### The model, and the page tests' figures
 
-[model.tests](site/src/rules/model.tests) is a second, plain version of a night, with its own copy of every rule and rate. The frames, the report and the log are compared with it on generated nights, and they and the verdict on rushes of calls and decisions around 06:00. The page's report and comparison are compared with it on a few fixed nights. It shares the program's calls, and this README's reading of the brief.
+[model.tests](site/src/rules/model.tests) is a second, plain version of a night, with its own copy of every rule and rate. The frames, the report and the log are compared with it on generated nights, and they and the verdict on rushes of calls and decisions around 06:00. The page's report, comparison and hundred nights are compared with it on a few fixed plans. It shares the program's calls, and this README's reading of the brief.
 
-The page tests' figures for whole nights come from it. If a rate or a limit changes, change it in the program, in the claims that write it out (most are in dues.stet) and in the model, and then work the figures out again from the code in the page's address:
+The page tests' figures for whole nights come from it, apart from the best five, which are the owner's. If a rate or a limit changes, change it in the program, in the claims that write it out (most are in dues.stet) and in the model, and then work the figures out again from the code in the page's address:
 
-    stet eval site/src/figures.tests 'report_for("busy-45-0w4")' 'trials_for("busy-45")'
+    stet eval site/src/figures.tests 'report_for("busy-45-0w4")' 'trials_for("busy-45")' 'hundred_for("busy-45-0b5")'
     stet eval site/src/figures.tests 'night_for("busy-45").scenes[374]'    # one minute
 
 ## Planning for calls that you can't foresee
@@ -69,7 +76,7 @@ The page tests' figures for whole nights come from it. If a rate or a limit chan
 - The rule is no part of the rest policy. Whatever keeps your wakes keeps it too.
 - **Backup time** is the minutes from each backup's waking to the night's end, added up. An average of it is rounded down to the minute.
 - **The hundred nights** are seeds 1 to 100 of this kind of night, with what "Different calls" keeps: your policy, your wakes and your rule. A night is good if it meets both aims and ends by 07:30. The worst has the longest wait, then the heavier heaviest hour, and then the lower seed. Opening one is like "Different calls" with that seed.
-- **The best policy** is the one of the comparison's 64 with the most good nights, under your wakes and your rule, and then the least total backup time. Remaining ties go to less quiet time, a higher talk level, "Least strained" and "Recovery talks", in that order. The list of five goes when your wakes, your rule or the kind of night change, and at no other time.
+- **The best policy** is the one of the comparison's 64 with the most good nights, under your wakes and your rule, and then the least total backup time. Remaining ties go to less quiet time, a higher talk level, "Least strained" and "Recovery talks", in that order. The list of five, or a search that's under way, goes when your wakes, your rule or the kind of night change. Undo doesn't bring it back, and nor does a reload.
 - What the page shows of the hundred nights agrees with their own reports, and is never left over from another plan.
 
 ## Where the brief was silent
@@ -82,12 +89,13 @@ The page tests' figures for whole nights come from it. If a rate or a limit chan
 - Listeners can't sustain a night that ends after 07:30. If its heaviest hour is within the aim, the verdict says when the team goes home. That's no third aim, so the comparison doesn't count it.
 - A heaviest stretch is the 60 minutes with the most strain. Strain is shown rounded down, and the aim is judged on what's shown.
 - Deciding at an earlier minute runs the night again from there. Later decisions stand, and any that no longer make sense are marked.
-- A backup who has been woken stays until morning.
+- A backup who has been woken stays until morning. Their time counts even if the night ends before they arrive. Under an hour, it's given in minutes alone.
+- The rule's slider shows its effect while it's held, as the others do. That hides the best five, which are only cleared if it's let go at another value.
 - Where the waiting callers' labels don't all fit in the room, longer waits come first. A phone's room scrolls sideways, so there the longest wait is also given beside the count of callers.
 - The comparison keeps your backups, talks and requests and your rule for waking, and replaces only the policy.
 
 ## The code
 
-site/src/rules has no vars or views. `Shift` is the helpline at one minute, and `Night` runs it against a `Plan` of decisions and keeps a frame of each minute. The five files that state the proved rules never run, and nor do progress.stet and so_far.stet, which serve their proofs. site/src/session.stet holds the page's state, words.stet its sentences, and views/ draws it.
+site/src/rules has no vars or views. `Shift` is the helpline at one minute, and `Night` runs it against a `Plan` of decisions and keeps a frame of each minute. The six files that state the proved rules never run, and nor do progress.stet and so_far.stet, which serve their proofs. site/src/session.stet holds the page's state, words.stet its sentences, and views/ draws it. The hundred nights and the search run in a web worker, or on the page's own thread if that can't be loaded. Page tests run a worker's job on the page's thread, so real workers were only tried by hand.
 
-The page uses Stet's look, icons, data tables, dialog, tabs, toasts, tooltips, shortcuts and undo. Stet has no part for charts, so those are drawn here. It leaves out extra/zoomable, since a drag along the timeline moves the clock and the whole night fits, and widgets/menus, since a plain select is enough for three nights.
+The page uses Stet's look, icons, data tables, dialog, tabs, toasts, tooltips, shortcuts and undo. Stet has no part for charts, so those are drawn here. It leaves out extra/zoomable, since a drag along the timeline moves the clock and the whole night fits, and widgets/menus, since a plain select is enough for three nights. The marks have their own arrow keys, since widgets/list_keys moves along one line and they form a grid.

@@ -3,6 +3,7 @@
 // from the page's address:
 //
 //     stet eval site/src/figures.tests 'report_for("busy-45-0w4")' 'trials_for("busy-45")'
+//     stet eval site/src/figures.tests 'hundred_for("busy-45-0b5")'
 //     stet eval site/src/figures.tests 'night_for("busy-45").scenes[374]'
 import ./rules/link
 import ./rules/model { Model }
