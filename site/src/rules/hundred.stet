@@ -48,7 +48,8 @@ pub fn basis_of(scenario: Scenario) -> Scenario { scenario.with_calls(scenario.d
 pub type Hundred { pub readonly basis: Scenario, pub readonly nights: List<Summary> }
   claim @nights.size == 100
   claim every index, night in @nights {
-    night == summarize(@basis.with_calls(@basis.demand, index + 1))
+    callers = @basis.demand.callers(index + 1)
+    night == summary_of(index + 1, Report(Night(callers, @basis.plan.for_other_calls())))
   }
 
 pub fn Hundred.new(basis: Scenario) -> Hundred {
