@@ -66,7 +66,7 @@ pub view BestPanel() {
 }
 
 view Invitation() {
-  <div class="waiting">
+  <div class="no-list">
     <button on.click={find_best()}>"Find the best policy"</button>
     <small>
       "That's {(policies.size * night_count).with_commas()} nights, and you can carry on while they run."
@@ -75,7 +75,7 @@ view Invitation() {
 }
 
 view Progress(tried: Int) {
-  <div class="waiting">
+  <div class="no-list">
     <progress aria-label="Policies tried" max={policies.size} value={tried}></progress>
     <small>"Tried {tried} of {policies.size} policies…"</small>
   </div>
