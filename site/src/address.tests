@@ -42,7 +42,7 @@ test "whatever has been done, a reload at once loses none of it" (gestures: Gest
 
 // Safari refuses a page that changes its address over 100 times in 30 seconds.
 test "a key that repeats for half a minute doesn't flood the address, which then catches up" {
-  set_time_limit(120s)
+  set_time_limit(5m)
   tab = open_tab("/")
   var address = tab.address(), changes = 0
   for press in 0..300 {

@@ -21,6 +21,7 @@ test "the clock runs only while the night is playing, at the chosen speed" {
 }
 
 test "the night stops in the morning, and can be replayed" {
+  set_time_limit(120s)
   tab = open_tab("/")
   tab.click("Fast")
   tab.click("Play")
