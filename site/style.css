@@ -107,5 +107,8 @@ html, body, .app { background: var(--night) }
 
 .planning { display: grid; grid-template-columns: repeat(auto-fit, minmax(min(38rem, 100%), 1fr)); gap: 1rem }
 
+/* This spares the browser from going over a hundred marks at each frame of the night. */
+.planning > .panel { contain: content }
+
 /* Opening a night changes the height of the panels above, which mustn't move the marks from under the pointer. */
-main:has(.planning:is(:hover, :focus-within)) > :not(.planning) { overflow-anchor: none }
+.at-planning > :not(.planning) { overflow-anchor: none }

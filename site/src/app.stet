@@ -25,6 +25,9 @@ const config = site.Config { base: "./" }
 view Page() {
   var keys = shortcuts.Listener()
 
+  // A `:has` rule could tell this too, but would slow every frame of the night.
+  var is_at_planning = false
+
   <div
     class="dark app"
     on.keydown={if @keys.press(event, commands) is some(chosen) { perform(chosen) }}
@@ -35,12 +38,20 @@ view Page() {
       </div>
       <div class="dashboard"><Aims/><Transport/></div>
     </header>
-    <main>
+    <main class.at-planning={@is_at_planning}>
       <section id="room" class="stage" aria-label="The room"><Room/><Caption/><Team/></section>
       <div class="pair"><Timeline/><div class="settings"><PolicyPanel/><RulePanel/></div></div>
       <ReportPanel/>
       <div class="pair"><Compare/><Journal/></div>
-      <div class="planning"><HundredPanel/><BestPanel/></div>
+      <div
+        class="planning"
+        on.pointerenter={@is_at_planning = true}
+        on.pointerleave={@is_at_planning = false}
+        on.focusin={@is_at_planning = true}
+        on.focusout={@is_at_planning = false}
+      >
+        <HundredPanel/><BestPanel/>
+      </div>
       <Promises/>
     </main>
     <Tooltips/>

@@ -25,6 +25,7 @@ small { font-size: 0.78rem }
 .mark.good { border-color: var(--talk); color: var(--night); background: var(--talk) }
 .mark.bad :global(svg) { color: var(--severe) }
 .mark:hover { border-color: #fff }
+.mark:focus-visible { z-index: 1; outline: 2px solid #fff; outline-offset: 0 }
 .mark[aria-current="true"] { box-shadow: 0 0 0 1px var(--panel), 0 0 0 3px var(--lamp) }
 
 .tally { display: grid; margin: 0; font-size: 0.9rem }

@@ -132,7 +132,7 @@ test "the marks stay where they are while one night after another is opened" {
   tab.click(mark(45))
   top = tab.bounding_box(mark(1)).y
   for seed in [1, 2] {
-    tab.click(mark(seed))
+    if seed == 1 { tab.click(mark(seed)) } else { tab.press_in(mark(seed), "enter") }
     for time in [50ms, 500ms] {
       wait(time)
       expect (tab.bounding_box(mark(1)).y - top).abs() < 2.0
