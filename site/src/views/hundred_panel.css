@@ -21,9 +21,9 @@ small { font-size: 0.78rem }
   line-height: 1;
   color: var(--muted-foreground);
 }
-.mark :global(svg) { width: 0.95rem; height: 0.95rem; stroke-width: 3 }
+.mark b { font-size: 0.95rem }
 .mark.good { border-color: var(--talk); color: var(--night); background: var(--talk) }
-.mark.bad :global(svg) { color: var(--severe) }
+.mark.bad b { color: var(--severe) }
 .mark:hover { border-color: #fff }
 .mark:focus-visible { z-index: 1; outline: 2px solid #fff; outline-offset: 0 }
 .mark[aria-current="true"] { box-shadow: 0 0 0 1px var(--panel), 0 0 0 3px var(--lamp) }

@@ -1,5 +1,4 @@
 // The plan on a hundred nights of this kind: how often it works, and a mark that opens each night.
-import icons { Icon }
 import worker
 import ../rules/demand { Seed, open_minutes }
 import ../rules/hundred { Hundred, Summary, basis_of, night_count, tally_of, worst_of }
@@ -155,7 +154,9 @@ view Mark(seed: Seed, night: Summary?, ...button) {
     on.click={session.open_calls(seed)}
   >
     if @is_good is some(good) {
-      <Icon name={if good { icons.check } else { icons.x }}/>
+      <b>
+        {if good { "✓" } else { "✕" }}
+      </b>
     }
     <span>{seed}</span>
   </button>

@@ -19,10 +19,8 @@ test "the panel counts the good nights, and marks them by more than color" {
   tab = open_when_run(each("busy-45-0b5", "busy-45-0b5-100t0"))
   expect hundred_on(tab) == under_rule
   expect tab.texts(css(".worst p > *"))[0] == "The worst night is seed 88"
-  expect (tab.count(css(".mark.good svg")), tab.count(css(".mark.bad svg"))) == (23, 77)
-
-  // A tick is one stroke, and a cross is two.
-  expect tab.count(css(".mark.good path")) == 23
+  expect tab.texts(css(".mark.good b")) == List.filled(23, "✓")
+  expect tab.texts(css(".mark.bad b")) == List.filled(77, "✕")
 }
 
 test "opening the worst night leaves the figures as they are, and is one step to undo" {
@@ -43,10 +41,10 @@ test "opening the worst night leaves the figures as they are, and is one step to
 
 test "a mark opens its night, and is the current one until a talk is booked" {
   tab = open_when_run("busy-45-0b5")
-  expect tab.texts(css(".mark[aria-current=true]")) == ["45"]
+  expect tab.texts(css(".mark[aria-current=true] span")) == ["45"]
   tab.click(mark(7))
   expect tab.address() == "/?night=busy-7-0b5"
-  expect tab.texts(css(".mark[aria-current=true]")) == ["7"]
+  expect tab.texts(css(".mark[aria-current=true] span")) == ["7"]
   tab.click("Talk for Chen")
   expect tab.count(css(".mark[aria-current=true]")) == 0
 }
@@ -101,7 +99,7 @@ test "the hundred nights are the model's" {
   plain = hundred_for(code)
   expect hundred_on(tab) == ["{plain.good} of 100 nights are good"] + plain.tally
   expect List.filled_by(100, index => tab.name_of(mark(index + 1))) == plain.marks
-  expect tab.texts(css(".mark.good")).map(seed => seed.to_int() else 0)
+  expect tab.texts(css(".mark.good span")).map(seed => seed.to_int() else 0)
     == List
       .filled_by(100, index => index + 1)
       .filter(seed => plain.marks[seed - 1].contains("good"))
