@@ -3,7 +3,7 @@
 A helpline staffing simulation in one web page, with no server. Four volunteers and one supervisor work from 22:00 to 06:00, and two backups are asleep at home. Hard calls leave strain, which eases with quiet time or a talk with the supervisor. You're the coordinator. Try to have nobody wait over 10 minutes, and no listener's heaviest hour average over 60 points of strain.
 
 - **Play** the night, or drag along its timeline. The console chooses who answers next and whom the supervisor joins.
-- **Change the rest policy, wake a backup, book a talk or raise an urgent request** at any minute. The rest of the night is redrawn at once, with the same calls.
+- **Change the rest policy, wake a backup or send one home, book a talk or raise an urgent request** at any minute. The rest of the night is redrawn at once, with the same calls.
 - **Read the morning report,** which has callers' waits beside each listener's heaviest hour. Below it, the same calls are run under 64 policies, and you can take up any of them.
 - **Plan for calls that you can't foresee.** Set a standing rule that wakes the backups, see how your plan does on a hundred nights of the same kind, and find the policy that does best on them.
 - Any decision can be taken back, and each click or drag is one step to undo. The address holds the calls and the decisions, so a reload or a link brings them back. After a burst of 20 quick changes, it can be half a second behind.
@@ -69,12 +69,26 @@ The page tests' figures for whole nights come from it, apart from the best five,
     stet eval site/src/figures.tests 'report_for("busy-45-0w4")' 'trials_for("busy-45")' 'hundred_for("busy-45-0b5")'
     stet eval site/src/figures.tests 'night_for("busy-45").scenes[374]'    # one minute
 
+## Sending a backup home
+
+**Two questions for the owner.** The ticket has a backup go in the minute that they're sent home, and these are the two cases in which they don't.
+
+1. *What if they're on a call, or owed a talk?* Going at once would end the call or drop the talk, which the brief forbids. So they finish the call, have any talk that's owed, even one that the call leaves, and go in the first minute with neither. They get no new call meanwhile, and their backup time runs on. Until they go, you can still book them a talk or raise a request. Quiet time keeps nobody.
+2. *What if the rule has woken them in this very minute?* Your decisions come before the rule, so one in that minute would find them asleep. There the button moves the clock on a minute, and they turn back then.
+
+- A backup who's here or on the way can be sent home, and one who's on the way turns back. It's listed, undone and linked like any other decision. Its letter in a link is `h`, with a seat. For someone who's asleep, already sent home or not a backup, it's marked as no longer making sense.
+- A backup who has been sent home is given no more calls, and is never woken again. The rule passes over them, and your own waking of them is marked.
+- Their card says "Going home" while they finish, and then "Gone home". The room, the timeline and the log show when they left.
+- They keep their row in the report, and the night still counts as waking a backup. At home their strain eases as in any quiet minute.
+- Whatever keeps your wakes keeps this too, so "your wakes" below includes it.
+- A night in which nobody is sent home runs as it did before anyone could be.
+
 ## Planning for calls that you can't foresee
 
 - **The rule for waking** is "Never", as usual, or 1 to 30 minutes. It can be changed at any minute, and is listed, undone and linked like any other decision. Its letter in a link is `b`, with 0 for "Never".
 - A minute is uncovered if no listener is ready once its calls are answered and your decisions made. With the rule at N, the console wakes one backup in any minute, up to and including 05:30, that's at least the Nth uncovered minute in a row, unless a backup is on the way. Minutes from before you chose the rule count, and Eli goes before Farah. The log tells of it, and it isn't one of your decisions.
 - The rule is no part of the rest policy. Whatever keeps your wakes keeps it too.
-- **Backup time** is the minutes from each backup's waking to the night's end, added up. An average of it is rounded down to the minute.
+- **Backup time** is the minutes from each backup's waking until they go or the night ends, added up. An average of it is rounded down to the minute.
 - **The hundred nights** are seeds 1 to 100 of this kind of night, with what "Different calls" keeps: your policy, your wakes and your rule. A night is good if it meets both aims and ends by 07:30. The worst has the longest wait, then the heavier heaviest hour, and then the lower seed. Opening one is like "Different calls" with that seed.
 - **The best policy** is the one of the comparison's 64 with the most good nights, under your wakes and your rule, and then the least total backup time. Remaining ties go to less quiet time, a higher talk level, "Least strained" and "Recovery talks", in that order. The list of five, or a search that's under way, goes when your wakes, your rule or the kind of night change. Undo doesn't bring it back, and nor does a reload.
 - What the page shows of the hundred nights agrees with their own reports, and is never left over from another plan.
@@ -87,9 +101,9 @@ The page tests' figures for whole nights come from it, apart from the best five,
 - A talk that's interrupted resumes where it stopped, ahead of anything that isn't urgent.
 - Callers never hang up, since that would flatter the waits. The team stays past 06:00 until every call and talk is done.
 - Listeners can't sustain a night that ends after 07:30. If its heaviest hour is within the aim, the verdict says when the team goes home. That's no third aim, so the comparison doesn't count it.
-- A heaviest stretch is the 60 minutes with the most strain. Strain is shown rounded down, and the aim is judged on what's shown.
+- A heaviest stretch is the 60 minutes with the most strain. Strain is shown rounded down, and the aim is judged on what's shown. A listener whose strain never rose, even by a tenth of a point, has no heaviest hour: the report has a dash, and their timeline marks none.
 - Deciding at an earlier minute runs the night again from there. Later decisions stand, and any that no longer make sense are marked.
-- A backup who has been woken stays until morning. Their time counts even if the night ends before they arrive. Under an hour, it's given in minutes alone.
+- A backup who has been woken stays until morning, unless they're sent home. Their time counts even if the night ends before they arrive. Under an hour, it's given in minutes alone.
 - The rule's slider shows its effect while it's held, as the others do. That hides the best five, which are only cleared if it's let go at another value.
 - Where the waiting callers' labels don't all fit in the room, longer waits come first. A phone's room scrolls sideways, so there the longest wait is also given beside the count of callers.
 - The comparison keeps your backups, talks and requests and your rule for waking, and replaces only the policy.
