@@ -55,7 +55,7 @@ pub fn report_for(code: Str) -> ShownReport {
     rows: night.rows().map(
       row => [
         names[row.seat],
-        "{clock(row.start)}–{clock(row.start + 60)}",
+        row.start.map(start => "{clock(start)}–{clock(start + 60)}") else "—",
         "{row.average} | {row.peak} | {row.calls} | {row.hard_calls} | {row.talks}",
         row.longest_wait.map(minutes => "{minutes} min") else "No calls",
       ].join(" | ")

@@ -263,7 +263,8 @@ pub fn Model.waits_at(self, minute: Int) -> List<Int> {
 // One listener's line in the morning report. Its strains are in whole points.
 pub data Row {
   seat: Int,
-  start: Int = 0,
+  // None if their strain never rose.
+  start: Int? = none,
   average: Int = 0,
   peak: Int = 0,
   calls: Int = 0,
@@ -289,7 +290,7 @@ fn Model.row_for(self, seat: Int) -> Row {
   }
 
   strains = @scenes.map(scene => scene.people[seat].strain)
-  var most = -1
+  var most = 0
   for start in 0..=strains.size - 60 {
     hour = strains[start..start + 60]
     if hour.sum() <= most { continue }

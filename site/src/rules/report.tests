@@ -81,7 +81,7 @@ fn expect_as_in_model(callers: [Caller], plan: Plan) {
   expect (report.outcome().longest_wait, report.outcome().heaviest_hour) == plain.outcome()
   expect plain.rows() == report.listeners.map(it => Row {
     seat: it.seat,
-    start: it.heaviest.start,
+    start: it.heaviest.start.map(start => Int(start)),
     average: it.heaviest.average,
     peak: it.heaviest.peak,
     calls: it.calls,

@@ -62,15 +62,19 @@ pub spec fn is_true_of(row: ListenerReport, night: Night) -> Bool {
     and row.talks == night.frames.count(frame => has_last_minute_of_talk(frame, row.seat))
 }
 
-// No hour of the night outweighs it, whether that's before or after closing time.
+// No hour of the night outweighs it, whether that's before or after closing time. Someone
+// whose strain never rose has none, and everyone else has one.
 pub spec fn is_heaviest_hour(hour: Stretch, night: Night, seat: Int) -> Bool {
   require 0 <= seat < 6
 
-  hour.start <= night.frames.size - 60
-    and hour.average == hour_total(night, seat, hour.start) / 600
-    and hour.peak == (strains_of(night, seat)[hour.start..hour.start + 60].max() else 0) / 10
-    and every start in 0..=night.frames.size - 60 {
-      hour_total(night, seat, start) <= hour_total(night, seat, hour.start)
+  never_rose = every strain in strains_of(night, seat) { strain == 0 }
+  start = hour.start else return never_rose and hour.average == 0 and hour.peak == 0
+  not never_rose
+    and start <= night.frames.size - 60
+    and hour.average == hour_total(night, seat, start) / 600
+    and hour.peak == (strains_of(night, seat)[start..start + 60].max() else 0) / 10
+    and every other in 0..=night.frames.size - 60 {
+      hour_total(night, seat, other) <= hour_total(night, seat, start)
     }
 }
 

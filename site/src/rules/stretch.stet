@@ -30,17 +30,23 @@ pub fn heaviest_start(strains: [Strain]) -> Size {
   best
 }
 
-// In whole points, rounded down as every strain on the page is.
-pub data Stretch { start: Size, average: Int, peak: Int }
+// In whole points, rounded down as every strain on the page is. It has no start if the strain never
+// rose, since no hour is then heavier than another.
+pub data Stretch { start: Size?, average: Int, peak: Int }
 
 pub fn heaviest_stretch(strains: [Strain]) -> Stretch {
-  claim result.start + 60 <= strains.size
-    and result.average == total_from(strains, result.start) / 600
-  claim result.peak == (strains[result.start..result.start + 60].max() else 0) / 10
-  claim every other in 0..=strains.size - 60 {
-    total_from(strains, other) <= total_from(strains, result.start)
+  claim (result.start is none) == every strain in strains { strain == 0 }
+  claim if result.start is none { result.average == 0 and result.peak == 0 }
+  claim if result.start is some(start) {
+    start + 60 <= strains.size
+      and result.average == total_from(strains, start) / 600
+      and result.peak == (strains[start..start + 60].max() else 0) / 10
+      and every other in 0..=strains.size - 60 {
+        total_from(strains, other) <= total_from(strains, start)
+      }
   }
 
+  if strains.all(strain => strain == 0) { return Stretch { start: none, average: 0, peak: 0 } }
   start = heaviest_start(strains)
   hour = strains[start..start + stretch_minutes]
   peak = hour.max() else panic("an hour has no minutes")

@@ -64,7 +64,7 @@ view WaitBars(report: Report) {
 
 data Row {
   name: Text,
-  start: Int,
+  start: Int?,
   average: Int,
   peak: Int,
   calls: Int,
@@ -109,7 +109,11 @@ view Listeners(report: Report) {
     <data_table.Table table={@table} label="Listeners" cards={false} class="listeners pin-first">
       view cell(row, field) {
         match field {
-          "start" => <HourLink name={row.name} start={row.start}/>
+          "start" => if row.start is some(start) {
+            <HourLink name={row.name} start={start}/>
+          } else {
+            "—"
+          }
           "average" => <b class.missed={row.average > strain_aim}>{row.average}</b>
           "longest_wait" => if row.longest_wait is some(wait) { "{wait} min" } else { "No calls" }
           else => "{@table.cell_text(row, field)}"
@@ -118,6 +122,7 @@ view Listeners(report: Report) {
     </data_table.Table>
     <small>
       "Strain is the average over that hour, and Peak is its highest point. Hard includes severe. "
+      "A dash means that their strain never rose. "
       "Longest wait is among the callers whom that listener answered. "
       "Backup time runs from each backup's waking to the night's end."
     </small>

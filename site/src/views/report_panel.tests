@@ -93,6 +93,14 @@ test "a backup who's woken too late has no calls" {
   expect row_of(tab, 4).ends_with("0 | 0 | 0 | 0 | 0 | No calls")
 }
 
+test "a listener whose strain never rose has a dash, and no heaviest hour on their timeline" {
+  tab = open_tab("/?night=busy-45-0b5")
+  expect row_of(tab, 5).starts_with("Farah | — | 0 | 0 | 1 | 0 | 0")
+  expect tab.count(css("[data-seat='5']")) == 1 and tab.count(css("[data-seat='5'] .stretch")) == 0
+  expect row_of(tab, 4).starts_with("Eli | 04:12–05:12")
+  expect tab.attribute(css("[data-seat='4'] .stretch"), "x") == some("372")
+}
+
 test "backup time adds up the backups, whoever woke them" {
   (code, time) = each(
     ("busy-45", "0 min"),

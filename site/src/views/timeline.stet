@@ -134,7 +134,9 @@ view ListenerLane(report: ListenerReport) {
     is_over_aim={report.heaviest.average > strain_aim}
   >
     <Area heights={@strains} aim={strain_aim}>
-      <rect class="stretch" x={report.heaviest.start} width={stretch_minutes} height="100"/>
+      if report.heaviest.start is some(start) {
+        <rect class="stretch" x={start} width={stretch_minutes} height="100"/>
+      }
     </Area>
     <Strip>
       for run in @activities key run.start {
