@@ -144,6 +144,7 @@ pub fn describe(order: Order) -> Text {
     :set_wake_rule(minutes) if minutes == never_wake => "Rule: never wake a backup"
     :set_wake_rule(minutes) => "Rule: wake a backup when nobody is ready for {minutes} min"
     :wake(seat) => "Wake {names[seat]}"
+    :send_home(seat) => "Send {names[seat]} home"
     :offer_talk(seat) => "A talk for {names[seat]}"
     :ask_for_help(seat) => "Urgent help for {names[seat]}"
   }

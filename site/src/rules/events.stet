@@ -64,7 +64,7 @@ fn changes(before: Frame, after: Frame, seat: Int) -> List<Happening> {
   is_talking = after.is_talking(seat)
 
   var found = List<Happening>()
-  if was.presence != :here and now.presence == :here { found.push(:arrives) }
+  if was.presence == :on_the_way(1) { found.push(:arrives) }
   if has_finished { found.push(:finishes_talk(points(now.strain))) }
   if (was.talk is none or has_finished) and now.talk is not none {
     found.push(:is_owed_talk(points(now.strain)))

@@ -78,7 +78,9 @@ fn expect_log_to_tell_model(callers: [Caller], plan: Plan) {
       expect (state == :talking) == (scene.joined == some(seat) and person.caller is none)
       expect told.has(:asks_for_help) == (person.asked_at == some(minute))
       expect told.any(what => what is :is_woken_by_rule(_)) == (scene.woken_by_rule == some(seat))
-      expect told.has(:arrives) == (minute > 0 and person.arrives_at == some(minute))
+      has_turned_back = person.went_at is some(time) and time < (person.arrives_at else 0)
+      expect told.has(:arrives)
+        == (minute > 0 and person.arrives_at == some(minute) and not has_turned_back)
     }
   }
 }

@@ -29,6 +29,7 @@ fn write_order(order: Order) -> Text {
     :change(:focus(focus)) => "f{Int(focus)}"
     :set_wake_rule(minutes) => "b{minutes}"
     :wake(seat) => "w{seat}"
+    :send_home(seat) => "h{seat}"
     :offer_talk(seat) => "t{seat}"
     :ask_for_help(seat) => "u{seat}"
   }
@@ -66,6 +67,7 @@ fn read_order(letter: u8, number: Size) -> Order? {
     'f' => :change(:focus(try Focus.all.get(number)))
     'b' => :set_wake_rule(try WakeRule.of(number))
     'w' if is_seat => :wake(number)
+    'h' if is_seat => :send_home(number)
     't' if is_seat => :offer_talk(number)
     'u' if is_seat => :ask_for_help(number)
     else => none

@@ -23,9 +23,10 @@ test "links that have been shared keep their meaning" {
     (90, :change(:focus(:live_calls))),
     (91, :set_wake_rule(30)),
     (92, :set_wake_rule(0)),
+    (93, :send_home(4)),
   ])
 
-  expect read("bad_news-7-0w4-1t2-2u3-90r20-90s40-90m25-90a0-90f1-91b30-92b0")
+  expect read("bad_news-7-0w4-1t2-2u3-90r20-90s40-90m25-90a0-90f1-91b30-92b0-93h4")
     == some(Scenario { demand: :bad_news, seed: 7, plan })
 }
 
@@ -36,5 +37,5 @@ test "a code that's cut short or out of range is refused" {
   expect read(
     each("busy-1-5w6", "busy-1-5r31", "busy-1-5a3", "busy-1-5é1", "busy-1-99999999999999999999w4")
   ) is none
-  expect read("busy-45-0b31") is none
+  expect read(each("busy-45-0b31", "busy-45-0h6")) is none
 }

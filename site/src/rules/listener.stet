@@ -36,7 +36,11 @@ pub data LiveCall { number: Int, call: Call, elapsed: Int = 0, request: Request?
 // began.
 pub data Talk { length: TalkLength, elapsed: Int = 0, waited: Int = 0 } where 0 <= elapsed < length
 
-pub type Presence = asleep | on_the_way(minutes: Int) | here
+// A backup who's `leaving` has been sent home, but has a call or a talk to finish first.
+pub type Presence = asleep | on_the_way(minutes: Int) | here | leaving | gone
+
+pub fn Presence.is_in_room(self) -> Bool { self is :here | :leaving }
+pub fn Presence.is_sent_home(self) -> Bool { self is :leaving | :gone }
 
 pub data Listener {
   presence: Presence = :here,
@@ -47,7 +51,8 @@ pub data Listener {
   rest_left: Rest = 0,
   minutes_off_calls: Int = 0,
 }
-  where presence == :here or (live is none and talk is none and strain == 0 and rest_left == 0),
+  where presence is :here | :leaving or (live is none and talk is none),
+    presence is :here | :leaving | :gone or (strain == 0 and rest_left == 0),
     live is none or rest_left == 0,
     live is none or talk is none or (talk?.elapsed == some(0) and talk?.waited == some(0))
 
@@ -56,6 +61,8 @@ pub fn Listener.is_ready(self) -> Bool {
 
   @presence == :here and @live is none and @talk is none and @rest_left == 0
 }
+
+pub fn Listener.has_call_or_talk(self) -> Bool { @live is not none or @talk is not none }
 
 // How long their urgent request has been open, if they have one.
 pub fn Listener.urgent_for(self) -> Int? {
@@ -95,10 +102,17 @@ pub fn Listener.answer(edit self, number: Int, call: Call) {
   @minutes_off_calls = 0
 }
 
-// These three return false, and change nothing, if they make no sense just now.
+// These four return false, and change nothing, if they make no sense just now.
 pub fn Listener.wake(edit self) -> Bool {
   if @presence != :asleep { return false }
   @presence = :on_the_way(wake_minutes)
+  true
+}
+
+// No call is ended and no talk is dropped for this, so they may not go at once.
+pub fn Listener.send_home(edit self) -> Bool {
+  if @presence == :asleep or @presence.is_sent_home() { return false }
+  @presence = if @has_call_or_talk() { :leaving } else { :gone }
   true
 }
 
@@ -111,7 +125,7 @@ pub fn Listener.ask_for_help(edit self) -> Bool {
 
 // If they're on a call, it runs its course first.
 pub fn Listener.owe_talk(edit self, length: TalkLength) -> Bool {
-  if @presence != :here or @talk is not none { return false }
+  if not @presence.is_in_room() or @talk is not none { return false }
   @talk = Talk { length }
   true
 }
@@ -130,9 +144,11 @@ pub fn Listener.pass_minute(edit self, has_supervisor: Bool, policy: Policy) {
     @listen(copy live, has_supervisor, policy)
   } else if @presence is :on_the_way(minutes) {
     @presence = if minutes > 1 { :on_the_way(minutes - 1) } else { :here }
-  } else if @presence == :here {
+  } else if @presence != :asleep {
     @recover(has_supervisor)
   }
+
+  if @presence == :leaving and not @has_call_or_talk() { @presence = :gone }
 }
 
 fn Listener.listen(edit self, live: LiveCall, has_supervisor: Bool, policy: Policy) {

@@ -12,6 +12,8 @@ import ./shift { Order }
 pub data Person {
   // None for a backup who hasn't been woken.
   arrives_at: Int? = 0,
+  is_sent_home: Bool = false,
+  went_at: Int? = none,
   strain: Int = 0,
   caller: Int? = none,
   // The time of the latest request in this call, and the minutes of help that it has had.
@@ -27,7 +29,10 @@ pub data Person {
   talks_had: Int = 0,
 }
 
-pub fn Person.is_here(self, now: Int) -> Bool { @arrives_at is some(time) and time <= now }
+pub fn Person.is_here(self, now: Int) -> Bool {
+  @arrives_at is some(time) and time <= now and @went_at is none
+}
+
 pub fn Person.is_asking(self) -> Bool { @asked_at is not none and @helped < 10 }
 
 pub fn Person.is_waiting_to_talk(self) -> Bool {
@@ -71,9 +76,12 @@ pub data Model {
 pub fn run(callers: [Caller], decisions: [Decision]) -> Model {
   var model = Model { callers, took_effect: List.filled(decisions.size, false) }
   loop {
+    model.see_people_off()
     model.put_callers_through()
     for index, decision in decisions {
-      if decision.minute == model.now { model.took_effect[index] = model.obey(decision.order) }
+      if decision.minute != model.now { continue }
+      model.took_effect[index] = model.obey(decision.order)
+      model.see_people_off()
     }
 
     if model.whom_to_ring() is not none { model.covered_at = model.now }
@@ -108,6 +116,16 @@ fn Model.first_by(self, is_wanted: fn(Person) -> Bool, key: fn(Person) -> (Int, 
     .min_by(seat => key(@people[seat]))
 }
 
+// Whoever has been sent home goes as soon as they're off the phone and owed no talk.
+fn Model.see_people_off(edit self) {
+  now = @now
+  for edit it in @people {
+    if it.is_sent_home and it.went_at is none and it.caller is none and it.talk_left == 0 {
+      it.went_at = now
+    }
+  }
+}
+
 fn Model.put_callers_through(edit self) {
   while @pickups.size < @callers.size and @callers[@pickups.size].rang_at <= @now {
     seat = @whom_to_ring() else return
@@ -130,7 +148,7 @@ fn Model.whom_to_ring(self) -> Int? {
 // 05:30 is minute 450.
 fn Model.whom_to_wake(self) -> Int? {
   is_due = @wake_rule > 0 and @now - @covered_at >= @wake_rule and @now <= 450
-  is_anyone_coming = @people.any(it => it.arrives_at is some(time) and time > @now)
+  is_anyone_coming = @people.any(it => it.arrives_at is some(time) and time > @now and not it.is_sent_home)
   if is_due and not is_anyone_coming {
     @first_by(it => it.arrives_at is none, _ => (0, 0))
   } else {
@@ -176,6 +194,10 @@ fn Model.obey(edit self, order: Order) -> Bool {
     :wake(seat) => {
       if @people[seat].arrives_at is not none { return false }
       @people[seat] = Person { arrives_at: @now + 20, off_calls_since: @now + 20 }
+    }
+    :send_home(seat) => {
+      if seat < 4 or @people[seat].arrives_at is none or @people[seat].is_sent_home { return false }
+      @people[seat].is_sent_home = true
     }
     :offer_talk(seat) => {
       if not @people[seat].is_here(@now) or @people[seat].talk_left > 0 { return false }
@@ -308,5 +330,5 @@ pub fn Model.outcome(self) -> (Int, Int) {
 
 // A backup was woken 20 minutes before they were due.
 pub fn Model.backup_time(self) -> Int {
-  @people[4..].filter_map(person => person.arrives_at).sum(time => @now - (time - 20))
+  @people[4..].sum(it => if it.arrives_at is some(time) { (it.went_at else @now) - (time - 20) } else { 0 })
 }

@@ -13,6 +13,7 @@ pub type Move =
   | change(Setting)
   | set_wake_rule(WakeRule)
   | wake(Seat)
+  | send_home(Seat)
   | offer_talk(Seat)
   | ask_for_help(Seat)
 
@@ -21,6 +22,7 @@ pub fn Move.order(self) -> Order {
     :change(setting) => :change(setting)
     :set_wake_rule(rule) => :set_wake_rule(rule)
     :wake(seat) => :wake(seat)
+    :send_home(seat) => :send_home(seat)
     :offer_talk(seat) => :offer_talk(seat)
     :ask_for_help(seat) => :ask_for_help(seat)
   }
@@ -29,6 +31,35 @@ pub fn Move.order(self) -> Order {
 pub fn plan_of(moves: [(Minute, Move)]) -> Plan {
   var plan = Plan()
   for (minute, move) in moves { plan.decide(minute, move.order()) }
+  plan
+}
+
+// Generated moves seldom wake a backup and then send that one home. A stint does, and has other
+// orders for them fall close to the sending.
+pub type Backup = Int where 4 <= it < 6
+pub type Stay = Int where 0 <= it <= 150
+pub type Nudge = Int where -2 <= it <= 12
+pub type Afterthought = wake | send_home | offer_talk | ask_for_help
+pub data Stint { seat: Backup, woken_at: Minute, stay: Stay, others: List<(Nudge, Afterthought)> }
+
+pub fn plan_with_stints(rule: WakeRule, stints: [Stint]) -> Plan {
+  var plan = plan_of([(0, :set_wake_rule(rule))])
+  for stint in stints {
+    (seat, sent_at) = (stint.seat, stint.woken_at + stint.stay)
+    plan.decide(stint.woken_at, :wake(seat))
+    plan.decide(sent_at, :send_home(seat))
+    for (nudge, other) in stint.others {
+      order: Order = match other {
+        :wake => :wake(seat)
+        :send_home => :send_home(seat)
+        :offer_talk => :offer_talk(seat)
+        :ask_for_help => :ask_for_help(seat)
+      }
+
+      plan.decide(max(sent_at + nudge, 0), order)
+    }
+  }
+
   plan
 }
 

@@ -4,7 +4,7 @@ import ./demand { Demand, Seed }
 import ./link
 import ./listener { Listener }
 import ./model { Person }
-import ./moves { Minute, Move, Rush, plan_of, rush_callers, rush_plan }
+import ./moves { Minute, Move, Rush, Stint, plan_of, plan_with_stints, rush_callers, rush_plan }
 import ./plan { Plan }
 import ./policy { Policy }
 import ./report { Outcome, Report }
@@ -61,6 +61,8 @@ test "a decision changes nothing earlier, nor any call under way" (
 fn expect_same_person(listener: Listener, person: Person, minute: Int) {
   expect listener.presence == match person.arrives_at {
     none => :asleep
+    some(_) if person.went_at is not none => :gone
+    some(_) if person.is_sent_home => :leaving
     some(time) => if time > minute { :on_the_way(time - minute) } else { :here }
   }
 
@@ -119,6 +121,16 @@ test "each minute of a night under a rule for waking is as the model has it" (
   expect_as_in_model(demand.callers(seed), plan)
 }
 
+test "each minute of a night on which backups are sent home is as the model has it" (
+  demand: Demand,
+  seed: Seed,
+  rule: WakeRule,
+  stints: [Stint],
+) {
+  set_time_limit(120s)
+  expect_as_in_model(demand.callers(seed), plan_with_stints(rule, stints))
+}
+
 test "each minute of a rush at closing time is as the model has it" (rush: Rush) {
   set_time_limit(120s)
   expect_as_in_model(rush_callers(rush), rush_plan(rush))
@@ -140,6 +152,12 @@ test "the three usual nights, one with a talk after 06:00, and those below are a
     "bad_news-80-0b10",
     "bad_news-80-0b1-0t2-0t3",
     "bad_news-80-0r30-0s20-0m30-0f1-450b1",
+    "busy-45-0r0-0s40-0b5-210h4",
+    "bad_news-80-0w4-0w5-250h4-250h5",
+    "bad_news-80-0b10-120h4",
+    "busy-45-0w4-0b1-32h4",
+    "busy-45-0b5-120h4-130h4-130h5-130h0-200w4",
+    "busy-45-0b5-35h4",
   )
   scenario = link.read(code) else panic("a typo")
   expect_as_in_model(scenario.callers(), scenario.plan)
@@ -257,4 +275,16 @@ test "a night under the rule is the night that the same wakes by hand give, with
 
   expect Night(demand.callers(seed), plan).frames
     == ruled.frames.map(frame => Frame { ..frame, wake_rule: 0, woken_by_rule: none })
+}
+
+test "the rule passes over a backup who's sent home, and may wake the other in that minute" {
+  expect rule_wakes("bad_news-80-0b10-120h4") == [("Eli", 116), ("Farah", 120)]
+  expect night_for("busy-45-0w4-0b1").frames[32].uncovered == 0
+  expect rule_wakes("busy-45-0w4-0b1-32h4") == [("Farah", 32)]
+  expect rule_wakes("bad_news-80-0b1-0w4-0w5-0h4-0h5").is_empty()
+}
+
+test "a sending home comes before the rule, so it misses a backup who's woken in its minute" {
+  expect night_for("busy-45-0b5-35h4").took_effect == [true, false]
+  expect rule_wakes("busy-45-0b5-35h4")[0] == ("Eli", 35)
 }

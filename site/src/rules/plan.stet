@@ -128,6 +128,8 @@ pub fn Plan.changes_policy_midway(self) -> Bool {
 // Talks and urgent requests were answers to particular calls, so they're left behind.
 pub fn Plan.for_other_calls(self) -> Plan {
   Plan.of(
-    @decisions.filter(decision => decision.order is :change(_) | :set_wake_rule(_) | :wake(_))
+    @decisions.filter(
+      decision => decision.order is :change(_) | :set_wake_rule(_) | :wake(_) | :send_home(_)
+    )
   )
 }

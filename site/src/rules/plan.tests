@@ -53,6 +53,12 @@ test "the rule is no part of the policy, and is kept as a wake is" (policy: Poli
   expect plan.with_policy(policy).decisions.filter(it => it.minute > 0) == plan.decisions
 }
 
+test "sending a backup home is kept as a wake is" (policy: Policy) {
+  plan = plan_of([(10, :wake(4)), (20, :send_home(4))])
+  expect plan.for_other_calls() == plan
+  expect plan.with_policy(policy).decisions.filter(it => it.minute > 0) == plan.decisions
+}
+
 // With only two minutes, decisions often share one.
 test "the changes that a new decision drops make no difference to the night" (
   moves: [(Bool, Move)],

@@ -33,7 +33,7 @@ pub data Report {
   listeners: List<ListenerReport>,
   // The minutes for which the team stayed on after closing time.
   overtime: Int,
-  // The minutes from each backup's waking to the night's end, added up.
+  // The minutes from each backup's waking until they go or the night ends, added up.
   backup_time: Int,
 }
 
@@ -57,7 +57,9 @@ pub fn Report.new(night: Night) -> Report {
 
 // The last frame is the night's end, and no minute is worked in it.
 fn minutes_up(night: Night, seat: Int) -> Int {
-  night.frames[..night.last_minute()].count(frame => frame.listeners[seat].presence != :asleep)
+  night.frames[..night.last_minute()].count(
+    frame => frame.listeners[seat].presence is not :asleep | :gone
+  )
 }
 
 fn waits_in(night: Night) -> List<Int> {

@@ -1,10 +1,11 @@
 import ./calls { Call, Caller, Difficulty }
 import ./demand { Demand, Seed }
 import ./model { Row }
-import ./moves { Minute, Move, Rush, plan_of, rush_callers, rush_plan }
+import ./moves { Minute, Move, Rush, Stint, plan_of, plan_with_stints, rush_callers, rush_plan }
 import ./night { Night }
 import ./plan { Plan }
 import ./stretch { Stretch }
+import ./wake_rule { WakeRule }
 
 fn caller(rang_at: Int, length: Int, difficulty: Difficulty) -> Caller {
   Caller { rang_at, call: Call { length, difficulty } }
@@ -57,6 +58,12 @@ test "backup time runs from each waking to the night's end, even if the backup n
   expect Report(Night([], plan_of([(480, :wake(4)), (481, :wake(5))]))).backup_time == 0
 }
 
+test "backup time stops when a backup goes, and they keep their row even if it never began" {
+  expect Report(Night([], plan_of([(5, :wake(4)), (15, :send_home(4))]))).backup_time == 10
+  report = Report(Night([], plan_of([(5, :wake(4)), (5, :send_home(4))])))
+  expect report.backup_time == 0 and report.listeners.map(it => it.seat) == [0, 1, 2, 3, 4]
+}
+
 test "an aim is met at exactly its figure" {
   met = Outcome { longest_wait: 10, heaviest_hour: 60 }
   missed = Outcome { longest_wait: 11, heaviest_hour: 61 }
@@ -94,6 +101,16 @@ fn expect_as_in_model(callers: [Caller], plan: Plan) {
 test "a night's report is the model's" (demand: Demand, seed: Seed, moves: [(Minute, Move)]) {
   set_time_limit(120s)
   expect_as_in_model(demand.callers(seed), plan_of(moves))
+}
+
+test "the report on a night with backups sent home is the model's" (
+  demand: Demand,
+  seed: Seed,
+  rule: WakeRule,
+  stints: [Stint],
+) {
+  set_time_limit(120s)
+  expect_as_in_model(demand.callers(seed), plan_with_stints(rule, stints))
 }
 
 test "the report on a rush at closing time is the model's" (rush: Rush) {

@@ -31,11 +31,11 @@ pub spec fn wait_of(night: Night, number: Int) -> Int {
   night.answers[number].at - night.callers[number].rang_at
 }
 
-// The minutes before `end` for which that listener was on the way or here.
+// The minutes before `end` for which that listener was on the way or in the room.
 pub spec fn minutes_awake(night: Night, seat: Int, end: Int) -> Int {
   require 0 <= seat < 6, 0 <= end < night.frames.size
 
-  night.frames[..end].count(frame => frame.listeners[seat].presence != :asleep)
+  night.frames[..end].count(frame => frame.listeners[seat].presence is :on_the_way(_) | :here | :leaving)
 }
 
 pub spec fn strains_of(night: Night, seat: Int) -> [Int] {

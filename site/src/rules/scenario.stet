@@ -17,7 +17,8 @@ pub fn Scenario.with_decision(self, decision: Decision) -> Scenario {
   Scenario { ..self, plan }
 }
 
-// The policy, the wakes and the rule carry over, so that they can be tried on other calls.
+// The policy, the wakes, the sendings home and the rule carry over, so that they can be tried on
+// other calls.
 pub fn Scenario.with_calls(self, demand: Demand, seed: Seed) -> Scenario {
   Scenario { demand, seed, plan: @plan.for_other_calls() }
 }

@@ -15,6 +15,7 @@ pub type Order =
   | change(Setting)
   | set_wake_rule(WakeRule)
   | wake(seat: Int)
+  | send_home(seat: Int)
   | offer_talk(seat: Int)
   | ask_for_help(seat: Int)
 
@@ -27,6 +28,8 @@ pub type Shift {
   // The uncovered minutes in a row just before this one. They're counted whatever the rule.
   pub readonly uncovered_before: Int = 0,
   pub readonly listeners: List<Listener>,
+  // The backups have the seats from this one on.
+  pub readonly first_backup: Size,
   // Everyone who has rung, in order. The first of them have an answer each, and the rest are
   // waiting.
   pub readonly callers: List<Caller> = [],
@@ -135,6 +138,7 @@ pub fn Shift.new(on_duty: Size, backups: Size) -> Shift {
   Shift {
     listeners: List.filled(on_duty, Listener {})
       + List.filled(backups, Listener { presence: :asleep }),
+    first_backup: on_duty,
   }
 }
 
@@ -156,8 +160,7 @@ pub fn Shift.post(self) -> Post? {
 
 // Whether every caller has been heard out, and every talk has been had.
 pub fn Shift.is_settled(self) -> Bool {
-  @answers.size == @callers.size
-    and @listeners.all(listener => listener.live is none and listener.talk is none)
+  @answers.size == @callers.size and @listeners.all(listener => not listener.has_call_or_talk())
 }
 
 // The uncovered minutes in a row, up to and including this one as it stands.
@@ -200,7 +203,7 @@ pub fn Shift.follow(edit self, order: Order) -> Bool {
   claim @callers == old @callers and @answers == old @answers and @minute == old @minute
   claim @uncovered_before == old @uncovered_before
   claim @wake_rule == (if order is :set_wake_rule(rule) { rule } else { old @wake_rule })
-  claim result == makes_sense(order, old @listeners)
+  claim result == makes_sense(order, old @listeners, @first_backup)
   claim if result { is_carried_out(order, old self, self) } else { self == old self }
 
   match order {
@@ -213,6 +216,7 @@ pub fn Shift.follow(edit self, order: Order) -> Bool {
       true
     }
     :wake(seat) => 0 <= seat < @listeners.size and @listeners[seat].wake()
+    :send_home(seat) => @first_backup <= seat < @listeners.size and @listeners[seat].send_home()
     :offer_talk(seat) =>
       0 <= seat < @listeners.size and @listeners[seat].owe_talk(@policy.talk_length)
     :ask_for_help(seat) => 0 <= seat < @listeners.size and @listeners[seat].ask_for_help()
@@ -225,7 +229,8 @@ pub fn Shift.follow_wake_rule(edit self) -> Int? {
 
   // It's just as if the coordinator had woken them, and nothing else changes.
   claim if result is some(seat) {
-    makes_sense(:wake(seat), old @listeners) and is_carried_out(:wake(seat), old self, self)
+    makes_sense(:wake(seat), old @listeners, @first_backup)
+      and is_carried_out(:wake(seat), old self, self)
   } else {
     self == old self
   }
@@ -239,12 +244,15 @@ pub fn Shift.follow_wake_rule(edit self) -> Int? {
   seat
 }
 
-pub spec fn makes_sense(order: Order, listeners: [Listener]) -> Bool {
+pub spec fn makes_sense(order: Order, listeners: [Listener], first_backup: Int) -> Bool {
   match order {
     :change(_) | :set_wake_rule(_) => true
     :wake(seat) => listeners.get(seat) is some(it) and it.presence == :asleep
+    :send_home(seat) => seat >= first_backup
+      and listeners.get(seat) is some(it)
+      and it.presence is :here | :on_the_way(_)
     :offer_talk(seat) =>
-      listeners.get(seat) is some(it) and it.presence == :here and it.talk is none
+      listeners.get(seat) is some(it) and it.presence is :here | :leaving and it.talk is none
     :ask_for_help(seat) =>
       listeners.get(seat) is some(it) and it.live is not none and not it.is_urgent()
   }
@@ -262,6 +270,9 @@ spec fn is_carried_out(order: Order, before: Shift, after: Shift) -> Bool {
       now = after.listeners[seat]
       if order == :wake(seat) {
         now == Listener { ..was, presence: :on_the_way(wake_minutes) }
+      } else if order == :send_home(seat) {
+        is_free = was.live is none and was.talk is none
+        now == Listener { ..was, presence: if is_free { :gone } else { :leaving } }
       } else if order == :offer_talk(seat) {
         now == Listener { ..was, talk: Talk { length: before.policy.talk_length } }
       } else if order == :ask_for_help(seat) {

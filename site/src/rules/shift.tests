@@ -81,9 +81,66 @@ test "a backup who's woken answers once they arrive" {
   expect shift.answers[1] == Answer { seat: 1, at: 23 }
 }
 
+// The one volunteer is on a call until minute 120, and the backup arrives at minute 20.
+fn shift_with_backup() -> Shift {
+  var shift = Shift(1, 1)
+  shift.ring(Call { length: 120, difficulty: :gentle })
+  expect shift.follow(:wake(1))
+  pass(edit shift, 20)
+  shift
+}
+
+test "a backup who's sent home during a call finishes it and the talk that it leaves, and takes no other" {
+  var shift = shift_with_backup()
+  expect shift.follow(:change(:talk_level(20)))
+  shift.ring(Call { length: 40, difficulty: :hard })
+  shift.ring(long_chat)
+  expect shift.follow(:send_home(1)) and not shift.follow(:send_home(1))
+  pass(edit shift, 39)
+  expect shift.listeners[1].live?.elapsed == some(39)
+  pass(edit shift, 15)
+  expect (shift.listeners[1].presence, shift.listeners[1].talk_left()) == (:leaving, 1)
+  pass(edit shift, 1)
+  expect shift.listeners[1].presence == :gone
+  pass(edit shift, 45)
+  expect shift.answers[2] == Answer { seat: 0, at: 120 }
+}
+
+test "a backup whose talk is interrupted has the rest of it before going home" {
+  var shift = shift_with_backup()
+  expect shift.follow(:offer_talk(1))
+  pass(edit shift, 6)
+  expect shift.follow(:ask_for_help(0)) and shift.follow(:send_home(1))
+  pass(edit shift, 10 + 8)
+  expect (shift.listeners[1].presence, shift.listeners[1].talk_left()) == (:leaving, 1)
+  pass(edit shift, 1)
+  expect shift.listeners[1].presence == :gone
+}
+
+test "quiet time keeps nobody from going, and at home strain eases and no order reaches them" {
+  var shift = shift_with_backup()
+  shift.ring(Call { length: 20, difficulty: :hard })
+  pass(edit shift, 20)
+  expect shift.listeners[1].rest_left == 5 and shift.follow(:send_home(1))
+  expect (shift.listeners[1].presence, shift.listeners[1].strain) == (:gone, 120)
+  pass(edit shift, 10)
+  expect shift.listeners[1].strain == 100
+  expect not shift.follow(each(:wake(1), :send_home(1), :offer_talk(1), :ask_for_help(1)))
+}
+
 test "an order that makes no sense is refused" {
   var shift = Shift(1, 1)
-  order: Order = each(:wake(0), :wake(2), :wake(-1), :offer_talk(1), :ask_for_help(0))
+  order: Order = each(
+    :wake(0),
+    :wake(2),
+    :wake(-1),
+    :offer_talk(1),
+    :ask_for_help(0),
+    :send_home(0),
+    :send_home(1),
+    :send_home(2),
+    :send_home(-1),
+  )
   expect not shift.follow(order)
   expect shift == Shift(1, 1)
 }
