@@ -123,6 +123,9 @@ pub fn tell(event: Event) -> Text {
     :arrives => "{name} arrives."
     :is_woken_by_rule(minutes) =>
       "The rule wakes {name}, as nobody has been ready for {minutes} min."
+    :stays_to_finish => "{name} is sent home, and will go once off the phone and owed no talk."
+    :goes_home => "{name} goes home."
+    :turns_back => "{name} turns back, and goes home."
     :answers(difficulty, 0) => "{name} answers a {difficulty.name} call."
     :answers(difficulty, wait) => "{name} answers a {difficulty.name} call that waited {wait} min."
     :asks_for_help => "{name} asks for urgent help."

@@ -13,13 +13,17 @@ pub type Happening =
   | starts_talk
   | resumes_talk(minutes_left: Int)
   | is_woken_by_rule(uncovered: Int)
+  | stays_to_finish
+  | goes_home
+  | turns_back
 
 // Within a minute, a cause is told before its effect.
 table Happening.place(self) -> Int {
   :arrives or :finishes_talk(_)      => 0
   :answers(_, _)                     => 1
   :is_owed_talk(_) or :asks_for_help => 2
-  else                               => 3
+  :stays_to_finish or :goes_home or :turns_back => 3
+  else                               => 4
 }
 
 pub data Event { minute: Int, seat: Int, what: Happening }
@@ -48,12 +52,14 @@ pub fn events_in(night: Night) -> List<Event> {
   events.sorted_by(event => (event.minute, event.what.place()))
 }
 
-// The same team, with nothing yet under way.
+// The same team, with nothing yet under way and the backups asleep.
 fn before_opening(frame: Frame) -> Frame {
   Frame {
     ..frame,
     post: none,
-    listeners: frame.listeners.map(it => Listener { presence: it.presence }),
+    listeners: frame.listeners.map(it => Listener {
+      presence: if it.presence == :here { :here } else { :asleep },
+    }),
   }
 }
 
@@ -62,9 +68,10 @@ fn changes(before: Frame, after: Frame, seat: Int) -> List<Happening> {
   has_finished = before.finishes_talk(seat)
   was_talking = before.is_talking(seat) and not has_finished
   is_talking = after.is_talking(seat)
+  has_arrived = was.presence == :on_the_way(1)
 
   var found = List<Happening>()
-  if was.presence == :on_the_way(1) { found.push(:arrives) }
+  if has_arrived { found.push(:arrives) }
   if has_finished { found.push(:finishes_talk(points(now.strain))) }
   if (was.talk is none or has_finished) and now.talk is not none {
     found.push(:is_owed_talk(points(now.strain)))
@@ -76,6 +83,11 @@ fn changes(before: Frame, after: Frame, seat: Int) -> List<Happening> {
     found.push(
       if after.post?.need == some(:talk) { :starts_talk } else { :resumes_talk(now.talk_left()) }
     )
+  }
+
+  if was.presence != :leaving and now.presence == :leaving { found.push(:stays_to_finish) }
+  if was.presence != :gone and now.presence == :gone {
+    found.push(if has_arrived or was.presence.is_in_room() { :goes_home } else { :turns_back })
   }
 
   if after.woken_by_rule == some(seat) { found.push(:is_woken_by_rule(after.uncovered)) }
