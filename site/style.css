@@ -36,7 +36,7 @@
 .owed { --tone: var(--owed) }
 .resting { --tone: var(--resting) }
 .ready { --tone: var(--ready) }
-.away { --tone: var(--away) }
+.away, .gone { --tone: var(--away) }
 .urgent { --tone: var(--urgent) }
 
 html, body, .app { background: var(--night) }

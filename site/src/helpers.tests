@@ -70,6 +70,11 @@ pub fn decisions_on(tab: BrowserTab) -> List<Text> {
   List.filled_by(times.size, index => "{times[index]} {texts[index]}")
 }
 
+// A listener's line in the morning report.
+pub fn row_of(tab: BrowserTab, row: Int) -> Text {
+  tab.texts(css(".listeners tbody td"))[row * 8..row * 8 + 8].join(" | ")
+}
+
 // The lead of "A hundred nights", and then its figures.
 pub fn hundred_on(tab: BrowserTab) -> List<Text> { tab.texts(css(".lead, .tally dd")) }
 

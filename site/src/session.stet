@@ -96,6 +96,13 @@ pub fn decide(order: Order) {
   revise(@scenario.with_decision(Decision { minute: @minute, order }))
 }
 
+// The rule acts after a minute's decisions, so a backup whom it has just woken can only be turned
+// back in the next minute.
+pub fn send_home(seat: Int) {
+  if @frame.woken_by_rule == some(seat) { @cursor = @minute + 1 }
+  if @frame.listeners[seat].presence.can_be_sent_home() { decide(:send_home(seat)) }
+}
+
 // The clock stops, so that a change holds from the minute at which the coordinator reached for it.
 pub fn hold(order: Order) {
   @is_playing = false

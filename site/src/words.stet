@@ -28,10 +28,11 @@ pub fn listener_status(frame: Frame, seat: Int) -> Status {
   (headline, detail) = match activity_of(frame, seat) {
     :asleep => ("Asleep at home", "Backup")
     :on_the_way => ("On the way", "Here in {minutes_away(listener)} min")
+    :gone => ("Gone home", "Won't be woken again")
     :ready => ("Ready", "Off calls for {listener.minutes_off_calls} min")
     :resting => ("Quiet time", "{listener.rest_left} min to go")
     :in_talk => ("In a recovery talk", "{listener.talk_left()} min to go")
-    :owed_talk if listener.talk?.elapsed == some(0) => ("Owed a talk", "No calls until it's done")
+    :owed_talk if listener.talk?.elapsed == some(0) => ("Owed a talk", talk_detail(listener))
     :owed_talk => ("Talk interrupted", "{listener.talk_left()} min still owed")
     :on_call(_) if listener.is_urgent() => ("Needs urgent help", call_detail(listener))
     :on_call(difficulty) => ("On a {difficulty.name} call", call_detail(listener))
@@ -49,6 +50,10 @@ fn call_detail(listener: Listener) -> Text {
   live = listener.live else panic("the listener isn't on a call")
   owed = if listener.talk is none { "" } else { ", then a talk" }
   "{live.elapsed} of {live.call.length} min{owed}"
+}
+
+fn talk_detail(listener: Listener) -> Str {
+  if listener.presence == :leaving { "Stays until it's done" } else { "No calls until it's done" }
 }
 
 pub fn supervisor_status(frame: Frame) -> Status {

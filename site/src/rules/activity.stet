@@ -5,6 +5,7 @@ import ./night { Frame }
 pub type Activity =
   | asleep
   | on_the_way
+  | gone
   | ready
   | resting
   | owed_talk
@@ -14,6 +15,7 @@ pub type Activity =
 pub fn activity_of(frame: Frame, seat: Int) -> Activity {
   spec it = frame.listeners[seat]
   claim (result == :ready) == (it.is_ready() and not frame.is_talking(seat))
+  claim (result == :gone) == (it.presence == :gone)
   claim (result is :on_call(_)) == (it.live is not none)
   claim if result is :on_call(difficulty) { it.live?.call.difficulty == some(difficulty) }
 
@@ -24,7 +26,8 @@ pub fn activity_of(frame: Frame, seat: Int) -> Activity {
 
   listener = frame.listeners[seat]
   if listener.presence == :asleep { return :asleep }
-  if listener.presence != :here { return :on_the_way }
+  if listener.presence is :on_the_way(_) { return :on_the_way }
+  if listener.presence == :gone { return :gone }
   if listener.live is some(live) { return :on_call(live.call.difficulty) }
   if frame.is_talking(seat) { return :in_talk }
   if listener.talk is not none { return :owed_talk }
@@ -34,6 +37,7 @@ pub fn activity_of(frame: Frame, seat: Int) -> Activity {
 // The class that gives it its color, wherever it's drawn.
 pub table Activity.tone(self) -> Literal {
   :asleep or :on_the_way => "away"
+  :gone                  => "gone"
   :ready                 => "ready"
   :resting               => "resting"
   :owed_talk             => "owed"

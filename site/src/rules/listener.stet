@@ -40,7 +40,7 @@ pub data Talk { length: TalkLength, elapsed: Int = 0, waited: Int = 0 } where 0 
 pub type Presence = asleep | on_the_way(minutes: Int) | here | leaving | gone
 
 pub fn Presence.is_in_room(self) -> Bool { self is :here | :leaving }
-pub fn Presence.is_sent_home(self) -> Bool { self is :leaving | :gone }
+pub fn Presence.can_be_sent_home(self) -> Bool { self is :on_the_way(_) | :here }
 
 pub data Listener {
   presence: Presence = :here,
@@ -111,7 +111,7 @@ pub fn Listener.wake(edit self) -> Bool {
 
 // No call is ended and no talk is dropped for this, so they may not go at once.
 pub fn Listener.send_home(edit self) -> Bool {
-  if @presence == :asleep or @presence.is_sent_home() { return false }
+  if not @presence.can_be_sent_home() { return false }
   @presence = if @has_call_or_talk() { :leaving } else { :gone }
   true
 }

@@ -148,7 +148,8 @@ fn Model.whom_to_ring(self) -> Int? {
 // 05:30 is minute 450.
 fn Model.whom_to_wake(self) -> Int? {
   is_due = @wake_rule > 0 and @now - @covered_at >= @wake_rule and @now <= 450
-  is_anyone_coming = @people.any(it => it.arrives_at is some(time) and time > @now and not it.is_sent_home)
+  is_anyone_coming =
+    @people.any(it => it.arrives_at is some(time) and time > @now and not it.is_sent_home)
   if is_due and not is_anyone_coming {
     @first_by(it => it.arrives_at is none, _ => (0, 0))
   } else {
@@ -330,5 +331,9 @@ pub fn Model.outcome(self) -> (Int, Int) {
 
 // A backup was woken 20 minutes before they were due.
 pub fn Model.backup_time(self) -> Int {
-  @people[4..].sum(it => if it.arrives_at is some(time) { (it.went_at else @now) - (time - 20) } else { 0 })
+  @people[4..].sum(it => if it.arrives_at is some(time) {
+    (it.went_at else @now) - (time - 20)
+  } else {
+    0
+  })
 }

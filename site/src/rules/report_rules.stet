@@ -35,7 +35,9 @@ pub spec fn wait_of(night: Night, number: Int) -> Int {
 pub spec fn minutes_awake(night: Night, seat: Int, end: Int) -> Int {
   require 0 <= seat < 6, 0 <= end < night.frames.size
 
-  night.frames[..end].count(frame => frame.listeners[seat].presence is :on_the_way(_) | :here | :leaving)
+  night.frames[..end].count(
+    frame => frame.listeners[seat].presence is :on_the_way(_) | :here | :leaving
+  )
 }
 
 pub spec fn strains_of(night: Night, seat: Int) -> [Int] {

@@ -124,7 +124,7 @@ view Listeners(report: Report) {
       "Strain is the average over that hour, and Peak is its highest point. Hard includes severe. "
       "A dash means that their strain never rose. "
       "Longest wait is among the callers whom that listener answered. "
-      "Backup time runs from each backup's waking to the night's end."
+      "Backup time runs from each backup's waking until they go or the night ends."
     </small>
   </div>
 }

@@ -2,13 +2,9 @@
 // out again, and the last test here compares the page with the model on each night that's used.
 import test_tabs { BrowserTab, css, open_tab }
 import ../figures { report_for }
-import ../helpers { aims_on, go_to, status_of, time_on }
+import ../helpers { aims_on, go_to, row_of, status_of, time_on }
 
 with test_tabs
-
-fn row_of(tab: BrowserTab, row: Int) -> Text {
-  tab.texts(css(".listeners tbody td"))[row * 8..row * 8 + 8].join(" | ")
-}
 
 fn verdict_on(tab: BrowserTab) -> Text { tab.texts(css(".verdict")).join("") }
 
@@ -136,6 +132,8 @@ test "the page's report is the model's" {
     "busy-45-470w5",
     "busy-45-0b5",
     "busy-45-0b5-120b0",
+    "bad_news-80-0b10-120h4",
+    "busy-45-0w4-370h4",
     "busy-69",
     "quiet-146",
     "bad_news-80",

@@ -8,7 +8,7 @@ svg { display: block; width: 100% }
 .wall { fill: #1b2040 }
 .window-frame { stroke: #272e55; stroke-width: 7 }
 .volunteer, .supervisor-figure { transition: translate 0.45s ease-in-out }
-.snore { fill: var(--away); font-size: 15px; font-style: italic; text-anchor: middle }
+.absence { fill: var(--away); font-size: 15px; font-style: italic; text-anchor: middle }
 
 .call path { fill: none; stroke: var(--tone); stroke-width: 2; stroke-dasharray: 1 6; stroke-linecap: round }
 .pane { fill: var(--tone) }

@@ -100,7 +100,7 @@ view Volunteer(frame: Frame, seat: Int) {
   live listener = frame.listeners[seat]
   live strain = points(@listener.strain)
 
-  if @listener.presence == :here {
+  if @listener.presence.is_in_room() {
     <Walker place={place_of_listener(frame, seat)} class="volunteer">
       <Figure
         look={Look.all[seat]}
@@ -118,9 +118,10 @@ view Workplace(frame: Frame, seat: Int) {
   live activity = activity_of(frame, seat)
 
   <g transform="translate({desk_x(seat)} {desk_top})">
-    <Desk is_lit={@activity != :asleep}/>
+    <Desk is_lit={@activity is not :asleep | :gone}/>
     if @activity is :resting | :owed_talk { <Mug/> }
-    if @activity == :asleep { <text class="snore" y="-14">"z z z"</text> }
+    if @activity == :asleep { <text class="absence" y="-14">"z z z"</text> }
+    if @activity == :gone { <text class="absence" y="-14">"gone home"</text> }
   </g>
 }
 

@@ -23,6 +23,7 @@ header { display: flex; align-items: center; justify-content: space-between; gap
 h3 { margin: 0; font-size: 1.05rem }
 .tag { font-size: 0.72rem; white-space: nowrap; color: var(--muted-foreground) }
 .tag.next { padding: 0.05rem 0.45rem; border-radius: 1rem; color: var(--night); background: var(--ready); font-weight: 600 }
+.tag.leaving { color: var(--lamp); font-weight: 600 }
 
 .doing { display: grid; margin: 0; line-height: 1.3 }
 .doing strong { color: var(--tone); font-weight: 600 }
@@ -37,6 +38,11 @@ h3 { margin: 0; font-size: 1.05rem }
 
 footer { display: flex; gap: 0.35rem; margin-top: auto }
 footer button { flex: 1; min-width: 0; padding-inline: 0.3rem }
+
+/* "Send home" has a row of its own, so the page doesn't jump as it comes and goes, and a double click on "Wake" misses it. */
+.backup { min-height: 11.25rem }
+.send-home + footer { margin-top: 0 }
+.send-home:last-child { margin-bottom: 2.1rem }
 
 @media (width < 72rem) {
   .team { grid-template-columns: repeat(4, minmax(0, 1fr)) }

@@ -3,7 +3,7 @@ import icons { Icon }
 import ../rules/activity { activity_of }
 import ../rules/console { choose_listener }
 import ../rules/listener { points }
-import ../rules/night { names, supervisor }
+import ../rules/night { names, on_duty, supervisor }
 import ../rules/report { strain_aim }
 import ../session
 import ../words { Status }
@@ -23,18 +23,26 @@ view ListenerCard(seat: Int, is_next: Bool) {
   live listener = session.frame.listeners[seat]
   live strain = points(@listener.strain)
 
-  <li class="person {activity_of(session.frame, seat).tone()}" class.urgent={@listener.is_urgent()}>
+  <li
+    class="person {activity_of(session.frame, seat).tone()}"
+    class.urgent={@listener.is_urgent()}
+    class.backup={seat >= on_duty}
+  >
     <header>
       <h3>{names[seat]}</h3>
       if is_next and not session.is_over { <span class="tag next">"Answers next"</span> }
+      if @listener.presence == :leaving { <span class="tag leaving">"Going home"</span> }
     </header>
     <StatusLines status={words.listener_status(session.frame, seat)}/>
-    if @listener.presence == :here {
+    if @listener.presence.is_in_room() or @listener.presence == :gone {
       <div class="strain" class.over={@strain > strain_aim}>
         <span>"Strain"</span>
         <div class="gauge"><div style.width="{@strain}%"></div></div>
         <b>{@strain}</b>
       </div>
+    }
+    if seat >= on_duty and @listener.presence.can_be_sent_home() { <SendHomeButton seat={seat}/> }
+    if @listener.presence.is_in_room() {
       <SupportButtons seat={seat}/>
     } else if @listener.presence == :asleep {
       <footer>
@@ -44,6 +52,20 @@ view ListenerCard(seat: Int, is_next: Bool) {
       </footer>
     }
   </li>
+}
+
+view SendHomeButton(seat: Int) {
+  <footer class="send-home">
+    <button
+      class="small"
+      aria-label="Send home {names[seat]}"
+      data-tip="They go for the night, after finishing any call and any talk that they're owed"
+      disabled={session.is_over}
+      on.click={session.send_home(seat)}
+    >
+      <Icon name={icons.house}/>"Send home"
+    </button>
+  </footer>
 }
 
 view SupportButtons(seat: Int) {

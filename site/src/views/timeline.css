@@ -54,6 +54,7 @@
 .legend li { display: flex; align-items: center; gap: 0.3rem; margin: 0 }
 .legend li::before { content: ""; width: 0.9rem; height: 9px; background: var(--tone) }
 .legend :is(.resting, .owed)::before { height: 4px }
+.legend .gone::before { height: 2px }
 .legend .away::before { background: none; border: 1px solid var(--ready) }
 .legend .strain-key::before { background: rgb(195 201 232 / 0.3); border-top: 1px solid var(--strain) }
 .legend .stretch-key::before { background: rgb(245 194 107 / 0.35) }

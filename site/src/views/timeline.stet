@@ -19,6 +19,7 @@ const legend: List<(Literal, Text)> = [
   ("owed", "Owed a talk"),
   ("talk", "In a talk"),
   ("away", "On the way"),
+  ("gone", "Gone home"),
 ]
 
 live span = session.night.last_minute()
@@ -104,6 +105,7 @@ view Block(start: Int, minutes: Int, tone: Literal, height: Int = 10) {
 table block_height(activity: Activity) -> Int {
   :on_call(_) or :in_talk => 10
   :on_the_way             => 8
+  :gone                   => 2
   else                    => 4
 }
 

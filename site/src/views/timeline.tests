@@ -84,7 +84,7 @@ test "a backup's journey has a tone and a height of its own" {
 }
 
 test "the key has an entry for every kind of block that's drawn" {
-  tab = open_tab("/?night=busy-45-0s25-60w4")
+  tab = open_tab("/?night=busy-45-0s25-60w4-400h4")
   expect tab.texts(css(".legend .away")) == ["On the way"]
   expect legend.sum(((tone, _)) => tab.count(css(".strip rect.{tone}")))
     == tab.count(css(".strip rect"))
