@@ -11,7 +11,7 @@ import ../words
 import ./compare { UseButton }
 import ./hundred_panel { run_aside }
 
-// All that a search depends on: the kind of night, the wakes and the rule.
+// All that a search depends on: the kind of night, the wakes, the sendings home and the rule.
 fn terms_of(scenario: Scenario) -> Scenario { basis_under(scenario, Policy {}) }
 
 // `scores` grows as the policies are tried.
@@ -60,7 +60,7 @@ pub view BestPanel() {
     </div>
     <small>
       "Each policy is held all night, with {Policy {}.talk_length}-minute talks. More good nights come first, and then less backup time. "
-      "The list goes if your wakes, your rule or the kind of night change."
+      "The list goes if your wakes, your sendings home, your rule or the kind of night change."
     </small>
   </section>
 }

@@ -1,5 +1,7 @@
 import test_tabs { BrowserTab, css, open_tab, wait }
-import ../helpers { aims_on, hold_slider, hundred_on, is_within_sides, point_at_value, rule_label }
+import ../helpers {
+  aims_on, go_to, hold_slider, hundred_on, is_within_sides, point_at_value, rule_label,
+}
 
 with test_tabs
 
@@ -82,6 +84,31 @@ test "a search stops when the wakes, the rule or the kind of night change" {
   }
 
   always(() => progress_on(tab).is_empty() and tab.is_visible(find), () => wait(30ms))
+}
+
+test "sending a backup home clears the list" {
+  set_time_limit(5m)
+  tab = open_tab("/?night=busy-45-0w4")
+  tab.click(find)
+  wait(search_time)
+  go_to(tab, 10)
+  expect best_on(tab).size == 5
+  tab.click("Send home Eli")
+  expect best_on(tab).is_empty() and tab.is_enabled(find)
+}
+
+test "the search keeps a sending home, and so do its policies and other calls" {
+  set_time_limit(5m)
+  tab = open_tab("/?night=busy-45-0w4-10h4")
+  tab.click(find)
+  wait(search_time)
+  expect best_on(tab).map(row => row.ends_with("| 10 min")) == List.filled(5, true)
+  for target in [use_button(1), "Different calls"] {
+    before = tab.address()
+    tab.click(target)
+    expect tab.address() != before and tab.address().ends_with("-0w4-10h4")
+    expect best_on(tab).size == 5
+  }
 }
 
 test "a search that follows one that was cut short has none of its scores" {

@@ -99,6 +99,7 @@ view Guide() {
   <ul>
     <li><b>"Change the policy."</b>" Quiet time and talks that are already owed stay owed."</li>
     <li><b>"Wake a backup,"</b>" who takes {listener.wake_minutes} minutes to arrive."</li>
+    <li><b>"Send a backup home"</b>" for the rest of the night, once the rush is over."</li>
     <li>
       <b>"Talk"</b>
       " books a listener a recovery talk, which also serves for any that their call leaves owed. "
@@ -107,6 +108,17 @@ view Guide() {
     </li>
     <li><b>"Go back in time"</b>" and decide differently. The same calls will come."</li>
   </ul>
+  <h3>"Sending a backup home"</h3>
+  <p>
+    "They go in that minute, and one who's on the way turns back. But no call is ended and no talk is dropped for it: "
+    "one who's on a call or owed a talk takes no new call, and goes once they're off the phone and have had any talk that's owed. "
+    "The rule acts after your decisions, so one whom it has woken in this very minute turns back in the next."
+  </p>
+  <p>
+    "Neither you nor the rule can wake them again that night. Their backup time stops when they go. "
+    "They keep their row in the report, and at home their strain eases as in any quiet minute. "
+    "Sending home counts among your wakes: whatever keeps those keeps it too, and changing it clears the best five."
+  </p>
   <h3>"A standing rule"</h3>
   <p>
     "The console can wake the backups for you. A minute is uncovered if no listener is ready once its calls are answered "
@@ -118,7 +130,7 @@ view Guide() {
     "The rule is no part of the rest policy. It stays, as your wakes do, when you use another policy or change the calls."
   </p>
   <p>
-    "Backups aren't free. Backup time, in the morning report, is the minutes from each one's waking to the night's end, added up."
+    "Backups aren't free. Backup time, in the morning report, is the minutes from each one's waking until they go or the night ends, added up."
   </p>
   <h3>"A hundred nights"</h3>
   <p>

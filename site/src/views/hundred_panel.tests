@@ -23,6 +23,17 @@ test "the panel counts the good nights, and marks them by more than color" {
   expect tab.texts(css(".mark.bad b")) == List.filled(77, "✕")
 }
 
+test "the nights keep a sending home, and one who turned back still counts as woken" {
+  (code, good, waking, time) = each(
+    ("busy-45", 8, "0", "0 min"),
+    ("busy-45-0w4-10h4", 8, "100", "10 min"),
+    ("busy-45-0w4-0b5-10h4", 20, "100", "6 h 49 min"),
+  )
+
+  shown = hundred_on(open_when_run(code))
+  expect shown[0] == "{good} of 100 nights are good" and shown[4..] == [waking, time]
+}
+
 test "opening the worst night leaves the figures as they are, and is one step to undo" {
   tab = open_when_run("busy-45-0b5-100t0")
   go_to(tab, 200)
@@ -93,8 +104,11 @@ test "a run that's overtaken by another decision is never shown" {
 
 test "the hundred nights are the model's" {
   set_time_limit(120s)
-  code =
-    each("quiet-146-0r0-0s25-0a0-0m30-0b1", "bad_news-7-0s40-30b3-60w5-90r20-100t1-200u2-300b0")
+  code = each(
+    "quiet-146-0r0-0s25-0a0-0m30-0b1",
+    "bad_news-7-0s40-30b3-60w5-90r20-100t1-200u2-300b0",
+    "bad_news-7-0b5-0w4-150h4-240h5",
+  )
   tab = open_when_run(code)
   plain = hundred_for(code)
   expect hundred_on(tab) == ["{plain.good} of 100 nights are good"] + plain.tally

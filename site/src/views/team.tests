@@ -156,3 +156,10 @@ test "the button fits its card from a phone to a desktop, and the cards keep the
     }
   }
 }
+
+test "the guide explains sending home" {
+  tab = open_tab("/")
+  tab.click("How it works")
+  expect tab.has_text(css("dialog"), "They go in that minute, and one who's on the way turns back.")
+  expect tab.has_text(css("dialog"), "no call is ended and no talk is dropped for it")
+}
