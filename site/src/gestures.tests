@@ -12,7 +12,7 @@ pub table Choice | label: Str {
 
 pub table Press | label: Str {
   wake          | "Wake Eli"
-  send_home | "Send home Eli"
+  send_home     | "Send home Eli"
   talk          | "Talk for Chen"
   urgent        | "Urgent help for Ben"
   all_night     | "Use this policy all night"

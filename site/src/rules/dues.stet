@@ -21,21 +21,22 @@ pub proof fn figures_are_as_told() {
   }
 }
 
-// These still hold once the coordinator has booked a talk, raised a request or woken a backup.
+// These still hold once the coordinator has booked a talk, raised a request, woken a backup or sent
+// one home.
 pub spec fn are_met(before: Listener, after: Listener, is_joined: Bool, policy: Policy) -> Bool {
   after.strain == strain_after(before, is_joined)
     and after.rest_left == rest_after(before, policy)
-    and (after.presence == presence_after(before) or is_woken(before, after))
+    and is_same_or_ordered(presence_after(before, after), after)
     and (not is_request_due(before, is_joined) or after.is_urgent())
     and (not is_talk_due(before, is_joined, policy) or is_owed_talk(before, after, policy))
     and after.talk_wait() == talk_wait_after(before, after, is_joined)
 }
 
-// The minute itself brings no other talk or request, and wakes nobody.
+// The minute itself brings no other talk or request, wakes nobody and sends nobody home.
 pub spec fn are_all(before: Listener, after: Listener, is_joined: Bool, policy: Policy) -> Bool {
   (after.talk is none or before.talk is not none or is_talk_due(before, is_joined, policy))
     and (not after.is_urgent() or before.is_urgent() or is_request_due(before, is_joined))
-    and after.presence == presence_after(before)
+    and after.presence == presence_after(before, after)
     and remembers_request(before, after, is_joined)
 }
 
@@ -50,15 +51,23 @@ spec fn remembers_request(before: Listener, after: Listener, is_joined: Bool) ->
     or after.live?.request?.helped == some(helped)
 }
 
-// No step changes these unless time passes, though a backup may be woken.
+// No step changes these unless time passes, though a backup may be woken or sent home.
 pub spec fn stand_still(before: Listener, after: Listener) -> Bool {
   (after.strain, after.rest_left) == (before.strain, before.rest_left)
     and (before.talk is none or after.talk == before.talk)
-    and (after.presence == before.presence or is_woken(before, after))
+    and is_same_or_ordered(before.presence, after)
 }
 
-spec fn is_woken(before: Listener, after: Listener) -> Bool {
-  before.presence == :asleep and after.presence == :on_the_way(listener.wake_minutes)
+// Nothing that's ordered brings back someone who has been sent home.
+spec fn is_same_or_ordered(presence: Presence, after: Listener) -> Bool {
+  after.presence == presence
+    or (presence == :asleep and after.presence == :on_the_way(listener.wake_minutes))
+    or (presence is not :leaving | :gone and after.presence == presence_once_sent(after))
+}
+
+// Someone who has been sent home stays for just as long as they have a call or a talk.
+spec fn presence_once_sent(it: Listener) -> Presence {
+  if it.live is none and it.talk is none { :gone } else { :leaving }
 }
 
 spec fn strain_after(before: Listener, is_joined: Bool) -> Int {
@@ -73,7 +82,7 @@ spec fn strain_after(before: Listener, is_joined: Bool) -> Int {
 
 // The time that the rota goes by. It stands still during a call, and until a backup has arrived.
 pub spec fn off_calls_after(before: Listener, minutes: Int) -> Int {
-  is_off_calls = before.presence == :here and before.live is none
+  is_off_calls = before.presence is :here | :leaving | :gone and before.live is none
   before.minutes_off_calls + (if is_off_calls { minutes } else { 0 })
 }
 
@@ -94,7 +103,8 @@ spec fn rest_after(before: Listener, policy: Policy) -> Int {
   if ends_hard_call { policy.rest } else { max(before.rest_left - 1, 0) }
 }
 
-spec fn presence_after(before: Listener) -> Presence {
+spec fn presence_after(before: Listener, after: Listener) -> Presence {
+  if before.presence == :leaving { return presence_once_sent(after) }
   :on_the_way(minutes) = before.presence else return before.presence
   if minutes <= 1 { :here } else { :on_the_way(minutes - 1) }
 }

@@ -25,14 +25,15 @@ pub spec fn comes_next(frames: [Frame], minute: Int, listeners: [Listener]) -> B
   if minute == 0 { is_opening(listeners) } else { leads_to(frames[minute - 1], listeners) }
 }
 
-// Everyone starts fresh, and a backup is asleep or has only just been woken.
+// Everyone starts fresh, and a backup is asleep or has only just been woken, and may have turned
+// back at once.
 spec fn is_opening(listeners: [Listener]) -> Bool {
   every seat, it in listeners {
     (it.strain == 0 and it.rest_left == 0 and (it.talk_wait() else 0) == 0)
       and if seat < on_duty {
         it.presence == :here
       } else {
-        it.presence == :asleep or it.presence == :on_the_way(wake_minutes)
+        it.presence is :asleep | :gone or it.presence == :on_the_way(wake_minutes)
       }
   }
 }
@@ -63,6 +64,8 @@ pub spec fn shows_calls(frame: Frame, minute: Int, callers: [Caller], answers: [
 // `listeners` are those of the next minute. The supervisor spent this one where the frame shows
 // her.
 spec fn leads_to(frame: Frame, listeners: [Listener]) -> Bool {
+  opaque
+
   listeners.size == frame.listeners.size and every seat, was in frame.listeners {
     is_joined = frame.post?.seat == some(seat)
     promises.are_kept_between_frames(was, listeners[seat], if is_joined { 1 } else { 0 })
@@ -92,7 +95,7 @@ pub spec fn shows_plan(frames: [Frame], plan: Plan) -> Bool {
 pub spec fn shows_order(listeners: [Listener], order: Order) -> Bool {
   every seat, it in listeners {
     (order != :wake(seat) or it.presence != :asleep)
-      and (order != :offer_talk(seat) or it.presence != :here or it.talk is not none)
+      and (order != :offer_talk(seat) or it.presence is not :here | :leaving or it.talk is not none)
       and (order != :ask_for_help(seat) or it.live is none or it.is_urgent())
   }
 }

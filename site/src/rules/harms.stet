@@ -7,6 +7,7 @@ import ./report { Outcome, Report }
 import ./report_rules {
   hour_total, is_outcome_of, is_report_on, minutes_awake, strains_of, wait_of,
 }
+import ./sending_home { is_sent_home, shows_sendings }
 import ./waking { is_uncovered, is_woken_by_hand, shows_wakes, was_asleep }
 
 // A caller is never cut off or handed over: one listener is with them for each minute of their
@@ -176,7 +177,8 @@ pub proof fn no_help_is_left_asleep(night: Night, plan: Plan, minute: Int) {
 
   spec (rule, team) = (plan.wake_rule_at(minute), night.frames[minute].listeners)
   claim if rule != 0 and minute <= 450 and is_uncovered_for(night, minute, rule) {
-    (any it in team { it.presence is :on_the_way(_) }) or every it in team { it.presence == :here }
+    (any it in team { it.presence is :on_the_way(_) })
+      or every it in team { it.presence is :here | :leaving | :gone }
   }
 
   uncovered_minutes_are_true(night, plan, minute, rule)
@@ -192,16 +194,32 @@ proof fn uncovered_minutes_are_true(night: Night, plan: Plan, minute: Int, count
   }
 }
 
-// A backup's time is every minute since they were woken, with the journey, and none before.
-pub proof fn no_backup_time_is_lost(night: Night, seat: Int, woken_at: Int, end: Int) {
+// A backup's time is every minute from their waking until they go, with the journey, and no other.
+// For one who never goes, `went_at` is past the last frame.
+pub proof fn no_backup_time_is_lost(
+  night: Night,
+  seat: Int,
+  woken_at: Int,
+  went_at: Int,
+  end: Int,
+) {
   require 4 <= seat < 6, 0 <= woken_at < night.frames.size, 0 <= end < night.frames.size
   require was_asleep(night.frames, woken_at, seat),
     night.frames[woken_at].listeners[seat].presence != :asleep
+  require woken_at <= went_at <= night.frames.size
+  require went_at == 0 or night.frames[went_at - 1].listeners[seat].presence != :gone
+  require went_at == night.frames.size or night.frames[went_at].listeners[seat].presence == :gone
 
-  claim minutes_awake(night, seat, end) == max(end - woken_at, 0)
+  claim minutes_awake(night, seat, end) == max(min(end, went_at) - woken_at, 0)
 
   if end > 0 {
-    no_backup_time_is_lost(night, seat, woken_at, end - 1)
+    no_backup_time_is_lost(night, seat, woken_at, went_at, end - 1)
+    if end > went_at {
+      nobody_is_called_back(night, seat, went_at, end - 1)
+    } else {
+      nobody_is_called_back(night, seat, end - 1, went_at - 1)
+    }
+
     nobody_goes_back_to_sleep(night, seat, if end > woken_at { end - 1 } else { woken_at - 1 })
   }
 }
@@ -214,4 +232,64 @@ proof fn nobody_goes_back_to_sleep(night: Night, seat: Int, minute: Int) {
   }
 
   if minute > 0 { nobody_goes_back_to_sleep(night, seat, minute - 1) }
+}
+
+// Someone who has been sent home is never on the way or on duty again, and once gone, stays gone.
+pub proof fn nobody_is_called_back(night: Night, seat: Int, from: Int, to: Int) {
+  require 0 <= seat < 6, 0 <= from <= to < night.frames.size
+
+  spec (was, now) = (night.frames[from].listeners[seat], night.frames[to].listeners[seat])
+  claim if is_sent_home(was) { is_sent_home(now) }
+  claim if was.presence == :gone { now.presence == :gone }
+
+  if from < to { nobody_is_called_back(night, seat, from, to - 1) }
+}
+
+// No caller is put through to them after the minute in which they're sent home.
+pub proof fn nobody_sent_home_gets_a_call(night: Night, minute: Int, number: Int) {
+  require 0 <= minute < night.frames.size, 0 <= number < night.answers.size
+
+  spec answer = night.answers[number]
+  claim if night.frames[minute].listeners.get(answer.seat) is some(it) and is_sent_home(it) {
+    answer.at <= minute
+  }
+
+  prove shows_calls(night.frames[answer.at], answer.at, night.callers, night.answers)
+  if answer.at > minute {
+    nobody_is_called_back(night, answer.seat, minute, answer.at - 1)
+  }
+}
+
+// Nobody goes home from a call or while they're owed a talk, and nobody is kept without one.
+pub proof fn nobody_goes_too_soon_or_too_late(night: Night, minute: Int, seat: Int) {
+  require 0 <= minute < night.frames.size, 0 <= seat < 6
+
+  spec it = night.frames[minute].listeners[seat]
+  claim if is_sent_home(it) {
+    (it.presence == :gone) == (it.live is none and it.talk is none)
+  }
+}
+
+// Going home takes off no more strain than a quiet minute does, which is 0.2 points.
+pub proof fn no_strain_is_left_behind(night: Night, seat: Int, from: Int, to: Int) {
+  require 0 <= seat < 6, 0 <= from <= to < night.frames.size
+
+  spec (was, now) = (night.frames[from].listeners[seat], night.frames[to].listeners[seat])
+  claim if was.presence == :gone { now.strain == max(was.strain - 2 * (to - from), 0) }
+
+  if from < to {
+    no_strain_is_left_behind(night, seat, from, to - 1)
+    nobody_is_called_back(night, seat, from, to - 1)
+  }
+}
+
+// Only a backup leaves, and only if the coordinator has said so by then.
+pub proof fn nobody_leaves_unasked(night: Night, plan: Plan, minute: Int, seat: Int) {
+  require shows_sendings(night.frames, plan), 0 <= minute < night.frames.size, 0 <= seat < 6
+
+  claim if is_sent_home(night.frames[minute].listeners[seat]) {
+    seat >= 4 and any it in plan.decisions { it.minute <= minute and it.order == :send_home(seat) }
+  }
+
+  if minute > 0 { nobody_leaves_unasked(night, plan, minute - 1, seat) }
 }

@@ -53,6 +53,7 @@ pub data Listener {
 }
   where presence is :here | :leaving or (live is none and talk is none),
     presence is :here | :leaving | :gone or (strain == 0 and rest_left == 0),
+    presence != :leaving or live is not none or talk is not none,
     live is none or rest_left == 0,
     live is none or talk is none or (talk?.elapsed == some(0) and talk?.waited == some(0))
 
@@ -140,6 +141,9 @@ pub fn Listener.pass_minute(edit self, has_supervisor: Bool, policy: Policy) {
     work_of(self) < work_of(old self)
   }
 
+  // Someone who's leaving spends the minute as anyone here would, and may then be free to go.
+  is_leaving = @presence == :leaving
+  if is_leaving { @presence = :here }
   if @live is some(live) {
     @listen(copy live, has_supervisor, policy)
   } else if @presence is :on_the_way(minutes) {
@@ -148,7 +152,7 @@ pub fn Listener.pass_minute(edit self, has_supervisor: Bool, policy: Policy) {
     @recover(has_supervisor)
   }
 
-  if @presence == :leaving and not @has_call_or_talk() { @presence = :gone }
+  if is_leaving { _ = @send_home() }
 }
 
 fn Listener.listen(edit self, live: LiveCall, has_supervisor: Bool, policy: Policy) {

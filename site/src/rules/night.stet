@@ -7,8 +7,12 @@ import ./listener { Listener }
 import ./plan { Plan }
 import ./policy { Policy }
 import ./progress { is_staffed, minutes_to_next_call, work_in }
+import ./sending_home { shows_sendings }
 import ./shift { Answer, Shift }
-import ./so_far { is_following, is_on_time, is_recorded, is_waking }
+import ./so_far {
+  frame_is_faithful, frames_stay_faithful, is_following, is_on_time, is_recorded, is_sending,
+  is_waking,
+}
 import ./wake_rule { WakeRule }
 import ./waking { shows_wakes }
 
@@ -78,6 +82,7 @@ pub fn Night.new(callers: [Caller], plan: Plan) -> Night {
   claim result.took_effect.size == plan.decisions.size
   claim shows_plan(result.frames, plan)
   claim shows_wakes(result.frames, plan)
+  claim shows_sendings(result.frames, plan)
   claim has_no_idle_overtime(result.frames, result.frames.size - 1, callers.size)
 
   var shift = Shift(on_duty, names.size - on_duty)
@@ -86,6 +91,7 @@ pub fn Night.new(callers: [Caller], plan: Plan) -> Night {
     invariant is_recorded(shift, frames) and is_on_time(shift, callers)
     invariant shows_plan(frames, plan) and is_following(shift, plan, took_effect.size)
     invariant shows_wakes(frames, plan) and is_waking(shift, frames, plan, took_effect.size)
+    invariant shows_sendings(frames, plan) and is_sending(shift, frames, plan, took_effect.size)
     invariant plan.has_reached(took_effect.size, shift.minute - 1)
     invariant is_staffed(shift) and has_no_idle_overtime(frames, frames.size, callers.size)
     decreases (
@@ -101,6 +107,7 @@ pub fn Night.new(callers: [Caller], plan: Plan) -> Night {
     while callers.get(shift.callers.size) is some(caller) and caller.rang_at <= shift.minute {
       invariant is_recorded(shift, frames) and is_on_time(shift, callers)
       invariant is_waking(shift, frames, plan, took_effect.size)
+      invariant is_sending(shift, frames, plan, took_effect.size)
       invariant shift.callers.size > before.callers.size or shift == before
 
       shift.ring(caller.call)
@@ -109,6 +116,7 @@ pub fn Night.new(callers: [Caller], plan: Plan) -> Night {
     while plan.decisions.get(took_effect.size) is some(next) and next.minute <= shift.minute {
       invariant is_recorded(shift, frames) and is_following(shift, plan, took_effect.size)
       invariant is_waking(shift, frames, plan, took_effect.size)
+      invariant is_sending(shift, frames, plan, took_effect.size)
       invariant shift.callers.size > before.callers.size
         or took_effect.size > followed
         or shift == before
@@ -122,10 +130,15 @@ pub fn Night.new(callers: [Caller], plan: Plan) -> Night {
       and before.callers.size <= shift.callers.size <= callers.size
     prove plan.has_reached(took_effect.size, shift.minute)
     prove shift.policy == plan.policy_at(shift.minute)
+    prove is_recorded(shift, frames)
+    spec earlier = frames
     frames.push(frame_of(shift, woken_by_rule))
+    proof frame_is_faithful(shift, earlier, frames)
     has_closed = shift.minute >= open_minutes and shift.callers.size == callers.size
     if has_closed and shift.is_settled() { break }
+    spec framed = shift
     shift.pass_minute()
+    proof frames_stay_faithful(frames, framed, shift)
   }
 
   took_effect.grow_by(plan.decisions.size - took_effect.size, false)

@@ -11,6 +11,7 @@ pub spec fn are_kept(
 ) -> Bool {
   call_runs_on(before, after, minutes)
     and no_call_while_owed(before, after, minutes)
+    and no_call_once_sent_home(before, after, minutes)
     and talk_stays_owed(before, after, with_supervisor)
     and rest_stays_owed(before, after, minutes)
     and request_stays_open(before, after, minutes, with_supervisor)
@@ -28,6 +29,7 @@ pub spec fn are_kept_between_frames(
   has_new_call = after.live is not none and not call_has_time_left(before, 1)
   call_runs_on(before, after, 1)
     and (still_owed <= 0 or (after.talk_left() == still_owed and not has_new_call))
+    and no_call_once_sent_home(before, after, 1)
     and rest_stays_owed(before, after, 1)
     and request_stays_open(before, after, 1, with_supervisor)
     and request_keeps_its_age(before, after, 1, with_supervisor)
@@ -49,6 +51,12 @@ spec fn call_runs_on(before: Listener, after: Listener, minutes: Int) -> Bool {
 spec fn no_call_while_owed(before: Listener, after: Listener, minutes: Int) -> Bool {
   has_new_call = after.live is not none and not call_has_time_left(before, minutes)
   not has_new_call or (after.talk is none and after.rest_left == 0)
+}
+
+spec fn no_call_once_sent_home(before: Listener, after: Listener, minutes: Int) -> Bool {
+  before.presence is not :leaving | :gone
+    or after.live is none
+    or call_has_time_left(before, minutes)
 }
 
 // A talk that's owed gets shorter by just the time that's spent with the supervisor, off the phone.

@@ -41,6 +41,7 @@ pub type Shift {
   claim @minute >= 0 and calls_match_answers(@listeners, @callers, @answers, @minute)
   // No caller waits while a listener is ready.
   claim @answers.size == @callers.size or every listener in @listeners { not listener.is_ready() }
+  claim every method { @first_backup == old @first_backup }
   claim every method { keeps_promises(old self, self) }
   claim every method { meets_dues(old self, self) }
   claim every method { urgent_comes_first(old self, self) }

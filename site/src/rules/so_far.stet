@@ -1,9 +1,11 @@
 // What's true partway through a night, for the invariants of the loop that runs it. These only
 // serve that proof, and frame_rules.stet has the rules that it arrives at.
 import ./calls { Caller, are_in_order }
+import ./console { choose_post }
 import ./frame_rules { are_faithful, comes_next, shows_order }
 import ./night { Frame, names }
 import ./plan { Plan, policy_after, wake_rule_after }
+import ./sending_home { are_sent_as_ordered }
 import ./shift { Shift, is_put_through }
 import ./waking { uncovered_before, was_asleep }
 
@@ -17,6 +19,30 @@ pub spec fn is_recorded(shift: Shift, frames: [Frame]) -> Bool {
       answer.at != shift.minute
         or is_put_through(number, answer, shift.listeners, shift.callers, shift.minute)
     }
+}
+
+// A frame of the shift as it stands can be added to the record.
+pub proof fn frame_is_faithful(shift: Shift, earlier: [Frame], frames: [Frame]) {
+  require is_recorded(shift, earlier), frames.size == earlier.size + 1, earlier.is_prefix_of(frames)
+
+  spec frame = frames[earlier.size]
+
+  require frame.listeners == shift.listeners,
+    frame.post == choose_post(shift.listeners, frame.policy.focus)
+  require frame.answered == shift.answers.size, frame.rung == shift.callers.size
+
+  claim are_faithful(frames, shift.callers, shift.answers)
+}
+
+// Calls that are answered after the last frame don't make any frame untrue.
+pub proof fn frames_stay_faithful(frames: [Frame], before: Shift, after: Shift) {
+  require are_faithful(frames, before.callers, before.answers), after.callers == before.callers
+  require before.answers.is_prefix_of(after.answers)
+  require every number in before.answers.size..after.answers.size {
+    after.answers[number].at >= frames.size
+  }
+
+  claim are_faithful(frames, after.callers, after.answers)
 }
 
 // The callers so far rang at their own minutes, and the next one isn't overdue.
@@ -54,4 +80,12 @@ pub spec fn is_waking(shift: Shift, frames: [Frame], plan: Plan, count: Int) -> 
 
       (listener.presence == :asleep) == (was_asleep(frames, shift.minute, seat) and not is_woken)
     }
+}
+
+// So far in this minute, only the first `count` decisions have sent anyone home.
+pub spec fn is_sending(shift: Shift, frames: [Frame], plan: Plan, count: Int) -> Bool {
+  frames.size == shift.minute
+    and 0 <= count <= plan.decisions.size
+    and shift.first_backup == 4
+    and are_sent_as_ordered(frames, shift.minute, shift.listeners, plan, count)
 }

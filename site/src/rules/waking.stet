@@ -55,7 +55,9 @@ pub spec fn is_rule_followed(listeners: [Listener], woken: Int?, is_time: Bool) 
     and 0 <= seat < listeners.size
     and listeners[seat].presence == :on_the_way(20)
     and every other, it in listeners {
-      other == seat or it.presence == :here or (other > seat and it.presence == :asleep)
+      other == seat
+        or it.presence is :here | :leaving | :gone
+        or (other > seat and it.presence == :asleep)
     }
 }
 
