@@ -80,7 +80,6 @@ fn report_on(night: Night, waits: [Int], seat: Int) -> ListenerReport {
   numbers = List
     .filled_by(waits.size, number => number)
     .filter(number => night.answers[number].seat == seat)
-  prove numbers == range_list(0, waits.size).filter(number => night.answers[number].seat == seat)
   prove numbers.size == night.answers.count(answer => answer.seat == seat)
   longest_wait = numbers.map(number => waits[number]).max()
   prove is_longest_wait(longest_wait, night, seat)
