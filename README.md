@@ -27,19 +27,21 @@ These are **proved** under any calls, policy and decisions, both for each step o
 - **An interrupted talk remains owed.** A talk gets shorter by just the minutes that are spent in it with the supervisor.
 - A talk becomes owed when a call ends at or above the policy's level of strain, or with nobody having come to its latest request. The policy's quiet time follows each hard or severe call.
 - A request is open 8 minutes into a severe call, and in the minute that a hard or severe call first leaves its listener at 80 points or more, unless that call is ending.
-- Strain starts at 0, and rises and falls at the rates in "How it works". A backup arrives 20 minutes after being woken, unless the night has ended, and stays.
+- Strain starts at 0, and rises and falls at the rates in "How it works". A backup arrives 20 minutes after being woken, unless the night has ended or they've turned back, and stays until they're sent home.
 - A change of policy, a woken backup, a booked talk and a request that you raise each take hold in their own minute, if they make sense then. That's after the calls of that minute have ended or been answered.
 - When nothing is urgent, the supervisor sees a begun talk through, and otherwise goes where the policy says.
 - No talk begins while another has waited longer, and 30 minutes or more. Among equal waits, or if none has reached 30, the most strained listener goes first, and then the earlier desk.
 - Each caller is in the queue from the minute that they ring, and callers are answered in that order. None waits while a listener is ready, which means present, off the phone, and owed neither a talk nor quiet time.
 - **A backup is woken just when you or the rule says.** The rule is given under "Planning for calls that you can't foresee", and [waking.stet](site/src/rules/waking.stet) states it of the frames. With "Never", only you wake anyone, and a minute in which the rule wakes nobody is left as it was.
+- **A backup who has been sent home is given no more calls, and is never woken again.** They go in the first minute in which they're off the phone and owed no talk, and at home their strain eases by 0.2 a minute.
+- A backup is sent home just when you say so while they're awake, and nobody else ever leaves. [sending_home.stet](site/src/rules/sending_home.stet) states that of the frames.
 - Every night ends, at the first minute from 06:00 on at which every caller has been answered and no call or talk is left.
 
 The report is **proved** against those frames and the night's answers, in [report_rules.stet](site/src/rules/report_rules.stet).
 
 - It has every caller's wait, the overtime, and a row for everyone but the backups who slept. A row has that listener's own calls, hard calls, finished talks and longest wait.
-- A listener's heaviest hour is one that no other hour of their night outweighs, the time after 06:00 included, and its average and peak are that hour's.
-- Its backup time has every minute from each backup's waking to the night's end, and no other.
+- A listener's heaviest hour is one that no other hour of their night outweighs, the time after 06:00 included, and its average and peak are that hour's. They have none just when their strain never rose.
+- Its backup time has every minute from each backup's waking until they go or the night ends, and no other.
 - The first aim is met just when nobody waits over 10 minutes, and the second just when no hour of anyone's averages over 60, rounded down.
 - The verdict opens by saying that listeners can sustain the shift just when it meets the second aim and ends by 07:30. That claim is in [words.stet](site/src/words.stet), and the rest of the verdict's words are only tested.
 
@@ -52,17 +54,18 @@ The report is **proved** against those frames and the night's answers, in [repor
 - Which ready listener answers, over a whole night. Each step of a shift is proved to pass over nobody whom the policy's rota puts first, but breaking ties is only tested.
 - That a frame has no talk or request besides those that fell due or were ordered. That's proved of each step of a shift, and only tested of a whole night.
 - That a night under the rule is the one that the same wakes by hand would give.
+- That a night in which nobody is sent home runs as it did before. The tests' figures from then still hold.
 - What other calls and other policies keep of a plan, and so which plans the hundred nights and the search are run on.
 - That a decision changes nothing before its minute, which decisions are marked as no longer making sense, and how the plan is edited, apart from a proof that choosing what's in force changes nothing.
 - The number of volunteers, the usual policy, and how many calls there are and how hard.
 - The average wait, the average backup time, the count of late callers, the order of the report's rows, and which of two equal hours it shows.
-- The log, the comparison, the marks, when the best five are cleared, links, undo, reloads, and all else that the page draws and says.
+- The log, the comparison, the marks, when the best five are cleared, links, undo, reloads, the minute in which "Send home" is decided, and all else that the page draws and says.
 
 Indexes, sums and the `where` conditions on types, such as strain's range, are **checked at run time** wherever the compiler can't rule a mistake out. A failed check panics, and the proofs say nothing of a run that does. That none fails is only tested.
 
 ### The model, and the page tests' figures
 
-[model.tests](site/src/rules/model.tests) is a second, plain version of a night, with its own copy of every rule and rate. The frames, the report and the log are compared with it on generated nights, and they and the verdict on rushes of calls and decisions around 06:00. The page's report, comparison and hundred nights are compared with it on a few fixed plans. It shares the program's calls, and this README's reading of the brief.
+[model.tests](site/src/rules/model.tests) is a second, plain version of a night, with its own copy of every rule and rate. The frames, the report and the log are compared with it on generated nights, some with backups sent home, and they and the verdict on rushes of calls and decisions around 06:00. The page's report, comparison and hundred nights are compared with it on a few fixed plans. It shares the program's calls, and this README's reading of the brief.
 
 The page tests' figures for whole nights come from it, apart from the best five, which are the owner's. If a rate or a limit changes, change it in the program, in the claims that write it out (most are in dues.stet) and in the model, and then work the figures out again from the code in the page's address:
 
@@ -110,6 +113,6 @@ The page tests' figures for whole nights come from it, apart from the best five,
 
 ## The code
 
-site/src/rules has no vars or views. `Shift` is the helpline at one minute, and `Night` runs it against a `Plan` of decisions and keeps a frame of each minute. The six files that state the proved rules never run, and nor do progress.stet and so_far.stet, which serve their proofs. site/src/session.stet holds the page's state, words.stet its sentences, and views/ draws it. The hundred nights and the search run in a web worker, or on the page's own thread if that can't be loaded. Page tests run a worker's job on the page's thread, so real workers were only tried by hand. In Stet 56, `stet profile` fails on any page that runs a worker, so to use it, take the worker out of `run_aside` for the while.
+site/src/rules has no vars or views. `Shift` is the helpline at one minute, and `Night` runs it against a `Plan` of decisions and keeps a frame of each minute. The seven files that state the proved rules never run, and nor do progress.stet and so_far.stet, which serve their proofs. site/src/session.stet holds the page's state, words.stet its sentences, and views/ draws it. The hundred nights and the search run in a web worker, or on the page's own thread if that can't be loaded. Page tests run a worker's job on the page's thread, so real workers were only tried by hand. In Stet 56, `stet profile` fails on any page that runs a worker, so to use it, take the worker out of `run_aside` for the while.
 
 The page uses Stet's look, icons, data tables, dialog, tabs, toasts, tooltips, shortcuts and undo. Stet has no part for charts, so those are drawn here. It leaves out extra/zoomable, since a drag along the timeline moves the clock and the whole night fits, and widgets/menus, since a plain select is enough for three nights. The marks have their own arrow keys, since widgets/list_keys moves along one line and they form a grid. Their ticks and crosses are text, since a hundred icons slowed the painting of each frame of the night.
