@@ -19,43 +19,47 @@ It's written in Stet, whose pages are experimental. It has only been tried in Ch
 
 ## The rules that it keeps
 
-These are **proved** under any calls, policy and decisions, both for each step of a shift and for the frames, one for each minute, that the page and the report read. [promises.stet](site/src/rules/promises.stet) and [dues.stet](site/src/rules/dues.stet) state them a minute at a time, [frame_rules.stet](site/src/rules/frame_rules.stet) ties them to the frames, and [harms.stet](site/src/rules/harms.stet) says what they add up to over a night.
+These rules are **proved** for every minute of a night, under any calls, policy and decisions. [promises.stet](site/src/rules/promises.stet), [dues.stet](site/src/rules/dues.stet), [frame_rules.stet](site/src/rules/frame_rules.stet), [waking.stet](site/src/rules/waking.stet) and [sending_home.stet](site/src/rules/sending_home.stet) state them a minute at a time, and [harms.stet](site/src/rules/harms.stet) says what they add up to over a night.
 
 - **A call is never ended early.** It goes on, with the same listener, for its whole length.
 - **A listener who's owed a recovery talk gets no new call until it's finished.** The same goes for quiet time.
 - **An urgent request takes priority.** While any is open, the supervisor is with the one that has been open longest, counted from the minute that it was raised, and no talk moves on. A request stays open until it has had 10 minutes of help, or its call is over.
 - **An interrupted talk remains owed.** A talk gets shorter by just the minutes that are spent in it with the supervisor.
 - A talk becomes owed when a call ends at or above the policy's level of strain, or with nobody having come to its latest request. The policy's quiet time follows each hard or severe call.
-- A request is open 8 minutes into a severe call, and in the minute that a hard or severe call first leaves its listener at 80 points or more, unless that call is ending.
+- A listener has an urgent request open 8 minutes into a severe call, and when a hard or severe call first leaves them at 80 points or more, unless that call is ending.
 - Strain starts at 0, and rises and falls at the rates in "How it works". A backup arrives 20 minutes after being woken, unless the night has ended or they've turned back, and stays until they're sent home.
-- A change of policy, a woken backup, a booked talk and a request that you raise each take hold in their own minute, if they make sense then. That's after the calls of that minute have ended or been answered.
+- A change of policy, a woken backup, a booked talk and a request that you raise each take hold in their own minute, if they make sense then.
 - When nothing is urgent, the supervisor sees a begun talk through, and otherwise goes where the policy says.
-- No talk begins while another has waited longer, and 30 minutes or more. Among equal waits, or if none has reached 30, the most strained listener goes first, and then the earlier desk.
+- The next talk to begin is the one that has waited longest, if that's 30 minutes or more. Among equal waits, or if none has reached 30, the most strained listener goes first, and then the earlier desk.
 - Each caller is in the queue from the minute that they ring, and callers are answered in that order. None waits while a listener is ready, which means present, off the phone, and owed neither a talk nor quiet time.
-- **A backup is woken just when you or the rule says.** The rule is given under "Planning for calls that you can't foresee", and [waking.stet](site/src/rules/waking.stet) states it of the frames. With "Never", only you wake anyone, and a minute in which the rule wakes nobody is left as it was.
-- **A backup who has been sent home is given no more calls, and is never woken again.** They go in the first minute in which they're off the phone and owed no talk, and at home their strain eases by 0.2 a minute.
-- A backup is sent home just when you say so while they're awake, and nobody else ever leaves. [sending_home.stet](site/src/rules/sending_home.stet) states that of the frames.
+- **A backup is woken just when you or your standing rule says.** The rule is given under "Planning for calls that you can't foresee". With "Never", only you wake anyone.
+- **A backup who has been sent home is given no more calls, and is never woken again.** A call that they answered in that same minute is still theirs. They go in the first minute in which they're off the phone and owed no talk, and at home their strain eases by 0.2 a minute.
+- A backup is sent home just when you say so while they're awake, and nobody else ever leaves.
 - Every night ends, at the first minute from 06:00 on at which every caller has been answered and no call or talk is left.
 
-The report is **proved** against those frames and the night's answers, in [report_rules.stet](site/src/rules/report_rules.stet).
+The morning report is **proved** to be true of the night, in [report_rules.stet](site/src/rules/report_rules.stet).
 
 - It has every caller's wait, the overtime, and a row for everyone but the backups who slept. A row has that listener's own calls, hard calls, finished talks and longest wait.
-- A listener's heaviest hour is one that no other hour of their night outweighs, the time after 06:00 included, and its average and peak are that hour's. They have none just when their strain never rose.
+- No hour of the night has more strain for a listener than their heaviest hour, and its average and peak are right. Overtime counts, but strain that's left when the night ends doesn't. They have no heaviest hour just when their strain never rose.
 - Its backup time has every minute from each backup's waking until they go or the night ends, and no other.
 - The first aim is met just when nobody waits over 10 minutes, and the second just when no hour of anyone's averages over 60, rounded down.
-- The verdict opens by saying that listeners can sustain the shift just when it meets the second aim and ends by 07:30. That claim is in [words.stet](site/src/words.stet), and the rest of the verdict's words are only tested.
+- The verdict says that listeners can sustain the shift just when it meets the second aim and ends by 07:30 ([words.stet](site/src/words.stet)). The rest of its words, including what it says of callers, are only tested.
 
-[hundred.stet](site/src/rules/hundred.stet) **proves** that the hundred nights are seeds 1 to 100 of the plan that's kept with them, that each one's figures are its own report's, that the counts and the total backup time are right, and that no night is worse than the worst. [ranking.stet](site/src/rules/ranking.stet) **proves** that five scores are listed, in the order given below, and that none that's left out beats one of them. Which plan the page asks for, and that it shows no other's results, is only tested.
+Three more things are **proved** in part.
 
-[labels.stet](site/src/rules/labels.stet) **proves** that the first of a list of labels is always shown, and that no two that are shown overlap. That the room lists the longest wait first, and that each label fits the space that it's given, is only tested.
+- **The hundred nights** are seeds 1 to 100, and each one's figures are those of its own report. The counts and the total backup time are right, and no night is worse than the one that's called the worst ([hundred.stet](site/src/rules/hundred.stet)).
+- **The best five** are in the order given below, and no policy that was tried and left out beats one of them ([ranking.stet](site/src/rules/ranking.stet)). That all 64 are tried, and that none is listed twice, is only tested.
+- **When the waiting callers' labels don't all fit** in the room, the first in their list is always shown ([labels.stet](site/src/rules/labels.stet)). That it's the longest wait, and that no two labels overlap on the screen, is only tested.
 
-**Where the proofs stop.** They end at a night, its report, the verdict's opening, the hundred nights' counts, the order of the best five and that choice of labels. The rest of the page's code, which asks for those and draws them, has no proof. These are **only tested**.
+**Where the proofs stop.** The code that takes your clicks and draws the page has no proof. These are **only tested**.
 
-- Which ready listener answers, over a whole night. Each step of a shift is proved to pass over nobody whom the policy's rota puts first, but breaking ties is only tested.
-- That a frame has no talk or request besides those that fell due or were ordered. That's proved of each step of a shift, and only tested of a whole night.
-- That a night under the rule is the one that the same wakes by hand would give.
+- Three rules that are proved of each single step, such as a call ringing or a minute passing, but not of the whole night that you see:
+  - The listener who answers is one whom the policy puts first. Breaking ties has no proof at all.
+  - No talk or request appears unless it fell due or you asked for it.
+  - The standing rule does nothing but wake a backup, just as you would.
+- That your decisions in a minute come after its calls have been answered.
 - That a night in which nobody is sent home runs as it did before. The tests' figures from then still hold.
-- What other calls and other policies keep of a plan, and so which plans the hundred nights and the search are run on.
+- Which of your decisions are kept when the calls or the policy change, and so which plan the hundred nights and the search are run on. Also that the page never shows another plan's results.
 - That a decision changes nothing before its minute, which decisions are marked as no longer making sense, and how the plan is edited, apart from a proof that choosing what's in force changes nothing.
 - The number of volunteers, the usual policy, and how many calls there are and how hard.
 - The average wait, the average backup time, the count of late callers, the order of the report's rows, and which of two equal hours it shows.
@@ -65,7 +69,7 @@ Indexes, sums and the `where` conditions on types, such as strain's range, are *
 
 ### The model, and the page tests' figures
 
-[model.tests](site/src/rules/model.tests) is a second, plain version of a night, with its own copy of every rule and rate. The frames, the report and the log are compared with it on generated nights, some with backups sent home, and they and the verdict on rushes of calls and decisions around 06:00. The page's report, comparison and hundred nights are compared with it on a few fixed plans. It shares the program's calls, and this README's reading of the brief.
+[model.tests](site/src/rules/model.tests) is a second, plain version of a night, with its own copy of every rule and rate. The night's minutes, its report and its log are compared with it on generated nights, some with backups sent home. The same three and the verdict are compared on rushes of calls and decisions around 06:00. The page's report, comparison and hundred nights are compared with it on a few fixed plans. It shares the program's calls, and this README's reading of the brief.
 
 The page tests' figures for whole nights come from it, apart from the best five, which are the owner's. If a rate or a limit changes, change it in the program, in the claims that write it out (most are in dues.stet) and in the model, and then work the figures out again from the code in the page's address:
 
