@@ -1,5 +1,39 @@
 # Reviews
 
+## 2027-01-09, at c5d006c (a second look, where the review below didn't)
+
+**Two small bugs found.** Each code below goes after `?night=` in the address.
+
+### Bugs
+
+1. **On a phone, scrolling the page can change the plan and lose the best five.**
+   - *Input:* open `busy-45-0b5` at 390 × 800 with touch, and find the best policy. Scroll with a swipe straight up, which happens to begin on the standing rule's track, near its right end and away from its thumb.
+   - *Right answer:* the page scrolls, and nothing else changes. Nobody dragged the slider or meant to decide anything, and the tracks span most of the screen's width.
+   - *What it did:* the page scrolled, the code became `busy-45-0b26`, the longest wait went from 4 minutes to 16, and the best five were cleared. Undo brought back the rule, but not the list. The rest policy's sliders do it too: such a swipe turned `busy-45` into `busy-45-0r26`, or `busy-45-0s89`. One over the timeline moved the clock from 22:00 to 04:51.
+   - This was Chromium's emulated touch, and no real phone. A bare slider on an empty page moves in the same way.
+2. **A heaviest hour can run a minute past the night's end, and that minute can turn the verdict.**
+   - *Input:* `busy-495-0r0-0s40-0b5`, which ends at 06:18.
+   - *Right answer:* Chen's heaviest hour is 05:18–06:18 and averages 60, so listeners can sustain the shift. README.md says that "strain that's left when the night ends doesn't" count, and backup time stops at 06:18 too.
+   - *What it did:* it gave Chen 05:19–06:19 and 61, counting the 53 points left at 06:18, and said that "listeners pay for it".
+   - The late hour is common: it shows in 152 of the quiet Tuesday's first 1,000 seeds, and `quiet-77` ends at 06:00 but gives Ben 05:01–06:01. A turned verdict is rare: this was the only one in 2,000 nights. Leaving that minute out changed no heaviest hour in the nights that the last three tickets name. It bears on point 1 of the review below: if the owner wants strain after the end to count, it's README.md that has to change.
+
+### What was tried
+
+It was in Chromium, on the site that `stet release` writes. The counts and the right answer in bug 2 come from `stet eval`, in a scratch copy.
+
+- The site in nested and oddly named folders, without its last slash, as `index.html`, and with other things in the address.
+- The log, the caption, the room and the timeline against the cards at every minute of 44 random nights, about 21,000 minutes, and the log against the report. All agreed.
+- All 64 "Use" buttons on two plans, each against its row, and then 64 undos. Each of the best five against the hundred nights. Sorting the report by each column, with dashes in it.
+- A search with the worker's file missing, which gave the same five. Leaving the page during a search and coming back, a frozen tab, Back and Forward, and a refused clipboard.
+- The keys after each kind of control, with the guide open and while a slider is held, and Enter held down.
+- Swipes and double taps on a phone and a tablet, a phone on its side, text at twice the size, and forced colors.
+
+### For the owner to decide
+
+1. **A second tap on "Wake Eli" can send him home.** At 390 pixels with touch, "Send home" appears over the top edge of where "Wake" was. Two taps half a second apart on the top fifth of the button give `busy-45-0w4-0h4`, and he can't be woken again without an undo. Likewise, two on the bottom edge of "Send home" in `busy-45-0w4` at 04:07 also book him a talk. Quick double taps, taps in the middle and a mouse didn't do it.
+2. **With forced colors, as in a high-contrast theme, some charts are blank.** The callers' bars, the comparison's dots, the strain gauges and the colors in the timeline's key all vanish. The figures and the tables remain.
+3. **P and N do nothing just after a night is chosen,** until the focus leaves that list. Ctrl+Z works there.
+
 ## 2027-01-09, at aac3b48 (after "Let me send a backup home")
 
 **No bug found.** Each code below goes after `?night=` in the address.
