@@ -78,10 +78,12 @@ The page tests' figures for whole nights come from it, apart from the best five,
 
 ## Sending a backup home
 
-**Two questions for the owner.** The ticket has a backup go in the minute that they're sent home, and these are the two cases in which they don't.
+A backup goes in the minute that they're sent home, with two exceptions.
 
-1. *What if they're on a call, or owed a talk?* Going at once would end the call or drop the talk, which the brief forbids. So they finish the call, have any talk that's owed, even one that the call leaves, and go in the first minute with neither. They get no new call meanwhile, and their backup time runs on. Until they go, you can still book them a talk or raise a request. Quiet time keeps nobody.
-2. *What if the rule has woken them in this very minute?* Your decisions come before the rule, so one in that minute would find them asleep. There the button moves the clock on a minute, and they turn back then.
+1. **A backup finishes any call and any talk before going,** even a talk that the call leaves owed, and goes in the first minute with neither. They get no new call meanwhile, and their backup time runs on. Until they go, you can still book them a talk or raise a request. Quiet time keeps nobody.
+2. **One whom the rule woke in this very minute turns back in the next.** Your decisions come before the rule, so one in that minute would find them asleep. There the button moves the clock on a minute.
+
+The rest is the same for all of them.
 
 - A backup who's here or on the way can be sent home, and one who's on the way turns back. It's listed, undone and linked like any other decision. Its letter in a link is `h`, with a seat. For someone who's asleep, already sent home or not a backup, it's marked as no longer making sense.
 - A backup who has been sent home is given no more calls, and is never woken again. The rule passes over them, and your own waking of them is marked.
