@@ -2,9 +2,17 @@
 //
 //     22:00 gentle, 16 min    22:00 severe, 35 min    22:10 severe, 43 min    22:17 heavy, 17 min
 //     22:31 gentle, 7 min     22:34 heavy, 26 min     22:48 gentle, 12 min    22:50 severe, 42 min
-import test_tabs { BrowserTab, css, wait }
+import test_tabs { BrowserTab, css, open_blank_tab, wait }
 
 pub const rule_label = "Wake a backup when nobody is ready for"
+
+pub fn open_on_phone(code: Str) -> BrowserTab {
+  tab = open_blank_tab()
+  tab.add_touch_screen()
+  tab.resize(390, 800)
+  tab.visit("/?night={code}")
+  tab
+}
 
 pub fn time_on(tab: BrowserTab) -> Text { tab.texts(css(".clock")).join("") }
 
