@@ -14,6 +14,11 @@ pub fn open_on_phone(code: Str) -> BrowserTab {
   tab
 }
 
+// Scrolls until the point that's `y` pixels down the page is in the middle of the window.
+pub fn scroll_to(tab: BrowserTab, y: F64) {
+  tab.scroll_by(css(".clock"), 0.0, y + tab.bounding_box(css(".app")).y - 400.0)
+}
+
 pub fn time_on(tab: BrowserTab) -> Text { tab.texts(css(".clock")).join("") }
 
 // At the steady speed, a minute takes a fifth of a second.
@@ -54,7 +59,7 @@ pub fn point_at_value(tab: BrowserTab, label: Str, value: Int) {
   tab.point_at(label, thumb_width / 2.0 + along, box.height / 2.0)
 }
 
-fn number_in(text: Text?) -> Int { text?.to_int() else panic("that isn't a slider") }
+pub fn number_in(text: Text?) -> Int { text?.to_int() else panic("that isn't a slider") }
 
 // The pairs among those elements that cover each other, by their places. It needs Chromium.
 pub fn overlaps_among(tab: BrowserTab, selector: Str) -> List<(Int, Int)> {

@@ -1,6 +1,7 @@
 // The sliders and the timeline under a finger. All of these need Chromium.
+import random
 import test_tabs { BrowserTab, css, wait }
-import ../helpers { open_on_phone, rule_label, time_on }
+import ../helpers { hundred_on, number_in, open_on_phone, rule_label, scroll_to, time_on }
 
 with test_tabs
 
@@ -42,4 +43,102 @@ test "a swipe up from a slider or the timeline only scrolls the page, and a tap 
   touch_track(tab, rule_label)
   tab.finger_up()
   expect tab.address() == "/?night=busy-45-0b26"
+}
+
+// All that scrolling has to leave alone.
+fn state_of(tab: BrowserTab) -> List<Text> {
+  [tab.address(), time_on(tab)]
+    + sliders.map(label => tab.value(label))
+    + tab.texts(css(".play, .journal footer button:enabled, .best-five tbody tr"))
+    + hundred_on(tab)
+}
+
+// It begins anywhere on one of those elements. The finger trembles, and then goes up or down at a
+// slant of up to 40 degrees.
+fn expect_swipe_only_scrolls(tab: BrowserTab, selector: Str, edit rng: random.Rng) {
+  page = css(".app")
+  box = rng.choice(tab.bounding_boxes(css(selector))) else panic("there's always a box")
+  x = box.x + box.width * rng.float()
+  y = box.y + box.height * rng.float() - tab.bounding_box(page).y
+  scroll_to(tab, y)
+  down = F64(rng.between(60, 200)) * (if rng.chance(0.5) { 1.0 } else { -1.0 })
+  right = down * 0.8 * (2.0 * rng.float() - 1.0)
+
+  before = state_of(tab)
+  tab.finger_down(page, x, y)
+  top = tab.bounding_box(page).y
+  tab.finger_move(page, x + F64(rng.between(-6, 6)), y)
+  tab.finger_move(page, x + right, y + down)
+  expect (selector, state_of(tab)) == (selector, before)
+  tab.finger_up()
+  expect tab.bounding_box(page).y != top
+  expect (selector, state_of(tab)) == (selector, before)
+}
+
+test "wherever a swipe begins, if it scrolls the page then it changes nothing else" {
+  set_time_limit(10m)
+  tab = open_on_phone("busy-45-0b5-60w5")
+  tab.click("Least strained")
+  tab.click("Hard calls")
+  tab.click("Undo")
+  tab.click("Find the best policy")
+  wait(1s)
+  expect tab.count(css(".best-five tbody tr")) == 5
+
+  var rng = random.new(1)
+  for _ in 0..8 {
+    for selector in [
+      "input", "input", ".team button", ".settings button", ".trial", ".journal button", ".mark",
+      ".best-five .use",
+    ] {
+      expect_swipe_only_scrolls(tab, selector, edit rng)
+    }
+  }
+}
+
+test "a swipe doesn't stop a night that's playing" {
+  tab = open_on_phone("busy-45")
+  tab.click("Play")
+  touch_track(tab, sliders[each(0..sliders.size)], down: -200.0)
+  tab.finger_up()
+  wait(1100ms)
+  expect time_on(tab) == "22:05" and tab.is_visible("Pause")
+}
+
+test "a second finger that lands on a slider while the page scrolls changes nothing" {
+  tab = open_on_phone("busy-45")
+  wait(1s)
+  before = state_of(tab)
+  touch_track(tab, "A talk lasts", down: -60.0)
+  tab.finger_down(rule_label, 300.0, 10.0, finger: 2)
+  tab.finger_up(finger: 2)
+  tab.finger_up()
+  expect state_of(tab) == before
+}
+
+test "after a swipe, a tap, a sideways drag and the keys all set a slider" {
+  label = sliders[each(0..sliders.size)]
+  tab = open_on_phone("busy-45")
+  untouched = tab.value(label)
+  touch_track(tab, label, down: -200.0)
+  tab.finger_up()
+  tab.press_in(label, "right")
+  expect tab.value(label).to_int() == untouched.to_int().map(it => it + 1)
+
+  touch_track(tab, label)
+  tab.finger_up()
+  expect (share_of(tab, label) - 0.85).abs() < 0.05
+
+  // A drag shows its effect before it's let go.
+  (tapped, width) = (state_of(tab)[..2], tab.bounding_box(label).width)
+  touch_track(tab, label, right: -0.35 * width, down: 20.0)
+  expect (share_of(tab, label) - 0.5).abs() < 0.05
+  tab.finger_up()
+  expect (share_of(tab, label) - 0.5).abs() < 0.05 and state_of(tab)[..2] != tapped
+}
+
+// How far along its track a slider is, from 0 to 1.
+fn share_of(tab: BrowserTab, label: Str) -> F64 {
+  (least, most) = (number_in(tab.attribute(label, "min")), number_in(tab.attribute(label, "max")))
+  F64(number_in(tab.value(label)) - least) / F64(most - least)
 }
