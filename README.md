@@ -102,6 +102,10 @@ The rest is the same for all of them.
 - **The best policy** is the one of the comparison's 64 with the most good nights, under your wakes and your rule, and then the least total backup time. Remaining ties go to less quiet time, a higher talk level, "Least strained" and "Recovery talks", in that order. The list of five, or a search that's under way, goes when your wakes, your rule or the kind of night change. Undo doesn't bring it back, and nor does a reload.
 - What the page shows of the hundred nights agrees with their own reports, and is never left over from another plan.
 
+## Touches and presses
+
+- **Scrolling the page never changes your plan, the clock, the best five or what you can undo.** A finger sets a slider, or the timeline, once it lifts or has been dragged over 16 pixels sideways. One that scrolls the page, or lands while the page is still moving, sets nothing.
+
 ## Where the brief was silent
 
 - A call has only a length and a difficulty, so urgent requests come from those: one 8 minutes into a severe call, and one after the first minute of a hard or severe call that leaves its listener at 80 points or more. Each comes once, whatever was asked before, and neither comes as the call ends. A request that's still open serves, and keeps its age and its minutes of help.

@@ -1,6 +1,7 @@
 // The controls for a setting that holds from the minute that's on show.
 import ../session { let_go }
 import ../words
+import ./range { Range }
 
 pub view FromNowOn() {
   if session.is_over {
@@ -10,22 +11,19 @@ pub view FromNowOn() {
   }
 }
 
-// A drag that's interrupted, or that ends where it began, sends no `change`.
 pub view Slider(label: Str, reading: Str, amount: Int, least: Int, most: Int, on.slide: Int) {
   <div class="setting">
     <p aria-hidden="true">{label}<b>{reading}</b></p>
-    <input
-      type="range"
+    <Range
+      class="slider"
       aria-label={label}
       aria-valuetext={reading}
       min={least}
       max={most}
-      value={amount}
+      amount={amount}
       disabled={session.is_over}
-      on.input={on.slide(value)}
-      on.change={let_go()}
-      on.pointerup={let_go()}
-      on.pointercancel={let_go()}
+      on.slide={on.slide(value)}
+      on.release={let_go()}
     />
   </div>
 }

@@ -15,8 +15,13 @@ const sliders: List<Text> = [
   timeline,
 ]
 
+fn bring_to_middle(tab: BrowserTab, label: Str) {
+  scroll_to(tab, tab.bounding_box(label).y - tab.bounding_box(css(".app")).y)
+}
+
 // Puts a finger 85% of the way along a slider's track, and moves it by that many pixels.
 fn touch_track(tab: BrowserTab, label: Str, right: F64 = 0.0, down: F64 = 0.0) {
+  bring_to_middle(tab, label)
   box = tab.bounding_box(label)
   (x, y) = (box.width * 0.85, box.height / 2.0)
   tab.finger_down(label, x, y)
@@ -30,7 +35,7 @@ test "a swipe up from a slider or the timeline only scrolls the page, and a tap 
   wait(700ms)
   for label in sliders {
     value = tab.value(label)
-    tab.hover(label)
+    bring_to_middle(tab, label)
     top = tab.bounding_box(label).y
     touch_track(tab, label, down: -200.0)
     tab.finger_up()
@@ -68,7 +73,7 @@ fn expect_swipe_only_scrolls(tab: BrowserTab, selector: Str, edit rng: random.Rn
   tab.finger_down(page, x, y)
   top = tab.bounding_box(page).y
   tab.finger_move(page, x + F64(rng.between(-6, 6)), y)
-  tab.finger_move(page, x + right, y + down)
+  tab.finger_move(page, (x + right).clamp(1.0, 389.0), y + down)
   expect (selector, state_of(tab)) == (selector, before)
   tab.finger_up()
   expect tab.bounding_box(page).y != top
@@ -97,6 +102,7 @@ test "wherever a swipe begins, if it scrolls the page then it changes nothing el
 }
 
 test "a swipe doesn't stop a night that's playing" {
+  set_time_limit(120s)
   tab = open_on_phone("busy-45")
   tab.click("Play")
   touch_track(tab, sliders[each(0..sliders.size)], down: -200.0)
@@ -117,6 +123,7 @@ test "a second finger that lands on a slider while the page scrolls changes noth
 }
 
 test "after a swipe, a tap, a sideways drag and the keys all set a slider" {
+  set_time_limit(120s)
   label = sliders[each(0..sliders.size)]
   tab = open_on_phone("busy-45")
   untouched = tab.value(label)

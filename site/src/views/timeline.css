@@ -34,7 +34,7 @@
   border-radius: 50%;
   background: var(--lamp);
 }
-.scrubber input {
+.time {
   appearance: none;
   position: absolute;
   inset: 0;
@@ -46,8 +46,8 @@
   cursor: ew-resize;
   touch-action: pan-y;
 }
-.scrubber input::-webkit-slider-thumb { appearance: none; width: 1px; height: 20rem }
-.scrubber input::-moz-range-thumb { width: 1px; height: 20rem; border: 0 }
+.time::-webkit-slider-thumb { appearance: none; width: 1px; height: 20rem }
+.time::-moz-range-thumb { width: 1px; height: 20rem; border: 0 }
 .scrubber:has(:focus-visible) { outline: 2px solid var(--ring); outline-offset: 3px }
 
 .legend { display: flex; flex-wrap: wrap; gap: 0.1rem 0.85rem; margin: 0; padding: 0; list-style: none; font-size: 0.76rem; color: var(--muted-foreground) }

@@ -8,6 +8,7 @@ import ../rules/runs { runs_of }
 import ../rules/stretch { stretch_minutes }
 import ../session
 import ../words
+import ./range { Range }
 
 const legend: List<(Literal, Text)> = [
   ("gentle", "Gentle call"),
@@ -183,14 +184,14 @@ fn visit_in(frame: Frame) -> (Int, Literal)? {
 view Scrubber() {
   <div class="scrubber">
     <div class="future" style.left="{percent_across(session.minute)}%"></div>
-    <input
-      type="range"
+    <Range
+      class="time"
       aria-label="Time of night"
       aria-valuetext={words.clock(session.minute)}
       min="0"
       max={@span}
-      value={session.minute}
-      on.input={session.go_to(value)}
+      amount={session.minute}
+      on.slide={session.go_to(value)}
     />
   </div>
 }
