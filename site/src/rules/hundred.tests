@@ -15,6 +15,12 @@ test "the busy Friday's hundred nights under a rule of 5 minutes, with or withou
   expect worst_of(nights).outcome == Outcome { longest_wait: 20, heaviest_hour: 78 }
 }
 
+test "the hundred nights count strain at home" {
+  (code, figures) = each(("busy-45", (6, 47, 91)), ("quiet-146", (55, 15, 38)))
+  tally = tally_of(nights_for(code))
+  expect (tally.good, tally.missing_waits, tally.missing_strain) == figures
+}
+
 test "of two nights with the longest wait, the one with the heavier hour is the worst" {
   nights = nights_for("busy-45-0w4")
   expect (tally_of(nights).good, tally_of(nights).average_backup_time()) == (23, 8 * 60 + 13)

@@ -24,13 +24,11 @@ pub view Range(amount: Int, on.slide: Int, on.release, ...input) {
     ...
     type="range"
     value={amount}
-    on.input={
-      match @finger {
-        :away | :sliding => on.slide(value)
-        :unclear(_) => @finger = :unclear(value)
-        :scrolling => {}
-      }
-    }
+    on.input={match @finger {
+      :away | :sliding => on.slide(value)
+      :unclear(_) => @finger = :unclear(value)
+      :scrolling => {}
+    }}
     on.change={on.release()}
     on.pointerdown={@landed_at = (event.client_x, event.client_y)}
     on.touchstart={@finger = if is_page_moving(event.handle) { :scrolling } else { :unclear(none) }}

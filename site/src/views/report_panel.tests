@@ -123,6 +123,41 @@ test "a talk and an hour that run past 06:00 are shown, and count" {
   expect status_of(tab, 6) == "With Dara: Seeing a talk through"
 }
 
+// The figures in the next three tests are the owner's.
+test "a heaviest hour runs on past the night's end, whenever the others go home" {
+  (code, end) = each(("quiet-77", 480), ("quiet-77-479t2", 494))
+  tab = open_tab("/?night={code}")
+  expect tab.attribute("Time of night", "max") == some("{end}")
+  expect row_of(tab, 1).starts_with("Ben | 05:23–06:23 | 63 | 67 |")
+  expect row_of(tab, 0).starts_with("Amara | 02:19–03:19 | 28 |")
+  expect verdict_on(tab).contains("listeners pay for it: Ben's heaviest hour averages 63.")
+
+  // The timeline marks the part that's within the night.
+  expect tab.count(css("[data-seat='1'] .stretch[x='443'][width='{end - 443}']")) == 1
+  expect tab.count(css("[data-seat='0'] .stretch[x='259'][width='60']")) == 1
+}
+
+test "strain at home moves neither the night's end nor backup time" {
+  tab = open_tab("/?night=busy-495-0r0-0s40-0b5")
+  expect row_of(tab, 2).starts_with("Chen | 05:36–06:36 | 64 | 84 |")
+  expect row_of(tab, 5).starts_with("Farah | 05:13–06:13 | 25 |")
+  expect tab.attribute("Time of night", "max") == some("498")
+  expect tab.texts(css(".backup-time b")) == ["10 h 15 min"]
+}
+
+test "strain at home changes no heaviest hour that came earlier" {
+  (code, hours) = each(
+    ("quiet-146", ["01:27–02:27 | 81", "00:32–01:32 | 76", "00:55–01:55 | 58", "02:53–03:53 | 59"]),
+    (
+      "bad_news-80",
+      ["23:47–00:47 | 78", "01:21–02:21 | 80", "01:08–02:08 | 70", "00:57–01:57 | 76"],
+    ),
+  )
+
+  tab = open_tab("/?night={code}")
+  for row, hour in hours { expect row_of(tab, row).contains(hour) }
+}
+
 test "the page's report is the model's" {
   code = each(
     "busy-45",
