@@ -5,9 +5,11 @@ import ./night { Frame, Night }
 import ./plan { Plan }
 import ./report { Outcome, Report }
 import ./report_rules {
-  hour_total, is_outcome_of, is_report_on, minutes_awake, strains_of, wait_of,
+  hour_from, hour_total, is_heaviest_hour, is_outcome_of, is_report_on, minutes_awake, strain_at,
+  wait_of,
 }
 import ./sending_home { is_sent_home, shows_sendings }
+import ./stretch { Stretch }
 import ./waking { is_uncovered, is_woken_by_hand, shows_wakes, was_asleep }
 
 // A caller is never cut off or handed over: one listener is with them for each minute of their
@@ -122,18 +124,18 @@ pub proof fn no_aim_is_misjudged(night: Night, report: Report, outcome: Outcome)
   claim outcome.is_prompt()
     == every number in 0..night.callers.size { wait_of(night, number) <= 10 }
   claim outcome.is_light() == every seat in 0..6 {
-    every start in 0..=night.frames.size - 60 { hour_total(night, seat, start) / 600 <= 60 }
+    every start: Int { start < 0 or hour_total(night, seat, start) / 600 <= 60 }
   }
 
   last = night.frames.size - 1
   prove every seat in 0..6 {
-    every start in 0..=night.frames.size - 60 {
-      hour_total(night, seat, start) / 600 <= max(outcome.heaviest_hour, 0)
+    every start: Int {
+      start < 0 or hour_total(night, seat, start) / 600 <= max(outcome.heaviest_hour, 0)
     }
   } by {
     if night.frames[last].listeners[seat].presence == :asleep {
       sleepers_have_no_strain(night, seat, last)
-      prove every strain in strains_of(night, seat) { strain == 0 }
+      prove every minute: Int { minute < 0 or strain_at(night, seat, minute) == 0 }
     }
   }
 }
@@ -146,6 +148,52 @@ proof fn sleepers_have_no_strain(night: Night, seat: Int, minute: Int) {
   }
 
   if minute > 0 { sleepers_have_no_strain(night, seat, minute - 1) }
+}
+
+// When the others go home makes no difference to a listener's heaviest hour. Here they have the
+// same night twice, but in `longer` they then sit on, with no call and no supervisor, until its
+// end.
+pub proof fn staying_on_changes_no_hour(
+  night: Night,
+  longer: Night,
+  seat: Int,
+  hour: Stretch,
+  longer_hour: Stretch,
+) {
+  require 0 <= seat < 6, sits_on(night, longer, seat)
+  require is_heaviest_hour(hour, night, seat), is_heaviest_hour(longer_hour, longer, seat)
+
+  claim hour == longer_hour
+
+  sitting_on_is_like_home(night, longer, seat, longer.frames.size - 1)
+  prove every minute: Int {
+    minute < 0 or strain_at(night, seat, minute) == strain_at(longer, seat, minute)
+  }
+
+  prove every start: Int {
+    start < 0 or hour_from(night, seat, start) == hour_from(longer, seat, start)
+  }
+}
+
+spec fn sits_on(night: Night, longer: Night, seat: Int) -> Bool {
+  require 0 <= seat < 6
+
+  end = night.frames.size - 1
+  end < longer.frames.size and every minute, frame in longer.frames {
+    it = frame.listeners[seat]
+    (minute > end or it.strain == night.frames[minute].listeners[seat].strain)
+      and (minute < end or (it.live is none and frame.post?.seat != some(seat)))
+  }
+}
+
+proof fn sitting_on_is_like_home(night: Night, longer: Night, seat: Int, minute: Int) {
+  require 0 <= seat < 6, 0 <= minute < longer.frames.size, sits_on(night, longer, seat)
+
+  claim every earlier in 0..=minute {
+    longer.frames[earlier].listeners[seat].strain == strain_at(night, seat, earlier)
+  }
+
+  if minute > 0 { sitting_on_is_like_home(night, longer, seat, minute - 1) }
 }
 
 // Whether nobody was ready in any of the last `count` minutes, this one included. This goes by the

@@ -312,7 +312,9 @@ fn Model.row_for(self, seat: Int) -> Row {
     row.longest_wait = max(row.longest_wait else 0, wait)
   }
 
-  strains = @scenes.map(scene => scene.people[seat].strain)
+  // At home it eases by 0.2 a minute, and it's followed until there's none left.
+  var strains = @scenes.map(scene => scene.people[seat].strain)
+  while strains.last() is some(last) and last > 0 { strains.push(max(last - 2, 0)) }
   var most = 0
   for start in 0..=strains.size - 60 {
     hour = strains[start..start + 60]

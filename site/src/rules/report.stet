@@ -2,10 +2,9 @@
 import ./demand { open_minutes }
 import ./night { Night, names, on_duty }
 import ./report_rules {
-  hour_total, is_heaviest_hour, is_longest_wait, is_outcome_of, is_report_on, is_true_of,
-  strains_of, wait_of,
+  is_heaviest_hour, is_longest_wait, is_outcome_of, is_report_on, is_true_of, wait_of,
 }
-import ./stretch { Stretch, heaviest_stretch, total_from }
+import ./stretch { Stretch, heaviest_stretch }
 
 // The coordinator's two aims: nobody waits longer than this many minutes, and nobody's heaviest
 // hour averages more than this many points.
@@ -84,12 +83,7 @@ fn report_on(night: Night, waits: [Int], seat: Int) -> ListenerReport {
   longest_wait = numbers.map(number => waits[number]).max()
   prove is_longest_wait(longest_wait, night, seat)
   strains = night.frames.map(frame => frame.listeners[seat].strain)
-  prove strains == strains_of(night, seat)
   heaviest = heaviest_stretch(strains)
-  prove every start in 0..=strains.size - 60 {
-    hour_total(night, seat, start) == total_from(strains, start)
-  }
-
   prove is_heaviest_hour(heaviest, night, seat)
   ListenerReport {
     seat,

@@ -40,17 +40,27 @@ pub spec fn minutes_awake(night: Night, seat: Int, end: Int) -> Int {
   )
 }
 
-pub spec fn strains_of(night: Night, seat: Int) -> [Int] {
-  require 0 <= seat < 6
+// In tenths of a point, at any minute from 22:00 on. After the night's end, it eases by 0.2 points
+// a minute.
+pub spec fn strain_at(night: Night, seat: Int, minute: Int) -> Int {
+  require 0 <= seat < 6, 0 <= minute
 
-  night.frames.map(frame => frame.listeners[seat].strain)
+  end = night.frames.size - 1
+  if minute <= end { return night.frames[minute].listeners[seat].strain }
+  max(night.frames[end].listeners[seat].strain - 2 * (minute - end), 0)
 }
 
-// In tenths of a point, added up over 60 minutes.
-pub spec fn hour_total(night: Night, seat: Int, start: Int) -> Int {
-  require 0 <= seat < 6, 0 <= start <= night.frames.size - 60
+// Their strain at each of the 60 minutes from `start`.
+pub spec fn hour_from(night: Night, seat: Int, start: Int) -> [Int] {
+  require 0 <= seat < 6, 0 <= start
 
-  strains_of(night, seat)[start..start + 60].sum()
+  range_list(start, start + 60).map(minute => strain_at(night, seat, minute))
+}
+
+pub spec fn hour_total(night: Night, seat: Int, start: Int) -> Int {
+  require 0 <= seat < 6, 0 <= start
+
+  hour_from(night, seat, start).sum()
 }
 
 pub spec fn is_true_of(row: ListenerReport, night: Night) -> Bool {
@@ -64,19 +74,22 @@ pub spec fn is_true_of(row: ListenerReport, night: Night) -> Bool {
     and row.talks == night.frames.count(frame => has_last_minute_of_talk(frame, row.seat))
 }
 
-// No hour of the night outweighs it, whether that's before or after closing time. Someone
+// No 60 minutes outweigh it, at work or at home afterwards, and no earlier ones equal it. Someone
 // whose strain never rose has none, and everyone else has one.
 pub spec fn is_heaviest_hour(hour: Stretch, night: Night, seat: Int) -> Bool {
   require 0 <= seat < 6
 
-  never_rose = every strain in strains_of(night, seat) { strain == 0 }
+  never_rose = every frame in night.frames { frame.listeners[seat].strain == 0 }
   start = hour.start else return never_rose and hour.average == 0 and hour.peak == 0
   not never_rose
-    and start <= night.frames.size - 60
+    and start < night.frames.size
     and hour.average == hour_total(night, seat, start) / 600
-    and hour.peak == (strains_of(night, seat)[start..start + 60].max() else 0) / 10
-    and every other in 0..=night.frames.size - 60 {
-      hour_total(night, seat, other) <= hour_total(night, seat, start)
+    and hour.peak == (hour_from(night, seat, start).max() else 0) / 10
+    and (every other: Int {
+      other < 0 or hour_total(night, seat, other) <= hour_total(night, seat, start)
+    })
+    and every earlier in 0..start {
+      hour_total(night, seat, earlier) < hour_total(night, seat, start)
     }
 }
 

@@ -16,12 +16,15 @@ pub fn heaviest_start(strains: [Strain]) -> Size {
     total_from(strains, start) <= total_from(strains, result)
   }
 
+  claim every start in 0..result { total_from(strains, start) < total_from(strains, result) }
+
   var total: Int = strains[..stretch_minutes].sum()
   var most = total, best: Size = 0
   for start in 1..strains.size - stretch_minutes + 1 {
     invariant total == total_from(strains, start - 1)
     invariant best < start and most == total_from(strains, best)
     invariant every earlier in 0..start { total_from(strains, earlier) <= most }
+    invariant every earlier in 0..best { total_from(strains, earlier) < most }
 
     total += strains[start + stretch_minutes - 1] - strains[start - 1]
     if total > most { (most, best) = (total, start) }
@@ -41,6 +44,7 @@ pub fn heaviest_stretch(strains: [Strain]) -> Stretch {
     start + 60 <= strains.size
       and result.average == total_from(strains, start) / 600
       and result.peak == (strains[start..start + 60].max() else 0) / 10
+      and (every other in 0..start { total_from(strains, other) < total_from(strains, start) })
       and every other in 0..=strains.size - 60 {
         total_from(strains, other) <= total_from(strains, start)
       }
