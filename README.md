@@ -40,7 +40,7 @@ These rules are **proved** for every minute of a night, under any calls, policy 
 The morning report is **proved** to be true of the night, in [report_rules.stet](site/src/rules/report_rules.stet).
 
 - It has every caller's wait, the overtime, and a row for everyone but the backups who slept. A row has that listener's own calls, hard calls, finished talks and longest wait.
-- No hour of the night has more strain for a listener than their heaviest hour, and its average and peak are right. Overtime counts, but strain that's left when the night ends doesn't. They have no heaviest hour just when their strain never rose.
+- **No 60 minutes have more strain for a listener than their heaviest hour, at work or at home afterwards.** After the night ends, everyone's strain goes on easing by 0.2 a minute. So sitting on without a call or a talk until the others go home makes no difference to it. The earliest hour wins a tie, and its average and peak are right. They have no heaviest hour just when their strain never rose.
 - Its backup time has every minute from each backup's waking until they go or the night ends, and no other.
 - The first aim is met just when nobody waits over 10 minutes, and the second just when no hour of anyone's averages over 60, rounded down.
 - The verdict says that listeners can sustain the shift just when it meets the second aim and ends by 07:30 ([words.stet](site/src/words.stet)). The rest of its words, including what it says of callers, are only tested.
@@ -62,7 +62,7 @@ Three more things are **proved** in part.
 - Which of your decisions are kept when the calls or the policy change, and so which plan the hundred nights and the search are run on. Also that the page never shows another plan's results.
 - That a decision changes nothing before its minute, which decisions are marked as no longer making sense, and how the plan is edited, apart from a proof that choosing what's in force changes nothing.
 - The number of volunteers, the usual policy, and how many calls there are and how hard.
-- The average wait, the average backup time, the count of late callers, the order of the report's rows, and which of two equal hours it shows.
+- The average wait, the average backup time, the count of late callers, and the order of the report's rows.
 - The log, the comparison, the marks, when the best five are cleared, links, undo, reloads, the minute in which "Send home" is decided, and all else that the page draws and says.
 
 Indexes, sums and the `where` conditions on types, such as strain's range, are **checked at run time** wherever the compiler can't rule a mistake out. A failed check panics, and the proofs say nothing of a run that does. That none fails is only tested.
@@ -114,7 +114,7 @@ The rest is the same for all of them.
 - A talk that's interrupted resumes where it stopped, ahead of anything that isn't urgent.
 - Callers never hang up, since that would flatter the waits. The team stays past 06:00 until every call and talk is done.
 - Listeners can't sustain a night that ends after 07:30. If its heaviest hour is within the aim, the verdict says when the team goes home. That's no third aim, so the comparison doesn't count it.
-- A heaviest stretch is the 60 minutes with the most strain. Strain is shown rounded down, and the aim is judged on what's shown. A listener whose strain never rose, even by a tenth of a point, has no heaviest hour: the report has a dash, and their timeline marks none.
+- A heaviest stretch is the 60 minutes with the most strain, and may run past the night's end. The report gives the whole hour, and the timeline marks the part within the night. Strain is shown rounded down, and the aim is judged on what's shown. A listener whose strain never rose, even by a tenth of a point, has no heaviest hour: the report has a dash, and their timeline marks none.
 - Deciding at an earlier minute runs the night again from there. Later decisions stand, and any that no longer make sense are marked.
 - A backup who has been woken stays until morning, unless they're sent home. Their time counts even if the night ends before they arrive. Under an hour, it's given in minutes alone.
 - The rule's slider shows its effect while it's held, as the others do. That hides the best five, which are only cleared if it's let go at another value.

@@ -123,6 +123,12 @@ test "the guide says which talk goes first, and how late a shift may end" {
   expect tab.has_text(css("dialog"), "If that's after 07:30, listeners can't sustain the shift")
 }
 
+test "the guide says that strain after the night's end counts" {
+  tab = open_tab("/")
+  tab.click("How it works")
+  expect tab.has_text(css("dialog"), "goes on easing by 0.2 a minute, and those minutes count")
+}
+
 test "reaching 80 brings a request even after one that you raised, as the guide says" {
   // Ben's call begins at 00:52, and the request that's raised for him then is closed at 01:02.
   tab = open_tab("/?night=bad_news-80")

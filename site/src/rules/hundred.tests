@@ -9,7 +9,7 @@ test "the busy Friday's hundred nights under a rule of 5 minutes, with or withou
   nights = nights_for(each("busy-45-0b5", "busy-45-0b5-100t0"))
   tally = tally_of(nights)
   expect (tally.good, tally.missing_waits, tally.missing_strain, tally.ending_late)
-    == (23, 13, 76, 0)
+    == (22, 13, 77, 0)
   expect (tally.waking_backup, tally.average_backup_time()) == (99, 10 * 60 + 15)
   expect worst_of(nights).seed == 88
   expect worst_of(nights).outcome == Outcome { longest_wait: 20, heaviest_hour: 78 }
@@ -23,7 +23,7 @@ test "the hundred nights count strain at home" {
 
 test "of two nights with the longest wait, the one with the heavier hour is the worst" {
   nights = nights_for("busy-45-0w4")
-  expect (tally_of(nights).good, tally_of(nights).average_backup_time()) == (23, 8 * 60 + 13)
+  expect (tally_of(nights).good, tally_of(nights).average_backup_time()) == (22, 8 * 60 + 13)
   expect nights.filter(it => it.outcome.longest_wait >= 20).map(it => (it.seed, it.outcome)) == [
     (31, Outcome { longest_wait: 20, heaviest_hour: 83 }),
     (88, Outcome { longest_wait: 20, heaviest_hour: 76 }),
@@ -63,7 +63,7 @@ test "a night is good at exactly its limits, and one that's over all three count
 
 test "with no wakes and no rule, no night wakes a backup" {
   tally = tally_of(nights_for("quiet-146"))
-  expect (tally.good, tally.waking_backup, tally.backup_time) == (57, 0, 0)
+  expect (tally.good, tally.waking_backup, tally.backup_time) == (55, 0, 0)
 }
 
 test "a backup who's woken in a night's last minute is woken, though they cost nothing" {

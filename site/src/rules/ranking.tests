@@ -17,8 +17,8 @@ test "the best five for the busy Friday, under a rule of 5 minutes" {
       .map(it => (it.policy, it.tally.good, it.tally.average_backup_time()))
     == [
       (Policy { rota: :most_rested, rest: 0, talk_level: 40 }, 73, 10 * 60 + 31),
-      (Policy { rota: :most_rested, rest: 20, talk_level: 40 }, 71, 12 * 60 + 11),
       (Policy { rota: :most_rested, rest: 10, talk_level: 40 }, 70, 11 * 60 + 24),
+      (Policy { rota: :most_rested, rest: 20, talk_level: 40 }, 70, 12 * 60 + 11),
       (Policy { rota: :most_rested, rest: 0, talk_level: 55 }, 69, 9 * 60 + 34),
       (Policy { rota: :in_turn, rest: 0, talk_level: 40 }, 69, 10 * 60 + 49),
     ]

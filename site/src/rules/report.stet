@@ -1,10 +1,12 @@
 // What a night cost its callers and its listeners.
 import ./demand { open_minutes }
+import ./listener { Strain, quiet_relief }
 import ./night { Night, names, on_duty }
 import ./report_rules {
-  is_heaviest_hour, is_longest_wait, is_outcome_of, is_report_on, is_true_of, wait_of,
+  hour_from, hour_total, is_heaviest_hour, is_longest_wait, is_outcome_of, is_report_on, is_true_of,
+  strain_at, wait_of,
 }
-import ./stretch { Stretch, heaviest_stretch }
+import ./stretch { Stretch, heaviest_stretch, stretch_minutes, total_from }
 
 // The coordinator's two aims: nobody waits longer than this many minutes, and nobody's heaviest
 // hour averages more than this many points.
@@ -82,17 +84,37 @@ fn report_on(night: Night, waits: [Int], seat: Int) -> ListenerReport {
   prove numbers.size == night.answers.count(answer => answer.seat == seat)
   longest_wait = numbers.map(number => waits[number]).max()
   prove is_longest_wait(longest_wait, night, seat)
-  strains = night.frames.map(frame => frame.listeners[seat].strain)
-  heaviest = heaviest_stretch(strains)
-  prove is_heaviest_hour(heaviest, night, seat)
   ListenerReport {
     seat,
     calls: numbers.size,
     hard_calls: numbers.count(number => night.callers[number].call.difficulty.is_hard),
     talks: night.frames.count(frame => frame.finishes_talk(seat)),
     longest_wait,
-    heaviest,
+    heaviest: heaviest_hour(night, seat),
   }
+}
+
+// Strain only eases at home, so no hour that begins after the night's end can be the heaviest.
+fn heaviest_hour(night: Night, seat: Int) -> Stretch {
+  proved require 0 <= seat < names.size
+  claim is_heaviest_hour(result, night, seat)
+
+  end = night.last_minute()
+  taken_home = night.frames[end].listeners[seat].strain
+  strains: List<Strain> = List.filled_by(end + stretch_minutes, minute => if minute <= end {
+    night.frames[minute].listeners[seat].strain
+  } else {
+    max(taken_home - quiet_relief * (minute - end), 0)
+  })
+
+  prove every minute, strain in strains { strain == strain_at(night, seat, minute) }
+  prove every start in 0..=end { hour_from(night, seat, start) == strains[start..start + 60] }
+  prove every start in 0..=end { hour_total(night, seat, start) == total_from(strains, start) }
+  prove every start: Int {
+    start <= end or hour_total(night, seat, start) <= hour_total(night, seat, end)
+  }
+
+  heaviest_stretch(strains)
 }
 
 pub fn Report.longest_wait(self) -> Int {

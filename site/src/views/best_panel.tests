@@ -20,8 +20,8 @@ fn progress_on(tab: BrowserTab) -> List<Text> { tab.texts(css("progress + small"
 
 const under_rule: List<Text> = [
   "Least strained, no quiet time, talks from 40, recovery talks first | 73 | 10 h 31 min",
-  "Least strained, 20 min quiet, talks from 40, recovery talks first | 71 | 12 h 11 min",
   "Least strained, 10 min quiet, talks from 40, recovery talks first | 70 | 11 h 24 min",
+  "Least strained, 20 min quiet, talks from 40, recovery talks first | 70 | 12 h 11 min",
   "Least strained, no quiet time, talks from 55, recovery talks first | 69 | 9 h 34 min",
   "In turn, no quiet time, talks from 40, recovery talks first | 69 | 10 h 49 min",
 ]

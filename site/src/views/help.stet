@@ -78,6 +78,11 @@ view Guide() {
     "or half of that with {supervisor} alongside. A gentle call adds none. A quiet minute takes off "
     "{in_points(listener.quiet_relief)}, and a minute of a recovery talk {in_points(listener.talk_relief)}."
   </p>
+  <p>
+    "A listener's heaviest hour is the 60 minutes with the most strain, and the earliest wins a tie. After the night ends, "
+    "everyone's strain goes on easing by {in_points(listener.quiet_relief)} a minute, and those minutes count. "
+    "So a heaviest hour may run past the end. The report gives the whole hour, and the timeline marks the part within the night."
+  </p>
   <h3>"One supervisor"</h3>
   <p>
     "{supervisor} goes first to the oldest urgent request, and then to a talk that she has begun. "

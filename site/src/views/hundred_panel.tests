@@ -4,7 +4,7 @@ import ../helpers { aims_on, go_to, hold_slider, hundred_on, rule_label, time_on
 
 with test_tabs
 
-const under_rule: List<Text> = ["23 of 100 nights are good", "13", "76", "0", "99", "10 h 15 min"]
+const under_rule: List<Text> = ["22 of 100 nights are good", "13", "77", "0", "99", "10 h 15 min"]
 const running: List<Text> = ["Running 100 nights…", "…", "…", "…", "…", "…"]
 
 fn mark(seed: Int) -> Text { css("#seed-{seed}") }
@@ -19,15 +19,15 @@ test "the panel counts the good nights, and marks them by more than color" {
   tab = open_when_run(each("busy-45-0b5", "busy-45-0b5-100t0"))
   expect hundred_on(tab) == under_rule
   expect tab.texts(css(".worst p > *"))[0] == "The worst night is seed 88"
-  expect tab.texts(css(".mark.good b")) == List.filled(23, "✓")
-  expect tab.texts(css(".mark.bad b")) == List.filled(77, "✕")
+  expect tab.texts(css(".mark.good b")) == List.filled(22, "✓")
+  expect tab.texts(css(".mark.bad b")) == List.filled(78, "✕")
 }
 
 test "the nights keep a sending home, and one who turned back still counts as woken" {
   (code, good, waking, time) = each(
-    ("busy-45", 8, "0", "0 min"),
-    ("busy-45-0w4-10h4", 8, "100", "10 min"),
-    ("busy-45-0w4-0b5-10h4", 20, "100", "6 h 49 min"),
+    ("busy-45", 6, "0", "0 min"),
+    ("busy-45-0w4-10h4", 6, "100", "10 min"),
+    ("busy-45-0w4-0b5-10h4", 19, "100", "6 h 49 min"),
   )
 
   shown = hundred_on(open_when_run(code))

@@ -170,6 +170,7 @@ test "the page's report is the model's" {
     "bad_news-80-0b10-120h4",
     "busy-45-0w4-370h4",
     "busy-69",
+    "quiet-77",
     "quiet-146",
     "bad_news-80",
   )

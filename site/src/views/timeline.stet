@@ -138,7 +138,7 @@ view ListenerLane(report: ListenerReport) {
   >
     <Area heights={@strains} aim={strain_aim}>
       if report.heaviest.start is some(start) {
-        <rect class="stretch" x={start} width={stretch_minutes} height="100"/>
+        <rect class="stretch" x={start} width={min(stretch_minutes, @span - start)} height="100"/>
       }
     </Area>
     <Strip>
