@@ -1,9 +1,11 @@
 // Looking After Night Listeners: a helpline's overnight shift, to run, rewind and run better.
+import browser
 import site
 import widgets/shortcuts
 import widgets/toasts { ToastList }
 import widgets/tooltips { Tooltips }
 import ./commands { commands, perform }
+import ./presses
 import ./views/aims { Aims }
 import ./views/best_panel { BestPanel }
 import ./views/compare { Compare }
@@ -30,6 +32,7 @@ view Page() {
 
   <div
     class="dark app"
+    on.mount={presses.guard(element)}
     on.keydown={if @keys.press(event, commands) is some(chosen) { perform(chosen) }}
   >
     <header class="bar">

@@ -37,6 +37,8 @@ pub type Gestures = List<Gesture> where it.size <= 8
 
 // It does nothing if the control isn't on offer just now.
 pub fn perform(tab: BrowserTab, gesture: Gesture) {
+  // No time passes between gestures, so this keeps two of them from being taken for a double press.
+  tab.press("shift")
   match gesture {
     :choose(choice) => tab.click(choice.label)
     :set_quiet_time(notch) => tab.type("Quiet time after a hard call", "{5 * notch}")

@@ -165,6 +165,14 @@ test "a quick press somewhere else counts, even on the next cross" {
   expect tab.address() == "/?night=busy-45-30m20"
 }
 
+test "a press isn't a second one if a key has been pressed in between" {
+  tab = open_tab("/")
+  tab.click("Wake Eli")
+  tab.press("ctrl+z")
+  tab.click("Wake Eli")
+  expect tab.address() == "/?night=busy-45-0w4"
+}
+
 test "Undo, Redo, skipping ahead and \"Different calls\" count every time, however quickly" {
   set_time_limit(120s)
   by_finger = each(true, false)

@@ -34,6 +34,7 @@ pub view Journal() {
     <footer>
       <button
         class="small"
+        data-allow-double-press=""
         disabled={not session.history.can_undo()}
         on.click={session.undo_step()}
       >
@@ -41,6 +42,7 @@ pub view Journal() {
       </button>
       <button
         class="small"
+        data-allow-double-press=""
         disabled={not session.history.can_redo()}
         on.click={session.redo_step()}
       >
@@ -67,21 +69,28 @@ view Decisions() {
     </p>
   }
   <ol class="decisions" tabindex="-1">
-    for index, decision in session.plan.decisions key index {
+    // No row is reused for the decision that takes its place, or a second press would take that
+    // back too. Counting from the end tells equal decisions apart.
+    for index, decision in session.plan.decisions
+        key (decision, session.plan.decisions.size - index) {
       <DecisionRow
+        id="decision-{index}"
         decision={decision}
         took_effect={session.night.took_effect[index]}
-        on.remove={session.take_back(index)}
+        on.remove={
+          session.take_back(index)
+          if index < session.plan.decisions.size { Window.focus("decision-{index}") }
+        }
       />
     }
   </ol>
 }
 
-view DecisionRow(decision: Decision, took_effect: Bool, on.remove) {
+view DecisionRow(decision: Decision, took_effect: Bool, on.remove, ...li) {
   live time = words.clock(decision.minute)
   live text = words.describe(decision.order)
 
-  <li>
+  <li ... tabindex="-1">
     <button class="link" aria-label="Go to {@time}" on.click={session.revisit(decision.minute)}>
       {@time}
     </button>

@@ -1,9 +1,10 @@
 // A range input that a finger can scroll past. The browser moves one as soon as a finger lands on
 // it, before anyone can tell a tap from a swipe, so here that move is kept back until it's clear.
 import browser
+import ../presses
 
 // `unclear` has the value that the finger would set.
-type Finger = away | unclear(Int?) | sliding | scrolling
+type Finger = away | unclear(Int?) | sliding | ignored
 
 // By this many pixels, a browser has settled whether a touch scrolls the page.
 const drag_distance = 16.0
@@ -27,11 +28,17 @@ pub view Range(amount: Int, on.slide: Int, on.release, ...input) {
     on.input={match @finger {
       :away | :sliding => on.slide(value)
       :unclear(_) => @finger = :unclear(value)
-      :scrolling => {}
+      :ignored => {}
     }}
     on.change={on.release()}
     on.pointerdown={@landed_at = (event.client_x, event.client_y)}
-    on.touchstart={@finger = if is_page_moving(event.handle) { :scrolling } else { :unclear(none) }}
+    on.touchstart={
+      @finger = if presses.is_ignored or is_page_moving(event.handle) {
+        :ignored
+      } else {
+        :unclear(none)
+      }
+    }
     on.pointermove={
       (across, down) = (event.client_x - @landed_at.0, event.client_y - @landed_at.1)
       if across.abs() > max(down.abs(), drag_distance) { begin_sliding() }
@@ -41,7 +48,7 @@ pub view Range(amount: Int, on.slide: Int, on.release, ...input) {
       on.release()
     }
     on.pointercancel={
-      if @finger != :away { @finger = :scrolling }
+      if @finger != :away { @finger = :ignored }
       on.release()
     }
     on.touchend={@finger = :away}
