@@ -98,11 +98,11 @@ function pageFor(send, address) {
       }, minute)
     },
 
-    // `theme` is "light" or "dark".
+    // `theme` is "light" or "dark", or null for the page's own colors.
     forceColors(theme) {
       const features = [
-        { name: "forced-colors", value: "active" },
-        { name: "prefers-color-scheme", value: theme },
+        { name: "forced-colors", value: theme ? "active" : "none" },
+        { name: "prefers-color-scheme", value: theme ?? "dark" },
       ]
       return send("Emulation.setEmulatedMedia", { features })
     },
@@ -115,14 +115,15 @@ function pageFor(send, address) {
       return seen
     },
 
-    // The red, green and blue of each pixel on and just around the first match, or its parent if
-    // it's a ::before.
-    async pixelsOf(selector) {
-      const clip = await run(selector => {
+    // The red, green and blue of each pixel of the first match, or of its parent if it's a
+    // ::before, and of a margin around it.
+    async pixelsOf(selector, margin = 4) {
+      const clip = await run((selector, margin) => {
         const box = document.querySelector(selector).getBoundingClientRect()
-        const [x, y] = [Math.floor(box.x) - 4, Math.floor(box.y) - 4]
-        return { x, y, width: Math.ceil(box.width) + 8, height: Math.ceil(box.height) + 8, scale: 1 }
-      }, selector.replace("::before", ""))
+        const [x, y] = [Math.round(box.x) - margin, Math.round(box.y) - margin]
+        const [width, height] = [box.width, box.height].map(size => Math.ceil(size) + 2 * margin)
+        return { x, y, width, height, scale: 1 }
+      }, selector.replace("::before", ""), margin)
       const { data } = await send("Page.captureScreenshot", { clip })
       return run(async png => {
         const bytes = Uint8Array.from(atob(png), letter => letter.charCodeAt(0))
