@@ -14,6 +14,7 @@ It's written in Stet, whose pages are experimental. It has only been tried in Ch
 
     stet run --watch    # serves it at http://127.0.0.1:8080
     stet test           # runs the tests, some of them in Chromium
+    stet test --scripts # also checks forced colors, with a script in test/
     stet prove          # proves the claims
     stet release        # writes the site to site/dist, which works in any folder
 
@@ -102,11 +103,12 @@ The rest is the same for all of them.
 - **The best policy** is the one of the comparison's 64 with the most good nights, under your wakes and your rule, and then the least total backup time. Remaining ties go to less quiet time, a higher talk level, "Least strained" and "Recovery talks", in that order. The list of five, or a search that's under way, goes when your wakes, your rule or the kind of night change. Undo doesn't bring it back, and nor does a reload.
 - What the page shows of the hundred nights agrees with their own reports, and is never left over from another plan.
 
-## Touches and presses
+## Touches, presses and forced colors
 
 - **Scrolling the page never changes your plan, the clock, the best five or what you can undo.** A finger sets a slider, or the timeline, once it lifts or has been dragged over 16 pixels sideways. One that scrolls the page, or lands while the page is still moving, sets nothing.
 - **A second press doesn't reach what has taken the first one's place.** If what you clicked or tapped has moved or gone, a press within 24 pixels of that spot is ignored for **one second**, unless you've used a key or a slider in between. So you can take back one decision a second without moving the pointer. A button that stays where it is, such as the one that skips ahead, counts every press, and "Undo" and "Redo" are never ignored.
 - Taking a decision back moves the focus to the next row and not to its cross, so a second Enter takes back nothing.
+- **With forced colors,** as in a high-contrast theme, the bars, dots and gauges take the theme's colors. The timeline needs more than a theme has, so its lanes and their key keep their own, on a dark ground.
 
 ## Where the brief was silent
 

@@ -40,3 +40,10 @@ small { font-size: 0.78rem; color: var(--muted-foreground) }
 @media (width < 44rem) {
   .comparison { grid-template-columns: minmax(0, 1fr) }
 }
+
+@media (forced-colors: active) {
+  .goal { border: 1px dashed; background: color-mix(in srgb, Highlight 25%, Canvas); color: CanvasText; forced-color-adjust: none }
+  .goal span { color: inherit }
+  .trial { background: CanvasText }
+  .trial.best { background: Highlight; outline: 1px solid Highlight; outline-offset: 1px }
+}

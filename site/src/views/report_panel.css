@@ -26,3 +26,8 @@ dd { margin: 0; font-size: 1.35rem; font-variant-numeric: tabular-nums; white-sp
 @media (width < 72rem) {
   .sides { grid-template-columns: minmax(0, 1fr) }
 }
+
+@media (forced-colors: active) {
+  .wait { background: CanvasText }
+  .wait.late { background: Highlight }
+}

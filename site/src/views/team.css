@@ -52,3 +52,11 @@ footer button { flex: 1; min-width: 0; padding-inline: 0.3rem }
   .team { grid-template-columns: repeat(2, minmax(0, 1fr)) }
   .supervisor { min-height: 0 }
 }
+
+@media (forced-colors: active) {
+  .team { background: CanvasText }
+  .person { background: Canvas }
+  .gauge { height: 8px; border: 1px solid }
+  .gauge div { background: CanvasText }
+  .over .gauge div { background: Highlight }
+}

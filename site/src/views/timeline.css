@@ -64,3 +64,16 @@
   .lanes { --name: 3rem; --figure: 3.1rem }
   .hours span:nth-child(even), .hours b { display: none }
 }
+
+/* A theme has too few colors for the lanes, so they and their key keep their own, on their own ground. */
+@media (forced-colors: active) {
+  .track, .future, .legend li::before { forced-color-adjust: none }
+  .track { background: var(--panel) }
+  .stretch { stroke: var(--lamp); vector-effect: non-scaling-stroke }
+  .legend { column-gap: 1rem }
+  .legend li { gap: 0.45rem }
+  .legend li::before { box-shadow: 0 0 0 3px var(--panel) }
+  .legend :is(.away, .aim-key)::before { background: var(--panel) }
+  .legend .strain-key::before { background: color-mix(in srgb, var(--strain) 30%, var(--night)) }
+  .legend .stretch-key::before { background: color-mix(in srgb, var(--lamp) 26%, var(--night)); border: 1px solid var(--lamp) }
+}
