@@ -1,4 +1,4 @@
-import test_tabs { open_tab, wait }
+import test_tabs { css, open_tab, wait }
 import ./gestures { Gestures, perform, work_on }
 import ./helpers { aims_on, decisions_on }
 
@@ -72,4 +72,9 @@ test "a broken link gives a fresh night, and says so" {
 test "a link's decision that comes after the night's end is only listed" {
   tab = open_tab("/?night=busy-45-900t0")
   expect decisions_on(tab) == ["13:00 A talk for Amara (no longer applies)"]
+}
+
+test "a link's decisions on later days say which day" {
+  tab = open_tab("/?night=busy-45-1439w4-1440w4-3000w4")
+  expect tab.texts(css(".decisions .link")) == ["21:59", "22:00 +1 day", "00:00 +2 days"]
 }

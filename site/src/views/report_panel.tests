@@ -1,6 +1,6 @@
 // The figures for whole nights come from a separate model. ../figures.tests says how to work them
 // out again, and the last test here compares the page with the model on each night that's used.
-import test_tabs { BrowserTab, css, open_tab }
+import test_tabs { BrowserTab, css, open_tab, wait }
 import ../figures { report_for }
 import ../helpers { aims_on, go_to, row_of, status_of, time_on }
 
@@ -73,6 +73,13 @@ test "a shift that ends after 07:30 isn't called one that listeners can sustain"
   expect aims_on(tab) == ["7 min", "60 strain"] and tab.count(css(".aims .met")) == 2
   expect verdict_on(tab)
     == "Callers are answered in time, but listeners pay for it: the team stays until 07:31."
+}
+
+test "a shift that ends on the next evening says so" {
+  tab = open_tab("/?night=bad_news-153-0r30-0s20-0m30-0f1")
+  expect verdict_on(tab).ends_with("the team stays until 23:07 +1 day.")
+  wait(200ms)
+  expect tab.has_text(css(".worst"), "ends at 21:54.")
 }
 
 test "a shift that ends at exactly 07:30 can be sustained" {
