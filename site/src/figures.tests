@@ -15,7 +15,12 @@ const names: List<Text> = ["Amara", "Ben", "Chen", "Dara", "Eli", "Farah"]
 
 fn clock(minute: Int) -> Text {
   since_midnight = (22 * 60 + minute) % (24 * 60)
-  "{(since_midnight / 60).zero_pad(2)}:{(since_midnight % 60).zero_pad(2)}"
+  time = "{(since_midnight / 60).zero_pad(2)}:{(since_midnight % 60).zero_pad(2)}"
+  match minute / (24 * 60) {
+    0 => time
+    1 => "{time} +1 day"
+    else => "{time} +{(minute / (24 * 60)).with_commas()} days"
+  }
 }
 
 fn hours_and_minutes(minutes: Int) -> Text {

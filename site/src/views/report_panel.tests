@@ -180,6 +180,7 @@ test "the page's report is the model's" {
     "quiet-77",
     "quiet-146",
     "bad_news-80",
+    "bad_news-153-0r30-0s20-0m30-0f1",
   )
 
   tab = open_tab("/?night={code}")
