@@ -117,6 +117,7 @@ The rest is the same for all of them.
 - A talk waits from the first minute at which it's owed and its listener is off the phone, quiet time or not. The supervisor starts the one that has waited longest, if that's 30 minutes or more, and otherwise the most strained listener's. Equal waits go to the more strained, and then to the earlier desk.
 - A talk that's interrupted resumes where it stopped, ahead of anything that isn't urgent.
 - Callers never hang up, since that would flatter the waits. The team stays past 06:00 until every call and talk is done.
+- A time that's 24 hours or more after opening is followed by "+1 day", "+2 days" and so on, counting whole days since opening. Only the timeline's scale leaves that out.
 - Listeners can't sustain a night that ends after 07:30. If its heaviest hour is within the aim, the verdict says when the team goes home. That's no third aim, so the comparison doesn't count it.
 - A heaviest stretch is the 60 minutes with the most strain, and may run past the night's end. The report gives the whole hour, and the timeline marks the part within the night. Strain is shown rounded down, and the aim is judged on what's shown. A listener whose strain never rose, even by a tenth of a point, has no heaviest hour: the report has a dash, and their timeline marks none.
 - Deciding at an earlier minute runs the night again from there. Later decisions stand, and any that no longer make sense are marked.

@@ -12,8 +12,17 @@ import ./rules/shift { Order }
 import ./rules/wake_rule { never_wake }
 
 const opening_hour = 22
+const minutes_a_day = 24 * 60
 
-pub fn clock(minute: Int) -> Text {
+pub fn clock(minute: Int) -> Text { time_of_day(minute) + days_later(minute) }
+
+// It counts whole days since opening, so the small hours are still tonight.
+pub fn days_later(minute: Int) -> Text {
+  if minute < minutes_a_day { "" } else { " +{(minute / minutes_a_day).with_noun("day", "days")}" }
+}
+
+// By itself this is only for a scale, where a time's place tells its day.
+pub fn time_of_day(minute: Int) -> Text {
   "{((opening_hour + minute / 60) % 24).zero_pad(2)}:{(minute % 60).zero_pad(2)}"
 }
 

@@ -1,4 +1,4 @@
-time { margin-inline-end: 0.6rem; color: var(--muted-foreground); font-variant-numeric: tabular-nums }
+time { flex: none; margin-inline-end: 0.6rem; color: var(--muted-foreground); font-variant-numeric: tabular-nums }
 
 .caption {
   position: absolute;

@@ -68,7 +68,7 @@ view Hours() {
 
   <div class="hours" aria-hidden="true">
     for minute in 0..=@span by @step {
-      <span style.left="{percent_across(minute)}%">{words.clock(minute)}</span>
+      <span style.left="{percent_across(minute)}%">{words.time_of_day(minute)}</span>
     }
     <b>"Worst"</b>
   </div>

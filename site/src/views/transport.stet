@@ -5,7 +5,9 @@ import ../words
 
 pub view Transport() {
   <div class="transport">
-    <p class="clock" role="timer" aria-label="Time">{words.clock(session.minute)}</p>
+    <p class="clock" role="timer" aria-label="Time">
+      {words.time_of_day(session.minute)}<small>{words.days_later(session.minute)}</small>
+    </p>
     <button class="primary play" on.click={session.play_or_pause()}>
       if session.is_playing {
         <Icon name={icons.pause}/>"Pause"
