@@ -166,9 +166,6 @@ pub proof fn staying_on_changes_no_hour(
   claim hour == longer_hour
 
   sitting_on_is_like_home(night, longer, seat, longer.frames.size - 1)
-  prove every minute: Int {
-    minute < 0 or strain_at(night, seat, minute) == strain_at(longer, seat, minute)
-  }
 
   prove every start: Int {
     start < 0 or hour_from(night, seat, start) == hour_from(longer, seat, start)

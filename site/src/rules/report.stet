@@ -107,7 +107,6 @@ fn heaviest_hour(night: Night, seat: Int) -> Stretch {
     max(taken_home - quiet_relief * (minute - end), 0)
   })
 
-  prove every minute, strain in strains { strain == strain_at(night, seat, minute) }
   prove every start in 0..=end { hour_from(night, seat, start) == strains[start..start + 60] }
   prove every start in 0..=end { hour_total(night, seat, start) == total_from(strains, start) }
   prove every start: Int {

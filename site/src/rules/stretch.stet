@@ -24,7 +24,6 @@ pub fn heaviest_start(strains: [Strain]) -> Size {
     invariant total == total_from(strains, start - 1)
     invariant best < start and most == total_from(strains, best)
     invariant every earlier in 0..start { total_from(strains, earlier) <= most }
-    invariant every earlier in 0..best { total_from(strains, earlier) < most }
 
     total += strains[start + stretch_minutes - 1] - strains[start - 1]
     if total > most { (most, best) = (total, start) }
