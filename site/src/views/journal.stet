@@ -63,23 +63,25 @@ pub view Journal() {
 }
 
 view Decisions() {
-  if session.plan.decisions.is_empty() {
+  live decisions = session.plan.decisions
+
+  if @decisions.is_empty() {
     <p class="none">
       "None yet. Change the policy, wake a backup or offer a talk, and it will be listed here."
     </p>
   }
   <ol class="decisions" tabindex="-1">
     // No row is reused for the decision that takes its place, or a second press would take that
-    // back too. Counting from the end tells equal decisions apart.
-    for index, decision in session.plan.decisions
-        key (decision, session.plan.decisions.size - index) {
+    // back too. Equal decisions are told apart by counting from the last of their minute.
+    for index, decision in @decisions
+        key (decision, @decisions.partition_point(it => it.minute <= decision.minute) - index) {
       <DecisionRow
         id="decision-{index}"
         decision={decision}
         took_effect={session.night.took_effect[index]}
         on.remove={
           session.take_back(index)
-          if index < session.plan.decisions.size { Window.focus("decision-{index}") }
+          if index < @decisions.size { Window.focus("decision-{index}") }
         }
       />
     }
