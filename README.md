@@ -59,11 +59,12 @@ Three more things are **proved** in part.
   - No talk or request appears unless it fell due or you asked for it.
   - The standing rule does nothing but wake a backup, just as you would.
 - That your decisions in a minute come after its calls have been answered.
-- That a night in which nobody is sent home runs as it did before. The tests' figures from then still hold.
+- That a night in which nobody is sent home runs as it did before. The tests' calls, waits and talks from then still hold.
 - Which of your decisions are kept when the calls or the policy change, and so which plan the hundred nights and the search are run on. Also that the page never shows another plan's results.
 - That a decision changes nothing before its minute, which decisions are marked as no longer making sense, and how the plan is edited, apart from a proof that choosing what's in force changes nothing.
 - The number of volunteers, the usual policy, and how many calls there are and how hard.
 - The average wait, the average backup time, the count of late callers, and the order of the report's rows.
+- That scrolling changes nothing, that a second press is ignored, and that the charts show with forced colors. Touch and forced colors are Chromium's emulation of them, and no real phone or theme was tried.
 - The log, the comparison, the marks, when the best five are cleared, links, undo, reloads, the minute in which "Send home" is decided, and all else that the page draws and says.
 
 Indexes, sums and the `where` conditions on types, such as strain's range, are **checked at run time** wherever the compiler can't rule a mistake out. A failed check panics, and the proofs say nothing of a run that does. That none fails is only tested.
@@ -84,7 +85,7 @@ A backup goes in the minute that they're sent home, with two exceptions.
 1. **A backup finishes any call and any talk before going,** even a talk that the call leaves owed, and goes in the first minute with neither. They get no new call meanwhile, and their backup time runs on. Until they go, you can still book them a talk or raise a request. Quiet time keeps nobody.
 2. **One whom the rule woke in this very minute turns back in the next.** Your decisions come before the rule, so one in that minute would find them asleep. There the button moves the clock on a minute.
 
-The rest is the same for all of them.
+These rules hold either way.
 
 - A backup who's here or on the way can be sent home, and one who's on the way turns back. It's listed, undone and linked like any other decision. Its letter in a link is `h`, with a seat. For someone who's asleep, already sent home or not a backup, it's marked as no longer making sense.
 - A backup who has been sent home is given no more calls, and is never woken again. The rule passes over them, and your own waking of them is marked.
@@ -128,6 +129,6 @@ The rest is the same for all of them.
 
 ## The code
 
-site/src/rules has no vars or views. `Shift` is the helpline at one minute, and `Night` runs it against a `Plan` of decisions and keeps a frame of each minute. The seven files that state the proved rules never run, and nor do progress.stet and so_far.stet, which serve their proofs. site/src/session.stet holds the page's state, words.stet its sentences, and views/ draws it. The hundred nights and the search run in a web worker, or on the page's own thread if that can't be loaded. Page tests run a worker's job on the page's thread, so real workers were only tried by hand. In Stet 56, `stet profile` fails on any page that runs a worker, so to use it, take the worker out of `run_aside` for the while.
+site/src/rules has no vars or views. `Shift` is the helpline at one minute, and `Night` runs it against a `Plan` of decisions and keeps a frame of each minute. The seven files that state the proved rules never run, and nor do progress.stet and so_far.stet, which serve their proofs. site/src/session.stet holds the page's state, words.stet its sentences, presses.stet ignores second presses, and views/ draws it. Every slider is a `Range`, from views/range.stet, which lets a finger scroll past. The hundred nights and the search run in a web worker, or on the page's own thread if that can't be loaded. Page tests run a worker's job on the page's thread, so real workers were only tried by hand. In Stet 56, `stet profile` fails on any page that runs a worker, so to use it, take the worker out of `run_aside` for the while.
 
 The page uses Stet's look, icons, data tables, dialog, tabs, toasts, tooltips, shortcuts and undo. Stet has no part for charts, so those are drawn here. It leaves out extra/zoomable, since a drag along the timeline moves the clock and the whole night fits, and widgets/menus, since a plain select is enough for three nights. The marks have their own arrow keys, since widgets/list_keys moves along one line and they form a grid. Their ticks and crosses are text, since a hundred icons slowed the painting of each frame of the night.
