@@ -108,7 +108,7 @@ These rules hold either way.
 
 - **Scrolling the page never changes your plan, the clock, the best five or what you can undo.** A finger sets a slider, or the timeline, once it lifts or has been dragged over 16 pixels sideways. One that scrolls the page, or lands while the page is still moving, sets nothing.
 - **A second press doesn't reach what has taken the first one's place.** If what you clicked or tapped has moved or gone, a press within 24 pixels of that spot is ignored for **one second**, unless you've used a key or a slider in between. So you can take back one decision a second without moving the pointer. A button that stays where it is, such as the one that skips ahead, counts every press, and "Undo" and "Redo" are never ignored.
-- Taking a decision back moves the focus to the next row and not to its cross, so a second Enter takes back nothing.
+- Taking a decision back moves the focus to the next one's words and not to its cross, so a second Enter takes back nothing.
 - **With forced colors,** as in a high-contrast theme, the bars, dots and gauges take the theme's colors. The timeline needs more than a theme has, so its lanes and their key keep their own, on a dark ground.
 
 ## Where the brief was silent

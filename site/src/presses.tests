@@ -143,7 +143,7 @@ test "a second Enter on a cross takes back nothing more, and Tab goes on to the 
   tab.press("enter")
   expect tab.address() == "/?night=busy-45-10r0-30m20"
   tab.press("tab")
-  expect tab.is_focused("Go to 22:30")
+  expect tab.is_focused("Take back 22:30, Talks of 20 min")
 }
 
 test "a press is ignored for one second, and ignoring it doesn't make that any longer" {

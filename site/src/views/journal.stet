@@ -76,7 +76,7 @@ view Decisions() {
     for index, decision in @decisions
         key (decision, @decisions.partition_point(it => it.minute <= decision.minute) - index) {
       <DecisionRow
-        id="decision-{index}"
+        words_id="decision-{index}"
         decision={decision}
         took_effect={session.night.took_effect[index]}
         on.remove={
@@ -88,15 +88,15 @@ view Decisions() {
   </ol>
 }
 
-view DecisionRow(decision: Decision, took_effect: Bool, on.remove, ...li) {
+view DecisionRow(words_id: HtmlName, decision: Decision, took_effect: Bool, on.remove) {
   live time = words.clock(decision.minute)
   live text = words.describe(decision.order)
 
-  <li ... tabindex="-1">
+  <li>
     <button class="link" aria-label="Go to {@time}" on.click={session.revisit(decision.minute)}>
       {@time}
     </button>
-    <span>
+    <span id={words_id} tabindex="-1">
       {@text} if not took_effect { <small>" (no longer applies)"</small> }
     </span>
     <button class="ghost icon small" aria-label="Take back {@time}, {@text}" on.click={on.remove()}>
