@@ -127,6 +127,16 @@ These rules hold either way.
 - Where the waiting callers' labels don't all fit in the room, longer waits come first. A phone's room scrolls sideways, so there the longest wait is also given beside the count of callers.
 - The comparison keeps your backups, talks and requests and your rule for waking, and replaces only the policy.
 
+## Known limits
+
+- The comparison can count a policy as meeting both aims though its night ends after 07:30.
+- Under "Hard calls", a talk can wait for hours, even for a backup who's going home.
+- A reload keeps only what's in the address.
+- P and N do nothing while the list of nights has the focus.
+- Undoing a wake or a talk can move "Undo" from under the pointer for a moment.
+- In a dark forced theme, a chosen button's words are hard to read.
+- At 320 pixels, the page is slightly too wide.
+
 ## The code
 
 site/src/rules has no vars or views. `Shift` is the helpline at one minute, and `Night` runs it against a `Plan` of decisions and keeps a frame of each minute. The seven files that state the proved rules never run, and nor do progress.stet and so_far.stet, which serve their proofs. site/src/session.stet holds the page's state, words.stet its sentences, presses.stet ignores second presses, and views/ draws it. Every slider is a `Range`, from views/range.stet, which lets a finger scroll past. The hundred nights and the search run in a web worker, or on the page's own thread if that can't be loaded. Page tests run a worker's job on the page's thread, so real workers were only tried by hand. In Stet 56, `stet profile` fails on any page that runs a worker, so to use it, take the worker out of `run_aside` for the while.
