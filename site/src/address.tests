@@ -78,3 +78,9 @@ test "a link's decisions on later days say which day" {
   tab = open_tab("/?night=busy-45-1439w4-1440w4-3000w4")
   expect tab.texts(css(".decisions .link")) == ["21:59", "22:00 +1 day", "00:00 +2 days"]
 }
+
+test "a link's decisions are put in order of time" {
+  tab = open_tab("/?night=busy-45-90r20-0w4")
+  expect decisions_on(tab) == ["22:00 Wake Eli", "23:30 Quiet time of 20 min"]
+  expect aims_on(tab) == ["17 min", "64 strain"]
+}

@@ -83,6 +83,8 @@ pub fn decisions_on(tab: BrowserTab) -> List<Text> {
   List.filled_by(times.size, index => "{times[index]} {texts[index]}")
 }
 
+pub fn verdict_on(tab: BrowserTab) -> Text { tab.texts(css(".verdict")).join("") }
+
 // A listener's line in the morning report.
 pub fn row_of(tab: BrowserTab, row: Int) -> Text {
   tab.texts(css(".listeners tbody td"))[row * 8..row * 8 + 8].join(" | ")

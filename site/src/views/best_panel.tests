@@ -1,6 +1,6 @@
 import test_tabs { BrowserTab, css, open_tab, wait }
 import ../helpers {
-  aims_on, go_to, hold_slider, hundred_on, is_within_sides, point_at_value, rule_label,
+  aims_on, go_to, hold_slider, hundred_on, is_within_sides, point_at_value, rule_label, verdict_on,
 }
 
 with test_tabs
@@ -156,4 +156,27 @@ test "the rule's slider hides a search while it's held, and spares it if it's dr
   point_at_value(tab, rule_label, 5)
   tab.pointer_up()
   expect tab.value(rule_label) == "5" and progress_on(tab).size == 1
+}
+
+// README.md shows this as its example.
+test "a rule and then the best policy take the busy Friday from 6 good nights to 73" {
+  set_time_limit(5m)
+  tab = open_tab("/?night=busy-45")
+  wait(200ms)
+  expect aims_on(tab) == ["16 min", "78 strain"]
+  expect hundred_on(tab)[0] == "6 of 100 nights are good"
+
+  tab.type(rule_label, "5")
+  wait(200ms)
+  expect aims_on(tab) == ["4 min", "73 strain"]
+  expect hundred_on(tab)[0] == "22 of 100 nights are good"
+
+  tab.click(find)
+  wait(search_time)
+  tab.click(use_button(1))
+  wait(200ms)
+  expect tab.address() == "/?night=busy-45-0r0-0s40-0a0-0b5"
+  expect aims_on(tab) == ["1 min", "67 strain"]
+  expect hundred_on(tab)[0] == "73 of 100 nights are good"
+  expect verdict_on(tab).contains("listeners pay for it: Ben's heaviest hour averages 67.")
 }

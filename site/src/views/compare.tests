@@ -1,7 +1,7 @@
 // The figures come from a separate model, and ../figures.tests says how to work them out again.
 import test_tabs { BrowserTab, becomes_true, css, open_tab, wait }
 import ../figures { trials_for }
-import ../helpers { aims_on, decisions_on, go_to, is_inside, is_within_sides }
+import ../helpers { aims_on, decisions_on, go_to, is_inside, is_within_sides, verdict_on }
 
 with test_tabs
 
@@ -171,4 +171,21 @@ test "on a phone, the label \"You\" stays inside the chart, and every \"Use\" is
       expect (width, is_within_sides(tab, ".trade-offs .use", ".listing")) == (width, true)
     }
   }
+}
+
+test "a policy counts as meeting both aims, though its night ends too late to sustain" {
+  set_time_limit(120s)
+  tab = open_tab("/?night=busy-81-0r0-0s40-0f1-0b5-210h4")
+  wait(1s)
+  expect aims_on(tab) == ["10 min", "60 strain"] and tab.count(css(".aims .met")) == 2
+  expect verdict_on(tab)
+    == "Callers are answered in time, but listeners pay for it: the team stays until 07:56."
+  expect tab.is_visible("Both aims are met by 12 of these 64.")
+}
+
+test "with both backups awake, the comparison doesn't suggest waking one" {
+  set_time_limit(120s)
+  tab = open_tab("/?night=bad_news-2-0w4-0w5")
+  wait(1s)
+  expect tab.texts(css(".finding")) == ["None of these 64 meets both aims."]
 }

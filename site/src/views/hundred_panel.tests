@@ -151,3 +151,7 @@ test "the marks stay where they are while one night after another is opened" {
     }
   }
 }
+
+test "one good night is told in the singular" {
+  expect hundred_on(open_when_run("bad_news-80-0r0"))[0] == "1 of 100 nights is good"
+}

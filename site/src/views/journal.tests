@@ -181,3 +181,12 @@ test "another night keeps the policy and the backups, but not the talks" {
   tab.click("Undo")
   expect tab.value("Night") == "busy" and decisions_on(tab).size == 3
 }
+
+test "starting over keeps the calls and goes back to 22:00, where undoing it leaves the clock" {
+  tab = open_tab("/?night=busy-7-0w4-100t1")
+  go_to(tab, 200)
+  tab.click("Start over")
+  expect tab.address() == "/?night=busy-7" and time_on(tab) == "22:00"
+  tab.click("Undo")
+  expect tab.address() == "/?night=busy-7-0w4-100t1" and time_on(tab) == "22:00"
+}

@@ -1,12 +1,10 @@
 // The figures for whole nights come from a separate model. ../figures.tests says how to work them
 // out again, and the last test here compares the page with the model on each night that's used.
-import test_tabs { BrowserTab, css, open_tab, wait }
+import test_tabs { css, open_tab, wait }
 import ../figures { report_for }
-import ../helpers { aims_on, go_to, row_of, status_of, time_on }
+import ../helpers { aims_on, go_to, row_of, status_of, time_on, verdict_on }
 
 with test_tabs
-
-fn verdict_on(tab: BrowserTab) -> Text { tab.texts(css(".verdict")).join("") }
 
 test "the report has the callers' waits beside each listener's heaviest hour" {
   tab = open_tab("/")
@@ -190,4 +188,13 @@ test "the page's report is the model's" {
   expect tab.texts(css(".backup-time b")) == [report.backup_time]
   tab.type("Time of night", tab.attribute("Time of night", "max") else "")
   expect time_on(tab) == report.ends_at
+}
+
+test "a heading sorts the rows one way and then the other, and that's no decision" {
+  tab = open_tab("/?night=busy-45")
+  for order in ["Amara, Dara, Ben, Chen", "Chen, Ben, Dara, Amara"] {
+    tab.click(css(".listeners th button", text: "Strain"))
+    expect tab.texts(css(".listeners tbody td:first-child")).join(", ") == order
+    expect tab.address() == "/?night=busy-45" and tab.is_disabled("Undo")
+  }
 }

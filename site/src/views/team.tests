@@ -163,3 +163,26 @@ test "the guide explains sending home" {
   expect tab.has_text(css("dialog"), "They go in that minute, and one who's on the way turns back.")
   expect tab.has_text(css("dialog"), "no call is ended and no talk is dropped for it")
 }
+
+test "a backup keeps a call that they answer in the minute that they're sent home" {
+  tab = open_tab("/?night=busy-45-0w4-367h4")
+  go_to(tab, 367)
+  expect status_of(tab, 4) == "On a hard call: 0 of 34 min" and tab.is_visible("Going home")
+  go_to(tab, 435)
+  expect status_of(tab, 4) == "In a recovery talk: 1 min to go"
+  go_to(tab, 436)
+  expect status_of(tab, 4).starts_with("Gone home") and backup_time_on(tab) == "7 h 16 min"
+}
+
+test "a backup who's sent home stays for their talk, however long it waits" {
+  tab = open_tab("/?night=bad_news-80-0w4-0f1-237h4")
+  for minute in [237, 283, 329] {
+    go_to(tab, minute)
+    expect (minute, status_of(tab, 4)) == (minute, "Owed a talk: Stays until it's done")
+  }
+
+  go_to(tab, 330)
+  expect status_of(tab, 4) == "In a recovery talk: 15 min to go"
+  go_to(tab, 345)
+  expect status_of(tab, 4).starts_with("Gone home") and backup_time_on(tab) == "5 h 45 min"
+}
