@@ -76,7 +76,7 @@ Indexes, sums and the `where` conditions on types, such as strain's range, are *
 The page tests' figures for whole nights come from it, apart from the best five, which are the owner's. If a rate or a limit changes, change it in the program, in the claims that write it out (most are in dues.stet) and in the model, and then work the figures out again from the code in the page's address:
 
     stet eval site/src/figures.tests 'report_for("busy-45-0w4")' 'trials_for("busy-45")' 'hundred_for("busy-45-0b5")'
-    stet eval site/src/figures.tests 'night_for("busy-45").scenes[374]'    # one minute
+    stet eval site/src/figures.tests 'model_for("busy-45").scenes[374]'    # one minute
 
 ## Sending a backup home
 

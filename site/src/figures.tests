@@ -4,11 +4,10 @@
 //
 //     stet eval site/src/figures.tests 'report_for("busy-45-0w4")' 'trials_for("busy-45")'
 //     stet eval site/src/figures.tests 'hundred_for("busy-45-0b5")'
-//     stet eval site/src/figures.tests 'night_for("busy-45").scenes[374]'
-import ./rules/link
+//     stet eval site/src/figures.tests 'model_for("busy-45").scenes[374]'
+import ./rules/codes { scenario_for }
 import ./rules/model { Model }
 import ./rules/plan { Decision }
-import ./rules/scenario { Scenario }
 import ./rules/shift { Order }
 
 const names: List<Text> = ["Amara", "Ben", "Chen", "Dara", "Eli", "Farah"]
@@ -28,9 +27,7 @@ fn hours_and_minutes(minutes: Int) -> Text {
   "{hours}{minutes % 60} min"
 }
 
-fn scenario_for(code: Str) -> Scenario { link.read(code) else panic("that isn't a night's code") }
-
-pub fn night_for(code: Str) -> Model {
+pub fn model_for(code: Str) -> Model {
   scenario = scenario_for(code)
   model.run(scenario.callers(), scenario.plan.decisions)
 }
@@ -46,7 +43,7 @@ pub data ShownReport {
 }
 
 pub fn report_for(code: Str) -> ShownReport {
-  night = night_for(code)
+  night = model_for(code)
   waits = night.waits()
   (wait, strain) = night.outcome()
   ShownReport {

@@ -1,9 +1,7 @@
-import ./link
+import ./codes { scenario_for }
 import ./report { Outcome }
 
-fn nights_for(code: Str) -> List<Summary> {
-  Hundred(basis_of(link.read(code) else panic("that isn't a night's code"))).nights
-}
+fn nights_for(code: Str) -> List<Summary> { Hundred(basis_of(scenario_for(code))).nights }
 
 test "the busy Friday's hundred nights under a rule of 5 minutes, with or without a booked talk" {
   nights = nights_for(each("busy-45-0b5", "busy-45-0b5-100t0"))

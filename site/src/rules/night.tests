@@ -1,7 +1,7 @@
 import ./calls { Call, Caller }
+import ./codes { scenario_for }
 import ./console { Post }
 import ./demand { Demand, Seed }
-import ./link
 import ./listener { Listener }
 import ./model { Person }
 import ./moves { Minute, Move, Rush, Stint, plan_of, plan_with_stints, rush_callers, rush_plan }
@@ -159,12 +159,12 @@ test "the three usual nights, one with a talk after 06:00, and those below are a
     "busy-45-0b5-120h4-130h4-130h5-130h0-200w4",
     "busy-45-0b5-35h4",
   )
-  scenario = link.read(code) else panic("a typo")
+  scenario = scenario_for(code)
   expect_as_in_model(scenario.callers(), scenario.plan)
 }
 
 fn night_for(code: Str) -> Night {
-  scenario = link.read(code) else panic("that isn't a night's code")
+  scenario = scenario_for(code)
   Night(scenario.callers(), scenario.plan)
 }
 

@@ -1,10 +1,10 @@
+import ./codes { scenario_for }
 import ./hundred { Hundred, Tally, tally_of }
-import ./link
 import ./policy { Policy }
 import ./trials { policies }
 
 fn best_for(code: Str) -> List<Score> {
-  scenario = link.read(code) else panic("that isn't a night's code")
+  scenario = scenario_for(code)
   best_scores(policies.map(policy => Score {
     policy,
     tally: tally_of(Hundred(basis_under(scenario, policy)).nights),

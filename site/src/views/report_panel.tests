@@ -1,5 +1,5 @@
-// The figures for whole nights come from a separate model. ../figures.tests says how to work them
-// out again, and the last test here compares the page with the model on each night that's used.
+// The figures for whole nights come from a separate model, and ../figures.tests says how to work
+// them out again. One test compares the page with the model, on most of the nights used here.
 import test_tabs { css, open_tab, wait }
 import ../figures { report_for }
 import ../helpers { aims_on, go_to, row_of, status_of, time_on, verdict_on }

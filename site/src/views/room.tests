@@ -1,5 +1,5 @@
 import test_tabs { css, open_tab }
-import ../figures as expected { night_for }
+import ../figures as expected { model_for }
 import ../helpers { go_to, overlaps_among, play_for }
 
 with test_tabs
@@ -54,7 +54,7 @@ test "all night and at any width, no words in the room cover others, and the lon
 
   // The second night has waits of over 12 hours, and at 05:31 a caption that takes two lines.
   code = each("bad_news-80", "bad_news-111-0r30-0s20-0m30-0f1")
-  night = night_for(code)
+  night = model_for(code)
   tab = open_tab("/?night={code}")
   screen_width = each(360, 768, 1152, 1440)
   tab.resize(screen_width, 900)
