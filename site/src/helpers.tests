@@ -2,24 +2,13 @@
 //
 //     22:00 gentle, 16 min    22:00 severe, 35 min    22:10 severe, 43 min    22:17 heavy, 17 min
 //     22:31 gentle, 7 min     22:34 heavy, 26 min     22:48 gentle, 12 min    22:50 severe, 42 min
-import test_tabs { BrowserTab, css, open_blank_tab, wait }
+import test_tabs { BrowserTab, css, wait }
 
 pub const rule_label = "Wake a backup when nobody is ready for"
 
-pub fn open_on_phone(code: Str) -> BrowserTab {
-  tab = open_blank_tab()
-  tab.add_touch_screen()
-  tab.resize(390, 800)
-  tab.visit("/?night={code}")
-  tab
-}
-
-// Scrolls until the point that's `y` pixels down the page is in the middle of the window.
-pub fn scroll_to(tab: BrowserTab, y: F64) {
-  tab.scroll_by(css(".clock"), 0.0, y + tab.bounding_box(css(".app")).y - 400.0)
-}
-
 pub fn time_on(tab: BrowserTab) -> Text { tab.texts(css(".clock")).join("") }
+
+pub fn address_and_time_on(tab: BrowserTab) -> List<Text> { [tab.address(), time_on(tab)] }
 
 // At the steady speed, a minute takes a fifth of a second.
 pub fn play_for(tab: BrowserTab, minutes: Int) {

@@ -1,35 +1,12 @@
 // A second press in the same spot. All of these need Chromium.
 import random
 import test_tabs { BrowserTab, css, open_tab, wait }
-import ./helpers { decisions_on, go_to, open_on_phone, scroll_to, time_on }
+import ./helpers { address_and_time_on, decisions_on, go_to }
+import ./spots { Spot, open_on_phone, press_at, scroll_from, spot_on }
 
 with test_tabs
 
 const first_cross = css(".decisions li:first-child .icon")
-
-// In pixels from the window's top left corner.
-data Spot { x: F64, y: F64 }
-
-// It's that share of the way across the target, and down it.
-fn spot_on(tab: BrowserTab, target: Str, across: F64 = 0.5, down: F64 = 0.5) -> Spot {
-  tab.hover(target)
-  box = tab.bounding_box(target)
-  Spot { x: box.x + box.width * across, y: box.y + box.height * down }
-}
-
-// It presses whatever is there by now.
-fn press_at(tab: BrowserTab, spot: Spot, by_finger: Bool = true) {
-  page = css(".app")
-  y = spot.y - tab.bounding_box(page).y
-  if by_finger {
-    tab.finger_down(page, spot.x, y)
-    tab.finger_up()
-  } else {
-    tab.point_at(page, spot.x, y)
-    tab.pointer_down()
-    tab.pointer_up()
-  }
-}
 
 fn tap_twice(tab: BrowserTab, spot: Spot) {
   press_at(tab, spot)
@@ -47,6 +24,15 @@ test "a double click on a cross takes back one decision, and a later click takes
   expect tab.address() == "/?night=busy-45-30m20"
 }
 
+test "a double click on \"Wake Eli\" only wakes him, and \"Send home\" doesn't come in its place" {
+  tab = open_tab("/")
+  tab.resize(each(360, 1440), 1200)
+  wake = tab.bounding_box("Wake Eli")
+  tab.double_click("Wake Eli")
+  expect tab.address() == "/?night=busy-45-0w4"
+  expect not tab.bounding_box("Send home Eli").overlaps(wake)
+}
+
 test "two taps on the top edge of \"Wake Eli\" only wake him" {
   tab = open_on_phone("busy-45")
   tap_twice(tab, spot_on(tab, "Wake Eli", down: 0.1))
@@ -59,9 +45,6 @@ test "two taps on the bottom edge of \"Send home\" only send him home" {
   tap_twice(tab, spot_on(tab, "Send home Eli", across: each(0.25, 0.75), down: 0.95))
   expect tab.address() == "/?night=busy-45-0w4-367h4"
 }
-
-// The calls, the plan and the clock.
-fn state_of(tab: BrowserTab) -> List<Text> { [tab.address(), time_on(tab)] }
 
 // Every kind of control that changes the plan or moves the page, apart from those that are meant
 // to be pressed again and again.
@@ -90,16 +73,16 @@ test "wherever a control is pressed, a second press there within a second change
     wait(500ms)
     boxes = tab.bounding_boxes(css(selector))
     index = rng.below(boxes.size)
-    scroll_to(tab, boxes[index].y - tab.bounding_box(css(".app")).y + F64(rng.between(-250, 250)))
+    _ = scroll_from(tab, boxes[index].y + F64(rng.between(-250, 250)))
     box = tab.bounding_boxes(css(selector))[index]
     down = rng.choice([0.05, 0.5, 0.95]) else panic("there are three")
     spot = Spot { x: box.x + box.width * (0.1 + 0.8 * rng.float()), y: box.y + box.height * down }
 
     press_at(tab, spot, by_finger)
-    once = state_of(tab)
+    once = address_and_time_on(tab)
     wait(1ms * rng.below(950))
     press_at(tab, spot, by_finger)
-    expect (selector, state_of(tab)) == (selector, once)
+    expect (selector, address_and_time_on(tab)) == (selector, once)
   }
 }
 
@@ -109,13 +92,10 @@ test "a double press on a time doesn't press what's there once the room has come
   tab.click("Go to 22:30")
   wait(2s)
   talk = tab.bounding_box("Talk for Amara")
-  scroll_to(
-    tab,
-    tab.bounding_box("Go to 22:30").y - tab.bounding_box(css(".app")).y + 400.0 - talk.y,
-  )
+  _ = scroll_from(tab, tab.bounding_box("Go to 22:30").y, to: talk.y)
   tap_twice(tab, Spot { x: 45.0, y: talk.y + 10.0 })
   expect tab.bounding_box("Talk for Amara") == talk
-  expect state_of(tab) == ["/?night=busy-45-30r0", "22:30"]
+  expect address_and_time_on(tab) == ["/?night=busy-45-30r0", "22:30"]
 }
 
 test "a double press that closes the guide doesn't set a slider that was behind it" {
@@ -126,15 +106,15 @@ test "a double press that closes the guide doesn't set a slider that was behind 
   spot = spot_on(tab, "Back to the night")
   tab.press("escape")
   slider = tab.bounding_box(each("A talk lasts", "Time of night"))
-  scroll_to(tab, slider.y + 10.0 - tab.bounding_box(css(".app")).y + 400.0 - spot.y)
+  _ = scroll_from(tab, slider.y + 10.0, to: spot.y)
   tab.fire_event("How it works", "click")
   if by_finger { tab.tap("Back to the night") } else { tab.click("Back to the night") }
   wait(500ms)
   press_at(tab, spot, by_finger)
-  expect tab.count(css("dialog")) == 0 and state_of(tab) == ["/?night=busy-45", "22:00"]
+  expect tab.count(css("dialog")) == 0 and address_and_time_on(tab) == ["/?night=busy-45", "22:00"]
   wait(1s)
   press_at(tab, spot, by_finger)
-  expect state_of(tab) != ["/?night=busy-45", "22:00"]
+  expect address_and_time_on(tab) != ["/?night=busy-45", "22:00"]
 }
 
 test "a second Enter on a cross takes back nothing more, and Tab goes on to the next decision" {
@@ -182,10 +162,10 @@ test "Undo, Redo, skipping ahead and \"Different calls\" count every time, howev
   for label in ["Undo", "Redo", "Skip to what happens next", "Different calls"] {
     spot = spot_on(tab, label)
     for _ in 0..3 {
-      before = state_of(tab)
+      before = address_and_time_on(tab)
       press_at(tab, spot, by_finger)
       wait(200ms)
-      expect (label, state_of(tab)) != (label, before)
+      expect (label, address_and_time_on(tab)) != (label, before)
     }
   }
 }

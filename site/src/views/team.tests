@@ -132,14 +132,6 @@ test "one whom the rule has woken in this very minute turns back in the next" {
   expect status_of(tab, 4).starts_with("Gone home")
 }
 
-test "a double click on a backup's Wake button doesn't send them home again" {
-  tab = open_tab("/")
-  tab.resize(each(360, 1440), 1200)
-  wake = tab.bounding_box("Wake Eli")
-  tab.click("Wake Eli")
-  expect not tab.bounding_box("Send home Eli").overlaps(wake)
-}
-
 test "the button fits its card from a phone to a desktop, and the cards keep their height" {
   set_time_limit(120s)
   tab = open_tab("/?night=busy-45-10w4-10w5-370h4")

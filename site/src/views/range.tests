@@ -1,7 +1,8 @@
 // The sliders and the timeline under a finger. All of these need Chromium.
 import random
 import test_tabs { BrowserTab, css, wait }
-import ../helpers { hundred_on, number_in, open_on_phone, rule_label, scroll_to, time_on }
+import ../helpers { address_and_time_on, hundred_on, number_in, rule_label, time_on }
+import ../spots { Spot, distance_scrolled, move_finger, open_on_phone, put_finger, scroll_from }
 
 with test_tabs
 
@@ -15,9 +16,7 @@ const sliders: List<Text> = [
   timeline,
 ]
 
-fn bring_to_middle(tab: BrowserTab, label: Str) {
-  scroll_to(tab, tab.bounding_box(label).y - tab.bounding_box(css(".app")).y)
-}
+fn bring_to_middle(tab: BrowserTab, label: Str) { _ = scroll_from(tab, tab.bounding_box(label).y) }
 
 // Puts a finger 85% of the way along a slider's track, and moves it by that many pixels.
 fn touch_track(tab: BrowserTab, label: Str, right: F64 = 0.0, down: F64 = 0.0) {
@@ -40,7 +39,7 @@ test "a swipe up from a slider or the timeline only scrolls the page, and a tap 
     touch_track(tab, label, down: -200.0)
     tab.finger_up()
     expect tab.bounding_box(label).y < top - 100.0
-    expect (tab.address(), time_on(tab)) == ("/?night=busy-45-0b5", "22:00")
+    expect address_and_time_on(tab) == ["/?night=busy-45-0b5", "22:00"]
     expect tab.value(label) == value and tab.is_disabled("Undo")
     expect tab.count(css(".best-five tbody tr")) == 5
   }
@@ -51,8 +50,8 @@ test "a swipe up from a slider or the timeline only scrolls the page, and a tap 
 }
 
 // All that scrolling has to leave alone.
-fn state_of(tab: BrowserTab) -> List<Text> {
-  [tab.address(), time_on(tab)]
+fn everything_on(tab: BrowserTab) -> List<Text> {
+  address_and_time_on(tab)
     + sliders.map(label => tab.value(label))
     + tab.texts(css(".play, .journal footer button:enabled, .best-five tbody tr"))
     + hundred_on(tab)
@@ -61,23 +60,21 @@ fn state_of(tab: BrowserTab) -> List<Text> {
 // It begins anywhere on one of those elements. The finger trembles, and then goes up or down at a
 // slant of up to 40 degrees.
 fn expect_swipe_only_scrolls(tab: BrowserTab, selector: Str, edit rng: random.Rng) {
-  page = css(".app")
   box = rng.choice(tab.bounding_boxes(css(selector))) else panic("there's always a box")
   x = box.x + box.width * rng.float()
-  y = box.y + box.height * rng.float() - tab.bounding_box(page).y
-  scroll_to(tab, y)
+  y = scroll_from(tab, box.y + box.height * rng.float())
   down = F64(rng.between(60, 200)) * (if rng.chance(0.5) { 1.0 } else { -1.0 })
   right = down * 0.8 * (2.0 * rng.float() - 1.0)
 
-  before = state_of(tab)
-  tab.finger_down(page, x, y)
-  top = tab.bounding_box(page).y
-  tab.finger_move(page, x + F64(rng.between(-6, 6)), y)
-  tab.finger_move(page, (x + right).clamp(1.0, 389.0), y + down)
-  expect (selector, state_of(tab)) == (selector, before)
+  before = everything_on(tab)
+  put_finger(tab, Spot { x, y })
+  scrolled = distance_scrolled(tab)
+  move_finger(tab, Spot { x: x + F64(rng.between(-6, 6)), y })
+  move_finger(tab, Spot { x: (x + right).clamp(1.0, 389.0), y: y + down })
+  expect (selector, everything_on(tab)) == (selector, before)
   tab.finger_up()
-  expect tab.bounding_box(page).y != top
-  expect (selector, state_of(tab)) == (selector, before)
+  expect distance_scrolled(tab) != scrolled
+  expect (selector, everything_on(tab)) == (selector, before)
 }
 
 test "wherever a swipe begins, if it scrolls the page then it changes nothing else" {
@@ -114,12 +111,12 @@ test "a swipe doesn't stop a night that's playing" {
 test "a second finger that lands on a slider while the page scrolls changes nothing" {
   tab = open_on_phone("busy-45")
   wait(1s)
-  before = state_of(tab)
+  before = everything_on(tab)
   touch_track(tab, "A talk lasts", down: -60.0)
   tab.finger_down(rule_label, 300.0, 10.0, finger: 2)
   tab.finger_up(finger: 2)
   tab.finger_up()
-  expect state_of(tab) == before
+  expect everything_on(tab) == before
 }
 
 test "after a swipe, a tap, a sideways drag and the keys all set a slider" {
@@ -137,11 +134,11 @@ test "after a swipe, a tap, a sideways drag and the keys all set a slider" {
   expect (share_of(tab, label) - 0.85).abs() < 0.05
 
   // A drag shows its effect before it's let go.
-  (tapped, width) = (state_of(tab)[..2], tab.bounding_box(label).width)
+  (tapped, width) = (address_and_time_on(tab), tab.bounding_box(label).width)
   touch_track(tab, label, right: -0.35 * width, down: 20.0)
   expect (share_of(tab, label) - 0.5).abs() < 0.05
   tab.finger_up()
-  expect (share_of(tab, label) - 0.5).abs() < 0.05 and state_of(tab)[..2] != tapped
+  expect (share_of(tab, label) - 0.5).abs() < 0.05 and address_and_time_on(tab) != tapped
 }
 
 // How far along its track a slider is, from 0 to 1.
