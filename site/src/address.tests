@@ -64,9 +64,10 @@ test "a link that's copied at once has the latest decision" {
 }
 
 test "a broken link gives a fresh night, and says so" {
-  tab = open_tab("/?night=busy-45-0w9")
+  // There's no seat 9 or 6, and no rule of over 30 minutes.
+  tab = open_tab("/?night={each("busy-45-0w9", "busy-45-0h6", "busy-45-0b31")}")
   expect tab.is_visible("That link couldn't be read, so here's a fresh night.")
-  expect aims_on(tab) == ["16 min", "78 strain"]
+  expect decisions_on(tab).is_empty() and aims_on(tab) == ["16 min", "78 strain"]
 }
 
 test "a link's decision that comes after the night's end is only listed" {

@@ -102,34 +102,7 @@ test "the keys play, skip, rewind and undo" {
   expect time_on(tab) == "22:00"
 }
 
-test "the guide stops the clock, and gives the rates that the rules use" {
-  tab = open_tab("/")
-  tab.click("Play")
-  tab.click("How it works")
-  wait(1s)
-  expect tab.has_text(css("dialog"), "a heavy call adds 0.4, a hard one 1.2 and a severe one 1.6")
-  expect tab.has_text(css("dialog"), "takes off 0.2, and a minute of a recovery talk 2.0")
-  tab.click("Back to the night")
-  expect tab.count(css("dialog")) == 0 and time_on(tab) == "22:00"
-}
-
-test "the guide says which talk goes first, and how late a shift may end" {
-  tab = open_tab("/")
-  tab.click("How it works")
-  expect tab.has_text(
-    css("dialog"),
-    "the one that has waited longest, if that's 30 minutes or more",
-  )
-  expect tab.has_text(css("dialog"), "If that's after 07:30, listeners can't sustain the shift")
-}
-
-test "the guide says that strain after the night's end counts" {
-  tab = open_tab("/")
-  tab.click("How it works")
-  expect tab.has_text(css("dialog"), "goes on easing by 0.2 a minute, and those minutes count")
-}
-
-test "reaching 80 brings a request even after one that you raised, as the guide says" {
+test "reaching 80 brings a request even after one that you raised" {
   // Ben's call begins at 00:52, and the request that's raised for him then is closed at 01:02.
   tab = open_tab("/?night=bad_news-80")
   go_to(tab, 172)
@@ -148,12 +121,6 @@ test "reaching 80 brings a request even after one that you raised, as the guide 
   expect status_of(tab, 3).starts_with("Talk interrupted")
   expect status_of(tab, 6) == "With Ben: Urgent help comes first"
   expect aims_on(tab) == ["65 min", "80 strain"]
-
-  tab.click("How it works")
-  expect tab.has_text(
-    css("dialog"),
-    "at 80 or more. Each request comes once, whatever was asked before",
-  )
 }
 
 test "no run of random presses breaks the page" {

@@ -1,4 +1,4 @@
-// Presses and swipes at a spot in the window, whatever is there by then. All of these need Chromium.
+// Presses and swipes at a spot in the window, whatever is there by then. They need Chromium.
 import test_tabs { BrowserTab, css, open_blank_tab }
 
 const page = css(".app")

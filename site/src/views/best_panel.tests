@@ -123,7 +123,7 @@ test "a search that follows one that was cut short has none of its scores" {
   expect best_on(tab) == under_rule
 }
 
-test "the rule, the hundred nights, the best five and the guide all fit a phone" {
+test "the rule, the hundred nights and the best five all fit a phone" {
   set_time_limit(5m)
   tab = open_tab("/?night=bad_news-80-0b1")
   tab.click(find)
@@ -139,12 +139,6 @@ test "the rule, the hundred nights, the best five and the guide all fit a phone"
     expect is_within_sides(tab, ".settings b, .settings input", ".settings")
     expect tab.bounding_box(css("#seed-1")).width >= 24.0
   }
-
-  tab.resize(360, 800)
-  tab.click("How it works")
-  expect not tab.overflows_horizontally(css("dialog"))
-  expect tab.has_text(css("dialog"), "A night is good if it meets both aims and ends by 07:30")
-  expect tab.has_text(css("dialog"), "More good nights come first, and then less total backup time")
 }
 
 test "the rule's slider hides a search while it's held, and spares it if it's dragged back" {

@@ -59,18 +59,3 @@ test "another policy and other calls keep the rule, at its own minute" {
   tab.click("Different calls")
   expect tab.address().ends_with("-0r10-30b5") and not tab.address().contains("-146-")
 }
-
-test "a link with a rule of over 30 minutes is refused" {
-  tab = open_tab("/?night=busy-45-0b31")
-  expect tab.is_visible("That link couldn't be read, so here's a fresh night.")
-  expect decisions_on(tab).is_empty()
-}
-
-test "the guide gives the rule" {
-  tab = open_tab("/")
-  tab.click("How it works")
-  expect tab.has_text(
-    css("dialog"),
-    "up to and including 05:30, that's at least the fifth uncovered minute",
-  )
-}

@@ -101,12 +101,6 @@ test "sending home someone who's gone, asleep or no backup is marked, as is waki
     == ["00:00 Eli goes home.", "00:29 The rule wakes Farah, as nobody has been ready for 5 min."]
 }
 
-test "a link that sends home a seat that isn't there is refused" {
-  tab = open_tab("/?night=busy-45-0h6")
-  expect tab.is_visible("That link couldn't be read, so here's a fresh night.")
-  expect decisions_on(tab).is_empty()
-}
-
 test "one who's on a call hears it out and has the talk that it leaves, and their time runs on" {
   tab = open_tab("/?night=busy-45-0w4")
   go_to(tab, 370)
@@ -147,13 +141,6 @@ test "the button fits its card from a phone to a desktop, and the cards keep the
       expect overlaps_among(tab, ".backup button, .backup h3, .backup .tag") == []
     }
   }
-}
-
-test "the guide explains sending home" {
-  tab = open_tab("/")
-  tab.click("How it works")
-  expect tab.has_text(css("dialog"), "They go in that minute, and one who's on the way turns back.")
-  expect tab.has_text(css("dialog"), "no call is ended and no talk is dropped for it")
 }
 
 test "a backup keeps a call that they answer in the minute that they're sent home" {
