@@ -74,9 +74,20 @@ pub fn decisions_on(tab: BrowserTab) -> List<Text> {
 
 pub fn verdict_on(tab: BrowserTab) -> Text { tab.texts(css(".verdict")).join("") }
 
+pub fn backup_time_on(tab: BrowserTab) -> Text { tab.texts(css(".backup-time b")).join("") }
+
 // A listener's line in the morning report.
 pub fn row_of(tab: BrowserTab, row: Int) -> Text {
   tab.texts(css(".listeners tbody td"))[row * 8..row * 8 + 8].join(" | ")
+}
+
+// What the whole night's log says of going home and of the rule, earliest first.
+pub fn comings_and_goings(tab: BrowserTab) -> List<Text> {
+  go_to(tab, 480)
+  tab.click("Log so far")
+  tab.texts(css(".log li"))
+    .filter(line => line.contains("home") or line.contains("rule"))
+    .reversed()
 }
 
 // The lead of "A hundred nights", and then its figures.

@@ -1,6 +1,9 @@
 import test_tabs { css, open_tab }
 import ../gestures { Gestures, perform, work_on }
-import ../helpers { aims_on, decisions_on, drag_slider, go_to, hold_slider, status_of, time_on }
+import ../helpers {
+  aims_on, backup_time_on, comings_and_goings, decisions_on, drag_slider, go_to, hold_slider,
+  status_of, time_on,
+}
 
 with test_tabs
 
@@ -30,6 +33,21 @@ test "a decision that an earlier one has overtaken says so" {
   expect decisions_on(tab) == ["22:30 Wake Eli", "23:00 Wake Eli (no longer applies)"]
   tab.click("Go to 23:00")
   expect time_on(tab) == "23:00"
+}
+
+test "sending home someone who's gone, asleep or no backup is marked, as is waking one who's gone" {
+  tab = open_tab("/?night=busy-45-0b5-120h4-130h4-130h5-130h0-200w4")
+  expect decisions_on(tab)[1..] == [
+    "00:00 Send Eli home",
+    "00:10 Send Eli home (no longer applies)",
+    "00:10 Send Farah home (no longer applies)",
+    "00:10 Send Amara home (no longer applies)",
+    "01:20 Wake Eli (no longer applies)",
+  ]
+
+  expect backup_time_on(tab) == "6 h 59 min"
+  expect comings_and_goings(tab)[1..]
+    == ["00:00 Eli goes home.", "00:29 The rule wakes Farah, as nobody has been ready for 5 min."]
 }
 
 test "one drag of a slider is one step to undo, and pressing what's chosen is none" {

@@ -2,7 +2,7 @@
 // them out again. One test compares the page with the model, on most of the nights used here.
 import test_tabs { css, open_tab, wait }
 import ../figures { report_for }
-import ../helpers { aims_on, go_to, row_of, status_of, time_on, verdict_on }
+import ../helpers { aims_on, backup_time_on, go_to, row_of, status_of, time_on, verdict_on }
 
 with test_tabs
 
@@ -147,7 +147,7 @@ test "strain at home moves neither the night's end nor backup time" {
   expect row_of(tab, 2).starts_with("Chen | 05:36–06:36 | 64 | 84 |")
   expect row_of(tab, 5).starts_with("Farah | 05:13–06:13 | 25 |")
   expect tab.attribute("Time of night", "max") == some("498")
-  expect tab.texts(css(".backup-time b")) == ["10 h 15 min"]
+  expect backup_time_on(tab) == "10 h 15 min"
 }
 
 test "strain at home changes no heaviest hour that came earlier" {
@@ -161,6 +161,15 @@ test "strain at home changes no heaviest hour that came earlier" {
 
   tab = open_tab("/?night={code}")
   for row, hour in hours { expect row_of(tab, row).contains(hour) }
+}
+
+test "a heading sorts the rows one way and then the other, and that's no decision" {
+  tab = open_tab("/?night=busy-45")
+  for order in ["Amara, Dara, Ben, Chen", "Chen, Ben, Dara, Amara"] {
+    tab.click(css(".listeners th button", text: "Strain"))
+    expect tab.texts(css(".listeners tbody td:first-child")).join(", ") == order
+    expect tab.address() == "/?night=busy-45" and tab.is_disabled("Undo")
+  }
 }
 
 test "the page's report is the model's" {
@@ -185,16 +194,7 @@ test "the page's report is the model's" {
   report = report_for(code)
   expect aims_on(tab) == report.aims and tab.texts(css(".figures dd")) == report.callers
   expect tab.texts(css(".listeners tbody td")).chunks(8).map(row => row.join(" | ")) == report.rows
-  expect tab.texts(css(".backup-time b")) == [report.backup_time]
+  expect backup_time_on(tab) == report.backup_time
   tab.type("Time of night", tab.attribute("Time of night", "max") else "")
   expect time_on(tab) == report.ends_at
-}
-
-test "a heading sorts the rows one way and then the other, and that's no decision" {
-  tab = open_tab("/?night=busy-45")
-  for order in ["Amara, Dara, Ben, Chen", "Chen, Ben, Dara, Amara"] {
-    tab.click(css(".listeners th button", text: "Strain"))
-    expect tab.texts(css(".listeners tbody td:first-child")).join(", ") == order
-    expect tab.address() == "/?night=busy-45" and tab.is_disabled("Undo")
-  }
 }

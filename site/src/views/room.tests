@@ -16,6 +16,14 @@ test "the supervisor stands by the desk that she has joined, and talks on the so
   expect tab.count(css(`.volunteer[style*="300px"] .hand`)) == 1 and tab.count(css(".hand")) == 1
 }
 
+test "a backup leaves the room in the minute that they go home" {
+  tab = open_tab("/?night=busy-45-0w4-260h4")
+  go_to(tab, 259)
+  expect tab.count(css(".volunteer")) == 5 and tab.texts(css(".absence")) == ["z z z"]
+  go_to(tab, 260)
+  expect tab.count(css(".volunteer")) == 4 and tab.texts(css(".absence")) == ["gone home", "z z z"]
+}
+
 test "each caller is a thread to a desk, or a window that shows their wait" {
   tab = open_tab("/")
   expect tab.count(css(".call.gentle")) == 1 and tab.count(css(".call.severe")) == 1

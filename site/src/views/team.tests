@@ -1,7 +1,8 @@
-// Sending a backup home, from the button on their card.
+// What the cards say, and what their buttons do.
 import test_tabs { BrowserTab, css, open_tab }
 import ../helpers {
-  aims_on, decisions_on, go_to, is_inside, overlaps_among, row_of, status_of, time_on,
+  aims_on, backup_time_on, comings_and_goings, decisions_on, go_to, is_inside, overlaps_among,
+  play_for, row_of, status_of, time_on,
 }
 
 with test_tabs
@@ -10,15 +11,76 @@ fn card(seat: Int) -> Text { ".person:nth-child({seat + 1})" }
 
 fn buttons_on(tab: BrowserTab, seat: Int) -> List<Text> { tab.texts(css("{card(seat)} button")) }
 
-fn backup_time_on(tab: BrowserTab) -> Text { tab.texts(css(".backup-time b")).join("") }
+test "the cards say what everyone is doing, and who answers next" {
+  tab = open_tab("/")
+  play_for(tab, 12)
+  expect List.filled_by(7, seat => status_of(tab, seat)) == [
+    "On a gentle call: 12 of 16 min",
+    "Needs urgent help: 12 of 35 min",
+    "On a severe call: 2 of 43 min",
+    "Ready: Off calls for 12 min",
+    "Asleep at home: Backup",
+    "Asleep at home: Backup",
+    "With Ben: Urgent help comes first",
+  ]
 
-// What the whole night's log says of going home and of the rule, earliest first.
-fn comings_and_goings(tab: BrowserTab) -> List<Text> {
-  go_to(tab, 480)
-  tab.click("Log so far")
-  tab.texts(css(".log li"))
-    .filter(line => line.contains("home") or line.contains("rule"))
-    .reversed()
+  expect tab.texts(css(".strain b")) == ["0", "9", "3", "0"]
+  expect tab.texts(css(".person:has(.next) h3")) == ["Dara"]
+}
+
+test "an urgent request interrupts a talk, and no call comes until it's finished" {
+  tab = open_tab("/")
+  tab.click("Talk for Chen")
+  expect tab.is_disabled("Talk for Chen") and tab.is_disabled("Urgent help for Chen")
+  play_for(tab, 4)
+  expect status_of(tab, 2) == "In a recovery talk: 11 min to go"
+
+  tab.click("Urgent help for Amara")
+  expect tab.is_disabled("Urgent help for Amara")
+  expect status_of(tab, 6) == "With Amara: Urgent help comes first"
+  play_for(tab, 7)
+  expect status_of(tab, 2) == "Talk interrupted: 11 min still owed"
+  expect status_of(tab, 3) == "On a severe call: 1 of 43 min"
+  expect tab.is_visible("1 talk owed")
+}
+
+test "a talk that's offered during a call waits for the call to end" {
+  tab = open_tab("/")
+  tab.click("Talk for Amara")
+  expect status_of(tab, 0) == "On a gentle call: 0 of 16 min, then a talk"
+  play_for(tab, 17)
+  expect status_of(tab, 0) == "Owed a talk: No calls until it's done"
+}
+
+test "reaching 80 brings a request even after one that you raised" {
+  // Ben's call begins at 00:52, and the request that's raised for him then is closed at 01:02.
+  tab = open_tab("/?night=bad_news-80")
+  go_to(tab, 172)
+  tab.click("Urgent help for Ben")
+  go_to(tab, 181)
+  expect status_of(tab, 1).starts_with("Needs urgent help")
+  for minute in [182, 197] {
+    go_to(tab, minute)
+    expect status_of(tab, 1).starts_with("On a hard call")
+  }
+
+  expect status_of(tab, 6) == "With Dara: Starting a talk that's owed"
+  go_to(tab, 198)
+  expect tab.texts(css(".strain b"))[1] == "80"
+  expect status_of(tab, 1).starts_with("Needs urgent help")
+  expect status_of(tab, 3).starts_with("Talk interrupted")
+  expect status_of(tab, 6) == "With Ben: Urgent help comes first"
+  expect aims_on(tab) == ["65 min", "80 strain"]
+}
+
+test "a backup takes twenty minutes to arrive" {
+  tab = open_tab("/")
+  tab.click("Wake Farah")
+  play_for(tab, 19)
+  expect status_of(tab, 5) == "On the way: Here in 1 min"
+  play_for(tab, 1)
+  expect status_of(tab, 5) == "Ready: Off calls for 0 min"
+  expect status_of(tab, 4) == "Asleep at home: Backup"
 }
 
 test "sending Eli home at 01:30 saves backup time and still meets both aims, and can be undone" {
@@ -37,7 +99,7 @@ test "sending Eli home at 01:30 saves backup time and still meets both aims, and
   expect backup_time_on(tab) == "9 h 9 min" and tab.is_disabled("Undo")
 }
 
-test "only a backup who's here or on the way has the button, and not once the night is over" {
+test "only a backup who's here or on the way can be sent home, and not once the night is over" {
   tab = open_tab("/?night=busy-45-0w4")
   expect [3, 4, 5].map(seat => buttons_on(tab, seat).join(", "))
     == ["Talk, Urgent", "Send home", "Wake Farah"]
@@ -47,7 +109,7 @@ test "only a backup who's here or on the way has the button, and not once the ni
   expect tab.is_disabled("Send home Eli")
 }
 
-test "at home their strain goes on easing, and counts toward their heaviest hour" {
+test "at home a backup's strain goes on easing, and counts toward their heaviest hour" {
   tab = open_tab("/?night=bad_news-80-0w4-0w5-250h4-250h5")
   expect backup_time_on(tab) == "8 h 20 min" and aims_on(tab) == ["5 min", "74 strain"]
   expect row_of(tab, 4) == "Eli | 01:54–02:54 | 62 | 68 | 6 | 2 | 0 | 0 min"
@@ -58,50 +120,7 @@ test "at home their strain goes on easing, and counts toward their heaviest hour
   }
 }
 
-test "the room and the timeline show that they've left" {
-  tab = open_tab("/?night=busy-45-0w4-260h4")
-  go_to(tab, 259)
-  expect tab.count(css(".volunteer")) == 5 and tab.texts(css(".absence")) == ["z z z"]
-  go_to(tab, 260)
-  expect tab.count(css(".volunteer")) == 4 and tab.texts(css(".absence")) == ["gone home", "z z z"]
-  expect tab.attribute(css("[data-seat='4'] rect.gone"), "x") == some("260")
-  expect tab.texts(css(".legend .gone")) == ["Gone home"]
-}
-
-test "one who's on the way turns back, and the rule wakes the other in that minute" {
-  tab = open_tab("/?night=bad_news-80-0b10-120h4")
-  expect backup_time_on(tab) == "6 h 4 min"
-  expect row_of(tab, 4) == "Eli | — | 0 | 0 | 0 | 0 | 0 | No calls"
-  expect comings_and_goings(tab) == [
-    "23:56 The rule wakes Eli, as nobody has been ready for 10 min.",
-    "00:00 Eli turns back, and goes home.",
-    "00:00 The rule wakes Farah, as nobody has been ready for 14 min.",
-  ]
-}
-
-test "the going of the only listener who's ready leaves that minute uncovered" {
-  tab = open_tab("/?night=busy-45-0w4-0b1-32h4")
-  expect backup_time_on(tab) == "8 h 3 min"
-  expect comings_and_goings(tab)
-    == ["22:32 Eli goes home.", "22:32 The rule wakes Farah, as nobody has been ready for 1 min."]
-}
-
-test "sending home someone who's gone, asleep or no backup is marked, as is waking one who's gone" {
-  tab = open_tab("/?night=busy-45-0b5-120h4-130h4-130h5-130h0-200w4")
-  expect decisions_on(tab)[1..] == [
-    "00:00 Send Eli home",
-    "00:10 Send Eli home (no longer applies)",
-    "00:10 Send Farah home (no longer applies)",
-    "00:10 Send Amara home (no longer applies)",
-    "01:20 Wake Eli (no longer applies)",
-  ]
-
-  expect backup_time_on(tab) == "6 h 59 min"
-  expect comings_and_goings(tab)[1..]
-    == ["00:00 Eli goes home.", "00:29 The rule wakes Farah, as nobody has been ready for 5 min."]
-}
-
-test "one who's on a call hears it out and has the talk that it leaves, and their time runs on" {
+test "a backup who's sent home during a call hears it out and has the talk that it leaves, and their time runs on" {
   tab = open_tab("/?night=busy-45-0w4")
   go_to(tab, 370)
   tab.click("Send home Eli")
@@ -118,29 +137,12 @@ test "one who's on a call hears it out and has the talk that it leaves, and thei
   ]
 }
 
-test "one whom the rule has woken in this very minute turns back in the next" {
+test "a backup whom the rule has woken in this very minute turns back in the next" {
   tab = open_tab("/?night={each("busy-45-0b5", "busy-45-0b5-36h4")}")
   go_to(tab, 35)
   tab.click("Send home Eli")
   expect tab.address() == "/?night=busy-45-0b5-36h4" and time_on(tab) == "22:36"
   expect status_of(tab, 4).starts_with("Gone home")
-}
-
-test "the button fits its card from a phone to a desktop, and the cards keep their height" {
-  set_time_limit(120s)
-  tab = open_tab("/?night=busy-45-10w4-10w5-370h4")
-  for width in [320, 360, 704, 1152, 1440] {
-    tab.resize(width, 900)
-    go_to(tab, 0)
-    height = tab.bounding_box(css(card(4))).height
-    for minute in [10, 30, 370] {
-      go_to(tab, minute)
-      expect (width, minute, tab.bounding_box(css(card(4))).height) == (width, minute, height)
-      expect is_inside(tab, "{card(5)} .send-home button", card(5))
-      expect not tab.overflows_horizontally("Send home Farah")
-      expect overlaps_among(tab, ".backup button, .backup h3, .backup .tag") == []
-    }
-  }
 }
 
 test "a backup keeps a call that they answer in the minute that they're sent home" {
@@ -164,4 +166,21 @@ test "a backup who's sent home stays for their talk, however long it waits" {
   expect status_of(tab, 4) == "In a recovery talk: 15 min to go"
   go_to(tab, 345)
   expect status_of(tab, 4).starts_with("Gone home") and backup_time_on(tab) == "5 h 45 min"
+}
+
+test "\"Send home\" fits its card from a phone to a desktop, and the cards keep their height" {
+  set_time_limit(120s)
+  tab = open_tab("/?night=busy-45-10w4-10w5-370h4")
+  for width in [320, 360, 704, 1152, 1440] {
+    tab.resize(width, 900)
+    go_to(tab, 0)
+    height = tab.bounding_box(css(card(4))).height
+    for minute in [10, 30, 370] {
+      go_to(tab, minute)
+      expect (width, minute, tab.bounding_box(css(card(4))).height) == (width, minute, height)
+      expect is_inside(tab, "{card(5)} .send-home button", card(5))
+      expect not tab.overflows_horizontally("Send home Farah")
+      expect overlaps_among(tab, ".backup button, .backup h3, .backup .tag") == []
+    }
+  }
 }

@@ -83,6 +83,12 @@ test "a backup's journey has a tone and a height of its own" {
   expect tab.count(css("rect.owed[height='4']")) == tab.count(css("rect.owed")) > 0
 }
 
+test "a backup's lane shows when they went home" {
+  tab = open_tab("/?night=busy-45-0w4-260h4")
+  expect tab.attribute(css("[data-seat='4'] rect.gone"), "x") == some("260")
+  expect tab.texts(css(".legend .gone")) == ["Gone home"]
+}
+
 test "the key has an entry for every kind of block that's drawn" {
   tab = open_tab("/?night=busy-45-0s25-60w4-400h4")
   expect tab.texts(css(".legend .away")) == ["On the way"]
