@@ -139,6 +139,6 @@ These rules hold either way.
 
 ## The code
 
-site/src/rules has no vars or views. `Shift` is the helpline at one minute, and `Night` runs it against a `Plan` of decisions and keeps a frame of each minute. The seven files that state the proved rules never run, and nor do progress.stet and so_far.stet, which serve their proofs. site/src/session.stet holds the page's state, words.stet its sentences, presses.stet ignores second presses, and views/ draws it. Every slider is a `Range`, from views/range.stet, which lets a finger scroll past. The hundred nights and the search run in a web worker, or on the page's own thread if that can't be loaded. Page tests run a worker's job on the page's thread, so real workers were only tried by hand. In Stet 56, `stet profile` fails on any page that runs a worker, so to use it, take the worker out of `run_aside` for the while.
+site/src/rules has no vars or views. `Shift` is the helpline at one minute, and `Night` runs it against a `Plan` of decisions and keeps a frame of each minute. The seven files that state the proved rules never run, and nor do progress.stet and so_far.stet, which serve their proofs. site/src/session.stet holds the page's state, words.stet its sentences, presses.stet ignores second presses, and views/ draws it. Every slider is a `Range`, from views/range.stet, which lets a finger scroll past. The hundred nights and the search run in a web worker, or on the page's own thread if that can't be loaded. Page tests run a worker's job on the page's thread, so real workers were only tried by hand. In Stet 56, `stet profile` fails on any page that runs a worker, so to use it, take the worker out of `run_hundred` for the while.
 
 The page uses Stet's look, icons, data tables, dialog, tabs, toasts, tooltips, shortcuts and undo. Stet has no part for charts, so those are drawn here. It leaves out extra/zoomable, since a drag along the timeline moves the clock and the whole night fits, and widgets/menus, since a plain select is enough for three nights. The marks have their own arrow keys, since widgets/list_keys moves along one line and they form a grid. Their ticks and crosses are text, since a hundred icons slowed the painting of each frame of the night.

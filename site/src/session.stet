@@ -115,9 +115,7 @@ pub fn change_policy(setting: Setting) {
   let_go()
 }
 
-pub fn use_all_night(policy: Policy) {
-  revise(Scenario { ..@scenario, plan: @plan.with_policy(policy) })
-}
+pub fn use_all_night(policy: Policy) { revise(@scenario.with_policy(policy)) }
 
 pub fn take_back(index: Size) {
   var next = copy @scenario

@@ -3,7 +3,7 @@ import ./demand { Seed }
 import ./night { Night, on_duty }
 import ./report { Outcome, Report, overtime_limit }
 import ./report_rules { is_outcome_of }
-import ./scenario { Scenario }
+import ./scenario { AnyNight, Scenario }
 
 pub const night_count = 100
 
@@ -40,27 +40,20 @@ pub fn Summary.is_good(self) -> Bool {
   @outcome.is_prompt() and @outcome.is_light() and not @ends_late()
 }
 
-// All that the hundred nights depend on, which is the first of them. Tonight's seed, talks and
-// requests make no difference.
-pub fn basis_of(scenario: Scenario) -> Scenario { scenario.with_calls(scenario.demand, 1) }
-
 // The nights stay with the plan that they were run for, so they can't be taken for another's.
-pub type Hundred { pub readonly basis: Scenario, pub readonly nights: List<Summary> }
+pub type Hundred { pub readonly any_night: AnyNight, pub readonly nights: List<Summary> }
   claim @nights.size == 100
   claim every index, night in @nights {
-    callers = @basis.demand.callers(index + 1)
-    night == summary_of(index + 1, Report(Night(callers, @basis.plan.for_other_calls())))
+    callers = @any_night.demand.callers(index + 1)
+    night == summary_of(index + 1, Report(Night(callers, @any_night.plan)))
   }
 
-pub fn Hundred.new(basis: Scenario) -> Hundred {
-  claim result.basis == basis
+pub fn Hundred.new(any_night: AnyNight) -> Hundred {
+  claim result.any_night == any_night
 
   Hundred {
-    basis,
-    nights: List.filled_by(
-      night_count,
-      index => summarize(basis.with_calls(basis.demand, index + 1)),
-    ),
+    any_night,
+    nights: List.filled_by(night_count, index => summarize(any_night.with_seed(index + 1))),
   }
 }
 

@@ -1,7 +1,9 @@
 import ./codes { scenario_for }
 import ./report { Outcome }
 
-fn nights_for(code: Str) -> List<Summary> { Hundred(basis_of(scenario_for(code))).nights }
+fn nights_for(code: Str) -> List<Summary> {
+  Hundred(scenario_for(code).without_seed_talks_or_requests()).nights
+}
 
 test "the busy Friday's hundred nights under a rule of 5 minutes, with or without a booked talk" {
   nights = nights_for(each("busy-45-0b5", "busy-45-0b5-100t0"))

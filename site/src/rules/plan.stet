@@ -115,7 +115,12 @@ pub fn Plan.wake_rule_at(self, minute: Int) -> WakeRule {
 pub fn Plan.with_policy(self, policy: Policy) -> Plan {
   var plan = Plan {}
   for setting in policy.settings() { plan.decide(0, :change(setting)) }
-  Plan.of(plan.decisions + @decisions.filter(decision => decision.order is not :change(_)))
+  Plan.of(plan.decisions + @without_policy().decisions)
+}
+
+// It leaves the usual policy in force all night.
+pub fn Plan.without_policy(self) -> Plan {
+  Plan.of(@decisions.filter(decision => decision.order is not :change(_)))
 }
 
 // Even in the first minute, a talk that has been booked keeps the length that talks had then.
@@ -125,8 +130,8 @@ pub fn Plan.changes_policy_midway(self) -> Bool {
     or @decisions[first_talk..].any(it => it.order is :change(:talk_length(_)))
 }
 
-// Talks and urgent requests were answers to particular calls, so they're left behind.
-pub fn Plan.for_other_calls(self) -> Plan {
+// Talks and urgent requests were answers to particular calls, so they don't suit other calls.
+pub fn Plan.without_talks_or_requests(self) -> Plan {
   Plan.of(
     @decisions.filter(
       decision => decision.order is :change(_) | :set_wake_rule(_) | :wake(_) | :send_home(_)

@@ -49,13 +49,13 @@ test "dragging the rule's slider leaves one decision, or none if it's dragged ba
 test "the rule is no part of the policy, and is kept as a wake is" (policy: Policy) {
   plan = plan_of([(10, :set_wake_rule(5)), (20, :wake(5)), (60, :set_wake_rule(0))])
   expect not plan.changes_policy_midway()
-  expect plan.for_other_calls() == plan
+  expect plan.without_talks_or_requests() == plan
   expect plan.with_policy(policy).decisions.filter(it => it.minute > 0) == plan.decisions
 }
 
 test "sending a backup home is kept as a wake is" (policy: Policy) {
   plan = plan_of([(10, :wake(4)), (20, :send_home(4))])
-  expect plan.for_other_calls() == plan
+  expect plan.without_talks_or_requests() == plan
   expect plan.with_policy(policy).decisions.filter(it => it.minute > 0) == plan.decisions
 }
 

@@ -1,14 +1,8 @@
 // Ranks policies by how they do on the hundred nights.
-import ./hundred { Tally, basis_of }
+import ./hundred { Tally }
 import ./policy { Policy }
-import ./scenario { Scenario }
 
 pub const best_count = 5
-
-// The hundred nights' basis, with that policy all night in place of the scenario's.
-pub fn basis_under(scenario: Scenario, policy: Policy) -> Scenario {
-  basis_of(Scenario { ..scenario, plan: scenario.plan.with_policy(policy) })
-}
 
 pub data Score { policy: Policy, tally: Tally }
 

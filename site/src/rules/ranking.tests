@@ -4,10 +4,10 @@ import ./policy { Policy }
 import ./trials { policies }
 
 fn best_for(code: Str) -> List<Score> {
-  scenario = scenario_for(code)
+  any_night = scenario_for(code).without_seed_talks_or_requests()
   best_scores(policies.map(policy => Score {
     policy,
-    tally: tally_of(Hundred(basis_under(scenario, policy)).nights),
+    tally: tally_of(Hundred(any_night.with_policy(policy)).nights),
   }))
 }
 

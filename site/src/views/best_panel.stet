@@ -1,43 +1,40 @@
 // The search for the policies that do best on the hundred nights.
 import fields
 import extra/data_table
+import ../background
 import ../rules/hundred { night_count, tally_of }
 import ../rules/policy { Policy }
-import ../rules/ranking { Score, basis_under, best_count, best_scores }
-import ../rules/scenario { Scenario }
+import ../rules/ranking { Score, best_count, best_scores }
+import ../rules/scenario { AnyNight }
 import ../rules/trials { policies }
 import ../session
 import ../words
 import ./compare { UseButton }
-import ./hundred_panel { run_aside }
 
-// All that a search depends on: the kind of night, the wakes, the sendings home and the rule.
-fn terms_of(scenario: Scenario) -> Scenario { basis_under(scenario, Policy {}) }
-
-// `scores` grows as the policies are tried.
-data Search { terms: Scenario, scores: List<Score> = [] }
+// `any_night` has no policy, and `scores` grows as each is tried on it.
+data Search { any_night: AnyNight, scores: List<Score> = [] }
 
 var latest: Search? = none
 
 // A slider that's held only hides the search, since it may yet go back to where it was.
-live terms = terms_of(session.scenario)
-live decided_terms = terms_of(session.decided)
-live scores = if @latest is some(it) and it.terms == @terms { some(it.scores) } else { none }
+live shown = session.scenario.without_policy().without_seed_talks_or_requests()
+live decided = session.decided.without_policy().without_seed_talks_or_requests()
+live scores = if @latest is some(it) and it.any_night == @shown { some(it.scores) } else { none }
 
 action find_best() {
   restart if running
 
-  var search = Search { terms: @decided_terms }
+  var search = Search { any_night: @decided }
   @latest = search
   for policy in policies {
-    hundred = await run_aside(basis_under(search.terms, policy))
+    hundred = await background.run_hundred(search.any_night.with_policy(policy))
     search.scores.push(Score { policy, tally: tally_of(hundred.nights) })
     @latest = search
   }
 }
 
 task forget {
-  restart on @decided_terms
+  restart on @decided
 
   find_best.stop()
   @latest = none

@@ -6,26 +6,25 @@ import extra/data_table
 import ../rules/night { names }
 import ../rules/policy { Policy }
 import ../rules/report { Outcome, strain_aim, wait_aim }
-import ../rules/scenario { Scenario }
 import ../rules/trials { Trial, best_of, by_wait, policies, run_trial }
 import ../session
 import ../words
 
 var trials: List<Trial> = []
 
-// The scenario without its policy, so that moving a slider doesn't start the trials again.
-live basis = Scenario { ..session.scenario, plan: session.plan.with_policy(Policy {}) }
+// Each trial has its own policy, so moving a slider doesn't start them again.
+live without_policy = session.scenario.without_policy()
 live is_done = @trials.size == policies.size
 live best = if @is_done { best_of(@trials) } else { [] }
 
 // Each trial is a whole night, so the page gets a turn between them.
 task run_trials {
-  restart on @basis
+  restart on @without_policy
 
   @trials = []
   for policy in policies {
     await sleep(5ms)
-    @trials.push(run_trial(@basis, policy))
+    @trials.push(run_trial(@without_policy, policy))
   }
 }
 

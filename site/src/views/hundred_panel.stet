@@ -1,32 +1,31 @@
 // The plan on a hundred nights of this kind: how often it works, and a mark that opens each night.
-import worker
+import ../background
 import ../rules/demand { Seed, open_minutes }
-import ../rules/hundred { Hundred, Summary, basis_of, night_count, tally_of, worst_of }
+import ../rules/hundred { Hundred, Summary, night_count, tally_of, worst_of }
 import ../rules/report { overtime_limit }
-import ../rules/scenario { Scenario }
 import ../session
 import ../words
 
 var latest: Hundred? = none
 
-live basis = basis_of(session.scenario)
+live any_night = session.scenario.without_seed_talks_or_requests()
 
 // From the moment that the plan changes until its own nights have been run, there are none to show.
-live nights = if @latest is some(it) and it.basis == @basis { some(it.nights) } else { none }
+live nights = if @latest is some(it) and it.any_night == @any_night {
+  some(it.nights)
+} else {
+  none
+}
+
 live tally = @nights.map(all => tally_of(all))
 live worst = @nights.map(all => worst_of(all))
 
 task run_nights {
-  restart on @basis
+  restart on @any_night
 
   // Stopping a run ends its worker, so a slider gets time to settle first.
   await sleep(100ms)
-  @latest = await run_aside(@basis)
-}
-
-// A worker keeps the page responsive. If one can't be loaded, the page does the work itself.
-pub fn run_aside(take scenario: Scenario) -> Hundred {
-  (await worker.run(() => Hundred(scenario))) else Hundred(scenario)
+  @latest = await background.run_hundred(@any_night)
 }
 
 pub view HundredPanel() {
@@ -133,7 +132,7 @@ fn seed_after(key: Str, seed: Int) -> Int? {
 }
 
 // With a talk or a request of your own, tonight is no longer the night that its mark stands for.
-live open_seed = if session.plan == @basis.plan { some(session.scenario.seed) } else { none }
+live open_seed = if session.plan == @any_night.plan { some(session.scenario.seed) } else { none }
 
 view Mark(seed: Seed, night: Summary?, ...button) {
   live is_good = night.map(it => it.is_good())
