@@ -1,6 +1,4 @@
 // The search for the policies that do best on the hundred nights.
-import fields
-import extra/data_table
 import ../background
 import ../rules/hundred { night_count, tally_of }
 import ../rules/policy { Policy }
@@ -9,7 +7,7 @@ import ../rules/scenario { AnyNight }
 import ../rules/trials { policies }
 import ../session
 import ../words
-import ./compare { UseButton }
+import ./policy_table { Cell, PolicyRow, PolicyTable }
 
 // `any_night` has no policy, and `scores` grows as each is tried on it.
 data Search { any_night: AnyNight, scores: List<Score> = [] }
@@ -52,7 +50,12 @@ pub view BestPanel() {
       match @scores {
         none => <Invitation/>
         some(so_far) if so_far.size < policies.size => <Progress tried={so_far.size}/>
-        some(all) => <BestTable best={best_scores(all)}/>
+        some(all) => <PolicyTable
+          label="The best {best_count} policies"
+          headings={("Good nights", "Average backup time")}
+          rows={best_scores(all).map(row_for)}
+          class="best-five"
+        />
       }
     </div>
     <small>
@@ -78,33 +81,10 @@ view Progress(tried: Int) {
   </div>
 }
 
-data Row { place: Int, policy: Text, good: Int, backup_time: Int }
-Row is fields.Fields
-
-view BestTable(best: [Score]) {
-  live columns = [
-    data_table.column("policy", "Policy", sortable: false, cell_class: "wrap"),
-    data_table.column("good", "Good nights", sortable: false),
-    data_table.column("backup_time", "Average backup time", sortable: false),
-    data_table.actions_column("Use", width: 92),
-  ]
-  live rows = List.filled_by(best.size, place => Row {
-    place,
-    policy: words.describe_policy(best[place].policy),
-    good: best[place].tally.good,
-    backup_time: best[place].tally.average_backup_time(),
-  })
-
-  live table = data_table.table(@rows, row => row.policy, @columns)
-
-  <data_table.Table table={@table} label="The best {best_count} policies" class="best-five">
-    view cell(row, field) {
-      match field {
-        "policy" => "{row.policy}"
-        "good" => "{row.good}"
-        "backup_time" => "{words.duration(row.backup_time)}"
-        else => if best.get(row.place) is some(score) { <UseButton policy={score.policy}/> }
-      }
-    }
-  </data_table.Table>
+fn row_for(score: Score) -> PolicyRow {
+  PolicyRow {
+    policy: score.policy,
+    first: Cell { text: "{score.tally.good}" },
+    second: Cell { text: words.duration(score.tally.average_backup_time()) },
+  }
 }

@@ -6,7 +6,6 @@ small { font-size: 0.78rem; color: var(--muted-foreground) }
 .extent { display: flex; justify-content: space-between; min-height: 1lh }
 .extent b { color: var(--foreground) }
 .extent span { display: flex; align-items: center; gap: 0.2rem; color: var(--lamp) }
-.use { min-width: 3.75rem }
 
 .chart { display: grid; grid-template: 17.5rem auto / auto minmax(0, 1fr); font-size: 0.75rem; color: var(--muted-foreground) }
 .y-title { writing-mode: vertical-rl; rotate: 180deg; text-align: center }

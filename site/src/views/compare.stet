@@ -1,14 +1,13 @@
 // The same night under many policies, as a chart and a list.
-import fields
 import icons { Icon }
 import page
-import extra/data_table
 import ../rules/night { names }
 import ../rules/policy { Policy }
 import ../rules/report { Outcome, strain_aim, wait_aim }
 import ../rules/trials { Trial, best_of, by_wait, policies, run_trial }
 import ../session
 import ../words
+import ./policy_table { Cell, PolicyRow, PolicyTable }
 
 var trials: List<Trial> = []
 
@@ -105,8 +104,14 @@ view Dot(outcome: Outcome, widest: Int, children: view(), ...div) {
   </div>
 }
 
-data Row { place: Int, policy: Text, wait: Int, strain: Int }
-Row is fields.Fields
+fn row_for(trial: Trial) -> PolicyRow {
+  outcome = trial.outcome
+  PolicyRow {
+    policy: trial.policy,
+    first: Cell { text: "{outcome.longest_wait} min", is_missed: not outcome.is_prompt() },
+    second: Cell { text: "{outcome.heaviest_hour}", is_missed: not outcome.is_light() },
+  }
+}
 
 // Dots can hide each other, and need a pointer, so the list can show every trial too.
 view Listing() {
@@ -123,7 +128,13 @@ view Listing() {
       <button aria-pressed={not @shows_all} on.click={@shows_all = false}>"Best trade-offs"</button>
       <button aria-pressed={@shows_all} on.click={@shows_all = true}>"All {policies.size}"</button>
     </div>
-    <TrialTable listed={@listed}/>
+    <PolicyTable
+      label="Policies"
+      headings={("Wait", "Strain")}
+      rows={if @is_done { @listed.map(row_for) } else { none }}
+      cards={false}
+      class="trade-offs"
+    />
     <small class="extent">
       if @is_done { <b>{@count}</b><MoreBelow/> }
     </small>
@@ -145,50 +156,4 @@ view MoreBelow() {
   if @goes_on {
     <span>"Scroll for more"<Icon name={icons.arrow_down}/></span>
   }
-}
-
-view TrialTable(listed: [Trial]) {
-  live columns = [
-    data_table.column("policy", "Policy", sortable: false, cell_class: "wrap"),
-    data_table.column("wait", "Wait", sortable: false),
-    data_table.column("strain", "Strain", sortable: false),
-    data_table.actions_column("Use", width: 92),
-  ]
-  live rows = List.filled_by(listed.size, place => Row {
-    place,
-    policy: words.describe_policy(listed[place].policy),
-    wait: listed[place].outcome.longest_wait,
-    strain: listed[place].outcome.heaviest_hour,
-  })
-
-  live table = data_table.table(
-    if @is_done { @rows } else { none },
-    row => row.policy,
-    @columns,
-    data_table.Query { page_size: policies.size },
-  )
-
-  <data_table.Table table={@table} label="Policies" cards={false} class="trade-offs">
-    view cell(row, field) {
-      match field {
-        "policy" => "{row.policy}"
-        "wait" => <span class.missed={row.wait > wait_aim}>"{row.wait} min"</span>
-        "strain" => <span class.missed={row.strain > strain_aim}>{row.strain}</span>
-        else => if listed.get(row.place) is some(trial) { <UseButton policy={trial.policy}/> }
-      }
-    }
-  </data_table.Table>
-}
-
-pub view UseButton(policy: Policy) {
-  live is_used = session.plan.policy_at(0) == policy and not session.plan.changes_policy_midway()
-
-  <button
-    class="small use"
-    aria-label="Use {words.describe_policy(policy)}"
-    disabled={@is_used}
-    on.click={session.use_all_night(policy)}
-  >
-    if @is_used { "In use" } else { "Use" }
-  </button>
 }

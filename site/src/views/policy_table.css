@@ -1,0 +1,1 @@
+.use { min-width: 3.75rem }
