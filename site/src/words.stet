@@ -1,13 +1,12 @@
 // Puts the night into words.
 import ./rules/activity { activity_of }
 import ./rules/console { Need }
-import ./rules/demand { open_minutes }
 import ./rules/events { Event }
-import ./rules/hundred { Summary }
 import ./rules/listener { Listener }
 import ./rules/night { Frame, names, supervisor }
+import ./rules/outcome { Outcome, wait_aim }
 import ./rules/policy { Focus, Policy, Rota }
-import ./rules/report { Outcome, Report, overtime_limit, wait_aim }
+import ./rules/report { Report }
 import ./rules/shift { Order }
 import ./rules/wake_rule { never_wake }
 
@@ -111,24 +110,29 @@ pub fn verdict(report: Report) -> Text {
 
   outcome = report.outcome()
   late = "{report.late_callers().with_noun("caller waits", "callers wait")} over {wait_aim} minutes"
+  overtime = overtime_note(outcome.overtime)
   listeners_pay = if outcome.is_prompt() {
     "Callers are answered in time, but listeners pay for it:"
   } else {
     "This night is hard on everyone: {late}, and"
   }
 
-  judgment = if not outcome.is_light() {
-    "{listeners_pay} {names[report.most_strained().seat]}'s heaviest hour averages {outcome.heaviest_hour}."
-  } else if report.overtime > overtime_limit {
-    return "{listeners_pay} the team stays until {clock(open_minutes + report.overtime)}."
+  if not outcome.is_light() {
+    name = names[report.most_strained().seat]
+    "{listeners_pay} {name}'s heaviest hour averages {outcome.heaviest_hour}.{overtime}"
+  } else if outcome.ends_late() {
+    "{listeners_pay} the team stays until {clock(outcome.ends_at())}."
   } else if outcome.is_prompt() {
-    "This is a shift that listeners can sustain, and nobody waits over {wait_aim} minutes."
+    "This is a shift that listeners can sustain, and nobody waits over {wait_aim} minutes.{overtime}"
   } else {
-    "Listeners can sustain this shift, but callers pay for it: {late}."
+    "Listeners can sustain this shift, but callers pay for it: {late}.{overtime}"
   }
+}
 
-  if report.overtime == 0 { return judgment }
-  "{judgment} The last call or talk ends {report.overtime.with_noun("minute", "minutes")} after closing."
+// A sentence to follow another, or nothing if the night ends at closing time.
+fn overtime_note(minutes: Int) -> Text {
+  if minutes == 0 { return "" }
+  " The last call or talk ends {minutes.with_noun("minute", "minutes")} after closing."
 }
 
 pub fn tell(event: Event) -> Text {
@@ -172,7 +176,7 @@ pub fn describe_policy(policy: Policy) -> Text {
   "{rota_label(policy.rota)}, {rest}, talks from {policy.talk_level}, {focus_label(policy.focus).lower_ascii()} first"
 }
 
-pub fn describe_night(night: Summary) -> Text {
-  Outcome { longest_wait, heaviest_hour } = night.outcome
-  "Longest wait {longest_wait} min, heaviest hour {heaviest_hour}, ends at {clock(open_minutes + night.overtime)}."
+pub fn describe_outcome(outcome: Outcome) -> Text {
+  Outcome { longest_wait, heaviest_hour, .. } = outcome
+  "Longest wait {longest_wait} min, heaviest hour {heaviest_hour}, ends at {clock(outcome.ends_at())}."
 }

@@ -2,8 +2,9 @@
 // rules go a minute at a time, and these check that they add up to what people were promised.
 import ./frame_rules { shows_calls }
 import ./night { Frame, Night }
+import ./outcome { Outcome }
 import ./plan { Plan }
-import ./report { Outcome, Report }
+import ./report { Report }
 import ./report_rules {
   hour_from, hour_total, is_heaviest_hour, is_outcome_of, is_report_on, minutes_awake, strain_at,
   wait_of,

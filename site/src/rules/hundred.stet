@@ -1,20 +1,15 @@
 // Runs a plan on a hundred nights of one kind, to show how often it works.
 import ./demand { Seed }
 import ./night { Night, on_duty }
-import ./report { Outcome, Report, overtime_limit }
+import ./outcome { Outcome }
+import ./report { Report }
 import ./report_rules { is_outcome_of }
 import ./scenario { AnyNight, Scenario }
 
 pub const night_count = 100
 
 // What's kept of one night's report.
-pub data Summary {
-  seed: Seed,
-  outcome: Outcome,
-  overtime: Int,
-  backup_time: Int,
-  wakes_backup: Bool,
-}
+pub data Summary { seed: Seed, outcome: Outcome, backup_time: Int, wakes_backup: Bool }
 
 fn summarize(scenario: Scenario) -> Summary {
   summary_of(scenario.seed, Report(Night(scenario.callers(), scenario.plan)))
@@ -22,22 +17,15 @@ fn summarize(scenario: Scenario) -> Summary {
 
 fn summary_of(seed: Seed, report: Report) -> Summary {
   claim result.seed == seed and is_outcome_of(result.outcome, report)
-  claim result.overtime == report.overtime and result.backup_time == report.backup_time
+  claim result.backup_time == report.backup_time
   claim result.wakes_backup == any row in report.listeners { row.seat >= 4 }
 
   Summary {
     seed,
     outcome: report.outcome(),
-    overtime: report.overtime,
     backup_time: report.backup_time,
     wakes_backup: report.listeners.any(row => row.seat >= on_duty),
   }
-}
-
-pub fn Summary.ends_late(self) -> Bool { @overtime > overtime_limit }
-
-pub fn Summary.is_good(self) -> Bool {
-  @outcome.is_prompt() and @outcome.is_light() and not @ends_late()
 }
 
 // The nights stay with the plan that they were run for, so they can't be taken for another's.
@@ -70,11 +58,13 @@ pub data Tally {
 pub fn tally_of(nights: [Summary]) -> Tally {
   // 07:30 is 90 minutes after closing.
   claim result.good == nights.count(
-    it => it.outcome.longest_wait <= 10 and it.outcome.heaviest_hour <= 60 and it.overtime <= 90
+    it => it.outcome.longest_wait <= 10
+      and it.outcome.heaviest_hour <= 60
+      and it.outcome.overtime <= 90
   )
   claim result.missing_waits == nights.count(it => it.outcome.longest_wait > 10)
   claim result.missing_strain == nights.count(it => it.outcome.heaviest_hour > 60)
-  claim result.ending_late == nights.count(it => it.overtime > 90)
+  claim result.ending_late == nights.count(it => it.outcome.overtime > 90)
   claim result.waking_backup == nights.count(it => it.wakes_backup)
   claim result.backup_time == nights.sum(it => it.backup_time)
 
@@ -83,10 +73,10 @@ pub fn tally_of(nights: [Summary]) -> Tally {
     <= nights.size
 
   Tally {
-    good: nights.count(night => night.is_good()),
+    good: nights.count(night => night.outcome.is_good()),
     missing_waits: nights.count(night => not night.outcome.is_prompt()),
     missing_strain: nights.count(night => not night.outcome.is_light()),
-    ending_late: nights.count(night => night.ends_late()),
+    ending_late: nights.count(night => night.outcome.ends_late()),
     waking_backup: nights.count(night => night.wakes_backup),
     backup_time: nights.sum(night => night.backup_time),
   }

@@ -1,5 +1,5 @@
 import ./codes { scenario_for }
-import ./report { Outcome }
+import ./outcome { Outcome }
 
 fn nights_for(code: Str) -> List<Summary> {
   Hundred(scenario_for(code).without_seed_talks_or_requests()).nights
@@ -12,7 +12,7 @@ test "the busy Friday's hundred nights under a rule of 5 minutes, with or withou
     == (22, 13, 77, 0)
   expect (tally.waking_backup, tally.average_backup_time()) == (99, 10 * 60 + 15)
   expect worst_of(nights).seed == 88
-  expect worst_of(nights).outcome == Outcome { longest_wait: 20, heaviest_hour: 78 }
+  expect worst_of(nights).outcome == Outcome { longest_wait: 20, heaviest_hour: 78, overtime: 16 }
 }
 
 test "the hundred nights count strain at home" {
@@ -25,15 +25,15 @@ test "of two nights with the longest wait, the one with the heavier hour is the 
   nights = nights_for("busy-45-0w4")
   expect (tally_of(nights).good, tally_of(nights).average_backup_time()) == (22, 8 * 60 + 13)
   expect nights.filter(it => it.outcome.longest_wait >= 20).map(it => (it.seed, it.outcome)) == [
-    (31, Outcome { longest_wait: 20, heaviest_hour: 83 }),
-    (88, Outcome { longest_wait: 20, heaviest_hour: 76 }),
+    (31, Outcome { longest_wait: 20, heaviest_hour: 83, overtime: 8 }),
+    (88, Outcome { longest_wait: 20, heaviest_hour: 76, overtime: 16 }),
   ]
   expect worst_of(nights).seed == 31
 }
 
 fn made_up(seed: Int, longest_wait: Int, heaviest_hour: Int, overtime: Int = 0) -> Summary {
-  outcome = Outcome { longest_wait, heaviest_hour }
-  Summary { seed, outcome, overtime, backup_time: 0, wakes_backup: false }
+  outcome = Outcome { longest_wait, heaviest_hour, overtime }
+  Summary { seed, outcome, backup_time: 0, wakes_backup: false }
 }
 
 test "of two equal nights, the lower seed is the worst" {
@@ -45,8 +45,8 @@ test "a night that meets both aims isn't good if it ends after 07:30" {
   nights = nights_for("quiet-146-0r0-0s25-0a0-0m30-0b1")
   expect tally_of(nights).good == 76
   expect nights
-      .filter(it => it.outcome.is_prompt() and it.outcome.is_light() and not it.is_good())
-      .map(it => (it.seed, it.overtime))
+      .filter(it => it.outcome.meets_aims() and not it.outcome.is_good())
+      .map(it => (it.seed, it.outcome.overtime))
     == [(95, 99), (97, 103)]
 }
 

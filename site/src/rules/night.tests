@@ -5,9 +5,10 @@ import ./demand { Demand, Seed }
 import ./listener { Listener }
 import ./model { Person }
 import ./moves { Minute, Move, Rush, Stint, plan_of, plan_with_stints, rush_callers, rush_plan }
+import ./outcome { Outcome }
 import ./plan { Plan }
 import ./policy { Policy }
-import ./report { Outcome, Report }
+import ./report { Report }
 import ./wake_rule { WakeRule }
 
 test "a night with no calls ends at closing time" { expect Night([], Plan()).last_minute() == 480 }
@@ -199,7 +200,7 @@ test "the longest that a talk waits is 169 minutes, on a night where strain alon
   expect night.frames[319].post == some(Post { seat: 1, need: :talk })
   expect night.frames[319].listeners[1].talk_wait() == some(169)
   expect night.last_minute() == 581
-  expect Report(night).outcome() == Outcome { longest_wait: 195, heaviest_hour: 39 }
+  expect Report(night).outcome() == Outcome { longest_wait: 195, heaviest_hour: 39, overtime: 101 }
 }
 
 test "a severe call brings one request after 8 minutes, and another at 80" {
@@ -229,7 +230,7 @@ test "the rule wakes Eli and then Farah, each in the Nth uncovered minute in a r
   night = night_for("busy-45-0b5")
   expect night.frames[30..=35].map(frame => frame.uncovered) == [0, 1, 2, 3, 4, 5]
   expect rule_wakes("busy-45-0b5") == [("Eli", 35), ("Farah", 360)]
-  expect Report(night).outcome() == Outcome { longest_wait: 4, heaviest_hour: 73 }
+  expect Report(night).outcome() == Outcome { longest_wait: 4, heaviest_hour: 73, overtime: 3 }
   expect night.last_minute() == 483
   expect rule_wakes("busy-45-0b8")[0] == ("Eli", 57)
   expect rule_wakes("busy-45-0b9")[0] == ("Eli", 153)

@@ -2,20 +2,12 @@
 import ./demand { open_minutes }
 import ./listener { Strain, quiet_relief }
 import ./night { Night, names, on_duty }
+import ./outcome { Outcome, wait_aim }
 import ./report_rules {
   hour_from, hour_total, is_heaviest_hour, is_longest_wait, is_outcome_of, is_report_on, is_true_of,
   strain_at, wait_of,
 }
 import ./stretch { Stretch, heaviest_stretch, stretch_minutes, total_from }
-
-// The coordinator's two aims: nobody waits longer than this many minutes, and nobody's heaviest
-// hour averages more than this many points.
-pub const wait_aim = 10
-pub const strain_aim = 60
-
-// Nobody can sustain a shift that runs more than this many minutes past closing time. It's not an
-// aim.
-pub const overtime_limit = 90
 
 // `longest_wait` is among the callers whom this listener answered.
 pub data ListenerReport {
@@ -136,14 +128,12 @@ pub fn Report.most_strained(self) -> ListenerReport {
   @listeners.min_by(listener => -listener.heaviest.average) else panic("nobody was on duty")
 }
 
-// The two figures that a night is judged by.
-pub data Outcome { longest_wait: Int, heaviest_hour: Int }
-
 pub fn Report.outcome(self) -> Outcome {
   claim is_outcome_of(result, self)
 
-  Outcome { longest_wait: @longest_wait(), heaviest_hour: @most_strained().heaviest.average }
+  Outcome {
+    longest_wait: @longest_wait(),
+    heaviest_hour: @most_strained().heaviest.average,
+    overtime: @overtime,
+  }
 }
-
-pub fn Outcome.is_prompt(self) -> Bool { @longest_wait <= wait_aim }
-pub fn Outcome.is_light(self) -> Bool { @heaviest_hour <= strain_aim }

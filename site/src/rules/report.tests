@@ -3,6 +3,7 @@ import ./demand { Demand, Seed }
 import ./model { Row }
 import ./moves { Minute, Move, Rush, Stint, plan_of, plan_with_stints, rush_callers, rush_plan }
 import ./night { Night }
+import ./outcome { Outcome }
 import ./plan { Plan }
 import ./stretch { Stretch }
 import ./wake_rule { WakeRule }
@@ -49,7 +50,7 @@ test "a night with no calls reports zeros, and lists a backup only if they were 
   expect report.listeners.map(it => (it.seat, it.longest_wait))
     == [(0, none), (1, none), (2, none), (3, none), (5, none)]
   expect report.average_wait() == 0.0
-  expect report.outcome() == Outcome { longest_wait: 0, heaviest_hour: 0 }
+  expect report.outcome() == Outcome { longest_wait: 0, heaviest_hour: 0, overtime: 0 }
 }
 
 test "backup time runs from each waking to the night's end, even if the backup never arrives" {
@@ -62,13 +63,6 @@ test "backup time stops when a backup goes, and they keep their row even if it n
   expect Report(Night([], plan_of([(5, :wake(4)), (15, :send_home(4))]))).backup_time == 10
   report = Report(Night([], plan_of([(5, :wake(4)), (5, :send_home(4))])))
   expect report.backup_time == 0 and report.listeners.map(it => it.seat) == [0, 1, 2, 3, 4]
-}
-
-test "an aim is met at exactly its figure" {
-  met = Outcome { longest_wait: 10, heaviest_hour: 60 }
-  missed = Outcome { longest_wait: 11, heaviest_hour: 61 }
-  expect met.is_prompt() and met.is_light()
-  expect not missed.is_prompt() and not missed.is_light()
 }
 
 test "a heaviest hour can lie wholly after closing time" {

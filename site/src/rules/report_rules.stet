@@ -1,7 +1,8 @@
 // What the report's figures mean, in terms of the night's frames and answers. The numbers are
 // written out, so that they don't come from the code that they judge. None of this runs.
 import ./night { Frame, Night }
-import ./report { ListenerReport, Outcome, Report }
+import ./outcome { Outcome }
+import ./report { ListenerReport, Report }
 import ./stretch { Stretch }
 
 // It has every caller's wait, and a true row for everyone who isn't still asleep in the morning.
@@ -18,9 +19,10 @@ pub spec fn is_report_on(report: Report, night: Night) -> Bool {
     }
 }
 
-// It has the worst of the waits, and the worst of the heaviest hours.
+// It has the worst of the waits, the worst of the heaviest hours, and the overtime.
 pub spec fn is_outcome_of(outcome: Outcome, report: Report) -> Bool {
   outcome.longest_wait == (report.waits.max() else 0)
+    and outcome.overtime == report.overtime
     and (every row in report.listeners { row.heaviest.average <= outcome.heaviest_hour })
     and any row in report.listeners { row.heaviest.average == outcome.heaviest_hour }
 }

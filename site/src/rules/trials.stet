@@ -1,7 +1,8 @@
 // Runs the same night under other policies, to show what can be had and at what price.
 import ./night { Night }
+import ./outcome { Outcome }
 import ./policy { Focus, Policy, Rota }
-import ./report { Outcome, Report }
+import ./report { Report }
 import ./scenario { Scenario }
 
 pub data Trial { policy: Policy, outcome: Outcome }
@@ -27,8 +28,6 @@ pub fn run_trial(scenario: Scenario, policy: Policy) -> Trial {
   night = Night(scenario.callers(), scenario.plan.with_policy(policy))
   Trial { policy, outcome: Report(night).outcome() }
 }
-
-pub fn Trial.meets_aims(self) -> Bool { @outcome.is_prompt() and @outcome.is_light() }
 
 pub fn by_wait(trials: [Trial]) -> List<Trial> {
   trials.sorted_by(it => (it.outcome.longest_wait, it.outcome.heaviest_hour))

@@ -1,7 +1,7 @@
 import ./demand { Demand }
 import ./night { on_duty }
+import ./outcome { Outcome }
 import ./policy { Policy }
-import ./report { Outcome }
 import ./scenario { Scenario }
 
 type Figure = Int where 0 <= it <= 5
@@ -14,7 +14,7 @@ fn is_as_good(one: Trial, other: Trial) -> Bool {
 test "the best trials are just those that nothing beats, once each" (figures: [(Figure, Figure)]) {
   trials = figures.map(((longest_wait, heaviest_hour)) => Trial {
     policy: Policy {},
-    outcome: Outcome { longest_wait, heaviest_hour },
+    outcome: Outcome { longest_wait, heaviest_hour, overtime: 0 },
   })
 
   best = best_of(trials)
@@ -27,12 +27,13 @@ test "the best trials are just those that nothing beats, once each" (figures: [(
 fn can_meet_aims(demand: Demand, backups: Int) -> Bool {
   var scenario = Scenario { demand, seed: demand.usual_seed }
   for seat in on_duty..on_duty + backups { scenario.plan.decide(0, :wake(seat)) }
-  policies.any(policy => run_trial(scenario, policy).meets_aims())
+  policies.any(policy => run_trial(scenario, policy).outcome.meets_aims())
 }
 
 test "each night begins with something to mend, and needs one more backup than the last" {
   for demand in Demand.all {
-    expect not run_trial(Scenario { demand, seed: demand.usual_seed }, Policy {}).meets_aims()
+    expect not run_trial(Scenario { demand, seed: demand.usual_seed }, Policy {}).outcome
+      .meets_aims()
   }
 
   expect can_meet_aims(:quiet, 0)

@@ -1,6 +1,6 @@
 // The two figures that the night is judged by. They stay in view while the coordinator works.
 import icons { Icon }
-import ../rules/report { strain_aim, wait_aim }
+import ../rules/outcome { strain_aim, wait_aim }
 import ../session
 
 pub view Aims() {

@@ -2,8 +2,8 @@
 import icons { Icon }
 import page
 import ../rules/night { names }
+import ../rules/outcome { Outcome, strain_aim, wait_aim }
 import ../rules/policy { Policy }
-import ../rules/report { Outcome, strain_aim, wait_aim }
 import ../rules/trials { Trial, best_of, by_wait, policies, run_trial }
 import ../session
 import ../words
@@ -43,7 +43,7 @@ pub view Compare() {
 
 fn finding() -> Text {
   if not @is_done { return "Trying {policies.size} policies…" }
-  passed = @trials.count(trial => trial.meets_aims())
+  passed = @trials.count(trial => trial.outcome.meets_aims())
   if passed > 0 {
     return "Both aims are met by {passed} of these {policies.size}."
   }

@@ -5,11 +5,10 @@ import widgets/shortcuts
 import ../commands { commands }
 import ../rules/calls { Difficulty }
 import ../rules/console { overdue_minutes }
-import ../rules/demand { open_minutes }
 import ../rules/hundred { night_count }
 import ../rules/listener
 import ../rules/night { supervisor }
-import ../rules/report { overtime_limit, strain_aim, wait_aim }
+import ../rules/outcome { latest_end, strain_aim, wait_aim }
 import ../rules/trials { policies }
 import ../rules/wake_rule { last_wake_minute }
 import ../session
@@ -68,7 +67,7 @@ view Guide() {
     "and no listener's heaviest hour average over {strain_aim} points of strain, on as few backups as you can."
   </p>
   <p>
-    "The team stays until every call and talk is done. If that's after {words.clock(open_minutes + overtime_limit)}, "
+    "The team stays until every call and talk is done. If that's after {words.clock(latest_end)}, "
     "listeners can't sustain the shift, even if it meets both aims."
   </p>
   <h3>"Strain"</h3>
@@ -141,7 +140,7 @@ view Guide() {
   <p>
     "A plan that suits one night's calls may not suit the next. So yours is also run on {night_count} nights of the same kind, "
     "whose calls are numbered by a seed. They keep what “Different calls” keeps: your policy, your wakes and your rule, "
-    "but not your talks or requests. A night is good if it meets both aims and ends by {words.clock(open_minutes + overtime_limit)}. "
+    "but not your talks or requests. A night is good if it meets both aims and ends by {words.clock(latest_end)}. "
     "Average backup time is over all {night_count}, rounded down."
   </p>
   <p>

@@ -1,8 +1,8 @@
 // The plan on a hundred nights of this kind: how often it works, and a mark that opens each night.
 import ../background
-import ../rules/demand { Seed, open_minutes }
-import ../rules/hundred { Hundred, Summary, night_count, tally_of, worst_of }
-import ../rules/report { overtime_limit }
+import ../rules/demand { Seed }
+import ../rules/hundred { Hundred, night_count, tally_of, worst_of }
+import ../rules/outcome { Outcome, latest_end }
 import ../session
 import ../words
 
@@ -29,7 +29,7 @@ task run_nights {
 }
 
 pub view HundredPanel() {
-  live late = words.clock(open_minutes + overtime_limit)
+  live late = words.clock(latest_end)
 
   <section class="panel" aria-labelledby="hundred-title" aria-busy={@nights is none}>
     <header>
@@ -74,7 +74,8 @@ view Worst() {
   <div class="worst">
     <p>
       if @worst is some(night) {
-        <b>"The worst night is seed {night.seed}"</b><span>{words.describe_night(night)}</span>
+        <b>"The worst night is seed {night.seed}"</b>
+        <span>{words.describe_outcome(night.outcome)}</span>
       } else {
         <b>"The worst night is…"</b>
       }
@@ -110,7 +111,7 @@ view Marks() {
     for seed in 1..=night_count {
       <Mark
         seed={seed}
-        night={@nights?.get(seed - 1)}
+        outcome={@nights?.get(seed - 1)?.outcome}
         id="seed-{seed}"
         tabindex={if seed == @tab_stop { 0 } else { -1 }}
         on.focus={@tab_stop = seed}
@@ -134,10 +135,10 @@ fn seed_after(key: Str, seed: Int) -> Int? {
 // With a talk or a request of your own, tonight is no longer the night that its mark stands for.
 live open_seed = if session.plan == @any_night.plan { some(session.scenario.seed) } else { none }
 
-view Mark(seed: Seed, night: Summary?, ...button) {
-  live is_good = night.map(it => it.is_good())
-  live label = if night is some(it) {
-    "Seed {seed} is {if it.is_good() { "good" } else { "bad" }}. {words.describe_night(it)}"
+view Mark(seed: Seed, outcome: Outcome?, ...button) {
+  live is_good = outcome.map(it => it.is_good())
+  live label = if outcome is some(it) {
+    "Seed {seed} is {if it.is_good() { "good" } else { "bad" }}. {words.describe_outcome(it)}"
   } else {
     "Seed {seed}"
   }

@@ -2,7 +2,8 @@
 import fields
 import extra/data_table
 import ../rules/night { names }
-import ../rules/report { ListenerReport, Report, strain_aim, wait_aim }
+import ../rules/outcome { strain_aim, wait_aim }
+import ../rules/report { ListenerReport, Report }
 import ../rules/stretch { stretch_minutes }
 import ../session
 import ../words

@@ -4,7 +4,7 @@ import ../rules/activity { activity_of }
 import ../rules/labels { Label, those_that_fit }
 import ../rules/listener { points }
 import ../rules/night { Frame, names }
-import ../rules/report { strain_aim, wait_aim }
+import ../rules/outcome { strain_aim, wait_aim }
 import ../session
 import ../words
 import ./city { City, Point, home_of, horizon, width }

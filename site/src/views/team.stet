@@ -4,7 +4,7 @@ import ../rules/activity { activity_of }
 import ../rules/console { choose_listener }
 import ../rules/listener { points }
 import ../rules/night { names, on_duty, supervisor }
-import ../rules/report { strain_aim }
+import ../rules/outcome { strain_aim }
 import ../session
 import ../words { Status }
 

@@ -3,7 +3,8 @@
 import ../rules/activity { Activity, activity_of }
 import ../rules/listener { points }
 import ../rules/night { Frame, names, supervisor }
-import ../rules/report { ListenerReport, strain_aim, wait_aim }
+import ../rules/outcome { strain_aim, wait_aim }
+import ../rules/report { ListenerReport }
 import ../rules/runs { runs_of }
 import ../rules/stretch { stretch_minutes }
 import ../session
