@@ -141,18 +141,18 @@ pub fn Listener.pass_minute(edit self, has_supervisor: Bool, policy: Policy) {
     work_of(self) < work_of(old self)
   }
 
-  // Someone who's leaving spends the minute as anyone here would, and may then be free to go.
-  is_leaving = @presence == :leaving
-  if is_leaving { @presence = :here }
-  if @live is some(live) {
-    @listen(copy live, has_supervisor, policy)
-  } else if @presence is :on_the_way(minutes) {
-    @presence = if minutes > 1 { :on_the_way(minutes - 1) } else { :here }
-  } else if @presence != :asleep {
-    @recover(has_supervisor)
+  match @presence {
+    :asleep => {}
+    :on_the_way(minutes) => @presence = if minutes > 1 { :on_the_way(minutes - 1) } else { :here }
+    :here | :leaving => if @live is some(live) {
+      @listen(copy live, has_supervisor, policy)
+    } else if has_supervisor and @talk is some(talk) {
+      @spend_in_talk(copy talk)
+    } else {
+      @spend_quietly()
+    }
+    :gone => @spend_quietly()
   }
-
-  if is_leaving { _ = @send_home() }
 }
 
 fn Listener.listen(edit self, live: LiveCall, has_supervisor: Bool, policy: Policy) {
@@ -169,12 +169,12 @@ fn Listener.listen(edit self, live: LiveCall, has_supervisor: Bool, policy: Poli
     return
   }
 
-  @live = none
-  if live.call.difficulty.is_hard { @rest_left = policy.rest }
-
   // Someone whose latest request got no help is owed a talk, whatever the policy says.
   was_left_alone = not has_supervisor and live.request?.helped == some(0)
   if was_left_alone or points(@strain) >= policy.talk_level { _ = @owe_talk(policy.talk_length) }
+
+  @finish(talk_owed: @talk)
+  if live.call.difficulty.is_hard { @rest_left = policy.rest }
 }
 
 // The call's latest request as it stands a minute later. One that's still open serves for any that
@@ -190,18 +190,28 @@ fn next_request(live: LiveCall, becomes_overwhelmed: Bool, has_supervisor: Bool)
   if is_due { Request { asked_at: live.elapsed + 1 } } else { latest }
 }
 
-fn Listener.recover(edit self, has_supervisor: Bool) {
+fn Listener.spend_in_talk(edit self, talk: Talk) {
+  @recover(talk_relief)
+  if talk.elapsed + 1 < talk.length {
+    @talk = Talk { ..talk, elapsed: talk.elapsed + 1 }
+  } else {
+    @finish(talk_owed: none)
+  }
+}
+
+fn Listener.spend_quietly(edit self) {
+  @recover(quiet_relief)
+  if edit @talk is some(talk) and talk.elapsed == 0 { talk.waited += 1 }
+}
+
+fn Listener.recover(edit self, relief: Int) {
   @minutes_off_calls += 1
   @rest_left = max(@rest_left - 1, 0)
-  if has_supervisor and @talk is some(talk) {
-    @strain = max(@strain - talk_relief, 0)
-    @talk = if talk.elapsed + 1 < talk.length {
-      Talk { ..talk, elapsed: talk.elapsed + 1 }
-    } else {
-      none
-    }
-  } else {
-    @strain = max(@strain - quiet_relief, 0)
-    if edit @talk is some(talk) and talk.elapsed == 0 { talk.waited += 1 }
-  }
+  @strain = max(@strain - relief, 0)
+}
+
+// Every call and talk ends here. A backup who stayed for it then goes, unless a talk is still owed.
+fn Listener.finish(edit self, talk_owed: Talk?) {
+  presence = if @presence == :leaving and talk_owed is none { :gone } else { @presence }
+  self = Listener { ..self, presence, live: none, talk: talk_owed }
 }
