@@ -1,6 +1,19 @@
 // A press can put another control under the pointer, which a second press would then reach unseen.
 // So if what was pressed has moved or gone, presses in that spot are ignored for a while. Stet does
 // this too, but only for half a second, and two taps can be further apart than that.
+//
+// `guard` does that for every click and tap on the page, so a new control needs nothing of its own,
+// except in these cases:
+//
+// - It's meant to be pressed in quick runs, even as the page shifts. Make it a `RepeatableButton`.
+// - It's a slider. A finger moves one before there's any click to stop, so `Range` asks
+//   `is_ignored` as the finger lands.
+// - Its row goes, and the next moves up. If the same element were reused, nothing would seem to
+//   have gone, so the rows need keys that don't pass from one to the next, as in `Decisions`.
+// - It goes while it has the focus. A second Enter has no spot to ignore, so the focus has to move
+//   to something that Enter doesn't press, as it does in `Decisions`.
+// - A slower second press, which counts, would still do harm. Keep the two controls apart, as
+//   team.css does with "Wake" and "Send home".
 import browser
 
 const ignoring_time = 1s
@@ -36,7 +49,6 @@ fn hear(click: browser.PointerEvent) {
   }
 }
 
-// The attribute is the one that excepts a control from Stet's own rule.
 fn is_second_press(down: browser.PointerEvent) -> Bool {
   first = @latest else return false
   if Clock.monotonic() - first.at >= ignoring_time { return false }
@@ -45,4 +57,9 @@ fn is_second_press(down: browser.PointerEvent) -> Bool {
   (x, y) = (first.click.client_x, first.click.client_y)
   (down.client_x - x).hypot(down.client_y - y) <= spot_radius
     and not first.control.contains(document.element_from_point(x, y))
+}
+
+// Every press on it counts. The attribute excepts it from Stet's own rule as well as from this one.
+pub view RepeatableButton(children: view(), ...button) {
+  <button ... data-allow-double-press="">children()</button>
 }

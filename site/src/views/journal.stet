@@ -2,6 +2,7 @@
 import icons { Icon }
 import widgets/tabs
 import ../address
+import ../presses { RepeatableButton }
 import ../rules/plan { Decision }
 import ../session
 import ../words
@@ -32,22 +33,21 @@ pub view Journal() {
       }
     </tabs.Panel>
     <footer>
-      <button
+      // These are pressed in runs, each step can shift the page, and each reverses the other.
+      <RepeatableButton
         class="small"
-        data-allow-double-press=""
         disabled={not session.history.can_undo()}
         on.click={session.undo_step()}
       >
         <Icon name={icons.undo_2}/>"Undo"
-      </button>
-      <button
+      </RepeatableButton>
+      <RepeatableButton
         class="small"
-        data-allow-double-press=""
         disabled={not session.history.can_redo()}
         on.click={session.redo_step()}
       >
         <Icon name={icons.redo_2}/>"Redo"
-      </button>
+      </RepeatableButton>
       <button
         class="small"
         disabled={session.plan.decisions.is_empty()}
@@ -71,21 +71,29 @@ view Decisions() {
     </p>
   }
   <ol class="decisions" tabindex="-1">
-    // No row is reused for the decision that takes its place, or a second press would take that
-    // back too. Equal decisions are told apart by counting from the last of their minute.
-    for index, decision in @decisions
-        key (decision, @decisions.partition_point(it => it.minute <= decision.minute) - index) {
+    for index, decision in @decisions key lasting_key(@decisions, index) {
       <DecisionRow
         words_id="decision-{index}"
         decision={decision}
         took_effect={session.night.took_effect[index]}
-        on.remove={
-          session.take_back(index)
-          if index < @decisions.size { Window.focus("decision-{index}") }
-        }
+        on.remove={take_back(index)}
       />
     }
   </ol>
+}
+
+// Against a second click or tap, a row that's taken back has to go, and not be reused for the next
+// decision (../presses.stet). So equal decisions are told apart by counting from the last of their
+// minute, which leaves the keys of the rows below as they were.
+fn lasting_key(decisions: [Decision], index: Int) -> (Decision, Int) {
+  decision = decisions[index]
+  (decision, decisions.partition_point(it => it.minute <= decision.minute) - index)
+}
+
+// Against a second Enter, the focus goes to the next decision's words, and not to its cross.
+fn take_back(index: Size) {
+  session.take_back(index)
+  if index < session.plan.decisions.size { Window.focus("decision-{index}") }
 }
 
 view DecisionRow(words_id: HtmlName, decision: Decision, took_effect: Bool, on.remove) {

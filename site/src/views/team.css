@@ -39,7 +39,8 @@ h3 { margin: 0; font-size: 1.05rem }
 footer { display: flex; gap: 0.35rem; margin-top: auto }
 footer button { flex: 1; min-width: 0; padding-inline: 0.3rem }
 
-/* "Send home" has a row of its own, so the page doesn't jump as it comes and goes, and a double click on "Wake" misses it. */
+/* "Send home" has a row of its own, so the page doesn't jump as it comes and goes. That also keeps
+   it clear of where "Wake" was, against a second press that's too slow for ../presses.stet. */
 .backup { min-height: 11.25rem }
 .send-home + footer { margin-top: 0 }
 .send-home:last-child { margin-bottom: 2.1rem }
