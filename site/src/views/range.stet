@@ -3,8 +3,24 @@
 import browser
 import ../presses
 
-// `unclear` has the value that the finger would set.
+// `unclear` has the value that the finger would set. A mouse and the keys leave the finger `away`.
 type Finger = away | unclear(Int?) | sliding | ignored
+
+// A finger `means_it` when it's dragged sideways or lifted, and is `interrupted` when the browser
+// takes it over, as to scroll.
+type Sign = lands | lands_by_mistake | input(Int) | means_it | interrupted | leaves
+
+// The finger's next state, and any value that the slider is now to take.
+table follow(finger: Finger, sign: Sign) -> (Finger, Int?) {
+  _                       | :lands            => (:unclear(none), none)
+  _                       | :lands_by_mistake => (:ignored, none)
+  :away or :sliding       | :input(value)     => (finger, value)
+  :unclear(_)             | :input(value)     => (:unclear(value), none)
+  :unclear(kept)          | :means_it         => (:sliding, kept)
+  :unclear(_) or :sliding | :interrupted      => (:ignored, none)
+  _                       | :leaves           => (:away, none)
+  _                       | _                 => (finger, none)
+}
 
 // By this many pixels, a browser has settled whether a touch scrolls the page.
 const drag_distance = 16.0
@@ -14,10 +30,10 @@ pub view Range(amount: Int, on.slide: Int, on.release, ...input) {
   var finger = Finger.away
   var landed_at = (0.0, 0.0)
 
-  fn begin_sliding() {
-    :unclear(kept) = @finger else return
-    @finger = :sliding
-    if kept is some(wanted) { on.slide(wanted) }
+  fn hear(sign: Sign) {
+    (next, wanted) = follow(@finger, sign)
+    @finger = next
+    if wanted is some(value) { on.slide(value) }
   }
 
   // A drag that's interrupted, or that ends where it began, sends no `change`.
@@ -25,36 +41,30 @@ pub view Range(amount: Int, on.slide: Int, on.release, ...input) {
     ...
     type="range"
     value={amount}
-    on.input={match @finger {
-      :away | :sliding => on.slide(value)
-      :unclear(_) => @finger = :unclear(value)
-      :ignored => {}
-    }}
+    on.input={hear(:input(value))}
     on.change={on.release()}
     on.pointerdown={@landed_at = (event.client_x, event.client_y)}
-    on.touchstart={
-      @finger = if presses.is_ignored or is_page_moving(event.handle) {
-        :ignored
-      } else {
-        :unclear(none)
-      }
-    }
+    on.touchstart={hear(if is_mistake(event.handle) { :lands_by_mistake } else { :lands })}
     on.pointermove={
       (across, down) = (event.client_x - @landed_at.0, event.client_y - @landed_at.1)
-      if across.abs() > max(down.abs(), drag_distance) { begin_sliding() }
+      if across.abs() > max(down.abs(), drag_distance) { hear(:means_it) }
     }
     on.pointerup={
-      begin_sliding()
+      hear(:means_it)
       on.release()
     }
     on.pointercancel={
-      if @finger != :away { @finger = :ignored }
+      hear(:interrupted)
       on.release()
     }
-    on.touchend={@finger = :away}
-    on.touchcancel={@finger = :away}
+    on.touchend={hear(:leaves)}
+    on.touchcancel={hear(:leaves)}
   />
 }
+
+// A second tap would move the slider before ../presses.stet had a click to stop, so that's asked
+// here.
+fn is_mistake(touch: EventHandle) -> Bool { presses.is_ignored or is_page_moving(touch) }
 
 // A touch can't be canceled if it lands while the page is scrolling, after a flick or under another
 // finger.
