@@ -21,9 +21,14 @@ pub proof fn figures_are_as_told() {
   }
 }
 
-// These still hold once the coordinator has booked a talk, raised a request, woken a backup or sent
-// one home.
-pub spec fn are_met(before: Listener, after: Listener, is_joined: Bool, policy: Policy) -> Bool {
+// The minute brings all that's due. That still holds once the coordinator has booked a talk, raised
+// a request, woken a backup or sent one home, so it's true from one frame to the next.
+pub spec fn nothing_is_missed(
+  before: Listener,
+  after: Listener,
+  is_joined: Bool,
+  policy: Policy,
+) -> Bool {
   after.strain == strain_after(before, is_joined)
     and after.rest_left == rest_after(before, policy)
     and is_same_or_ordered(presence_after(before, after), after)
@@ -32,8 +37,14 @@ pub spec fn are_met(before: Listener, after: Listener, is_joined: Bool, policy: 
     and after.talk_wait() == talk_wait_after(before, after, is_joined)
 }
 
-// The minute itself brings no other talk or request, wakes nobody and sends nobody home.
-pub spec fn are_all(before: Listener, after: Listener, is_joined: Bool, policy: Policy) -> Bool {
+// The minute itself brings no other talk or request, wakes nobody and sends nobody home. The
+// coordinator may, so this is only true before their decisions.
+pub spec fn nothing_is_added(
+  before: Listener,
+  after: Listener,
+  is_joined: Bool,
+  policy: Policy,
+) -> Bool {
   (after.talk is none or before.talk is not none or is_talk_due(before, is_joined, policy))
     and (not after.is_urgent() or before.is_urgent() or is_request_due(before, is_joined))
     and after.presence == presence_after(before, after)

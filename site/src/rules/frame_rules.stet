@@ -69,7 +69,7 @@ spec fn leads_to(frame: Frame, listeners: [Listener]) -> Bool {
   listeners.size == frame.listeners.size and every seat, was in frame.listeners {
     is_joined = frame.post?.seat == some(seat)
     promises.are_kept_between_frames(was, listeners[seat], if is_joined { 1 } else { 0 })
-      and dues.are_met(was, listeners[seat], is_joined, frame.policy)
+      and dues.nothing_is_missed(was, listeners[seat], is_joined, frame.policy)
   }
 }
 

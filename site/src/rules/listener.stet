@@ -133,8 +133,8 @@ pub fn Listener.owe_talk(edit self, length: TalkLength) -> Bool {
 
 pub fn Listener.pass_minute(edit self, has_supervisor: Bool, policy: Policy) {
   claim promises.are_kept(old self, self, 1, if has_supervisor { 1 } else { 0 })
-  claim dues.are_met(old self, self, has_supervisor, policy)
-  claim dues.are_all(old self, self, has_supervisor, policy)
+  claim dues.nothing_is_missed(old self, self, has_supervisor, policy)
+  claim dues.nothing_is_added(old self, self, has_supervisor, policy)
   claim @minutes_off_calls == dues.off_calls_after(old self, 1)
   claim work_of(self) <= work_of(old self)
   claim if old (@live is not none or @rest_left > 0 or (has_supervisor and @talk is not none)) {

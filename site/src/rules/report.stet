@@ -5,7 +5,7 @@ import ./night { Night, names, on_duty }
 import ./outcome { Outcome, wait_aim }
 import ./report_rules {
   hour_from, hour_total, is_heaviest_hour, is_longest_wait, is_outcome_of, is_report_on, is_true_of,
-  strain_at, wait_of,
+  wait_of,
 }
 import ./stretch { Stretch, heaviest_stretch, stretch_minutes, total_from }
 

@@ -80,8 +80,8 @@ spec fn meets_dues(before: Shift, after: Shift) -> Bool {
     if after.minute == before.minute {
       dues.stand_still(was, now)
     } else {
-      dues.are_met(was, now, is_joined, before.policy)
-        and dues.are_all(was, now, is_joined, before.policy)
+      dues.nothing_is_missed(was, now, is_joined, before.policy)
+        and dues.nothing_is_added(was, now, is_joined, before.policy)
     }
   }
 }
@@ -144,12 +144,7 @@ pub fn Shift.new(on_duty: Size, backups: Size) -> Shift {
 }
 
 pub fn Shift.post(self) -> Post? {
-  // Whatever the policy, an open request has the supervisor with someone who asked for her.
-  claim every listener in @listeners {
-    if listener.is_urgent() { result is some(post) and @listeners[post.seat].is_urgent() }
-  }
-
-  // And nobody has been asking for longer than they have.
+  // Whatever the policy, an open request has the supervisor with whoever has been asking longest.
   claim every listener in @listeners {
     if listener.urgent_for() is some(age) {
       result is some(post) and @listeners[post.seat].urgent_for() is some(most) and most >= age
