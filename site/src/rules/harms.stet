@@ -128,7 +128,7 @@ pub proof fn no_backup_is_woken_needlessly(night: Night, plan: Plan, minute: Int
   spec rule = plan.wake_rule_at(minute)
   claim if was_asleep(night.frames, minute, seat)
       and night.frames[minute].listeners[seat].presence != :asleep {
-    is_woken_by_hand(plan, minute, seat)
+    is_woken_by_hand(plan, plan.decisions.size, minute, seat)
       or (rule != 0 and minute <= 450 and is_uncovered_for(night, minute, rule))
   }
 

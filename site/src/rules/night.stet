@@ -9,10 +9,7 @@ import ./policy { Policy }
 import ./progress { is_staffed, minutes_to_next_call, work_in }
 import ./sending_home { shows_sendings }
 import ./shift { Answer, Shift }
-import ./so_far {
-  frame_is_faithful, frames_stay_faithful, is_following, is_on_time, is_recorded, is_sending,
-  is_waking,
-}
+import ./so_far { frame_is_faithful, frames_stay_faithful, is_following, is_on_time, is_recorded }
 import ./wake_rule { WakeRule }
 import ./waking { shows_wakes }
 
@@ -89,9 +86,10 @@ pub fn Night.new(callers: [Caller], plan: Plan) -> Night {
   var frames = List<Frame>(), took_effect = List<Bool>()
   loop {
     invariant is_recorded(shift, frames) and is_on_time(shift, callers)
-    invariant shows_plan(frames, plan) and is_following(shift, plan, took_effect.size)
-    invariant shows_wakes(frames, plan) and is_waking(shift, frames, plan, took_effect.size)
-    invariant shows_sendings(frames, plan) and is_sending(shift, frames, plan, took_effect.size)
+    invariant shows_plan(frames, plan)
+      and shows_wakes(frames, plan)
+      and shows_sendings(frames, plan)
+    invariant is_following(shift, frames, plan, took_effect.size)
     invariant plan.has_reached(took_effect.size, shift.minute - 1)
     invariant is_staffed(shift) and has_no_idle_overtime(frames, frames.size, callers.size)
     decreases (
@@ -106,17 +104,14 @@ pub fn Night.new(callers: [Caller], plan: Plan) -> Night {
     spec (before, followed) = (shift, took_effect.size)
     while callers.get(shift.callers.size) is some(caller) and caller.rang_at <= shift.minute {
       invariant is_recorded(shift, frames) and is_on_time(shift, callers)
-      invariant is_waking(shift, frames, plan, took_effect.size)
-      invariant is_sending(shift, frames, plan, took_effect.size)
+      invariant is_following(shift, frames, plan, took_effect.size)
       invariant shift.callers.size > before.callers.size or shift == before
 
       shift.ring(caller.call)
     }
 
     while plan.decisions.get(took_effect.size) is some(next) and next.minute <= shift.minute {
-      invariant is_recorded(shift, frames) and is_following(shift, plan, took_effect.size)
-      invariant is_waking(shift, frames, plan, took_effect.size)
-      invariant is_sending(shift, frames, plan, took_effect.size)
+      invariant is_recorded(shift, frames) and is_following(shift, frames, plan, took_effect.size)
       invariant shift.callers.size > before.callers.size
         or took_effect.size > followed
         or shift == before

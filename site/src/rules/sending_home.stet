@@ -3,7 +3,7 @@
 import ./listener { Listener }
 import ./night { Frame }
 import ./plan { Plan }
-import ./waking { was_asleep }
+import ./waking { is_left_asleep }
 
 // A listener has been sent home from the minute of the first order that finds them awake and a
 // backup, and not before.
@@ -42,12 +42,8 @@ spec fn was_sent_home(frames: [Frame], minute: Int, seat: Int) -> Bool {
 spec fn sends_home(frames: [Frame], plan: Plan, index: Int, minute: Int, seat: Int) -> Bool {
   require 0 <= minute <= frames.size, 0 <= index < plan.decisions.size
 
-  is_woken = any earlier in 0..index {
-    plan.decisions[earlier].minute == minute and plan.decisions[earlier].order == :wake(seat)
-  }
-
   plan.decisions[index].minute == minute
     and plan.decisions[index].order == :send_home(seat)
     and seat >= 4
-    and (is_woken or not was_asleep(frames, minute, seat))
+    and not is_left_asleep(frames, plan, index, minute, seat)
 }

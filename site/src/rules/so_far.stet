@@ -7,7 +7,7 @@ import ./night { Frame, names }
 import ./plan { Plan, policy_after, wake_rule_after }
 import ./sending_home { are_sent_as_ordered }
 import ./shift { Shift, is_put_through }
-import ./waking { uncovered_before, was_asleep }
+import ./waking { is_left_asleep, uncovered_before }
 
 // The frames cover every minute before this one, and lead up to the shift as it is now.
 pub spec fn is_recorded(shift: Shift, frames: [Frame]) -> Bool {
@@ -53,9 +53,18 @@ pub spec fn is_on_time(shift: Shift, callers: [Caller]) -> Bool {
 }
 
 // The first `count` decisions have been followed, each at its own minute, and no other is overdue.
-pub spec fn is_following(shift: Shift, plan: Plan, count: Int) -> Bool {
-  0 <= count <= plan.decisions.size
+// So far in this minute, nothing else has woken anyone or sent them home.
+pub spec fn is_following(shift: Shift, frames: [Frame], plan: Plan, count: Int) -> Bool {
+  frames.size == shift.minute
+    and 0 <= count <= plan.decisions.size
+    and shift.first_backup == 4
     and shift.policy == policy_after(plan.decisions[..count])
+    and shift.wake_rule == wake_rule_after(plan.decisions[..count])
+    and shift.uncovered_before == uncovered_before(frames, shift.minute)
+    and are_sent_as_ordered(frames, shift.minute, shift.listeners, plan, count)
+    and (every seat, it in shift.listeners {
+      (it.presence == :asleep) == is_left_asleep(frames, plan, count, shift.minute, seat)
+    })
     and every index, it in plan.decisions {
       if index < count {
         it.minute < shift.minute
@@ -64,28 +73,4 @@ pub spec fn is_following(shift: Shift, plan: Plan, count: Int) -> Bool {
         it.minute >= shift.minute
       }
     }
-}
-
-// The shift has the rule that the first `count` decisions leave, and so far in this minute only
-// those have woken anyone.
-pub spec fn is_waking(shift: Shift, frames: [Frame], plan: Plan, count: Int) -> Bool {
-  frames.size == shift.minute
-    and 0 <= count <= plan.decisions.size
-    and shift.wake_rule == wake_rule_after(plan.decisions[..count])
-    and shift.uncovered_before == uncovered_before(frames, shift.minute)
-    and every seat, listener in shift.listeners {
-      is_woken = any index in 0..count {
-        plan.decisions[index].minute == shift.minute and plan.decisions[index].order == :wake(seat)
-      }
-
-      (listener.presence == :asleep) == (was_asleep(frames, shift.minute, seat) and not is_woken)
-    }
-}
-
-// So far in this minute, only the first `count` decisions have sent anyone home.
-pub spec fn is_sending(shift: Shift, frames: [Frame], plan: Plan, count: Int) -> Bool {
-  frames.size == shift.minute
-    and 0 <= count <= plan.decisions.size
-    and shift.first_backup == 4
-    and are_sent_as_ordered(frames, shift.minute, shift.listeners, plan, count)
 }

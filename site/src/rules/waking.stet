@@ -23,8 +23,8 @@ pub spec fn shows_minute(frames: [Frame], minute: Int, frame: Frame, plan: Plan)
       is_due(frame.wake_rule, frame.uncovered, minute),
     )
     and every seat, it in frame.listeners {
-      is_left_asleep = was_asleep(frames, minute, seat) and not is_woken_by_hand(plan, minute, seat)
-      is_left_asleep == (it.presence == :asleep or frame.woken_by_rule == some(seat))
+      is_left_asleep(frames, plan, plan.decisions.size, minute, seat)
+        == (it.presence == :asleep or frame.woken_by_rule == some(seat))
     }
 }
 
@@ -72,6 +72,24 @@ pub spec fn was_asleep(frames: [Frame], minute: Int, seat: Int) -> Bool {
   }
 }
 
-pub spec fn is_woken_by_hand(plan: Plan, minute: Int, seat: Int) -> Bool {
-  any it in plan.decisions { it.minute == minute and it.order == :wake(seat) }
+// Whether one of the plan's first `count` decisions wakes that seat in that minute.
+pub spec fn is_woken_by_hand(plan: Plan, count: Int, minute: Int, seat: Int) -> Bool {
+  require 0 <= count <= plan.decisions.size
+
+  any index in 0..count {
+    plan.decisions[index].minute == minute and plan.decisions[index].order == :wake(seat)
+  }
+}
+
+// Whether they were asleep as that minute began, and the first `count` decisions leave them so.
+pub spec fn is_left_asleep(
+  frames: [Frame],
+  plan: Plan,
+  count: Int,
+  minute: Int,
+  seat: Int,
+) -> Bool {
+  require 0 <= minute <= frames.size, 0 <= count <= plan.decisions.size
+
+  was_asleep(frames, minute, seat) and not is_woken_by_hand(plan, count, minute, seat)
 }
