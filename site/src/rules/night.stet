@@ -6,10 +6,11 @@ import ./frame_rules { are_faithful, has_no_idle_overtime, shows_plan }
 import ./listener { Listener }
 import ./plan { Plan }
 import ./policy { Policy }
-import ./progress { is_staffed, minutes_to_next_call, work_in }
+import ./progress { minutes_to_next_call, work_in }
+import ./run { Run }
 import ./sending_home { shows_sendings }
 import ./shift { Answer, Shift }
-import ./so_far { frame_is_faithful, frames_stay_faithful, is_following, is_on_time, is_recorded }
+import ./so_far { have_same_calls, is_between_minutes }
 import ./wake_rule { WakeRule }
 import ./waking { shows_wakes }
 
@@ -82,81 +83,29 @@ pub fn Night.new(callers: [Caller], plan: Plan) -> Night {
   claim shows_sendings(result.frames, plan)
   claim has_no_idle_overtime(result.frames, result.frames.size - 1, callers.size)
 
-  var shift = Shift(on_duty, names.size - on_duty)
-  var frames = List<Frame>(), took_effect = List<Bool>()
+  var run = Run { callers, plan, shift: Shift(on_duty, names.size - on_duty) }
   loop {
-    invariant is_recorded(shift, frames) and is_on_time(shift, callers)
-    invariant shows_plan(frames, plan)
-      and shows_wakes(frames, plan)
-      and shows_sendings(frames, plan)
-    invariant is_following(shift, frames, plan, took_effect.size)
-    invariant plan.has_reached(took_effect.size, shift.minute - 1)
-    invariant is_staffed(shift) and has_no_idle_overtime(frames, frames.size, callers.size)
+    invariant run.callers == callers and run.plan == plan and is_between_minutes(run)
     decreases (
-      max(open_minutes - shift.minute, 0),
-      callers.size - shift.callers.size,
-      minutes_to_next_call(callers, shift.callers.size, shift.minute),
-      plan.decisions.size - took_effect.size,
-      callers.size - shift.answers.size,
-      work_in(shift.listeners),
+      max(open_minutes - run.shift.minute, 0),
+      callers.size - run.shift.callers.size,
+      minutes_to_next_call(callers, run.shift.callers.size, run.shift.minute),
+      plan.decisions.size - run.took_effect.size,
+      callers.size - run.shift.answers.size,
+      work_in(run.shift.listeners),
     )
 
-    spec (before, followed) = (shift, took_effect.size)
-    while callers.get(shift.callers.size) is some(caller) and caller.rang_at <= shift.minute {
-      invariant is_recorded(shift, frames) and is_on_time(shift, callers)
-      invariant is_following(shift, frames, plan, took_effect.size)
-      invariant shift.callers.size > before.callers.size or shift == before
-
-      shift.ring(caller.call)
-    }
-
-    while plan.decisions.get(took_effect.size) is some(next) and next.minute <= shift.minute {
-      invariant is_recorded(shift, frames) and is_following(shift, frames, plan, took_effect.size)
-      invariant shift.callers.size > before.callers.size
-        or took_effect.size > followed
-        or shift == before
-
-      took_effect.push(shift.follow(next.order))
-    }
-
-    woken_by_rule = shift.follow_wake_rule()
-    prove if callers.get(shift.callers.size) is some(caller) { caller.rang_at > shift.minute }
-    prove shift.minute == before.minute
-      and before.callers.size <= shift.callers.size <= callers.size
-    prove plan.has_reached(took_effect.size, shift.minute)
-    prove shift.policy == plan.policy_at(shift.minute)
-    prove is_recorded(shift, frames)
-    spec earlier = frames
-    frames.push(frame_of(shift, woken_by_rule))
-    proof frame_is_faithful(shift, earlier, frames)
-    has_closed = shift.minute >= open_minutes and shift.callers.size == callers.size
-    if has_closed and shift.is_settled() { break }
-    spec framed = shift
-    shift.pass_minute()
-    proof frames_stay_faithful(frames, framed, shift)
+    run.ring_callers()
+    run.follow_decisions()
+    run.follow_rule_and_record()
+    if run.is_over() { break }
+    run.pass_minute()
   }
 
-  took_effect.grow_by(plan.decisions.size - took_effect.size, false)
+  prove run.frames[run.shift.minute].listeners == run.shift.listeners
+  run.took_effect.grow_by(plan.decisions.size - run.took_effect.size, false)
+  Run { shift, frames, took_effect, .. } = take run
   Night { frames, callers: shift.callers, answers: shift.answers, took_effect }
-}
-
-spec fn have_same_calls(rung: [Caller], callers: [Caller]) -> Bool {
-  rung.size <= callers.size and every number, caller in rung { caller.call == callers[number].call }
-}
-
-fn frame_of(shift: Shift, woken_by_rule: Int?) -> Frame {
-  claim result.listeners == shift.listeners and result.policy == shift.policy
-
-  Frame {
-    listeners: shift.listeners,
-    post: shift.post(),
-    policy: shift.policy,
-    wake_rule: shift.wake_rule,
-    uncovered: shift.uncovered(),
-    woken_by_rule,
-    answered: shift.answers.size,
-    rung: shift.callers.size,
-  }
 }
 
 pub fn Night.last_minute(self) -> Size { @frames.size - 1 }
