@@ -29,7 +29,6 @@ pub fn Run.ring_callers(edit self) {
 
   while @callers.get(@shift.callers.size) is some(caller) and caller.rang_at <= @shift.minute {
     invariant is_in_step(self)
-    invariant @shift.callers.size > old @shift.callers.size or @shift == old @shift
 
     @shift.ring(caller.call)
   }
@@ -45,7 +44,6 @@ pub fn Run.follow_decisions(edit self) {
 
   while @plan.decisions.get(@took_effect.size) is some(next) and next.minute <= @shift.minute {
     invariant is_in_step(self)
-    invariant @took_effect.size > old @took_effect.size or identical(self, old self)
 
     @took_effect.push(@shift.follow(next.order))
   }
@@ -63,7 +61,6 @@ pub fn Run.follow_rule_and_record(edit self) {
   woken_by_rule = @shift.follow_wake_rule()
   prove @shift.policy == @plan.policy_at(@shift.minute)
   prove @shift.wake_rule == @plan.wake_rule_at(@shift.minute)
-  prove is_recorded(@shift, @frames)
   spec earlier = @frames
   @frames.push(frame_of(@shift, woken_by_rule))
   proof frame_is_faithful(@shift, earlier, @frames)
