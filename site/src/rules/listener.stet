@@ -204,7 +204,7 @@ fn Listener.spend_quietly(edit self) {
   if edit @talk is some(talk) and talk.elapsed == 0 { talk.waited += 1 }
 }
 
-fn Listener.recover(edit self, relief: Int) {
+fn Listener.recover(edit self, relief: Strain) {
   @minutes_off_calls += 1
   @rest_left = max(@rest_left - 1, 0)
   @strain = max(@strain - relief, 0)
@@ -212,6 +212,7 @@ fn Listener.recover(edit self, relief: Int) {
 
 // Every call and talk ends here. A backup who stayed for it then goes, unless a talk is still owed.
 fn Listener.finish(edit self, talk_owed: Talk?) {
-  presence = if @presence == :leaving and talk_owed is none { :gone } else { @presence }
-  self = Listener { ..self, presence, live: none, talk: talk_owed }
+  @live = none
+  @talk = talk_owed
+  if @presence == :leaving and @talk is none { @presence = :gone }
 }
