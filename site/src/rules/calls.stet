@@ -20,3 +20,7 @@ pub spec fn are_in_order(callers: [Caller]) -> Bool {
     caller.rang_at >= 0 and every earlier in 0..later { callers[earlier].rang_at <= caller.rang_at }
   }
 }
+
+pub spec fn have_same_calls(rung: [Caller], callers: [Caller]) -> Bool {
+  rung.size <= callers.size and every number, caller in rung { caller.call == callers[number].call }
+}

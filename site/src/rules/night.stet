@@ -1,5 +1,5 @@
 // Runs a whole night, and keeps a frame of each minute for the page to show.
-import ./calls { Caller, are_in_order }
+import ./calls { Caller, are_in_order, have_same_calls }
 import ./console { Post }
 import ./demand { open_minutes }
 import ./frame_rules { are_faithful, has_no_idle_overtime, shows_plan }
@@ -10,7 +10,7 @@ import ./progress { minutes_to_next_call, work_in }
 import ./run { Run }
 import ./sending_home { shows_sendings }
 import ./shift { Answer, Shift }
-import ./so_far { have_same_calls, is_between_minutes }
+import ./so_far { is_between_minutes }
 import ./wake_rule { WakeRule }
 import ./waking { shows_wakes }
 

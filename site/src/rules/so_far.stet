@@ -1,6 +1,6 @@
 // What's true partway through a night, between the steps in run.stet. These only serve that proof,
 // and frame_rules.stet, waking.stet and sending_home.stet have the rules that it arrives at.
-import ./calls { Caller, are_in_order }
+import ./calls { Caller, are_in_order, have_same_calls }
 import ./console { choose_post }
 import ./frame_rules { are_faithful, comes_next, has_no_idle_overtime, shows_order, shows_plan }
 import ./night { Frame, names }
@@ -57,10 +57,6 @@ spec fn is_sound(run: Run) -> Bool {
     and shows_wakes(run.frames, run.plan)
     and shows_sendings(run.frames, run.plan)
     and has_no_idle_overtime(run.frames, shift.minute, run.callers.size)
-}
-
-pub spec fn have_same_calls(rung: [Caller], callers: [Caller]) -> Bool {
-  rung.size <= callers.size and every number, caller in rung { caller.call == callers[number].call }
 }
 
 // The callers so far rang at their own minutes, and the next one isn't overdue.
