@@ -105,14 +105,14 @@ pub fn choose_post(listeners: [Listener], focus: Focus) -> Post? {
 
   if listeners.is_empty() { return none }
   var first = 0
-  for seat, listener in listeners {
+  for seat in 1..listeners.size {
     invariant every earlier in listeners[..seat] {
       not comes_before(earlier, listeners[first], focus)
     }
 
     invariant every earlier in listeners[..first] { comes_before(listeners[first], earlier, focus) }
 
-    if comes_before(listener, listeners[first], focus) { first = seat }
+    if comes_before(listeners[seat], listeners[first], focus) { first = seat }
   }
 
   Post { seat: first, need: try need_of(listeners[first]) }
